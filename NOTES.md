@@ -1,0 +1,37 @@
+# Notes
+
+## Open questions for the owner
+1. **Who gets the savings in an area that one customer fills alone?** The brief shares out the areas that qualify *only* by pooling. But if Ann has 300 pieces, Bo has 100 and the threshold is 200, Bo's pieces drop to the bulk rate too, and that saving has to go to someone for the charges to add up. Ann's mail made it possible, so we share it by pieces like any other: three quarters to Ann, and a quarter to Bo. These areas are shown as "Shared", apart from the "Pooled" ones.
+2. **May a share be more than the postage?** With a very deep discount, that rule could end up paying Ann to mail. So her share stops where her pieces in that area are free, and the rest goes to the smaller lots, by pieces.
+3. **What is "alone" for a customer with several jobs in a mailing?** We count their jobs together, since they could combine those without anyone's help. Splitting a job in two gains nothing.
+4. **How much of the pool may a customer see?** We show only their own pieces, how each of their areas came out, and their share. They can still infer something about an area's total from those, or by trying other counts, but not whose mail it is.
+
+## Rules that must always hold
+Money
+- Nobody pays more than they would by mailing alone, and nobody is paid to mail.
+- The charges add up to the combined postage, to the cent.
+- What pooling saves in an area goes to the customers with mail there, by pieces.
+
+Jobs and mailings
+- A job is in at most one mailing. Until it's in one, it's a draft.
+- Once a mailing is closed, no job in it can be changed, moved or deleted, and none can join it.
+- A closed mailing's threshold, rates and charges never change, and it's never reopened or deleted.
+- A planner only closes the jobs and terms that they were looking at.
+
+Who may see and do what
+- A **visitor** can only join or sign in.
+- A **customer** sees every mailing's date and terms, and their own jobs and statements. They can't open anyone else's job, or learn who else is in a mailing. Only they can write, edit or delete their jobs.
+- A **planner** opens, edits and closes mailings, and sees every job that's in one and every statement. They can send a job back to its customer, but can't edit it, or see anyone's drafts. They also invite and disable customers, and may have jobs of their own.
+- An **admin** is a planner who also gives out roles.
+
+## Other rules that a user would notice
+- An area qualifies when it has the threshold's number of pieces or more, and then all of its pieces go at the bulk rate.
+- Amounts are in dollars. Rates run from $0.001 to $100, to a tenth of a cent, and the bulk rate has to be the lower one.
+- Areas are worked out to a tenth of a cent. The combined postage and each customer's postage alone are rounded up to a cent, and each charge goes up or down by less than a cent so that they add up.
+- An area is up to 10 letters and digits. Capitals, spaces and hyphens don't matter, but "941" and "94107" are different areas, so a planner should say in the mailing's note how to write them.
+- A job lists each area once, with up to 2,000 areas and 1,000,000 pieces in each.
+- Until a mailing is closed, its figures are estimates, which move as jobs come and go or the terms change.
+- A mailing's date can't be set in the past, give or take a day for time zones. The date doesn't close it. Only a planner does.
+- A mailing with no jobs can be deleted but not closed, and one with jobs can be closed but not deleted.
+- A job that's sent back becomes a draft, and shows the planner's reason until its customer puts it in a mailing again.
+- Disabling a customer leaves their jobs where they are.
