@@ -1,0 +1,15 @@
+// What mail costs.
+
+// What's billed, in whole cents.
+pub type Dollars = Decimal(2)
+
+// Postal rates go to a tenth of a cent, so postage is worked out that finely until it's billed.
+pub type Postage = Decimal(3)
+
+// A form shows the message that follows each `where`.
+pub type Rate = Postage where 0 < it <= 100, "Enter a rate from $0.001 to $100."
+pub type Threshold = Int where it >= 2, "Enter a threshold of at least 2 pieces."
+
+// An area that gets `threshold` pieces or more has them all mailed at the bulk rate.
+pub data Terms { threshold: Threshold, standard_rate: Rate, bulk_rate: Rate }
+  where bulk_rate < standard_rate, "The bulk rate has to be lower than the standard rate."

@@ -1,0 +1,36 @@
+// The first screen, which has the mailings.
+import icons { Icon }
+import locale
+import ../../src/account
+import ../../src/mailings { Mailing }
+import ./layout { Shell }
+import ./mailing_parts { TermsList }
+
+view Home() at "/" in Shell {
+  live is_planner = await Server.account.is_staff()
+  live open = await Server.mailings.list()
+
+  <title>"Mailings"</title>
+  <header>
+    <h1>"Mailings"</h1>
+    if @is_planner {
+      <a class="button primary" href="/mailings/new"><Icon name={icons.plus}/>"New mailing"</a>
+    }
+  </header>
+  if @open.is_empty() {
+    <div class="empty"><Icon name={icons.mailbox}/><h2>"No mailing is open"</h2></div>
+  }
+  <div class="envelopes">
+    for mailing in @open { <Envelope mailing={mailing}/> }
+  </div>
+}
+
+view Envelope(mailing: Mailing) {
+  <article class="envelope">
+    <hgroup>
+      <h2>{mailing.details.title}</h2>
+      <p>"Mails {locale.date(mailing.details.mails_on)}"</p>
+    </hgroup>
+    <TermsList terms={mailing.details.terms}/>
+  </article>
+}

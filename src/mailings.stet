@@ -1,0 +1,41 @@
+// The mailings, whose dates and terms every user may see.
+import calls
+import time
+import server/backend { Now, Staff, Tx, User }
+import ../share/postage { Terms }
+import ./state { Note, State, Title }
+
+// What a planner enters.
+pub data Details { title: Title, mails_on: time.Date, terms: Terms, note: Note }
+
+pub data Mailing { key id: Text, details: Details }
+
+fn Details.new(saved: state.Mailing) -> Details {
+  Details { title: saved.title, mails_on: saved.mails_on, terms: saved.terms, note: saved.note }
+}
+
+pub fn Details.to_row(self) -> state.Mailing {
+  state.Mailing { title: @title, mails_on: @mails_on, terms: @terms, note: @note }
+}
+
+// The soonest comes first.
+export query list(_: User, db: State) -> List<Mailing> {
+  mailings = db.mailings.all().map(row => Mailing { id: row.key(), details: Details(row.value()) })
+  mailings.sorted_by(mailing => mailing.details.mails_on)
+}
+
+// Returns the new mailing's id.
+export mutation add(_: Staff, edit db: State, edit tx: Tx, now: Now, details: Details) -> Text {
+  check_not_past(details.mails_on, now)
+  id = tx.new_id()
+  db.mailings.insert(id, details.to_row())
+  id
+}
+
+// The server doesn't know the planner's time zone, so a day only counts as past once it's over
+// everywhere.
+fn check_not_past(day: time.Date, now: Moment) {
+  if day < time.date(now - 12h) {
+    fail calls.invalid("That date has already passed.", field: "mails_on")
+  }
+}

@@ -1,0 +1,82 @@
+import test_tabs { css, open_tab }
+import server/scenarios { TestClient, anonymous }
+import ../share/postage { Terms }
+import ./account { join_by_form, joined, signed_in }
+import ./main { play }
+
+with scenarios
+
+// Scenes start on 2027-03-01.
+pub fn day(text: Str) -> time.Date { time.Date.parse(text) else panic("that isn't a date") }
+
+// In these terms, each piece that reaches the bulk rate saves 20 cents.
+pub fn march() -> Details {
+  terms = Terms { threshold: 200, standard_rate: 0.70, bulk_rate: 0.50 }
+  Details { title: "March", mails_on: day("2027-03-15"), terms, note: "" }
+}
+
+// Returns the mailing's id.
+pub fn open_mailing(planner: TestClient, title: state.Title = "March") -> Text {
+  planner.send(Server.mailings.add(Details { ..march(), title }))
+}
+
+test "a planner opens a mailing, and a customer sees its terms" with test_tabs {
+  play(() => {
+    customer = open_tab("/", browser: "phone")
+    join_by_form(customer, "ann")
+    expect customer.is_visible("No mailing is open") and not customer.is_visible("New mailing")
+
+    planner = signed_in("admin").open_tab("/")
+    planner.click("New mailing")
+    planner.type("Name", "Spring drop")
+    planner.type("Mailing date", "2027-03-15")
+    planner.type("Threshold", "150")
+    planner.type("Standard rate", "0.78")
+    planner.type("Bulk rate", "0.593")
+    planner.click("Open the mailing")
+
+    expect test_tabs.becomes_true(15s, () => customer.is_visible("Spring drop"))
+    expect customer.has_text(css(".envelope"), "Mar 15, 2027")
+    expect customer.texts(css(".terms dd")) == ["150 pieces", "$0.780", "$0.593"]
+  })
+}
+
+test "a planner's mistakes are explained, and what they typed stays" with test_tabs {
+  play(() => {
+    tab = signed_in("admin").open_tab("/mailings/new")
+    tab.type("Name", "Spring drop")
+    tab.type("Mailing date", "2027-02-27")
+    tab.type("Threshold", "1")
+    tab.type("Standard rate", "0")
+    tab.type("Bulk rate", "0.60")
+    tab.click("Open the mailing")
+    expect tab.is_visible("Enter a threshold of at least 2 pieces.")
+    expect tab.is_visible("Enter a rate from $0.001 to $100.")
+
+    tab.type("Threshold", "200")
+    tab.type("Standard rate", "0.60")
+    tab.click("Open the mailing")
+    expect tab.is_visible("The bulk rate has to be lower than the standard rate.")
+
+    tab.type("Standard rate", "0.70")
+    tab.click("Open the mailing")
+    expect tab.is_visible("That date has already passed.") and tab.value("Name") == "Spring drop"
+  })
+}
+
+test "a date is taken for as long as it's today somewhere" {
+  play(() => {
+    planner = signed_in("admin")
+    adding = Server.mailings.add(Details { ..march(), mails_on: day("2027-02-28") })
+    _ = planner.send(adding)
+    scenarios.wait(3h)
+    expect planner.send(adding) fails e and e.message == "That date has already passed."
+  })
+}
+
+test "a customer can't open a mailing, and a visitor can't see any" {
+  play(() => {
+    expect joined("ann").send(Server.mailings.add(march())) fails e and e.kind is :forbidden
+    expect anonymous().send(Server.mailings.list()) fails e and e.kind is :signed_out
+  })
+}
