@@ -13,3 +13,21 @@ pub type Threshold = Int where it >= 2, "Enter a threshold of at least 2 pieces.
 // An area that gets `threshold` pieces or more has them all mailed at the bulk rate.
 pub data Terms { threshold: Threshold, standard_rate: Rate, bulk_rate: Rate }
   where bulk_rate < standard_rate, "The bulk rate has to be lower than the standard rate."
+
+// What it costs to mail this many pieces to one area.
+pub fn Terms.postage(self, pieces: Int) -> Postage {
+  claim result.units == tariff(self, pieces)
+
+  if @qualifies(pieces) { @bulk_rate * pieces } else { @standard_rate * pieces }
+}
+
+pub fn Terms.qualifies(self, pieces: Int) -> Bool { pieces >= @threshold }
+
+// What a piece saves by going at the bulk rate.
+pub fn Terms.discount(self) -> Postage { @standard_rate - @bulk_rate }
+
+// The post office's price in tenths of a cent, which the claims about money are measured against.
+pub spec fn tariff(terms: Terms, pieces: Int) -> Int {
+  rate = if pieces < terms.threshold { terms.standard_rate } else { terms.bulk_rate }
+  rate.units * pieces
+}
