@@ -1,0 +1,118 @@
+// Combining everyone's mail, area by area.
+import ../share/postage { Terms, tariff }
+import ./pricing { Lot, PricedLot }
+
+pub type Count = Int where it >= 1
+
+// One row of one job.
+pub data Entry { customer: Text, area: Text, pieces: Count }
+
+pub data Area { code: Text, lots: List<PricedLot> }
+
+pub fn pool(terms: Terms, entries: [Entry]) -> List<Area> {
+  claim has_each_area_once(result, entries)
+  claim every area in result { is_priced(terms, entries, area) }
+
+  var areas = List<Area>()
+  for code, counts in count_pieces(entries) {
+    invariant every area in areas { is_priced(terms, entries, area) }
+
+    areas.push(Area { code, lots: price_counts(terms, counts) })
+  }
+
+  areas
+}
+
+// Returns the number of pieces by area, and then by customer.
+fn count_pieces(entries: [Entry]) -> Map<Text, Map<Text, Count>> {
+  claim every entry in entries { result.has(entry.area) }
+  claim every area, counts in result { counts.values().sum() == pieces_to(entries, area) }
+  claim every area, counts in result {
+    every customer: Text {
+      (counts.get(customer) else 0) == pieces_from(entries, area, customer)
+    }
+  }
+
+  var areas = Map<Text, Map<Text, Count>>()
+  for at, entry in entries {
+    invariant every done in entries[..at] { areas.has(done.area) }
+    invariant every area: Text {
+      (areas.get(area)?.values().sum() else 0) == pieces_to(entries[..at], area)
+    }
+
+    invariant every area: Text {
+      every customer: Text {
+        (areas.get(area)?.get(customer) else 0) == pieces_from(entries[..at], area, customer)
+      }
+    }
+
+    edit counts = areas.get_or_insert(entry.area, Map())
+    counts[entry.customer] = (counts.get(entry.customer) else 0) + entry.pieces
+  }
+
+  areas
+}
+
+fn price_counts(terms: Terms, counts: Map<Text, Count>) -> List<PricedLot> {
+  claim paid_for(result) == tariff(terms, counts.values().sum())
+  claim every customer: Text {
+    alone_for(result, customer) == tariff(terms, counts.get(customer) else 0)
+  }
+
+  lots = counts.map((customer, pieces) => Lot { customer, pieces })
+  priced = pricing.price(terms, lots)
+  prove every i, lot in priced {
+    lot.customer == counts.key_at(i) and lot.alone.units == tariff(terms, counts.value_at(i))
+  }
+
+  prove every customer: Text {
+    alone_for(priced, customer) == tariff(terms, counts.get(customer) else 0)
+  } by {
+    only_lot(priced, customer, counts.position(customer) else -1)
+  }
+
+  priced
+}
+
+// ## What the claims mean
+// These amounts are in tenths of a cent.
+
+pub spec fn pieces_to(entries: [Entry], area: Str) -> Int {
+  entries.sum(entry => if entry.area == area { entry.pieces } else { 0 })
+}
+
+pub spec fn pieces_from(entries: [Entry], area: Str, customer: Str) -> Int {
+  entries.sum(entry => if entry.area == area and entry.customer == customer {
+    entry.pieces
+  } else {
+    0
+  })
+}
+
+pub spec fn paid_for(lots: [PricedLot]) -> Int {
+  lots.sum(lot => lot.alone.units - lot.share.units)
+}
+
+pub spec fn alone_for(lots: [PricedLot], customer: Str) -> Int {
+  lots.sum(lot => if lot.customer == customer { lot.alone.units } else { 0 })
+}
+
+pub spec fn has_each_area_once(areas: [Area], entries: [Entry]) -> Bool {
+  (every entry in entries { areas.any(area => area.code == entry.area) }) and every i, a in areas {
+    every j, b in areas { i == j or a.code != b.code }
+  }
+}
+
+pub spec fn is_priced(terms: Terms, entries: [Entry], area: Area) -> Bool {
+  paid_for(area.lots) == tariff(terms, pieces_to(entries, area.code)) and every customer: Text {
+    alone_for(area.lots, customer) == tariff(terms, pieces_from(entries, area.code, customer))
+  }
+}
+
+// If no lot but the one at `at` is the customer's, then that's all of their postage.
+proof fn only_lot(lots: [PricedLot], customer: Str, at: Int) {
+  require every i, lot in lots { (lot.customer == customer) == (i == at) }
+  claim alone_for(lots, customer) == (lots.get(at)?.alone.units else 0)
+
+  if lots.size > 0 { only_lot(lots[..lots.size - 1], customer, at) }
+}
