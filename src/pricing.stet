@@ -6,85 +6,92 @@ import ./shares { is_fair_share }
 pub data Lot { customer: Text, pieces: Int } where pieces >= 1
 
 // `share` is the customer's part of what pooling saves in the area.
-pub data PricedLot { customer: Text, pieces: Int, alone: Postage, share: Postage }
-  where 0 <= share <= alone
+pub type PricedLot {
+  pub readonly customer: Text,
+  pub readonly pieces: Int,
+  pub readonly alone: Postage,
+  pub readonly share: Postage,
+}
+  claim 0 <= @share <= @alone
 
 pub fn PricedLot.together(self) -> Postage { @alone - @share }
 
 pub fn price(terms: Terms, lots: [Lot]) -> List<PricedLot> {
-  spec pooled = lots.sum(lot => lot.pieces)
-  spec saved = lots.sum(lot => tariff(terms, lot.pieces)) - tariff(terms, pooled)
-
   // Each customer's postage alone is what the post office would charge for their lot.
   claim result.size == lots.size and every i, lot in lots { is_priced_alone(terms, lot, result[i]) }
 
   // Between them, the customers pay just what the post office charges for the pool.
-  claim result.sum(lot => lot.alone.units - lot.share.units) == tariff(terms, pooled)
+  claim result.sum(lot => lot.alone.units - lot.share.units) == tariff(terms, pooled(lots))
+  claim every i, lot in lots { is_right_share(terms, lots, lot, result[i].share.units) }
 
-  // The savings are shared by pieces, unless that would pay someone to mail.
-  claim if saved <= terms.bulk_rate.units * pooled {
-    every lot in result { is_fair_share(lot.share.units, saved, lot.pieces, pooled) }
-  }
-
-  // In an area that only qualifies by pooling, everyone pays exactly the bulk rate.
-  claim if pooled >= terms.threshold and lots.all(lot => lot.pieces < terms.threshold) {
-    every lot in result {
-      lot.alone.units - lot.share.units == terms.bulk_rate.units * lot.pieces
-    }
-  }
-
-  counts = lots.map(lot => lot.pieces)
-  small_counts = lots.map(lot => small_pieces(terms, lot))
-  savings = savings_of(terms, lots)
-  prove counts.sum() == pooled and savings.units == saved
-  prove small_counts.sum() == lots.sum(lot => small_pieces(terms, lot))
-
-  // Every piece shares in the savings, until those that had the bulk rate anyway are free. What's
-  // left then, which takes a very deep discount, goes to the small lots.
-  for_everyone = min(savings, terms.bulk_rate * counts.sum())
-  common = shares.split(for_everyone, counts)
-  extra = shares.split(savings - for_everyone, small_counts)
-  spec is_pooled = pooled >= terms.threshold and lots.all(lot => lot.pieces < terms.threshold)
-  spec bulk = terms.bulk_rate.units
-  spec discount = terms.standard_rate.units - bulk
-  prove if is_pooled { small_counts.sum() == pooled and saved == discount * pooled }
-
+  lot_shares = share_savings(terms, lots)
   var priced = List<PricedLot>()
   for at, lot in lots {
     invariant priced.size == at
     invariant every i, done in priced {
-      is_priced_alone(terms, lots[i], done) and done.share.units == common[i].units + extra[i].units
-    }
-
-    invariant if is_pooled {
-      every done in priced { done.share.units == discount * done.pieces }
+      is_priced_alone(terms, lots[i], done) and done.share == lot_shares[i]
     }
 
     invariant priced.sum(done => done.alone.units - done.share.units)
-      == lots[..at].sum(done => tariff(terms, done.pieces))
-        - common[..at].sum(it => it.units)
-        - extra[..at].sum(it => it.units)
+      == lots[..at].sum(done => tariff(terms, done.pieces)) - units_of(lot_shares[..at])
 
     Lot { customer, pieces } = lot
-    proof shares.share_per_piece(
-      common[at].units,
-      for_everyone.units,
-      pieces,
-      pooled,
-      min(bulk, discount),
-    )
-    proof shares.share_per_piece(
-      extra[at].units,
-      saved - for_everyone.units,
-      small_counts[at],
-      small_counts.sum(),
-      max(0, discount - bulk),
-    )
-    share = common[at] + extra[at]
-    priced.push(PricedLot { customer, pieces, alone: terms.postage(pieces), share })
+    priced.push(PricedLot { customer, pieces, alone: terms.postage(pieces), share: lot_shares[at] })
   }
 
   priced
+}
+
+// Every piece shares in the savings, until those that had the bulk rate anyway are free. What's
+// left then, which takes a very deep discount, goes to the small lots.
+fn share_savings(terms: Terms, lots: [Lot]) -> List<Postage> {
+  claim result.size == lots.size and units_of(result) == saved(terms, lots)
+  claim every i, lot in lots { is_right_share(terms, lots, lot, result[i].units) }
+
+  counts = lots.map(lot => lot.pieces)
+  small_counts = lots.map(lot => small_pieces(terms, lot))
+  prove counts.sum() == pooled(lots) and small_counts.sum() == small(terms, lots)
+  proof savings_come_from_small_lots(terms, lots)
+
+  savings = if terms.qualifies(counts.sum()) {
+    terms.discount() * small_counts.sum()
+  } else {
+    Postage(0)
+  }
+
+  for_everyone = min(savings, terms.bulk_rate * counts.sum())
+  prove savings.units == saved(terms, lots)
+  common = shares.split(for_everyone, counts)
+  extra = shares.split(savings - for_everyone, small_counts)
+
+  var both = List<Postage>()
+  for at, lot in lots {
+    invariant both.size == at and units_of(both) == units_of(common[..at]) + units_of(extra[..at])
+    invariant every i, share in both { is_right_share(terms, lots, lots[i], share.units) }
+
+    proof two_parts_are_right(terms, lots, lot, common[at].units, extra[at].units)
+    both.push(common[at] + extra[at])
+  }
+
+  both
+}
+
+fn small_pieces(terms: Terms, lot: Lot) -> Int {
+  if terms.qualifies(lot.pieces) { 0 } else { lot.pieces }
+}
+
+// ## What the claims mean
+// These amounts are in tenths of a cent.
+
+pub spec fn is_right_share(terms: Terms, lots: [Lot], lot: Lot, share: Int) -> Bool {
+  (alone, bulk, total) = (tariff(terms, lot.pieces), terms.bulk_rate.units, pooled(lots))
+  is_only_pooled = total >= terms.threshold and lots.all(it => it.pieces < terms.threshold)
+  0 <= share <= alone
+    // In an area that only qualifies by pooling, everyone pays exactly the bulk rate.
+    and (not is_only_pooled or alone - share == bulk * lot.pieces)
+    // Anywhere, the savings are shared by pieces, unless that would pay someone to mail.
+    and (saved(terms, lots) > bulk * total
+      or is_fair_share(share, saved(terms, lots), lot.pieces, total))
 }
 
 pub spec fn is_priced_alone(terms: Terms, lot: Lot, priced: PricedLot) -> Bool {
@@ -93,34 +100,47 @@ pub spec fn is_priced_alone(terms: Terms, lot: Lot, priced: PricedLot) -> Bool {
     and priced.alone.units == tariff(terms, lot.pieces)
 }
 
-// The savings all come from the lots that are too small to qualify alone.
-fn savings_of(terms: Terms, lots: [Lot]) -> Postage {
-  spec pooled = lots.sum(lot => lot.pieces)
-  spec small = lots.sum(lot => small_pieces(terms, lot))
-  claim result.units == lots.sum(lot => tariff(terms, lot.pieces)) - tariff(terms, pooled)
-  claim result.units
-    == if pooled < terms.threshold {
-      0
-    } else {
-      (terms.standard_rate.units - terms.bulk_rate.units) * small
-    }
+pub spec fn pooled(lots: [Lot]) -> Int { lots.sum(lot => lot.pieces) }
 
-  proof postage_alone(terms, lots)
-  if not terms.qualifies(lots.sum(lot => lot.pieces)) { return 0 }
-  terms.discount() * lots.sum(lot => small_pieces(terms, lot))
+pub spec fn saved(terms: Terms, lots: [Lot]) -> Int {
+  lots.sum(lot => tariff(terms, lot.pieces)) - tariff(terms, pooled(lots))
 }
 
-fn small_pieces(terms: Terms, lot: Lot) -> Int {
-  if terms.qualifies(lot.pieces) { 0 } else { lot.pieces }
-}
+spec fn small(terms: Terms, lots: [Lot]) -> Int { lots.sum(lot => small_pieces(terms, lot)) }
 
-// Alone, every piece costs the bulk rate, and those in small lots cost the discount on top.
-proof fn postage_alone(terms: Terms, lots: [Lot]) {
-  spec pooled = lots.sum(lot => lot.pieces)
-  spec small = lots.sum(lot => small_pieces(terms, lot))
+spec fn units_of(amounts: [Postage]) -> Int { amounts.sum(amount => amount.units) }
+
+// ## Lemmas
+
+proof fn savings_come_from_small_lots(terms: Terms, lots: [Lot]) {
+  spec (total, few) = (pooled(lots), small(terms, lots))
   claim lots.sum(lot => tariff(terms, lot.pieces))
-    == terms.bulk_rate.units * (pooled - small) + terms.standard_rate.units * small
-  claim 0 <= small <= pooled and if pooled < terms.threshold { small == pooled }
+    == terms.bulk_rate.units * (total - few) + terms.standard_rate.units * few
+  claim 0 <= few <= total
+  claim if total < terms.threshold or lots.all(lot => lot.pieces < terms.threshold) { few == total }
 
-  if lots.size > 0 { postage_alone(terms, lots[..lots.size - 1]) }
+  if lots.size > 0 { savings_come_from_small_lots(terms, lots[..lots.size - 1]) }
+}
+
+proof fn two_parts_are_right(terms: Terms, lots: [Lot], lot: Lot, common: Int, extra: Int) {
+  spec (total, few, savings) = (pooled(lots), small(terms, lots), saved(terms, lots))
+  spec (bulk, discount) = (terms.bulk_rate.units, terms.standard_rate.units - terms.bulk_rate.units)
+  spec for_everyone = min(savings, bulk * total)
+
+  require lots.has(lot) and is_fair_share(common, for_everyone, lot.pieces, total)
+  require is_fair_share(extra, savings - for_everyone, small_pieces(terms, lot), few)
+
+  claim is_right_share(terms, lots, lot, common + extra)
+
+  savings_come_from_small_lots(terms, lots)
+  prove savings == if total < terms.threshold { 0 } else { discount * few }
+  shares.share_per_piece(common, for_everyone, lot.pieces, total, min(bulk, discount))
+  shares.share_per_piece(
+    extra,
+    savings - for_everyone,
+    small_pieces(terms, lot),
+    few,
+    max(0, discount - bulk),
+  )
+  prove common <= bulk * lot.pieces and extra <= discount * small_pieces(terms, lot)
 }
