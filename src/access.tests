@@ -2,6 +2,8 @@ import server/access_test { Customer }
 import server/scenarios { anonymous }
 import server/two_worlds
 import ./account { joined, signed_in }
+import ./jobs { add_job }
+import ./mailings { open_mailing }
 import ./main { play }
 import ./people { invited }
 
@@ -13,6 +15,7 @@ test "each route keeps users apart" with scenarios {
     :shared("/_calls/account/join"),
     :shared("/_calls/reset/*"),
     :shared("/_calls/mailings/list"),
+    :shared_input("/_calls/jobs/*", "mailing_id"),
   ])
 }
 
@@ -44,6 +47,9 @@ fn set_up_users(name: Str) -> Customer {
   expect signed_out.post("/_calls/sign_out", "").status() == 204
   ((clerk, _), (leaver, leaver_id)) =
     (invited("clerk-{name}", :planner), invited("left-{name}", :planner))
+  mailing = open_mailing(admin)
+  _ = add_job(user, "{name}'s flyers", mailing, [("941", 120)])
+  _ = add_job(leaver, "left-{name}'s cards", none, [("100", 5)])
   Customer {
     people: [user],
     staff: [copy admin, copy clerk],  // They may see every user's data.

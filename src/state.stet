@@ -2,8 +2,10 @@
 // synced to a log on disk before the reply is sent.
 import time
 import server/members
+import server/private_rows { Private }
 import server/saved_state
 import server/store
+import ../share/areas { AreaText, Pieces }
 import ../share/postage { Terms }
 import ./roles { Role }
 
@@ -18,10 +20,29 @@ pub type Note = Text where it.char_count() <= 500, "Keep this to 500 characters.
 
 pub data Mailing { title: Title, mails_on: time.Date, terms: Terms, note: Note }
 
+pub data Count { id: Int, area: AreaText, pieces: Pieces }
+pub data Contents { title: Title, counts: List<Count> }
+
+// A job has room for one mailing's id, so it can never be in two. `revision` goes up with each
+// change, and the owner of `contents` is the job's customer.
+pub data Job { mailing_id: Text?, contents: Private<Contents>, revision: Int = 1 }
+
+pub fn Job.customer(self) -> Str { @contents.owner }
+
+pub data JobIndexes { customer: store.Index<Text>, mailing: store.Index<Text> }
+
+pub JobIndexes is store.Indexes<Text, Job> {
+  fn add_keys(edit self, _id: Text, job: Job) {
+    @customer.add(job.customer())
+    if job.mailing_id is some(mailing_id) { @mailing.add(mailing_id) }
+  }
+}
+
 pub type State {
   // By user id. Show these to others, and not email addresses.
   pub names: store.Table<Text, UserName> = store.Table(),
-  pub mailings: store.Table<Text, Mailing> = store.Table(),  // by id
+  pub mailings: store.Table<Text, Mailing> = store.Table(),                      // by id
+  pub jobs: store.Table<Text, Job, store.InMemory, JobIndexes> = store.Table(),  // by id
 }
 
 pub State is store.Tables
@@ -46,7 +67,7 @@ pub State is saved_state.Stored {
   // This runs after every change, and nothing is saved if a rule is broken. Each `proved require`
   // also has `stet prove` show that no mutation can break that rule.
   fn rules(before: State, after: State, edit tx: saved_state.Tx) {
-    State { names, mailings } = after
+    State { names, mailings, jobs } = after
     is_planner = tx.role >= Role.planner.rank()
 
     only_own_name = names.all_changes(before.names, (member_id, _, _) => member_id == tx.user_id)
@@ -55,5 +76,36 @@ pub State is saved_state.Stored {
     only_planners = mailings.all_changes(before.mailings, (_, _, _) => is_planner)
     kept_only_planners = tx.keeps_rule("only a planner can change a mailing", only_planners)
     proved require kept_only_planners
+
+    only_own_jobs = jobs.all_changes(before.jobs, (_, old_job, new_job) => {
+      is_none_or_owned(old_job, tx.user_id) and is_none_or_owned(new_job, tx.user_id)
+    })
+
+    kept_only_own_jobs =
+      tx.keeps_rule("only its customer can write, edit or delete a job", only_own_jobs)
+    proved require kept_only_own_jobs
   }
+
+  // These are proved too, and a new release tests them on the rows that it starts with.
+  fn invariants(before: State, after: State, edit checks: saved_state.Checks) {
+    State { mailings, jobs, .. } = after
+    mailing_exists = jobs.all_new_values(
+      before.jobs,
+      job => job.mailing_id,
+      mailing_id => {
+        id = mailing_id else return true
+        mailings.has(id)
+      },
+    )
+    none_stranded = mailings.all_changes(before.mailings, (id, _, _) => {
+      mailings.has(id) or jobs.count_by(it => it.mailing, id) == 0
+    })
+
+    kept_mailings = checks.keeps_rule("a job's mailing exists", mailing_exists and none_stranded)
+    proved require kept_mailings
+  }
+}
+
+fn is_none_or_owned(job: Job?, user_id: Str) -> Bool {
+  job is none or job?.contents.owner == user_id
 }

@@ -5,7 +5,13 @@ import ./mailings { march }
 fn sample_state() -> State {
   var sample = State {}
   sample.mailings.insert("open", march().to_row())
+  sample.jobs.insert("flyers", job("ann", "open"))
   sample
+}
+
+fn job(customer: Str, mailing_id: Text?, pieces: Pieces = 100) -> Job {
+  contents = Contents { title: "Flyers", counts: [Count { id: 1, area: "941", pieces }] }
+  Job { mailing_id, contents: Private(customer, contents) }
 }
 
 // Returns whether the rules let this user make this edit. Pat is the only planner.
@@ -26,4 +32,17 @@ test "only a planner can set someone else's name" {
 test "only a planner can change a mailing" {
   (user, renamed) = (each("ann", "pat"), Mailing { ..march().to_row(), title: "April" })
   expect is_allowed(user, db => db.mailings.put(each("open", "new"), renamed)) == (user == "pat")
+}
+
+test "only its customer can write, edit or delete a job" {
+  user = each("ann", "bo", "pat")
+  expect is_allowed(user, db => db.jobs.put("new", job("ann", "open"))) == (user == "ann")
+  expect is_allowed(user, db => db.jobs.put("flyers", job("ann", none, 5))) == (user == "ann")
+  expect is_allowed(user, db => db.jobs.remove("flyers")) == (user == "ann")
+  expect not is_allowed(user, db => db.jobs.put("flyers", job("bo", "open")))
+}
+
+test "a job's mailing exists" {
+  expect not is_allowed("ann", db => db.jobs.put("flyers", job("ann", "gone")))
+  expect not is_allowed("pat", db => db.mailings.remove("open"))
 }

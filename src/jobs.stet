@@ -1,0 +1,126 @@
+// A job is one batch of a customer's mail, with the number of pieces for each postal area.
+import calls { Edit, Seen }
+import server/backend { Tx, User }
+import server/private_rows { Private }
+import ../share/areas { AreaText, Pieces, area_code, max_areas }
+import ./access { SeenJob }
+import ./account
+import ./state { State, Title }
+
+// The page chooses `id`, by which it tells rows apart while they're edited.
+pub data Row { key id: Int, area: AreaText, pieces: Pieces }
+
+// What a customer enters. With no mailing, the job is a draft.
+pub data Details { title: Title, mailing_id: Text?, rows: List<Row> }
+
+// A job as it was when someone looked at it.
+pub data Version { id: Text, revision: Int }
+
+// A job as it's listed.
+pub data Summary {
+  version: Version,
+  title: Text,
+  customer: Text,
+  mailing_title: Text?,
+  area_count: Int,
+  pieces: Int,
+}
+
+pub data Job { summary: Summary, details: Details, may_change: Bool }
+
+pub fn Version.new(job: SeenJob) -> Version { Version { id: job.id, revision: job.saved.revision } }
+
+pub fn Summary.new(db: State, job: SeenJob) -> Summary {
+  Summary {
+    version: Version(job),
+    title: job.contents.title,
+    customer: account.name_of(db, job.saved.customer()),
+    mailing_title: if job.saved.mailing_id is some(id) { db.mailings.get(id)?.title } else { none },
+    area_count: job.contents.counts.size,
+    pieces: job.contents.counts.sum(count => count.pieces),
+  }
+}
+
+fn Details.new(mailing_id: Text?, contents: state.Contents) -> Details {
+  rows = contents.counts.map(count => Row { id: count.id, area: count.area, pieces: count.pieces })
+  Details { title: contents.title, mailing_id, rows }
+}
+
+export query mine(user: User, db: State) -> List<Summary> {
+  access.own_jobs(db, user).map(job => Summary(db, job))
+}
+
+export query one(user: User, db: State, id: Text) -> Job {
+  job = access.job(db, user, id)
+  Job {
+    summary: Summary(db, job),
+    details: Details(job.saved.mailing_id, job.contents),
+    may_change: access.refusal_to_change(user, job.saved) is none,
+  }
+}
+
+// Returns the new job's id.
+export mutation add(user: User, edit db: State, edit tx: Tx, details: Details) -> Text {
+  check_mailing(db, details.mailing_id)
+  contents = Private(user.id, contents_of(details))
+  id = tx.new_id()
+  db.jobs.insert(id, state.Job { mailing_id: details.mailing_id, contents })
+  id
+}
+
+// Choosing another mailing takes the job out of the one that it was in.
+export mutation update(user: User, edit db: State, id: Text, change: Edit<Details>) -> Details {
+  job = access.job_to_change(db, user, id)
+  before = Details(job.saved.mailing_id, job.contents)
+  details = change.over(before)
+  check_mailing(db, details.mailing_id)
+  contents = contents_of(details)
+  after = Details(details.mailing_id, contents)
+
+  // A new revision would stop a planner who is about to close the mailing, so don't make an idle
+  // one.
+  if after != before {
+    db.jobs.put(id, state.Job {
+      mailing_id: details.mailing_id,
+      contents: Private(user.id, contents),
+      revision: job.saved.revision + 1,
+    })
+  }
+
+  after
+}
+
+export mutation delete(user: User, edit db: State, seen: Seen<Version>) {
+  job = access.job_to_change(db, user, seen.value.id)
+  seen.check_unchanged(Version(job))
+  db.jobs.remove(job.id)
+}
+
+fn check_mailing(db: State, mailing_id: Text?) {
+  id = mailing_id else return
+  if not db.mailings.has(id) {
+    fail calls.invalid("That mailing has been deleted. Choose another.", field: "mailing_id")
+  }
+}
+
+fn contents_of(details: Details) -> state.Contents {
+  if details.rows.is_empty() { fail calls.invalid("Add at least one area.") }
+  if details.rows.size > max_areas {
+    fail calls.invalid(
+      "A job can have up to {max_areas.with_commas()} areas. Split this one in two."
+    )
+  }
+
+  var counts = List<state.Count>(), listed = Set<Text>()
+  for i, row in details.rows {
+    area = area_code(row.area)
+    if listed.has(area) {
+      fail calls.invalid("{area} is already listed.", field: "rows[{i}].area")
+    }
+
+    listed.add(area)
+    counts.push(state.Count { id: row.id, area, pieces: row.pieces })
+  }
+
+  state.Contents { title: details.title, counts }
+}

@@ -1,0 +1,106 @@
+import server/scenarios { TestClient, anonymous, kill, start }
+import ./account { joined, signed_in }
+import ./mailings { open_mailing }
+import ./main { play }
+
+with scenarios
+
+pub fn job_details(title: Title, mailing_id: Text?, counts: [(AreaText, Pieces)]) -> Details {
+  rows = List.filled_by(counts.size, i => Row { id: i, area: counts[i].0, pieces: counts[i].1 })
+  Details { title, mailing_id, rows }
+}
+
+// Returns the job's id.
+pub fn add_job(
+  customer: TestClient,
+  title: Title,
+  mailing_id: Text?,
+  counts: [(AreaText, Pieces)],
+) -> Text {
+  customer.send(Server.jobs.add(job_details(title, mailing_id, counts)))
+}
+
+pub fn change_job(customer: TestClient, id: Str, change: fn(edit Details)) {
+  before = customer.send(Server.jobs.one(id)).details
+  var after = copy before
+  change(edit after)
+  _ = customer.send(Server.jobs.update(id, Edit.of(before, after)))
+}
+
+pub fn version_of(viewer: TestClient, id: Str) -> Seen<Version> {
+  Seen.of(viewer.send(Server.jobs.one(id)).summary.version)
+}
+
+test "an area is saved in one spelling, and can't be listed twice" {
+  play(() => {
+    ann = joined("ann")
+    id = add_job(ann, "Flyers", none, [(" sw-1 ", 5), ("021", 7)])
+    expect ann.send(Server.jobs.one(id)).details.rows.map(row => Text(row.area)) == ["SW1", "021"]
+    expect add_job(ann, "Flyers", none, [("SW1", 5), ("sw 1", 7)]) fails e
+      and e.message == "SW1 is already listed."
+  })
+}
+
+test "a job needs from 1 to 2,000 areas, and a mailing that exists" {
+  play(() => {
+    ann = joined("ann")
+    counts = List.filled_by(2_001, i => (AreaText("{i}"), Pieces(1_000_000)))
+    _ = add_job(ann, "Everywhere", none, counts[..2_000])
+    expect add_job(ann, "Too far", none, counts) fails e and e.message.contains("up to 2,000 areas")
+    expect add_job(ann, "Nowhere", none, []) fails e and e.message == "Add at least one area."
+    expect add_job(ann, "Lost", "gone", [("941", 1)]) fails e and e.message.contains("been deleted")
+  })
+}
+
+test "a customer can't open, edit or delete another's job" {
+  play(() => {
+    (ann, bo, march) = (joined("ann"), joined("bo"), open_mailing(signed_in("admin")))
+    id = add_job(ann, "Flyers", march, [("941", 120)])
+    details = ann.send(Server.jobs.one(id)).details
+    expect bo.send(Server.jobs.mine()).is_empty()
+    expect bo.send(Server.jobs.one(id)) fails e and e.kind is :not_found
+    expect bo.send(Server.jobs.update(id, Edit.of(details, details))) fails e
+      and e.kind is :not_found
+    expect bo.send(Server.jobs.delete(version_of(ann, id))) fails e and e.kind is :not_found
+    expect anonymous().send(Server.jobs.one(id)) fails e and e.kind is :signed_out
+  })
+}
+
+test "a planner can read a job in a mailing, but can't change it or see a draft" {
+  play(() => {
+    (ann, planner) = (joined("ann"), signed_in("admin"))
+    draft = add_job(ann, "Secret", none, [("941", 1)])
+    id = add_job(ann, "Flyers", open_mailing(planner), [("941", 120)])
+    expect planner.send(Server.jobs.one(draft)) fails e and e.kind is :not_found
+    expect not planner.send(Server.jobs.one(id)).may_change
+    expect change_job(planner, id, job => job.title = "Mine") fails e and e.kind is :forbidden
+    expect planner.send(Server.jobs.delete(version_of(planner, id))) fails e
+      and e.kind is :forbidden
+  })
+}
+
+test "a job isn't overwritten or deleted from a screen that's behind" {
+  play(() => {
+    ann = joined("ann")
+    id = add_job(ann, "Flyers", none, [("941", 120)])
+    (details, version) = (ann.send(Server.jobs.one(id)).details, version_of(ann, id))
+    change_job(ann, id, job => job.rows[0].pieces = 500)
+    expect ann.send(Server.jobs.update(id, Edit.of(details, details))) fails e
+      and e.code == "changed_elsewhere"
+    expect ann.send(Server.jobs.delete(version)) fails e and e.code == "changed_elsewhere"
+    ann.send(Server.jobs.delete(version_of(ann, id)))
+    expect ann.send(Server.jobs.mine()).is_empty()
+  })
+}
+
+test "a job is added once, even if it's sent again after the server is killed" {
+  play(() => {
+    ann = joined("ann")
+    same_call = ann.with_header("idempotency-key", "k1")
+    id = add_job(same_call, "Flyers", none, [("941", 120)])
+    kill()
+    start([])
+    expect add_job(same_call, "Flyers", none, [("941", 120)]) == id
+    expect ann.send(Server.jobs.mine()).size == 1
+  })
+}
