@@ -5,6 +5,9 @@ import site
 import ./layout { Layout }
 import ./account_screen
 import ./home_screen
+import ./job_form
+import ./job_screen
+import ./jobs_screen
 import ./mailing_form
 import ./people_screen
 import ./reset_screens

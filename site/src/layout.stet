@@ -1,5 +1,6 @@
 // What the screens share.
 import avatar { Avatar }
+import drafts
 import icons { Icon }
 import router
 import widgets/dialog
@@ -43,6 +44,10 @@ pub view Shell(children: view()) in Layout {
           <Icon name={icons.mailbox}/>
           "Mailings"
         </a>
+        <a href="/jobs" aria-current={if @section == "jobs" { "page" }}>
+          <Icon name={icons.package}/>
+          "My jobs"
+        </a>
         if @is_planner {
           <a href="/people" aria-current={if @section == "people" { "page" }}>
             <Icon name={icons.users}/>
@@ -65,7 +70,7 @@ pub view Shell(children: view()) in Layout {
         </button>
       </div>
     </header>
-    <main class="flow">children()</main>
+    <main class="flow">children() <drafts.UnsavedDrafts/></main>
   </div>
 }
 

@@ -1,0 +1,84 @@
+// One job, for its customer or a planner to read.
+import calls
+import fields
+import icons { Icon }
+import router
+import extra/data_table
+import widgets/dialog
+import widgets/toasts
+import ../../src/jobs { Job }
+import ./layout { Shell }
+import ./listing { Listing }
+
+view JobScreen(id: Text) at "/jobs/{id}" in Shell {
+  live job = await Server.jobs.one(id)
+  live summary = @job.summary
+
+  <title>{@summary.title}</title>
+  <header>
+    <hgroup>
+      <h1>{@summary.title}</h1>
+      <p>
+        "{@summary.customer} · "
+        if @job.details.mailing_id is some(mailing_id) {
+          "In "
+          <a href="/mailings/{mailing_id}">{@summary.mailing_title else ""}</a>
+        } else {
+          "A draft, which isn't in a mailing yet"
+        }
+      </p>
+    </hgroup>
+    <JobButtons job={@job}/>
+  </header>
+  <dl class="stats">
+    <div><dt>"Pieces"</dt><dd>{@summary.pieces.with_commas()}</dd></div>
+    <div><dt>"Areas"</dt><dd>{@summary.area_count.with_commas()}</dd></div>
+  </dl>
+  <CountTable job={@job}/>
+}
+
+view JobButtons(job: Job) {
+  live id = job.summary.version.id
+  live decision = calls.deciding_on(job.summary.version)
+
+  action delete() {
+    skip if running
+
+    question = "Delete {job.summary.title}?"
+    if await dialog.confirm(
+      question,
+      "This can't be undone.",
+      accept: "Delete job",
+      is_destructive: true,
+    ) {
+      await Server.jobs.delete(@decision.seen)
+      toasts.show("The job has been deleted.")
+      router.replace("/jobs")
+    }
+  }
+
+  <div class="row">
+    if job.may_change {
+      <button class="ghost" on.click={delete()}><Icon name={icons.trash_2}/>"Delete"</button>
+      <a class="button primary" href="/jobs/{@id}/edit"><Icon name={icons.pencil}/>"Edit"</a>
+    }
+  </div>
+}
+
+data CountRow { area: Text, pieces: Int }
+
+CountRow is fields.Fields
+
+view CountTable(job: Job) {
+  live rows = job.details.rows.map(row => CountRow { area: row.area, pieces: row.pieces })
+  live columns = [data_table.column("area", "Area"), data_table.column("pieces", "Pieces")]
+  live table = data_table.table(@rows, row => row.area, @columns)
+
+  <div class="short-form">
+    <Listing table={@table} label="Areas">
+      view cell(row, field) {
+        if field == "area" { "{row.area}" } else { "{row.pieces.with_commas()}" }
+      }
+    </Listing>
+  </div>
+}
