@@ -24,9 +24,10 @@ h1 { font-size: 2rem; overflow-wrap: anywhere }
 .fields { display: grid; gap: 1rem; grid-template-columns: repeat(auto-fit, minmax(11rem, 1fr)) }
 
 .job-form { display: grid; gap: 1.5rem; align-items: start; grid-template-columns: repeat(auto-fit, minmax(min(22rem, 100%), 1fr)) }
-.area-rows { display: grid; gap: .5rem; max-height: 55vh; overflow-y: auto; padding: 4px; margin: -4px }
-.area-row { display: grid; grid-template-columns: 1fr 1fr 2.5rem; gap: .5rem; align-items: start }
+.area-rows { max-height: 55vh; overflow-y: auto; padding: 4px; margin: -4px }
+.area-row { display: grid; grid-template-columns: 1fr 1fr 2.5rem; gap: .5rem; align-items: start; padding-block: .25rem }
 .area-row input { width: 100% }
+.count-list { min-height: 12rem; max-height: 40vh; font-family: ui-monospace, monospace }
 .note { white-space: pre-line; overflow-wrap: anywhere; padding-inline-start: .75rem; border-inline-start: 3px solid var(--airmail-red) }
 
 /* A mailing, drawn as an airmail envelope */

@@ -193,3 +193,40 @@ test "a link to someone else's job shows nothing of it" with test_tabs {
     expect not tab.received_text().contains("Flyers")
   })
 }
+
+test "a list can be typed with Enter alone, and the blank row that's left is ignored"
+    with test_tabs {
+  play(() => {
+    tab = joined("ann").open_tab("/jobs/new")
+    tab.type("Job name", "Flyers")
+    tab.type("Area 1", "941")
+    tab.press("enter")
+    expect tab.is_focused("Pieces 1")
+    tab.type("Pieces 1", "10")
+    tab.press("enter")
+    expect tab.is_focused("Area 2")
+    tab.click("Save job")
+    expect tab.texts(css("tbody tr")) == ["941 10"]
+  })
+}
+
+test "counts can be pasted, or dropped in as a file" with test_tabs {
+  play(() => {
+    tab = joined("ann").open_tab("/jobs/new")
+    tab.type("Job name", "Flyers")
+    tab.click("Paste or import")
+    tab.type("Areas and pieces", "941, 120\n100")
+    tab.click("Use these counts")
+    expect tab.has_text(css("[role=alert]"), "Line 2 should have an area")
+    tab.type("Areas and pieces", "941, 120\n100, 5")
+    tab.click("Use these counts")
+    expect tab.is_visible("125 pieces in 2 areas")
+
+    tab.click("Paste or import")
+    tab.add_file("counts.csv", "text/csv", "ZIP,Count\n021,7\n606,9\n021,1\n")
+    tab.drop_files(css(".drop-zone"), ["counts.csv"])
+    tab.click("Use these counts")
+    tab.click("Save job")
+    expect tab.texts(css("tbody tr")) == ["021 8", "606 9"]
+  })
+}

@@ -1,11 +1,11 @@
 // Where a customer enters how many pieces they have for each area.
 import drafts
 import editing { Draft }
-import icons { Icon }
 import locale
 import router
-import ../../src/jobs { Details, Row }
+import ../../src/jobs { Details }
 import ../../src/mailings { Mailing }
+import ./area_rows { AreaRows, drop_blank_rows }
 import ./layout { Field, Shell }
 import ./mailing_parts { TermsList }
 
@@ -23,6 +23,7 @@ view NewJob(mailing: Text? = none) at "/jobs/new" in Shell {
     edits={edit @draft}
     key={1}
     on.submit={
+      drop_blank_rows(edit @draft.rows)
       id = await Server.jobs.add(form)
       router.push("/jobs/{id}")
     }
@@ -55,6 +56,7 @@ view EditJob(id: Text) at "/jobs/{id}/edit" in Shell {
     edits={edit @draft}
     key={id}
     on.submit={
+      drop_blank_rows(edit @draft.rows)
       await Server.jobs.update(id, form)
       router.push("/jobs/{id}")
     }
@@ -99,57 +101,5 @@ view JobFields(edit job: Draft<Details>, open: List<Mailing>) {
       }
     </div>
     <AreaRows rows={edit @job.rows}/>
-  </div>
-}
-
-view AreaRows(edit rows: Draft<List<Row>>) {
-  live pieces = @rows.sum(row => row.pieces.value() else 0)
-
-  fn add_row() {
-    @rows.add().id.set(Random.below(1 << 50))
-    Window.focus("area-{@rows.size}")
-  }
-
-  <div class="card stack">
-    <h2>"Pieces for each area"</h2>
-    <div class="area-rows">
-      <div class="area-row muted" aria-hidden="true">
-        <span>"Postal area"</span><span>"Pieces"</span>
-      </div>
-      for i, row in @rows {
-        <div class="area-row">
-          <div>
-            <input
-              id="area-{i + 1}"
-              aria-label="Area {i + 1}"
-              autocomplete="off"
-              value={edit @rows[i].area}
-            />
-          </div>
-          <div>
-            <input
-              aria-label="Pieces {i + 1}"
-              inputmode="numeric"
-              autocomplete="off"
-              value={edit @rows[i].pieces}
-            />
-          </div>
-          <button
-            type="button"
-            class="ghost icon"
-            aria-label="Remove row {i + 1}"
-            on.click={_ = @rows.remove(i)}
-          >
-            <Icon name={icons.x}/>
-          </button>
-        </div>
-      }
-    </div>
-    <div class="row">
-      <button type="button" on.click={add_row()}><Icon name={icons.plus}/>"Add an area"</button>
-      <output class="end">
-        "{@pieces.with_noun("piece", "pieces")} in {@rows.size.with_noun("area", "areas")}"
-      </output>
-    </div>
   </div>
 }

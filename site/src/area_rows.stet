@@ -1,0 +1,95 @@
+// The part of a job's form that has a row for each area.
+import editing { Draft }
+import icons { Icon }
+import ../../share/areas { AreaText, Pieces }
+import ../../src/jobs { Row }
+import ./import_dialog { ImportDialog }
+
+pub view AreaRows(edit rows: Draft<List<Row>>) {
+  var is_importing = false
+  live pieces = @rows.sum(row => row.pieces.value() else 0)
+
+  fn add_row() {
+    @rows.add().id.set(new_row_id())
+    Window.focus("area-{@rows.size}")
+  }
+
+  // Enter moves on to the next field, since someone typing a long list doesn't mean to save yet.
+  fn move_past_row(index: Int) {
+    if index + 1 < @rows.size { Window.focus("area-{index + 2}") } else { add_row() }
+  }
+
+  fn replace_rows(counts: Map<Text, Pieces>) {
+    @rows.set(counts.map((area, count) => Row {
+      id: new_row_id(),
+      area: AreaText(area),
+      pieces: count,
+    }))
+
+    @is_importing = false
+  }
+
+  <div class="card stack">
+    <div class="row">
+      <h2>"Pieces for each area"</h2>
+      <button type="button" class="ghost end" on.click={@is_importing = true}>
+        <Icon name={icons.clipboard_paste}/>
+        "Paste or import"
+      </button>
+    </div>
+    if @is_importing {
+      <ImportDialog on.read={replace_rows(value)} on.close={@is_importing = false}/>
+    }
+    <div class="area-rows">
+      <div class="area-row muted" aria-hidden="true">
+        <span>"Postal area"</span><span>"Pieces"</span>
+      </div>
+      for i, row in @rows {
+        <div class="area-row">
+          <div>
+            <input
+              id="area-{i + 1}"
+              aria-label="Area {i + 1}"
+              autocomplete="off"
+              value={edit @rows[i].area}
+              on.keydown.enter.prevent={Window.focus("pieces-{i + 1}")}
+            />
+          </div>
+          <div>
+            <input
+              id="pieces-{i + 1}"
+              aria-label="Pieces {i + 1}"
+              inputmode="numeric"
+              autocomplete="off"
+              value={edit @rows[i].pieces}
+              on.keydown.enter.prevent={move_past_row(i)}
+            />
+          </div>
+          <button
+            type="button"
+            class="ghost icon"
+            aria-label="Remove row {i + 1}"
+            on.click={_ = @rows.remove(i)}
+          >
+            <Icon name={icons.x}/>
+          </button>
+        </div>
+      }
+    </div>
+    <div class="row">
+      <button type="button" on.click={add_row()}><Icon name={icons.plus}/>"Add an area"</button>
+      <output class="end">
+        "{@pieces.with_noun("piece", "pieces")} in {@rows.size.with_noun("area", "areas")}"
+      </output>
+    </div>
+  </div>
+}
+
+// Enter leaves an empty row at the end, which shouldn't stop the form from being saved.
+pub fn drop_blank_rows(edit rows: Draft<List<Row>>) {
+  if rows.size > 1 {
+    rows.retain(row => not (row.area.text().is_blank() and row.pieces.text().is_blank()))
+  }
+}
+
+fn new_row_id() -> Int { Random.below(1 << 50) }

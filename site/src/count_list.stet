@@ -1,0 +1,61 @@
+// Reads areas and their counts, as they're pasted from a spreadsheet or saved in a CSV file.
+import ../../share/areas { Pieces, area_code, is_area, max_areas }
+
+pub data Problem { message: Text }
+
+// Each line has an area and then a count. Lines for the same area are added up, and a first line
+// with no digits in it is taken for headings.
+pub fn read(text: Str) -> Map<Text, Pieces> {
+  var counts = Map<Text, Pieces>(), is_first = true
+  for index, line in (text.strip_prefix("\u{feff}") else text).lines() {
+    if line.bytes.all(c => c.is_space() or c is ',' | ';') { continue }
+    is_heading = is_first and not line.bytes.any(c => c.is_digit())
+    is_first = false
+    if is_heading { continue }
+
+    (area, pieces) = read_line(line) else fail Problem {
+      message: "Line {index + 1} should have an area and then from 1 to 1,000,000 pieces, as in “941, 120”.",
+    }
+
+    counts[area] = Pieces.of((counts.get(area) else 0) + pieces)
+      else fail Problem { message: "{area} has over 1,000,000 pieces." }
+  }
+
+  if counts.is_empty() { fail Problem { message: "There are no areas in that." } }
+  if counts.size > max_areas {
+    fail Problem {
+      message: "That has over {max_areas.with_commas()} areas, so split it into two jobs.",
+    }
+  }
+
+  counts
+}
+
+fn read_line(line: Str) -> (Text, Pieces)? {
+  unquoted = line.replace("\"", "")
+  (area, count) = try columns(unquoted.trim())
+  if not is_area(area) { return none }
+  (area_code(area), try read_count(count.trim()))
+}
+
+// A count may have a comma in it and an area a space, so those only divide a line that has nothing
+// plainer.
+fn columns(line: Str) -> (Str, Str)? {
+  if line.cut('\t') is (area, some(count)) { return (area, count) }
+  if line.cut(';') is (area, some(count)) { return (area, count) }
+  if line.cut(',') is (area, some(count)) {
+    // "941 1,200" could be two things, and a guess would change someone's bill.
+    is_unclear =
+      area.trim().has(' ') and count.size == 3 and area.cut_last(' ').1?.to_int() is not none
+    return if is_unclear { none } else { (area, count) }
+  }
+
+  (area, count) = line.cut_last(' ')
+  (area, try count)
+}
+
+// Commas are only taken between thousands, so that a third column isn't read as more digits.
+fn read_count(text: Str) -> Pieces? {
+  pieces = try Pieces.of(try text.replace(",", "").to_int())
+  if text == "{pieces}" or text == pieces.with_commas() { pieces } else { none }
+}
