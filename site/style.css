@@ -43,6 +43,31 @@ h1 { font-size: 2rem; overflow-wrap: anywhere }
 .terms dt { color: var(--muted-foreground); font-size: .85em }
 .terms dd { margin: 0; font-weight: 600; font-variant-numeric: tabular-nums }
 
+/* Postage, alone and together */
+.headline { display: flex; flex-wrap: wrap; align-items: center; gap: 1.5rem 3rem }
+.comparison { flex: 1 1 16rem; display: grid; grid-template-columns: auto 1fr auto; align-items: center; gap: .6rem 1rem }
+.comparison > span { color: var(--muted-foreground) }
+.comparison b { text-align: end; font-variant-numeric: tabular-nums }
+.headline .comparison b { font-size: 1.35rem }
+.bar { height: .9rem; border-radius: 3px; overflow: hidden; background: repeating-linear-gradient(-45deg, var(--success-mark) 0 2px, var(--success-soft) 2px 6px) }
+.headline .bar { height: 1.6rem }
+.bar > div { height: 100% }
+.bar .alone { background: light-dark(#c9c4bb, #5b5852) }
+.bar .together { background: var(--airmail-blue) }
+.saving { display: grid; justify-items: center; padding: .9rem 1.5rem; color: var(--success); background: var(--success-soft); border: 2px dashed var(--success-mark); border-radius: 4px }
+.saving strong { font: 700 2rem/1.15 var(--font-heading) }
+.saving.nothing { color: var(--muted-foreground); background: var(--muted); border-color: var(--border) }
+.fine-amount sup { font-size: .7em; opacity: .8; margin-inline-start: 1px }
+.footnote { color: var(--muted-foreground); font-size: .85em }
+
+/* How an area came out */
+.outcome-pooled { color: var(--success); background: var(--success-soft); --mark: var(--success-mark) }
+.outcome-shared { color: var(--primary-text); background: var(--selected); --mark: var(--airmail-blue) }
+.outcome-bulk { color: var(--foreground); background: var(--accent); --mark: var(--input) }
+.outcome-standard { color: var(--warning); background: var(--warning-soft); --mark: var(--warning-mark) }
+.outcome-key { display: grid; grid-template-columns: auto 1fr; align-items: baseline; gap: .35rem .75rem; margin: 0; font-size: .9em }
+.outcome-key dd { margin: 0; color: var(--muted-foreground) }
+
 /* Signing in */
 .sign-in { width: 100%; max-width: 24rem; margin-inline: auto }
 .signed-out { visibility: hidden }

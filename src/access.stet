@@ -3,10 +3,20 @@
 import calls
 import server/backend { User }
 import server/private_rows
+import ../share/outcome { Outcome }
+import ./billing { Bill, Settlement }
+import ./pooling { Entry }
+import ./pricing { PricedLot }
 import ./roles { Role }
-import ./state { Contents, Job, State }
+import ./state { Contents, Job, Mailing, State }
 
 pub fn is_planner(user: User) -> Bool { user.role >= Role.planner.rank() }
+
+// Every user may see a mailing's date and terms.
+pub fn mailing(db: State, id: Str) -> Mailing {
+  db.mailings.get(id)
+    else fail calls.not_found("We can't find that mailing. It may have been deleted.")
+}
 
 // ## Jobs
 
@@ -35,6 +45,12 @@ pub fn own_jobs(db: State, user: User) -> List<SeenJob> {
   ids.map(id => job(db, user, id))
 }
 
+// The jobs in a mailing that the user may see, oldest first.
+pub fn jobs_in(db: State, user: User, mailing_id: Str) -> List<SeenJob> {
+  rows = db.jobs.all_with_key(it => it.mailing, mailing_id).to_list()
+  rows.filter_map(((id, saved)) => read_job(user, id, saved))
+}
+
 // Returns why the user may not edit or delete this job, or none if they may. The page is told this
 // too, so it offers only what the server would allow.
 pub fn refusal_to_change(user: User, saved: Job) -> Str? {
@@ -46,4 +62,45 @@ pub fn job_to_change(db: State, user: User, id: Str) -> SeenJob {
   found = job(db, user, id)
   if refusal_to_change(user, found.saved) is some(reason) { fail calls.forbidden(reason) }
   found
+}
+
+// ## Postage
+
+pub data LotInArea { area: Text, outcome: Outcome, lot: PricedLot }
+
+// What one customer may know of a mailing's postage.
+pub data CustomerPart { bill: Bill?, lots: List<LotInArea> }
+
+pub fn customer_part(db: State, user: User, mailing_id: Str, customer: Str) -> CustomerPart {
+  claim if succeeds { customer == user.id or user.role >= 1 }
+  claim if succeeds and result.bill is some(bill) { bill.customer == customer }
+  claim if succeeds {
+    every it in result.lots { it.lot.customer == customer }
+  }
+
+  if customer != user.id and not is_planner(user) { fail calls.not_found() }
+  terms = mailing(db, mailing_id).terms
+  settlement = settle(db, mailing_id)
+  var lots = List<LotInArea>()
+  for area in settlement.areas {
+    lot = area.lots.first_where(it => it.customer == customer) else continue
+    lots.push(LotInArea { area: area.code, outcome: area.outcome(terms), lot })
+  }
+
+  CustomerPart { bill: settlement.bills.first_where(bill => bill.customer == customer), lots }
+}
+
+// Anyone's postage depends on everyone's jobs, so this reads them all. It's private, and each
+// function that calls it gives out only what the user may see.
+fn settle(db: State, mailing_id: Str) -> Settlement {
+  var entries = List<Entry>()
+  for job in db.jobs.all_with_key(it => it.mailing, mailing_id).values() {
+    customer = job.customer()
+    contents = job.contents.read(private_rows.read_as(customer)) else panic("that's its owner")
+    for count in contents.counts {
+      entries.push(Entry { customer, area: count.area, pieces: count.pieces })
+    }
+  }
+
+  billing.settle(mailing(db, mailing_id).terms, entries)
 }

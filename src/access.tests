@@ -15,6 +15,8 @@ test "each route keeps users apart" with scenarios {
     :shared("/_calls/account/join"),
     :shared("/_calls/reset/*"),
     :shared("/_calls/mailings/list"),
+    :shared("/_calls/mailings/one"),
+    :shared_input("/_calls/statements/mine", "mailing_id"),
     :shared_input("/_calls/jobs/*", "mailing_id"),
   ])
 }

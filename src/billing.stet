@@ -1,4 +1,5 @@
 // Adding up each customer's areas, and rounding the totals to whole cents.
+import ../share/figures { Figures }
 import ../share/postage { Dollars, Postage, Terms, tariff }
 import ./pooling { Area, Entry, alone_for, has_each_area_once, paid_for, pieces_from, pieces_to }
 import ./pricing { PricedLot }
@@ -11,6 +12,10 @@ pub type Bill {
 }
   // Nobody pays more than they would alone, and nobody is paid to mail.
   claim 0 <= @charge <= @alone
+
+pub fn Bill.figures(self) -> Figures {
+  Figures { pieces: @pieces, alone: @alone, together: @charge }
+}
 
 pub type Settlement {
   pub readonly areas: List<Area>,

@@ -3,6 +3,7 @@ import calls
 import time
 import server/backend { Now, Staff, Tx, User }
 import ../share/postage { Terms }
+import ./access
 import ./state { Note, State, Title }
 
 // What a planner enters.
@@ -22,6 +23,10 @@ pub fn Details.to_row(self) -> state.Mailing {
 export query list(_: User, db: State) -> List<Mailing> {
   mailings = db.mailings.all().map(row => Mailing { id: row.key(), details: Details(row.value()) })
   mailings.sorted_by(mailing => mailing.details.mails_on)
+}
+
+export query one(_: User, db: State, id: Text) -> Mailing {
+  Mailing { id, details: Details(access.mailing(db, id)) }
 }
 
 // Returns the new mailing's id.

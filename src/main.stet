@@ -17,8 +17,8 @@ import ./people
 import ./routes
 import ./state { database }
 
-// Only access.read_job can look inside a saved job. This doesn't cover a copy of what's in one.
-claim never uses private_rows.read_as except [access.read_job]
+// Only these can look inside a saved job. This doesn't cover a copy of what's in one.
+claim never uses private_rows.read_as except [access.read_job, access.settle]
 
 fn main() {
   system.private_file_modes()  // so that this machine's other users can't read what it saves

@@ -1,4 +1,5 @@
 // Combining everyone's mail, area by area.
+import ../share/outcome { Outcome }
 import ../share/postage { Terms, tariff }
 import ./pricing { Lot, PricedLot }
 
@@ -8,6 +9,18 @@ pub type Count = Int where it >= 1
 pub data Entry { customer: Text, area: Text, pieces: Count }
 
 pub data Area { code: Text, lots: List<PricedLot> }
+
+pub fn Area.pieces(self) -> Int { @lots.sum(lot => lot.pieces) }
+
+pub fn Area.outcome(self, terms: Terms) -> Outcome {
+  spec is_enough = @lots.sum(lot => lot.pieces) >= terms.threshold
+  claim (result is :standard) == not is_enough
+  claim (result is :pooled) == (is_enough and every lot in @lots { lot.pieces < terms.threshold })
+
+  if not terms.qualifies(@pieces()) { return :standard }
+  if not @lots.any(lot => terms.qualifies(lot.pieces)) { return :pooled }
+  if @lots.all(lot => terms.qualifies(lot.pieces)) { :bulk } else { :shared }
+}
 
 pub fn pool(terms: Terms, entries: [Entry]) -> List<Area> {
   claim has_each_area_once(result, entries)

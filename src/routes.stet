@@ -7,6 +7,7 @@ import ./jobs
 import ./mailings
 import ./people
 import ./reset
+import ./statements
 import ./state { database }
 
 // To keep one user from filling the server, add `calls_per_tenant` (`stet doc OVERLOAD`).
@@ -23,6 +24,7 @@ pub fn add(edit router: backend.Router) {
   mailings.add_routes(edit router)
   people.add_routes(edit router)
   reset.add_routes(edit router)
+  statements.add_routes(edit router)
   backend.add_sign_out(edit router, database)
   router.background(() => account_mail.send_codes(database))
   router.background(() => account_mail.send_links(database))

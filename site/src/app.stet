@@ -9,6 +9,7 @@ import ./job_form
 import ./job_screen
 import ./jobs_screen
 import ./mailing_form
+import ./mailing_screen
 import ./people_screen
 import ./reset_screens
 import ./sign_in { SignInForm }

@@ -28,7 +28,7 @@ view Home() at "/" in Shell {
 view Envelope(mailing: Mailing) {
   <article class="envelope">
     <hgroup>
-      <h2>{mailing.details.title}</h2>
+      <h2><a href="/mailings/{mailing.id}">{mailing.details.title}</a></h2>
       <p>"Mails {locale.date(mailing.details.mails_on)}"</p>
     </hgroup>
     <TermsList terms={mailing.details.terms}/>

@@ -25,7 +25,7 @@ view NewJob(mailing: Text? = none) at "/jobs/new" in Shell {
     on.submit={
       drop_blank_rows(edit @draft.rows)
       id = await Server.jobs.add(form)
-      router.push("/jobs/{id}")
+      show_saved(id, @draft.mailing_id.text())
     }
   >
     <JobFields job={edit @draft} open={@open}/>
@@ -58,7 +58,7 @@ view EditJob(id: Text) at "/jobs/{id}/edit" in Shell {
     on.submit={
       drop_blank_rows(edit @draft.rows)
       await Server.jobs.update(id, form)
-      router.push("/jobs/{id}")
+      show_saved(id, @draft.mailing_id.text())
     }
   >
     <JobFields job={edit @draft} open={@open}/>
@@ -76,6 +76,15 @@ view EditJob(id: Text) at "/jobs/{id}/edit" in Shell {
       </button>
     </footer>
   </form>
+}
+
+// What a customer wants to know next is what the job costs, and a mailing's screen has that.
+fn show_saved(job_id: Str, mailing_id: Str) {
+  if mailing_id.is_empty() {
+    router.push("/jobs/{job_id}")
+  } else {
+    router.push("/mailings/{mailing_id}")
+  }
 }
 
 view JobFields(edit job: Draft<Details>, open: List<Mailing>) {

@@ -41,14 +41,14 @@ view MyJobs() at "/jobs" in Shell {
   }
 }
 
-// `detail` is the column that follows each job's name.
-pub view JobTable(jobs: List<Summary>, detail: data_table.Column) {
+// `detail` is a column that follows each job's name.
+pub view JobTable(jobs: List<Summary>, detail: data_table.Column? = none) {
   live columns = [
-    data_table.column("title", "Job", cell_class: "wrap"),
+    some(data_table.column("title", "Job", cell_class: "wrap")),
     detail,
-    data_table.column("area_count", "Areas"),
-    data_table.column("pieces", "Pieces"),
-  ]
+    some(data_table.column("area_count", "Areas")),
+    some(data_table.column("pieces", "Pieces")),
+  ].filter_map(column => column)
   live table = data_table.table(jobs.map(job => JobRow(job)), job => job.id, @columns)
 
   <Listing table={@table} label="Jobs">

@@ -14,8 +14,8 @@ view NewMailing() at "/mailings/new" in Shell {
     edits={edit @draft}
     key={1}
     on.submit={
-      _ = await Server.mailings.add(form)
-      router.push("/")
+      id = await Server.mailings.add(form)
+      router.push("/mailings/{id}")
     }
   >
     <MailingFields mailing={edit @draft}/>

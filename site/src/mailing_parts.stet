@@ -1,13 +1,51 @@
 // The ways that a mailing is shown on several screens.
 import locale
-import ../../share/postage { Postage, Terms }
+import extra/data_table
+import ../../share/outcome { Outcome }
+import ../../share/postage { Terms }
+import ../../src/mailings { Mailing }
+import ./money { to_a_tenth }
+
+// `children` are the screen's buttons.
+pub view MailingHeader(mailing: Mailing, children: view()) {
+  <header>
+    <hgroup>
+      <h1>{mailing.details.title}</h1>
+      <p>"Mails {locale.date(mailing.details.mails_on)}"</p>
+    </hgroup>
+    <div class="row buttons">children()</div>
+  </header>
+  <TermsList terms={mailing.details.terms}/>
+  if not mailing.details.note.is_blank() { <p class="note">{mailing.details.note}</p> }
+}
 
 pub view TermsList(terms: Terms) {
   <dl class="terms">
     <div><dt>"Bulk from"</dt><dd>{terms.threshold.with_noun("piece", "pieces")}</dd></div>
-    <div><dt>"Standard rate"</dt><dd>{rate(terms.standard_rate)}</dd></div>
-    <div><dt>"Bulk rate"</dt><dd>{rate(terms.bulk_rate)}</dd></div>
+    <div><dt>"Standard rate"</dt><dd>{to_a_tenth(terms.standard_rate)}</dd></div>
+    <div><dt>"Bulk rate"</dt><dd>{to_a_tenth(terms.bulk_rate)}</dd></div>
   </dl>
 }
 
-fn rate(amount: Postage) -> Text { locale.money(amount, "USD", decimals: 3) }
+pub view OutcomeBadge(outcome: Outcome) {
+  <span class="badge outcome-{outcome.name}">{outcome.label}</span>
+}
+
+// Explains the badges that a table of areas has.
+pub view OutcomeKey(outcomes: List<Outcome>) {
+  <dl class="outcome-key">
+    for outcome in Outcome.all key outcome {
+      if not outcomes.has(outcome) { continue }
+      <dt><OutcomeBadge outcome={outcome}/></dt>
+      <dd>{outcome.meaning}</dd>
+    }
+  </dl>
+  <p class="footnote">
+    "The raised digits are tenths of a cent. Totals are rounded to whole cents."
+  </p>
+}
+
+pub fn outcome_column() -> data_table.Column {
+  options = Outcome.all.map(it => data_table.FilterOption { value: it.name, label: it.label })
+  data_table.column("outcome", "Rate", options: options, cell_class: "card-top")
+}

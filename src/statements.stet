@@ -1,0 +1,41 @@
+// One customer's postage in one mailing, alone and together.
+import server/backend { User }
+import ../share/figures { Figures }
+import ../share/outcome { Outcome }
+import ../share/postage { Postage }
+import ./access
+import ./account
+import ./jobs
+import ./state { State }
+
+// `share` is the customer's part of what pooling saves in the area.
+pub data Line { area: Text, outcome: Outcome, pieces: Int, alone: Postage, share: Postage }
+
+// `figures` is none if the customer has no jobs in the mailing.
+pub data Statement {
+  customer: Text,
+  figures: Figures?,
+  lines: List<Line>,
+  jobs: List<jobs.Summary>,
+}
+
+export query mine(user: User, db: State, mailing_id: Text) -> Statement {
+  statement(db, user, mailing_id, user.id)
+}
+
+fn statement(db: State, user: User, mailing_id: Str, customer: Str) -> Statement {
+  part = access.customer_part(db, user, mailing_id, customer)
+  their_jobs = access.jobs_in(db, user, mailing_id).filter(job => job.saved.customer() == customer)
+  Statement {
+    customer: account.name_of(db, customer),
+    figures: part.bill.map(bill => bill.figures()),
+    lines: part.lots.map(it => Line {
+      area: it.area,
+      outcome: it.outcome,
+      pieces: it.lot.pieces,
+      alone: it.lot.alone,
+      share: it.lot.share,
+    }),
+    jobs: their_jobs.map(job => jobs.Summary(db, job)),
+  }
+}

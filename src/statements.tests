@@ -1,0 +1,110 @@
+import test_tabs { becomes_true, css }
+import server/scenarios { TestClient }
+import server/two_worlds
+import ./account { joined, signed_in }
+import ./jobs { add_job, change_job }
+import ./mailings { open_mailing }
+import ./main { play }
+
+with scenarios
+
+pub type Sample {
+  pub planner: TestClient,
+  pub ann: TestClient,
+  pub bo: TestClient,
+  pub mailing: Text,
+  pub bos_job: Text,
+}
+
+// The bulk rate starts at 200 pieces, and is $0.50 in place of $0.70. Each area comes out
+// differently:
+//
+//     area   Ann        Bo
+//     100    300        100   shared: Bo's pieces save $20, of which Ann gets $15 and Bo $5
+//     303    250              bulk alone
+//     606    50         149   standard, by one piece
+//     941    70 + 50    80    pooled: Ann saves $24 and Bo $16
+//
+// So Ann pays $355 in place of $394, and Bo $209.30 in place of $230.30.
+pub fn sample() -> Sample {
+  (planner, ann, bo) = (signed_in("admin"), joined("ann"), joined("bo"))
+  mailing = open_mailing(planner)
+  _ = add_job(ann, "Flyers", mailing, [("941", 70), ("100", 300), ("606", 50)])
+  _ = add_job(ann, "Invoices", mailing, [("941", 50), ("303", 250)])
+  bos_job = add_job(bo, "Catalogs", mailing, [("941", 80), ("100", 100), ("606", 149)])
+
+  // Neither of these may count, though either would tip 606 over the threshold.
+  _ = add_job(ann, "Draft", none, [("606", 10)])
+  _ = add_job(bo, "Reminders", open_mailing(planner, "Overflow"), [("606", 10)])
+  Sample { planner, ann, bo, mailing, bos_job }
+}
+
+test "each customer sees their own postage, alone and together" with test_tabs {
+  play(() => {
+    Sample { ann, bo, mailing, .. } = sample()
+    tab = ann.open_tab("/mailings/{mailing}")
+    expect tab.texts(css(".comparison b")) == ["$394.00", "$355.00"]
+    expect tab.texts(css(".saving > *")) == ["You save", "$39.00", "9.9% less"]
+    expect tab.attribute(css(".bar .together"), "style")?.contains("width: 90.1") == true
+    expect tab.texts(css("tbody tr")) == [
+      "100 Shared 300 $150.000 $15.000 $135.000",
+      "303 Bulk alone 250 $125.000 $0.000 $125.000",
+      "606 Standard 50 $35.000 $0.000 $35.000",
+      "941 Pooled 120 $84.000 $24.000 $60.000",
+      "Flyers 3 420",
+      "Invoices 2 300",
+    ]
+    expect not tab.received_text().contains("Catalogs")
+
+    bos_tab = bo.open_tab("/mailings/{mailing}")
+    expect bos_tab.texts(css(".comparison b")) == ["$230.30", "$209.30"]
+    expect bos_tab.texts(css("tbody tr")) == [
+      "100 Shared 100 $70.000 $5.000 $65.000",
+      "606 Standard 149 $104.300 $0.000 $104.300",
+      "941 Pooled 80 $56.000 $16.000 $40.000",
+      "Catalogs 3 329",
+    ]
+  })
+}
+
+test "an estimate follows the other customers' jobs as they change and leave" with test_tabs {
+  play(() => {
+    Sample { ann, bo, mailing, bos_job, .. } = sample()
+    tab = ann.open_tab("/mailings/{mailing}")
+    change_job(bo, bos_job, job => job.rows[2].pieces = 150)
+    expect becomes_true(15s, () => tab.texts(css(".comparison b")) == ["$394.00", "$345.00"])
+    change_job(bo, bos_job, job => job.mailing_id = none)
+    expect becomes_true(15s, () => tab.texts(css(".comparison b")) == ["$394.00", "$394.00"])
+  })
+}
+
+test "a newcomer sees none of the others' mail, and adds a job from the mailing" with test_tabs {
+  play(() => {
+    mailing = sample().mailing
+    tab = joined("cy").open_tab("/mailings/{mailing}")
+    expect tab.is_visible("You have no mail in this mailing") and tab.count(css("tr")) == 0
+    tab.click("Add a job")
+    tab.type("Job name", "Postcard")
+    tab.type("Area 1", "606")
+    tab.type("Pieces 1", "1")
+    tab.click("Save job")
+    expect tab.texts(css(".comparison b")) == ["$0.70", "$0.50"]
+  })
+}
+
+// Bo's share depends on the pool, so both jobs leave his area at the standard rate.
+test "a customer can't tell what another's job is called, or what's in it" {
+  set_time_limit(5m)
+  two_worlds.run(play, worlds => {
+    (ann, bo, mailing) = (joined("ann"), joined("bo"), open_mailing(signed_in("admin")))
+    _ = add_job(bo, "Catalogs", mailing, [("941", 80)])
+    _ = worlds.secretly_either(
+      owner: ann,
+      outsiders: [bo, joined("cy")],
+      () => ann.post_call(Server.jobs.add(jobs.job_details("Flyers", mailing, [("941", 7)]))),
+      () => ann.post_call(Server.jobs.add(jobs.job_details("Notices", mailing, [
+        ("941", 9), ("100", 900),
+      ]))),
+    )
+  })
+}
