@@ -45,6 +45,8 @@ h1 { font-size: 2rem; overflow-wrap: anywhere }
 
 /* Postage, alone and together */
 .headline { display: flex; flex-wrap: wrap; align-items: center; gap: 1.5rem 3rem }
+.headline h2 { flex: 100%; display: flex; justify-content: space-between; align-items: baseline; gap: 1rem; overflow-wrap: anywhere }
+.headline h2 small { font: 1rem var(--font-sans); color: var(--muted-foreground); white-space: nowrap }
 .comparison { flex: 1 1 16rem; display: grid; grid-template-columns: auto 1fr auto; align-items: center; gap: .6rem 1rem }
 .comparison > span { color: var(--muted-foreground) }
 .comparison b { text-align: end; font-variant-numeric: tabular-nums }
@@ -58,6 +60,7 @@ h1 { font-size: 2rem; overflow-wrap: anywhere }
 .saving strong { font: 700 2rem/1.15 var(--font-heading) }
 .saving.nothing { color: var(--muted-foreground); background: var(--muted); border-color: var(--border) }
 .fine-amount sup { font-size: .7em; opacity: .8; margin-inline-start: 1px }
+.total { text-align: end; padding-inline: .75rem }
 .footnote { color: var(--muted-foreground); font-size: .85em }
 
 /* How an area came out */
@@ -67,6 +70,14 @@ h1 { font-size: 2rem; overflow-wrap: anywhere }
 .outcome-standard { color: var(--warning); background: var(--warning-soft); --mark: var(--warning-mark) }
 .outcome-key { display: grid; grid-template-columns: auto 1fr; align-items: baseline; gap: .35rem .75rem; margin: 0; font-size: .9em }
 .outcome-key dd { margin: 0; color: var(--muted-foreground) }
+.gauge { display: block; width: 12.5rem; background: none }
+.gauge .track { fill: var(--muted) }
+.gauge .everyone { fill: var(--mark); opacity: .4 }
+.gauge .largest { fill: var(--mark) }
+.gauge line { stroke: var(--foreground); stroke-width: 1.5 }
+.near-misses { padding: 1rem 1.25rem; border-radius: var(--radius); background: var(--warning-soft) }
+.near-misses h2 { display: flex; align-items: center; gap: .5rem; font-size: 1.1rem; color: var(--warning) }
+.near-misses ul { display: grid; grid-template-columns: repeat(auto-fill, minmax(min(22rem, 100%), 1fr)); gap: .25rem 2rem; margin: .5rem 0 0; padding: 0; list-style: none }
 
 /* Signing in */
 .sign-in { width: 100%; max-width: 24rem; margin-inline: auto }

@@ -66,6 +66,12 @@ pub fn job_to_change(db: State, user: User, id: Str) -> SeenJob {
 
 // ## Postage
 
+pub fn whole_settlement(db: State, user: User, mailing_id: Str) -> Settlement? {
+  claim if succeeds { (result is not none) == (user.role >= 1) }
+
+  if is_planner(user) { settle(db, mailing_id) } else { none }
+}
+
 pub data LotInArea { area: Text, outcome: Outcome, lot: PricedLot }
 
 // What one customer may know of a mailing's postage.

@@ -16,6 +16,7 @@ test "each route keeps users apart" with scenarios {
     :shared("/_calls/reset/*"),
     :shared("/_calls/mailings/list"),
     :shared("/_calls/mailings/one"),
+    :shared_input("/_calls/planning/plan", "mailing_id"),
     :shared_input("/_calls/statements/mine", "mailing_id"),
     :shared_input("/_calls/jobs/*", "mailing_id"),
   ])
@@ -55,7 +56,7 @@ fn set_up_users(name: Str) -> Customer {
   Customer {
     people: [user],
     staff: [copy admin, copy clerk],  // They may see every user's data.
-    staff_only: ["/_calls/people/*", "/_calls/mailings/add"],
+    staff_only: ["/_calls/people/*", "/_calls/mailings/add", "/_calls/statements/of_customer"],
     refused: [(signed_out, "/_calls/account/my_name"), (clerk, only_for_admins)],
     leavers: [(leaver, admin.new_call(Server.people.set_disabled(leaver_id, true)))],
   }

@@ -25,6 +25,14 @@ pub type Settlement {
   // The charges add up to the combined postage.
   claim @bills.sum(bill => bill.charge.units) == @postage.units
 
+pub fn Settlement.figures(self) -> Figures {
+  Figures {
+    pieces: @bills.sum(bill => bill.pieces),
+    alone: @bills.sum(bill => bill.alone),
+    together: @postage,
+  }
+}
+
 pub fn settle(terms: Terms, entries: [Entry]) -> Settlement {
   claim has_each_area_once(result.areas, entries)
 

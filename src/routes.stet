@@ -6,6 +6,7 @@ import ./account_mail
 import ./jobs
 import ./mailings
 import ./people
+import ./planning
 import ./reset
 import ./statements
 import ./state { database }
@@ -23,6 +24,7 @@ pub fn add(edit router: backend.Router) {
   jobs.add_routes(edit router)
   mailings.add_routes(edit router)
   people.add_routes(edit router)
+  planning.add_routes(edit router)
   reset.add_routes(edit router)
   statements.add_routes(edit router)
   backend.add_sign_out(edit router, database)

@@ -1,5 +1,5 @@
 // One customer's postage in one mailing, alone and together.
-import server/backend { User }
+import server/backend { Staff, User }
 import ../share/figures { Figures }
 import ../share/outcome { Outcome }
 import ../share/postage { Postage }
@@ -21,6 +21,15 @@ pub data Statement {
 
 export query mine(user: User, db: State, mailing_id: Text) -> Statement {
   statement(db, user, mailing_id, user.id)
+}
+
+export query of_customer(
+  staff: Staff,
+  db: State,
+  mailing_id: Text,
+  customer_id: Text,
+) -> Statement {
+  statement(db, User.of_staff(staff), mailing_id, customer_id)
 }
 
 fn statement(db: State, user: User, mailing_id: Str, customer: Str) -> Statement {

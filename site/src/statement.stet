@@ -13,6 +13,9 @@ pub view StatementBody(statement: Statement, saving_label: Str) {
   figures = statement.figures else return
 
   <div class="card headline">
+    <h2>
+      "Postage for {statement.customer}"<small>{figures.pieces.with_noun("piece", "pieces")}</small>
+    </h2>
     <Comparison figures={figures}/>
     <Saving figures={figures} label={saving_label}/>
   </div>

@@ -1,0 +1,61 @@
+// A whole mailing, as its planner sees it.
+import fields
+import server/backend { User }
+import ../share/figures { Figures }
+import ../share/outcome { Outcome }
+import ../share/postage { Postage, Terms }
+import ./access
+import ./account
+import ./jobs
+import ./pooling
+import ./state { State }
+
+// `largest_lot` is the most pieces that any one customer has there.
+pub data Area {
+  area: Text,
+  outcome: Outcome,
+  customer_count: Int,
+  pieces: Int,
+  largest_lot: Int,
+  saved: Postage,
+  postage: Postage,
+}
+
+pub Area is fields.Fields
+
+pub data Customer { id: Text, name: Text, figures: Figures }
+
+pub data Plan {
+  figures: Figures,
+  areas: List<Area>,
+  customers: List<Customer>,
+  jobs: List<jobs.Summary>,
+}
+
+fn Area.new(terms: Terms, area: pooling.Area) -> Area {
+  Area {
+    area: area.code,
+    outcome: area.outcome(terms),
+    customer_count: area.lots.size,
+    pieces: area.pieces(),
+    largest_lot: area.lots.map(lot => lot.pieces).max() else 0,
+    saved: area.lots.sum(lot => lot.share),
+    postage: terms.postage(area.pieces()),
+  }
+}
+
+// Customers and planners share a mailing's address, so a customer gets none, and not a refusal.
+export query plan(user: User, db: State, mailing_id: Text) -> Plan? {
+  settlement = try access.whole_settlement(db, user, mailing_id)
+  terms = access.mailing(db, mailing_id).terms
+  Plan {
+    figures: settlement.figures(),
+    areas: settlement.areas.map(area => Area(terms, area)),
+    customers: settlement.bills.map(bill => Customer {
+      id: bill.customer,
+      name: account.name_of(db, bill.customer),
+      figures: bill.figures(),
+    }),
+    jobs: access.jobs_in(db, user, mailing_id).map(job => jobs.Summary(db, job)),
+  }
+}
