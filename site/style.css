@@ -45,6 +45,7 @@ h1 { font-size: 2rem; overflow-wrap: anywhere }
 
 /* Postage, alone and together */
 .headline { display: flex; flex-wrap: wrap; align-items: center; gap: 1.5rem 3rem }
+.headline > p { flex: 100% }
 .headline h2 { flex: 100%; display: flex; justify-content: space-between; align-items: baseline; gap: 1rem; overflow-wrap: anywhere }
 .headline h2 small { font: 1rem var(--font-sans); color: var(--muted-foreground); white-space: nowrap }
 .comparison { flex: 1 1 16rem; display: grid; grid-template-columns: auto 1fr auto; align-items: center; gap: .6rem 1rem }

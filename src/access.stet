@@ -18,6 +18,11 @@ pub fn mailing(db: State, id: Str) -> Mailing {
     else fail calls.not_found("We can't find that mailing. It may have been deleted.")
 }
 
+pub fn mailing_to_change(db: State, id: Str) -> Mailing {
+  if db.closings.has(id) { fail calls.invalid("This mailing has already been closed.") }
+  mailing(db, id)
+}
+
 // ## Jobs
 
 // A job that the user may see, with what's inside it.
@@ -53,20 +58,24 @@ pub fn jobs_in(db: State, user: User, mailing_id: Str) -> List<SeenJob> {
 
 // Returns why the user may not edit or delete this job, or none if they may. The page is told this
 // too, so it offers only what the server would allow.
-pub fn refusal_to_change(user: User, saved: Job) -> Str? {
+pub fn refusal_to_change(db: State, user: User, saved: Job) -> Str? {
   if saved.customer() != user.id { return "Only its customer can change a job." }
+  if saved.mailing_id is some(id) and db.closings.has(id) {
+    return "This job's mailing has closed, so it can't be changed."
+  }
+
   none
 }
 
 pub fn job_to_change(db: State, user: User, id: Str) -> SeenJob {
   found = job(db, user, id)
-  if refusal_to_change(user, found.saved) is some(reason) { fail calls.forbidden(reason) }
+  if refusal_to_change(db, user, found.saved) is some(reason) { fail calls.forbidden(reason) }
   found
 }
 
 // ## Postage
 
-pub fn whole_settlement(db: State, user: User, mailing_id: Str) -> Settlement? {
+pub fn whole_settlement(db: State, user: User, mailing_id: Str) -> Frozen<Settlement>? {
   claim if succeeds { (result is not none) == (user.role >= 1) }
 
   if is_planner(user) { settle(db, mailing_id) } else { none }
@@ -98,7 +107,12 @@ pub fn customer_part(db: State, user: User, mailing_id: Str, customer: Str) -> C
 
 // Anyone's postage depends on everyone's jobs, so this reads them all. It's private, and each
 // function that calls it gives out only what the user may see.
-fn settle(db: State, mailing_id: Str) -> Settlement {
+fn settle(db: State, mailing_id: Str) -> Frozen<Settlement> {
+  if db.closings.get(mailing_id) is some(closing) {
+    saved = closing.settlement.read(private_rows.read_as(mailing_id)) else panic("that's its owner")
+    return saved
+  }
+
   var entries = List<Entry>()
   for job in db.jobs.all_with_key(it => it.mailing, mailing_id).values() {
     customer = job.customer()
@@ -108,5 +122,5 @@ fn settle(db: State, mailing_id: Str) -> Settlement {
     }
   }
 
-  billing.settle(mailing(db, mailing_id).terms, entries)
+  Frozen.of(billing.settle(mailing(db, mailing_id).terms, entries))
 }

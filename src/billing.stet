@@ -1,4 +1,5 @@
 // Adding up each customer's areas, and rounding the totals to whole cents.
+import server/store
 import ../share/figures { Figures }
 import ../share/postage { Dollars, Postage, Terms, tariff }
 import ./pooling { Area, Entry, alone_for, has_each_area_once, paid_for, pieces_from, pieces_to }
@@ -13,6 +14,8 @@ pub type Bill {
   // Nobody pays more than they would alone, and nobody is paid to mail.
   claim 0 <= @charge <= @alone
 
+pub Bill is store.Row
+
 pub fn Bill.figures(self) -> Figures {
   Figures { pieces: @pieces, alone: @alone, together: @charge }
 }
@@ -24,6 +27,8 @@ pub type Settlement {
 }
   // The charges add up to the combined postage.
   claim @bills.sum(bill => bill.charge.units) == @postage.units
+
+pub Settlement is store.Row
 
 pub fn Settlement.figures(self) -> Figures {
   Figures {

@@ -26,7 +26,8 @@ pub data Summary {
   pieces: Int,
 }
 
-pub data Job { summary: Summary, details: Details, may_change: Bool }
+// `why_locked` is none if the user may edit and delete the job.
+pub data Job { summary: Summary, details: Details, why_locked: Text? }
 
 pub fn Version.new(job: SeenJob) -> Version { Version { id: job.id, revision: job.saved.revision } }
 
@@ -55,7 +56,7 @@ export query one(user: User, db: State, id: Text) -> Job {
   Job {
     summary: Summary(db, job),
     details: Details(job.saved.mailing_id, job.contents),
-    may_change: access.refusal_to_change(user, job.saved) is none,
+    why_locked: access.refusal_to_change(db, user, job.saved),
   }
 }
 
@@ -100,6 +101,13 @@ fn check_mailing(db: State, mailing_id: Text?) {
   id = mailing_id else return
   if not db.mailings.has(id) {
     fail calls.invalid("That mailing has been deleted. Choose another.", field: "mailing_id")
+  }
+
+  if db.closings.has(id) {
+    fail calls.invalid(
+      "That mailing has closed. Choose another, or keep this as a draft.",
+      field: "mailing_id",
+    )
   }
 }
 

@@ -73,7 +73,7 @@ test "a planner can read a job in a mailing, but can't change it or see a draft"
     draft = add_job(ann, "Secret", none, [("941", 1)])
     id = add_job(ann, "Flyers", open_mailing(planner), [("941", 120)])
     expect planner.send(Server.jobs.one(draft)) fails e and e.kind is :not_found
-    expect not planner.send(Server.jobs.one(id)).may_change
+    expect planner.send(Server.jobs.one(id)).why_locked == "Only its customer can change a job."
     expect change_job(planner, id, job => job.title = "Mine") fails e and e.kind is :forbidden
     expect planner.send(Server.jobs.delete(version_of(planner, id))) fails e
       and e.kind is :forbidden

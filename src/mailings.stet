@@ -9,9 +9,9 @@ import ./state { Note, State, Title }
 // What a planner enters.
 pub data Details { title: Title, mails_on: time.Date, terms: Terms, note: Note }
 
-pub data Mailing { key id: Text, details: Details }
+pub data Mailing { key id: Text, details: Details, closed_at: Moment? }
 
-fn Details.new(saved: state.Mailing) -> Details {
+pub fn Details.new(saved: state.Mailing) -> Details {
   Details { title: saved.title, mails_on: saved.mails_on, terms: saved.terms, note: saved.note }
 }
 
@@ -19,14 +19,18 @@ pub fn Details.to_row(self) -> state.Mailing {
   state.Mailing { title: @title, mails_on: @mails_on, terms: @terms, note: @note }
 }
 
+pub fn Mailing.new(db: State, id: Str, saved: state.Mailing) -> Mailing {
+  Mailing { id, details: Details(saved), closed_at: db.closings.get(id)?.at }
+}
+
 // The soonest comes first.
 export query list(_: User, db: State) -> List<Mailing> {
-  mailings = db.mailings.all().map(row => Mailing { id: row.key(), details: Details(row.value()) })
+  mailings = db.mailings.all().map(row => Mailing(db, row.key(), row.value()))
   mailings.sorted_by(mailing => mailing.details.mails_on)
 }
 
 export query one(_: User, db: State, id: Text) -> Mailing {
-  Mailing { id, details: Details(access.mailing(db, id)) }
+  Mailing(db, id, access.mailing(db, id))
 }
 
 // Returns the new mailing's id.

@@ -6,6 +6,7 @@ import ../share/outcome { Outcome }
 import ../share/postage { Postage, Terms }
 import ./access
 import ./account
+import ./closing { Review }
 import ./jobs
 import ./pooling
 import ./state { State }
@@ -26,6 +27,7 @@ pub Area is fields.Fields
 pub data Customer { id: Text, name: Text, figures: Figures }
 
 pub data Plan {
+  review: Review,
   figures: Figures,
   areas: List<Area>,
   customers: List<Customer>,
@@ -49,6 +51,7 @@ export query plan(user: User, db: State, mailing_id: Text) -> Plan? {
   settlement = try access.whole_settlement(db, user, mailing_id)
   terms = access.mailing(db, mailing_id).terms
   Plan {
+    review: Review(db, user, mailing_id),
     figures: settlement.figures(),
     areas: settlement.areas.map(area => Area(terms, area)),
     customers: settlement.bills.map(bill => Customer {

@@ -1,4 +1,5 @@
 // What one postal area costs, and how its savings are shared. NOTES.md explains the choices.
+import server/store
 import ../share/postage { Postage, Terms, tariff }
 import ./shares { is_fair_share }
 
@@ -13,6 +14,8 @@ pub type PricedLot {
   pub readonly share: Postage,
 }
   claim 0 <= @share <= @alone
+
+pub PricedLot is store.Row
 
 pub fn PricedLot.together(self) -> Postage { @alone - @share }
 

@@ -7,6 +7,7 @@ import server/saved_state
 import server/store
 import ../share/areas { AreaText, Pieces }
 import ../share/postage { Terms }
+import ./billing { Settlement }
 import ./roles { Role }
 
 // A form shows the message that follows each `where`.
@@ -38,11 +39,18 @@ pub JobIndexes is store.Indexes<Text, Job> {
   }
 }
 
+// The charges are saved, so that no later release can change what was billed. They belong to no one
+// customer, so their owner is the mailing.
+pub data Closing { at: Moment, settlement: Private<Frozen<Settlement>> }
+
 pub type State {
   // By user id. Show these to others, and not email addresses.
   pub names: store.Table<Text, UserName> = store.Table(),
   pub mailings: store.Table<Text, Mailing> = store.Table(),                      // by id
   pub jobs: store.Table<Text, Job, store.InMemory, JobIndexes> = store.Table(),  // by id
+
+  // By the mailing's id. A mailing is open until it has a row here.
+  pub closings: store.Table<Text, Closing> = store.Table(),
 }
 
 pub State is store.Tables
@@ -67,14 +75,16 @@ pub State is saved_state.Stored {
   // This runs after every change, and nothing is saved if a rule is broken. Each `proved require`
   // also has `stet prove` show that no mutation can break that rule.
   fn rules(before: State, after: State, edit tx: saved_state.Tx) {
-    State { names, mailings, jobs } = after
+    State { names, mailings, jobs, closings } = after
     is_planner = tx.role >= Role.planner.rank()
 
     only_own_name = names.all_changes(before.names, (member_id, _, _) => member_id == tx.user_id)
     tx.guard_rule("only a planner can set someone else's name", only_own_name or is_planner)
 
     only_planners = mailings.all_changes(before.mailings, (_, _, _) => is_planner)
-    kept_only_planners = tx.keeps_rule("only a planner can change a mailing", only_planners)
+      and closings.all_changes(before.closings, (_, _, _) => is_planner)
+    kept_only_planners =
+      tx.keeps_rule("only a planner can change or close a mailing", only_planners)
     proved require kept_only_planners
 
     only_own_jobs = jobs.all_changes(before.jobs, (_, old_job, new_job) => {
@@ -84,6 +94,23 @@ pub State is saved_state.Stored {
     kept_only_own_jobs =
       tx.keeps_rule("only its customer can write, edit or delete a job", only_own_jobs)
     proved require kept_only_own_jobs
+
+    is_final = closings.all_old_rows(before.closings, _ => false)
+      and mailings.all_changes(
+        before.mailings,
+        (id, earlier, _) => earlier is none or not closings.has(id),
+      )
+    kept_final = tx.keeps_rule("a closed mailing and its charges never change", is_final)
+    proved require kept_final
+
+    are_locked = jobs.all_changes(before.jobs, (_, old_job, new_job) => {
+      (old_job?.mailing_id is not some(left) or not closings.has(left))
+        and (new_job?.mailing_id is not some(joined) or not closings.has(joined))
+    })
+
+    kept_locked =
+      tx.keeps_rule("no job changes in a closed mailing, leaves it or joins it", are_locked)
+    proved require kept_locked
   }
 
   // These are proved too, and a new release tests them on the rows that it starts with.

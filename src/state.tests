@@ -6,7 +6,14 @@ fn sample_state() -> State {
   var sample = State {}
   sample.mailings.insert("open", march().to_row())
   sample.jobs.insert("flyers", job("ann", "open"))
+  sample.mailings.insert("closed", march().to_row())
+  sample.jobs.insert("mailed", job("ann", "closed"))
+  sample.closings.insert("closed", closing())
   sample
+}
+
+fn closing(at: Moment = Moment.epoch()) -> Closing {
+  Closing { at, settlement: Private("closed", Frozen.of(billing.settle(march().terms, []))) }
 }
 
 fn job(customer: Str, mailing_id: Text?, pieces: Pieces = 100) -> Job {
@@ -29,9 +36,10 @@ test "only a planner can set someone else's name" {
   expect not is_allowed("bo", db => db.names.put("ann", "Ann"))
 }
 
-test "only a planner can change a mailing" {
+test "only a planner can change or close a mailing" {
   (user, renamed) = (each("ann", "pat"), Mailing { ..march().to_row(), title: "April" })
   expect is_allowed(user, db => db.mailings.put(each("open", "new"), renamed)) == (user == "pat")
+  expect is_allowed(user, db => db.closings.put("open", closing())) == (user == "pat")
 }
 
 test "only its customer can write, edit or delete a job" {
@@ -45,4 +53,19 @@ test "only its customer can write, edit or delete a job" {
 test "a job's mailing exists" {
   expect not is_allowed("ann", db => db.jobs.put("flyers", job("ann", "gone")))
   expect not is_allowed("pat", db => db.mailings.remove("open"))
+}
+
+test "a closed mailing and its charges never change" {
+  renamed = Mailing { ..march().to_row(), title: "April" }
+  expect not is_allowed("pat", db => db.mailings.put("closed", renamed))
+  expect not is_allowed("pat", db => db.closings.put("closed", closing(Moment.epoch() + 1s)))
+  expect not is_allowed("pat", db => db.closings.remove("closed"))
+}
+
+test "no job changes in a closed mailing, leaves it or joins it" {
+  expect not is_allowed("ann", db => db.jobs.put("mailed", job("ann", "closed", 5)))
+  expect not is_allowed("ann", db => db.jobs.put("mailed", job("ann", "open")))
+  expect not is_allowed(each("ann", "pat"), db => db.jobs.put("mailed", job("ann", none)))
+  expect not is_allowed("ann", db => db.jobs.remove("mailed"))
+  expect not is_allowed("ann", db => db.jobs.put(each("flyers", "new"), job("ann", "closed")))
 }

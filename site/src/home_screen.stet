@@ -8,7 +8,8 @@ import ./mailing_parts { TermsList }
 
 view Home() at "/" in Shell {
   live is_planner = await Server.account.is_staff()
-  live open = await Server.mailings.list()
+  live all = await Server.mailings.list()
+  live open = @all.filter(mailing => mailing.closed_at is none)
 
   <title>"Mailings"</title>
   <header>

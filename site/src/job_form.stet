@@ -11,7 +11,7 @@ import ./mailing_parts { TermsList }
 
 // A link from a mailing gives its id, so that it starts out chosen.
 view NewJob(mailing: Text? = none) at "/jobs/new" in Shell {
-  live open = await Server.mailings.list()
+  live all = await Server.mailings.list()
   var draft = Draft<Details>.blank().preset((edit new) => {
     new.mailing_id.set(mailing)
     new.rows.add().id.set(0)
@@ -28,7 +28,7 @@ view NewJob(mailing: Text? = none) at "/jobs/new" in Shell {
       show_saved(id, @draft.mailing_id.text())
     }
   >
-    <JobFields job={edit @draft} open={@open}/>
+    <JobFields job={edit @draft} mailings={@all}/>
     <drafts.Autosave name="new job"/>
     <footer>
       <button class="primary">"Save job"</button>
@@ -46,12 +46,13 @@ view NewJob(mailing: Text? = none) at "/jobs/new" in Shell {
 }
 
 view EditJob(id: Text) at "/jobs/{id}/edit" in Shell {
-  live open = await Server.mailings.list()
+  live all = await Server.mailings.list()
   live job = await Server.jobs.one(id)
   var draft = Draft.of(@job.details)
 
   <title>"Edit {@job.summary.title}"</title>
   <h1>"Edit job"</h1>
+  if @job.why_locked is some(reason) { <p class="alert warning">{reason}</p> }
   <form
     edits={edit @draft}
     key={id}
@@ -61,10 +62,10 @@ view EditJob(id: Text) at "/jobs/{id}/edit" in Shell {
       show_saved(id, @draft.mailing_id.text())
     }
   >
-    <JobFields job={edit @draft} open={@open}/>
+    <JobFields job={edit @draft} mailings={@all}/>
     <drafts.Autosave name="job"/>
     <footer>
-      <button class="primary">"Save job"</button>
+      <button class="primary" disabled={@job.why_locked is not none}>"Save job"</button>
       <button
         type="button"
         on.click={
@@ -87,8 +88,11 @@ fn show_saved(job_id: Str, mailing_id: Str) {
   }
 }
 
-view JobFields(edit job: Draft<Details>, open: List<Mailing>) {
-  live chosen = open.first_where(mailing => mailing.id == @job.mailing_id.text())
+view JobFields(edit job: Draft<Details>, mailings: List<Mailing>) {
+  live chosen = mailings.first_where(mailing => mailing.id == @job.mailing_id.text())
+
+  // A mailing that closes while it's chosen stays in the list, so that the form can say so.
+  live offered = mailings.filter(mailing => mailing.closed_at is none or mailing.id == @chosen?.id)
 
   <div class="job-form">
     <div class="card stack">
@@ -97,9 +101,14 @@ view JobFields(edit job: Draft<Details>, open: List<Mailing>) {
         "Mailing"
         <select value={edit @job.mailing_id}>
           <option value="">"None yet (keep as a draft)"</option>
-          for mailing in open {
+          for mailing in @offered {
             <option value={mailing.id}>
-              "{mailing.details.title} ({locale.date(mailing.details.mails_on)})"
+              when = if mailing.closed_at is none {
+                locale.date(mailing.details.mails_on)
+              } else {
+                "closed"
+              }
+              "{mailing.details.title} ({when})"
             </option>
           }
         </select>

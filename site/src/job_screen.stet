@@ -30,6 +30,9 @@ view JobScreen(id: Text) at "/jobs/{id}" in Shell {
     </hgroup>
     <JobButtons job={@job}/>
   </header>
+  if @job.why_locked is some(reason) {
+    <p class="muted row"><Icon name={icons.lock}/>{reason}</p>
+  }
   <dl class="stats">
     <div><dt>"Pieces"</dt><dd>{@summary.pieces.with_commas()}</dd></div>
     <div><dt>"Areas"</dt><dd>{@summary.area_count.with_commas()}</dd></div>
@@ -58,7 +61,7 @@ view JobButtons(job: Job) {
   }
 
   <div class="row">
-    if job.may_change {
+    if job.why_locked is none {
       <button class="ghost" on.click={delete()}><Icon name={icons.trash_2}/>"Delete"</button>
       <a class="button primary" href="/jobs/{@id}/edit"><Icon name={icons.pencil}/>"Edit"</a>
     }

@@ -11,7 +11,14 @@ pub view MailingHeader(mailing: Mailing, children: view()) {
   <header>
     <hgroup>
       <h1>{mailing.details.title}</h1>
-      <p>"Mails {locale.date(mailing.details.mails_on)}"</p>
+      <p class="row">
+        if mailing.closed_at is some(moment) {
+          <span class="badge">"Closed {locale.date_time(moment)}"</span>
+        } else {
+          <span class="badge success">"Open"</span>
+        }
+        "Mailing date {locale.date(mailing.details.mails_on)}"
+      </p>
     </hgroup>
     <div class="row buttons">children()</div>
   </header>

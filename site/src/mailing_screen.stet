@@ -23,19 +23,27 @@ view MailingScreen(id: Text, edit tab: Tab = :areas) at "/mailings/{id}" in Shel
 
 view OwnStatement(mailing: Mailing, statement: Statement) {
   <MailingHeader mailing={mailing}>
-    <a class="button primary" href="/jobs/new?mailing={mailing.id}">
-      <Icon name={icons.plus}/>
-      "Add a job"
-    </a>
+    if mailing.closed_at is none {
+      <a class="button primary" href="/jobs/new?mailing={mailing.id}">
+        <Icon name={icons.plus}/>
+        "Add a job"
+      </a>
+    }
   </MailingHeader>
   if statement.figures is none {
     <div class="empty">
       <Icon name={icons.package_open}/>
       <h2>"You have no mail in this mailing"</h2>
-      <p>"Add a job to see what it would cost alone, and what it costs together."</p>
+      if mailing.closed_at is none {
+        <p>"Add a job to see what it would cost alone, and what it costs together."</p>
+      }
     </div>
   }
-  <StatementBody statement={statement} saving_label="You save"/>
+  <StatementBody
+    statement={statement}
+    is_final={mailing.closed_at is not none}
+    saving_label="You save"
+  />
 }
 
 // A customer's statement, as a planner sees it.
@@ -55,5 +63,9 @@ view CustomerStatement(
   if @statement.figures is none {
     <div class="empty"><h2>"This customer has no mail in this mailing"</h2></div>
   }
-  <StatementBody statement={@statement} saving_label="They save"/>
+  <StatementBody
+    statement={@statement}
+    is_final={@mailing.closed_at is not none}
+    saving_label="They save"
+  />
 }

@@ -11,11 +11,12 @@ import ./listing { Listing }
 import ./mailing_parts { MailingHeader }
 import ./money { Comparison, Saving, dollars }
 import ./plan_areas { AreaTable, NearMisses }
+import ./plan_buttons { PlanButtons }
 
 pub type Tab = areas | customers | jobs
 
 pub view PlanBody(mailing: Mailing, plan: Plan, edit tab: Tab) {
-  <MailingHeader mailing={mailing}></MailingHeader>
+  <MailingHeader mailing={mailing}><PlanButtons mailing={mailing} plan={plan}/></MailingHeader>
   if plan.jobs.is_empty() {
     <div class="empty">
       <Icon name={icons.package_open}/>
@@ -24,7 +25,9 @@ pub view PlanBody(mailing: Mailing, plan: Plan, edit tab: Tab) {
     </div>
   } else {
     <Totals plan={plan}/>
-    <NearMisses areas={plan.areas} terms={mailing.details.terms}/>
+    if mailing.closed_at is none {
+      <NearMisses areas={plan.areas} terms={mailing.details.terms}/>
+    }
     <Tables mailing={mailing} plan={plan} tab={edit @tab}/>
   }
 }

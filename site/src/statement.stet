@@ -9,7 +9,7 @@ import ./listing { Listing }
 import ./mailing_parts { OutcomeBadge, OutcomeKey, outcome_column }
 import ./money { Comparison, FineAmount, Saving }
 
-pub view StatementBody(statement: Statement, saving_label: Str) {
+pub view StatementBody(statement: Statement, is_final: Bool, saving_label: Str) {
   figures = statement.figures else return
 
   <div class="card headline">
@@ -18,6 +18,15 @@ pub view StatementBody(statement: Statement, saving_label: Str) {
     </h2>
     <Comparison figures={figures}/>
     <Saving figures={figures} label={saving_label}/>
+    <p class="muted">
+      if is_final {
+        <b>"Final. "</b>
+        "The postage together is the amount to pay."
+      } else {
+        <b>"Estimate. "</b>
+        "This can move until the mailing closes, but together will never cost more than alone."
+      }
+    </p>
   </div>
   <section class="stack">
     <h2>"Area by area"</h2>
