@@ -57,7 +57,9 @@ fn set_up_users(name: Str) -> Customer {
     people: [user],
     staff: [copy admin, copy clerk],  // They may see every user's data.
     staff_only: [
-      "/_calls/people/*", "/_calls/closing/close", "/_calls/mailings/add",
+      "/_calls/people/*",
+      "/_calls/closing/close",
+      "/_calls/mailings/* except /_calls/mailings/list /_calls/mailings/one",
       "/_calls/statements/of_customer",
     ],
     refused: [(signed_out, "/_calls/account/my_name"), (clerk, only_for_admins)],

@@ -1,5 +1,5 @@
 // The mailings, whose dates and terms every user may see.
-import calls
+import calls { Edit, Seen }
 import time
 import server/backend { Now, Staff, Tx, User }
 import ../share/postage { Terms }
@@ -39,6 +39,32 @@ export mutation add(_: Staff, edit db: State, edit tx: Tx, now: Now, details: De
   id = tx.new_id()
   db.mailings.insert(id, details.to_row())
   id
+}
+
+export mutation update(
+  _: Staff,
+  edit db: State,
+  now: Now,
+  id: Text,
+  change: Edit<Details>,
+) -> Details {
+  before = Details(access.mailing_to_change(db, id))
+  details = change.over(before)
+
+  // A mailing that's running late can still have its rates corrected.
+  if details.mails_on != before.mails_on { check_not_past(details.mails_on, now) }
+  db.mailings.put(id, details.to_row())
+  details
+}
+
+export mutation delete(_: Staff, edit db: State, seen: Seen<Mailing>) {
+  id = seen.value.id
+  seen.check_unchanged(Mailing(db, id, access.mailing_to_change(db, id)))
+  if db.jobs.count_by(it => it.mailing, id) > 0 {
+    fail calls.invalid("This mailing has jobs in it. Send those back before you delete it.")
+  }
+
+  db.mailings.remove(id)
 }
 
 // The server doesn't know the planner's time zone, so a day only counts as past once it's over

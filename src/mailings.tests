@@ -2,7 +2,10 @@ import test_tabs { css, open_tab }
 import server/scenarios { TestClient, anonymous }
 import ../share/postage { Terms }
 import ./account { join_by_form, joined, signed_in }
+import ./closing { close_mailing }
+import ./jobs { add_job }
 import ./main { play }
+import ./statements { Sample, sample }
 
 with scenarios
 
@@ -78,5 +81,66 @@ test "a customer can't open a mailing, and a visitor can't see any" {
   play(() => {
     expect joined("ann").send(Server.mailings.add(march())) fails e and e.kind is :forbidden
     expect anonymous().send(Server.mailings.list()) fails e and e.kind is :signed_out
+  })
+}
+
+test "new terms change the estimates, even after the mailing's date has passed" with test_tabs {
+  play(() => {
+    Sample { planner, bo, mailing, .. } = sample()
+    scenarios.wait(480h)
+    tab = planner.open_tab("/mailings/{mailing}")
+    tab.click("Edit")
+    tab.type("Threshold", "100")
+    tab.click("Save")
+
+    // Bo now has the bulk rate alone in 100 and 606. He gets 149/199 of the $10 that he saves Ann
+    // in 606, and 80/200 of the $16 that she saves him in 941.
+    expect bo.open_tab("/mailings/{mailing}").texts(css(".comparison b")) == ["$180.50", "$166.61"]
+  })
+}
+
+test "a mailing's terms aren't changed by a customer, from a stale form, or once it's closed" {
+  play(() => {
+    Sample { planner, bo, mailing, .. } = sample()
+    april = Details { ..march(), title: "April" }
+    renaming = Server.mailings.update(mailing, Edit.of(march(), april))
+    expect bo.send(renaming) fails e and e.kind is :forbidden
+    expect bo.send(Server.mailings.one(mailing)).details == march()
+    _ = planner.send(renaming)
+    expect planner.send(renaming) fails e and e.code == "changed_elsewhere"
+
+    backdated = Details { ..april, mails_on: day("2027-02-01") }
+    expect planner.send(Server.mailings.update(mailing, Edit.of(april, backdated))) fails e
+      and e.message == "That date has already passed."
+
+    close_mailing(planner, mailing)
+    expect planner.send(Server.mailings.update(mailing, Edit.of(april, march()))) fails e
+      and e.message == "This mailing has already been closed."
+  })
+}
+
+test "a mailing is only deleted while it has no jobs, and only by a planner" with test_tabs {
+  play(() => {
+    (planner, ann) = (signed_in("admin"), joined("ann"))
+    mailing = open_mailing(planner)
+    deleting = Server.mailings.delete(Seen.of(ann.send(Server.mailings.one(mailing))))
+    expect ann.send(deleting) fails e and e.kind is :forbidden
+    job = add_job(ann, "Flyers", mailing, [("941", 1)])
+    expect planner.send(deleting) fails e and e.message.contains("has jobs in it")
+
+    ann.send(Server.jobs.delete(jobs.version_of(ann, job)))
+    tab = planner.open_tab("/mailings/{mailing}")
+    tab.click("Delete")
+    tab.click("Delete mailing")
+    expect tab.is_visible("No mailing is open")
+    expect ann.open_tab("/mailings/{mailing}").has_text(css("h1"), "We can't find that mailing.")
+  })
+}
+
+test "a customer who finds the planner's form is told that it isn't for them" with test_tabs {
+  play(() => {
+    expect joined("ann")
+      .open_tab("/mailings/new")
+      .is_visible("Only a planner can open or edit a mailing.")
   })
 }

@@ -1,10 +1,18 @@
 // Where a planner enters a mailing's date, threshold and rates.
 import editing { Draft }
 import router
+import ../../src/account
 import ../../src/mailings { Details }
 import ./layout { Field, Shell }
 
-view NewMailing() at "/mailings/new" in Shell {
+// The server would refuse a customer's form, so this tells them before they fill it in.
+view PlannersOnly(children: view()) in Shell {
+  live is_planner = await Server.account.is_staff()
+
+  if @is_planner { children() } else { <h1>"Only a planner can open or edit a mailing."</h1> }
+}
+
+view NewMailing() at "/mailings/new" in PlannersOnly {
   var draft = Draft<Details>.blank()
 
   <title>"New mailing"</title>
@@ -22,6 +30,32 @@ view NewMailing() at "/mailings/new" in Shell {
     <footer>
       <button class="primary">"Open the mailing"</button>
       <button type="button" on.click={router.push("/")}>"Cancel"</button>
+    </footer>
+  </form>
+}
+
+view EditMailing(id: Text) at "/mailings/{id}/edit" in PlannersOnly {
+  live mailing = await Server.mailings.one(id)
+  var draft = Draft.of(@mailing.details)
+
+  <title>"Edit {@mailing.details.title}"</title>
+  <hgroup>
+    <h1>"Edit mailing"</h1>
+    <p>"A new threshold or rate changes every customer's estimate at once."</p>
+  </hgroup>
+  <form
+    class="card short-form"
+    edits={edit @draft}
+    key={id}
+    on.submit={
+      await Server.mailings.update(id, form)
+      router.push("/mailings/{id}")
+    }
+  >
+    <MailingFields mailing={edit @draft}/>
+    <footer>
+      <button class="primary">"Save"</button>
+      <button type="button" on.click={router.push("/mailings/{id}")}>"Cancel"</button>
     </footer>
   </form>
 }

@@ -1,6 +1,7 @@
 // What a planner can do to a mailing.
 import calls
 import icons { Icon }
+import router
 import widgets/dialog
 import widgets/toasts
 import ../../src/closing
@@ -9,6 +10,17 @@ import ../../src/planning { Plan }
 import ./money { dollars }
 
 pub view PlanButtons(mailing: Mailing, plan: Plan) {
+  if mailing.closed_at is none {
+    <a class="button ghost" href="/mailings/{mailing.id}/edit"><Icon name={icons.pencil}/>"Edit"</a>
+    if plan.jobs.is_empty() {
+      <DeleteButton mailing={mailing}/>
+    } else {
+      <CloseButton mailing={mailing} plan={plan}/>
+    }
+  }
+}
+
+view CloseButton(mailing: Mailing, plan: Plan) {
   live decision = calls.deciding_on(plan.review)
 
   action close() {
@@ -23,7 +35,25 @@ pub view PlanButtons(mailing: Mailing, plan: Plan) {
     }
   }
 
-  if mailing.closed_at is none and not plan.jobs.is_empty() {
-    <button class="primary" on.click={close()}><Icon name={icons.stamp}/>"Close mailing"</button>
+  <button class="primary" on.click={close()}><Icon name={icons.stamp}/>"Close mailing"</button>
+}
+
+view DeleteButton(mailing: Mailing) {
+  live decision = calls.deciding_on(mailing)
+
+  action delete() {
+    skip if running
+
+    if await dialog.confirm(
+      "Delete {mailing.details.title}?",
+      accept: "Delete mailing",
+      is_destructive: true,
+    ) {
+      await Server.mailings.delete(@decision.seen)
+      toasts.show("The mailing has been deleted.")
+      router.replace("/")
+    }
   }
+
+  <button class="ghost" on.click={delete()}><Icon name={icons.trash_2}/>"Delete"</button>
 }
