@@ -60,16 +60,29 @@ pub fn jobs_in(db: State, user: User, mailing_id: Str) -> List<SeenJob> {
 // too, so it offers only what the server would allow.
 pub fn refusal_to_change(db: State, user: User, saved: Job) -> Str? {
   if saved.customer() != user.id { return "Only its customer can change a job." }
-  if saved.mailing_id is some(id) and db.closings.has(id) {
-    return "This job's mailing has closed, so it can't be changed."
-  }
+  refusal_if_closed(db, saved)
+}
 
-  none
+pub fn refusal_to_send_back(db: State, user: User, saved: Job) -> Str? {
+  if not is_planner(user) { return "Only a planner can send a job back." }
+  if saved.mailing_id is none { return "This job isn't in a mailing." }
+  refusal_if_closed(db, saved)
+}
+
+fn refusal_if_closed(db: State, saved: Job) -> Str? {
+  if not db.closings.has(try saved.mailing_id) { return none }
+  "This job's mailing has closed, so it can't be changed."
 }
 
 pub fn job_to_change(db: State, user: User, id: Str) -> SeenJob {
   found = job(db, user, id)
   if refusal_to_change(db, user, found.saved) is some(reason) { fail calls.forbidden(reason) }
+  found
+}
+
+pub fn job_to_send_back(db: State, user: User, id: Str) -> SeenJob {
+  found = job(db, user, id)
+  if refusal_to_send_back(db, user, found.saved) is some(reason) { fail calls.forbidden(reason) }
   found
 }
 

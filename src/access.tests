@@ -59,6 +59,7 @@ fn set_up_users(name: Str) -> Customer {
     staff_only: [
       "/_calls/people/*",
       "/_calls/closing/close",
+      "/_calls/jobs/send_back",
       "/_calls/mailings/* except /_calls/mailings/list /_calls/mailings/one",
       "/_calls/statements/of_customer",
     ],

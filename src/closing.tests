@@ -33,6 +33,8 @@ test "once a mailing is closed, no job can change, leave or join it" {
     expect change_job(bo, bos_job, job => job.mailing_id = none) fails e and e.message == frozen
     expect change_job(bo, bos_job, job => job.mailing_id = other) fails e and e.message == frozen
     expect bo.send(Server.jobs.delete(version_of(bo, bos_job))) fails e and e.message == frozen
+    expect planner.send(Server.jobs.send_back(version_of(bo, bos_job), "Oops")) fails e
+      and e.message == frozen
 
     too_late = "That mailing has closed. Choose another, or keep this as a draft."
     expect add_job(bo, "Late", mailing, [("606", 1)]) fails e and e.message == too_late

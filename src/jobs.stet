@@ -1,11 +1,11 @@
 // A job is one batch of a customer's mail, with the number of pieces for each postal area.
 import calls { Edit, Seen }
-import server/backend { Tx, User }
+import server/backend { Staff, Tx, User }
 import server/private_rows { Private }
 import ../share/areas { AreaText, Pieces, area_code, max_areas }
 import ./access { SeenJob }
 import ./account
-import ./state { State, Title }
+import ./state { Reason, State, Title }
 
 // The page chooses `id`, by which it tells rows apart while they're edited.
 pub data Row { key id: Int, area: AreaText, pieces: Pieces }
@@ -24,10 +24,11 @@ pub data Summary {
   mailing_title: Text?,
   area_count: Int,
   pieces: Int,
+  sent_back_because: Text?,
 }
 
 // `why_locked` is none if the user may edit and delete the job.
-pub data Job { summary: Summary, details: Details, why_locked: Text? }
+pub data Job { summary: Summary, details: Details, why_locked: Text?, may_send_back: Bool }
 
 pub fn Version.new(job: SeenJob) -> Version { Version { id: job.id, revision: job.saved.revision } }
 
@@ -39,6 +40,7 @@ pub fn Summary.new(db: State, job: SeenJob) -> Summary {
     mailing_title: if job.saved.mailing_id is some(id) { db.mailings.get(id)?.title } else { none },
     area_count: job.contents.counts.size,
     pieces: job.contents.counts.sum(count => count.pieces),
+    sent_back_because: job.saved.sent_back_because,
   }
 }
 
@@ -57,6 +59,7 @@ export query one(user: User, db: State, id: Text) -> Job {
     summary: Summary(db, job),
     details: Details(job.saved.mailing_id, job.contents),
     why_locked: access.refusal_to_change(db, user, job.saved),
+    may_send_back: access.refusal_to_send_back(db, user, job.saved) is none,
   }
 }
 
@@ -85,6 +88,11 @@ export mutation update(user: User, edit db: State, id: Text, change: Edit<Detail
       mailing_id: details.mailing_id,
       contents: Private(user.id, contents),
       revision: job.saved.revision + 1,
+      sent_back_because: if details.mailing_id is none {
+        job.saved.sent_back_because
+      } else {
+        none
+      },
     })
   }
 
@@ -95,6 +103,17 @@ export mutation delete(user: User, edit db: State, seen: Seen<Version>) {
   job = access.job_to_change(db, user, seen.value.id)
   seen.check_unchanged(Version(job))
   db.jobs.remove(job.id)
+}
+
+export mutation send_back(staff: Staff, edit db: State, seen: Seen<Version>, reason: Reason) {
+  job = access.job_to_send_back(db, User.of_staff(staff), seen.value.id)
+  seen.check_unchanged(Version(job))
+  db.jobs.put(job.id, state.Job {
+    mailing_id: none,
+    contents: job.saved.contents,
+    revision: job.saved.revision + 1,
+    sent_back_because: reason,
+  })
 }
 
 fn check_mailing(db: State, mailing_id: Text?) {

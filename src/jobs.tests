@@ -106,6 +106,17 @@ test "a job is added once, even if it's sent again after the server is killed" {
   })
 }
 
+test "only a planner sends a job back, and only the job that they saw" {
+  play(() => {
+    (ann, planner) = (joined("ann"), signed_in("admin"))
+    id = add_job(ann, "Flyers", open_mailing(planner), [("941", 120)])
+    sending_back = Server.jobs.send_back(version_of(planner, id), "Too heavy")
+    expect ann.send(sending_back) fails e and e.kind is :forbidden
+    change_job(ann, id, job => job.title = "Lighter flyers")
+    expect planner.send(sending_back) fails e and e.code == "changed_elsewhere"
+  })
+}
+
 // ## Through the page
 
 test "a customer enters a job, moves it to another mailing, and deletes it" with test_tabs {
@@ -228,5 +239,28 @@ test "counts can be pasted, or dropped in as a file" with test_tabs {
     tab.click("Use these counts")
     tab.click("Save job")
     expect tab.texts(css("tbody tr")) == ["021 8", "606 9"]
+  })
+}
+
+test "a job that's sent back shows why, until its customer puts it in a mailing" with test_tabs {
+  play(() => {
+    (ann, planner) = (joined("ann"), signed_in("admin"))
+    id = add_job(ann, "Flyers", open_mailing(planner), [("941", 120)])
+    office = planner.open_tab("/jobs/{id}")
+    office.click("Send back")
+    office.type("Reason", "Too heavy")
+    office.click("Send it back")
+    expect office.is_visible("No jobs have come in yet")
+
+    change_job(ann, id, job => job.title = "Leaflets")
+    tab = ann.open_tab("/jobs")
+    expect tab.texts(css("tbody tr")) == ["Leaflets Sent back 1 120"]
+    tab.click("Leaflets")
+    expect tab.is_visible("A planner sent this job back: Too heavy")
+      and not tab.is_visible("Send back")
+    tab.click("Edit")
+    tab.type("Mailing", "March (Mar 15, 2027)")
+    tab.click("Save job")
+    expect ann.send(Server.jobs.one(id)).summary.sent_back_because is none
   })
 }

@@ -19,6 +19,9 @@ pub type Title = Text
 
 pub type Note = Text where it.char_count() <= 500, "Keep this to 500 characters."
 
+pub type Reason = Text
+  where not it.is_blank() and it.char_count() <= 500, "Give a reason of up to 500 characters."
+
 pub data Mailing { title: Title, mails_on: time.Date, terms: Terms, note: Note }
 
 pub data Count { id: Int, area: AreaText, pieces: Pieces }
@@ -26,7 +29,12 @@ pub data Contents { title: Title, counts: List<Count> }
 
 // A job has room for one mailing's id, so it can never be in two. `revision` goes up with each
 // change, and the owner of `contents` is the job's customer.
-pub data Job { mailing_id: Text?, contents: Private<Contents>, revision: Int = 1 }
+pub data Job {
+  mailing_id: Text?,
+  contents: Private<Contents>,
+  revision: Int = 1,
+  sent_back_because: Reason? = none,
+}
 
 pub fn Job.customer(self) -> Str { @contents.owner }
 
@@ -88,7 +96,8 @@ pub State is saved_state.Stored {
     proved require kept_only_planners
 
     only_own_jobs = jobs.all_changes(before.jobs, (_, old_job, new_job) => {
-      is_none_or_owned(old_job, tx.user_id) and is_none_or_owned(new_job, tx.user_id)
+      (is_none_or_owned(old_job, tx.user_id) and is_none_or_owned(new_job, tx.user_id))
+        or (is_planner and is_only_taken_out(old_job, new_job))
     })
 
     kept_only_own_jobs =
@@ -135,4 +144,9 @@ pub State is saved_state.Stored {
 
 fn is_none_or_owned(job: Job?, user_id: Str) -> Bool {
   job is none or job?.contents.owner == user_id
+}
+
+fn is_only_taken_out(old_job: Job?, new_job: Job?) -> Bool {
+  (some(before), some(after)) = (old_job, new_job) else return false
+  after.mailing_id is none and after.contents == before.contents
 }

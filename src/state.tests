@@ -69,3 +69,12 @@ test "no job changes in a closed mailing, leaves it or joins it" {
   expect not is_allowed("ann", db => db.jobs.remove("mailed"))
   expect not is_allowed("ann", db => db.jobs.put(each("flyers", "new"), job("ann", "closed")))
 }
+
+test "a planner can take a job out of a mailing, but can't put it in another" {
+  user = each("bo", "pat")
+  expect is_allowed(user, db => db.jobs.put("flyers", job("ann", none))) == (user == "pat")
+  expect not is_allowed(user, db => {
+    db.mailings.insert("other", march().to_row())
+    db.jobs.put("flyers", job("ann", "other"))
+  })
+}

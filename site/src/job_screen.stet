@@ -9,6 +9,7 @@ import widgets/toasts
 import ../../src/jobs { Job }
 import ./layout { Shell }
 import ./listing { Listing }
+import ./send_back { SendBackButton }
 
 view JobScreen(id: Text) at "/jobs/{id}" in Shell {
   live job = await Server.jobs.one(id)
@@ -30,6 +31,9 @@ view JobScreen(id: Text) at "/jobs/{id}" in Shell {
     </hgroup>
     <JobButtons job={@job}/>
   </header>
+  if @summary.sent_back_because is some(reason) {
+    <p class="alert warning">"A planner sent this job back: {reason}"</p>
+  }
   if @job.why_locked is some(reason) {
     <p class="muted row"><Icon name={icons.lock}/>{reason}</p>
   }
@@ -61,6 +65,9 @@ view JobButtons(job: Job) {
   }
 
   <div class="row">
+    if job.may_send_back and job.details.mailing_id is some(mailing_id) {
+      <SendBackButton job={job.summary} mailing_id={mailing_id}/>
+    }
     if job.why_locked is none {
       <button class="ghost" on.click={delete()}><Icon name={icons.trash_2}/>"Delete"</button>
       <a class="button primary" href="/jobs/{@id}/edit"><Icon name={icons.pencil}/>"Edit"</a>

@@ -6,7 +6,15 @@ import ../../src/jobs { Summary }
 import ./layout { Shell }
 import ./listing { Listing }
 
-data JobRow { id: Text, title: Text, customer: Text, mailing: Text, area_count: Int, pieces: Int }
+data JobRow {
+  id: Text,
+  title: Text,
+  customer: Text,
+  mailing: Text,
+  area_count: Int,
+  pieces: Int,
+  is_sent_back: Bool,
+}
 
 JobRow is fields.Fields
 
@@ -19,6 +27,7 @@ pub fn JobRow.new(job: Summary) -> JobRow {
     mailing: job.mailing_title else "",
     area_count,
     pieces,
+    is_sent_back: job.sent_back_because is not none,
   }
 }
 
@@ -55,6 +64,7 @@ pub view JobTable(jobs: List<Summary>, detail: data_table.Column? = none) {
     view cell(job, field) {
       match field {
         "title" => <a class="row-link" href="/jobs/{job.id}">{job.title}</a>
+        "mailing" if job.is_sent_back => <span class="badge warning">"Sent back"</span>
         "mailing" if job.mailing.is_empty() => <span class="badge">"Draft"</span>
         "area_count" => "{job.area_count.with_commas()}"
         "pieces" => "{job.pieces.with_commas()}"
