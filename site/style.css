@@ -38,7 +38,23 @@ h1 { font-size: 2rem; overflow-wrap: anywhere }
   background: linear-gradient(var(--card) 0 0) padding-box, var(--airmail) border-box, var(--card);
   box-shadow: 0 0 0 1px var(--border), 0 4px 14px -6px #0003;
 }
+.envelope > header, .envelope > footer { display: flex; justify-content: space-between; gap: 1rem }
+.envelope > footer { flex-wrap: wrap; align-items: center; margin-top: auto }
 .envelope h2 { font-size: 1.4rem; overflow-wrap: anywhere }
+.envelope:hover { box-shadow: 0 0 0 1px var(--ring), 0 6px 18px -6px #0004 }
+
+/* The title's link covers the whole envelope, apart from its button. */
+.envelope, .envelope .button { position: relative }
+.envelope h2 a { color: inherit; text-decoration: none }
+.envelope h2 a::after { content: ""; position: absolute; inset: 0 }
+
+.postmark {
+  flex: none; display: grid; place-content: center; text-align: center; width: 6.5rem; height: 6.5rem;
+  border: 4px double; border-radius: 50%; rotate: -9deg; color: var(--primary-text); font-size: .8rem; line-height: 1.5;
+  pointer-events: none;
+}
+.postmark small { color: inherit; font-size: .68rem; text-transform: uppercase; letter-spacing: .06em }
+.postmark.overdue { color: var(--destructive) }
 .terms { display: flex; flex-wrap: wrap; gap: .5rem 2rem; margin: 0 }
 .terms dt { color: var(--muted-foreground); font-size: .85em }
 .terms dd { margin: 0; font-weight: 600; font-variant-numeric: tabular-nums }

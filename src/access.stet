@@ -3,6 +3,7 @@
 import calls
 import server/backend { User }
 import server/private_rows
+import ../share/figures { Figures }
 import ../share/outcome { Outcome }
 import ./billing { Bill, Settlement }
 import ./pooling { Entry }
@@ -92,6 +93,15 @@ pub fn whole_settlement(db: State, user: User, mailing_id: Str) -> Frozen<Settle
   claim if succeeds { (result is not none) == (user.role >= 1) }
 
   if is_planner(user) { settle(db, mailing_id) } else { none }
+}
+
+// A planner gets the whole mailing's figures, and a customer their own. It's none if there's no
+// such mail.
+pub fn headline(db: State, user: User, mailing_id: Str) -> Figures? {
+  settlement = settle(db, mailing_id)
+  if settlement.bills.is_empty() { return none }
+  if is_planner(user) { return settlement.figures() }
+  settlement.bills.first_where(bill => bill.customer == user.id)?.figures()
 }
 
 pub data LotInArea { area: Text, outcome: Outcome, lot: PricedLot }

@@ -16,6 +16,7 @@ test "each route keeps users apart" with scenarios {
     :shared("/_calls/reset/*"),
     :shared("/_calls/mailings/list"),
     :shared("/_calls/mailings/one"),
+    :shared_reply("/_calls/overview/list"),
     :shared_input("/_calls/planning/plan", "mailing_id"),
     :shared_input("/_calls/statements/mine", "mailing_id"),
     :shared_input("/_calls/jobs/*", "mailing_id"),

@@ -24,10 +24,12 @@ pub fn Mailing.new(db: State, id: Str, saved: state.Mailing) -> Mailing {
 }
 
 // The soonest comes first.
-export query list(_: User, db: State) -> List<Mailing> {
+pub fn by_date(db: State) -> List<Mailing> {
   mailings = db.mailings.all().map(row => Mailing(db, row.key(), row.value()))
   mailings.sorted_by(mailing => mailing.details.mails_on)
 }
+
+export query list(_: User, db: State) -> List<Mailing> { by_date(db) }
 
 export query one(_: User, db: State, id: Text) -> Mailing {
   Mailing(db, id, access.mailing(db, id))

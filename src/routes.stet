@@ -6,6 +6,7 @@ import ./account_mail
 import ./closing
 import ./jobs
 import ./mailings
+import ./overview
 import ./people
 import ./planning
 import ./reset
@@ -25,6 +26,7 @@ pub fn add(edit router: backend.Router) {
   closing.add_routes(edit router)
   jobs.add_routes(edit router)
   mailings.add_routes(edit router)
+  overview.add_routes(edit router)
   people.add_routes(edit router)
   planning.add_routes(edit router)
   reset.add_routes(edit router)

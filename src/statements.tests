@@ -1,6 +1,7 @@
 import test_tabs { becomes_true, css }
 import server/scenarios { TestClient }
 import server/two_worlds
+import ../share/areas { AreaText, Pieces }
 import ./account { joined, signed_in }
 import ./jobs { add_job, change_job }
 import ./mailings { open_mailing }
@@ -92,19 +93,34 @@ test "a newcomer sees none of the others' mail, and adds a job from the mailing"
   })
 }
 
-// Bo's share depends on the pool, so both jobs leave his area at the standard rate.
-test "a customer can't tell what another's job is called, or what's in it" {
+test "nothing that a customer reads or does tells them what another's job is called" {
   set_time_limit(5m)
-  two_worlds.run(play, worlds => {
-    (ann, bo, mailing) = (joined("ann"), joined("bo"), open_mailing(signed_in("admin")))
-    _ = add_job(bo, "Catalogs", mailing, [("941", 80)])
-    _ = worlds.secretly_either(
-      owner: ann,
-      outsiders: [bo, joined("cy")],
-      () => ann.post_call(Server.jobs.add(jobs.job_details("Flyers", mailing, [("941", 7)]))),
-      () => ann.post_call(Server.jobs.add(jobs.job_details("Notices", mailing, [
-        ("941", 9), ("100", 900),
-      ]))),
-    )
-  })
+  two_worlds.run(play, worlds => add_secret_job(edit worlds, "Notices", [("941", 7)]))
+}
+
+// A share depends on the pool, so a customer who changes their own counts can learn something of an
+// area's total. NOTES.md says so, and this tests everything else.
+test "a customer can't tell what another's job has in it, unless it changes their share" {
+  set_time_limit(5m)
+  two_worlds.run(
+    play,
+    worlds => add_secret_job(edit worlds, "Flyers", [("941", 9), ("100", 900)]),
+    except: ["POST /_calls/jobs/add", "POST /_calls/jobs/update"],
+  )
+}
+
+// In one world Ann adds this job, and in the other she adds Flyers, with 7 pieces for 941.
+fn add_secret_job(
+  edit worlds: two_worlds.Worlds,
+  title: state.Title,
+  counts: [(AreaText, Pieces)],
+) {
+  (ann, bo, mailing) = (joined("ann"), joined("bo"), open_mailing(signed_in("admin")))
+  _ = add_job(bo, "Catalogs", mailing, [("941", 80)])
+  _ = worlds.secretly_either(
+    owner: ann,
+    outsiders: [bo, joined("cy")],
+    () => ann.post_call(Server.jobs.add(jobs.job_details("Flyers", mailing, [("941", 7)]))),
+    () => ann.post_call(Server.jobs.add(jobs.job_details(title, mailing, counts))),
+  )
 }
