@@ -14,12 +14,15 @@
 
 /* The frame */
 .brand { font-family: var(--font-heading); font-size: 1.15rem }
-.brand svg { color: var(--airmail-red) }
 .account { display: flex; align-items: center; gap: .5rem; color: inherit; text-decoration: none }
 h1 { font-size: 2rem; overflow-wrap: anywhere }
+h2 { font-family: var(--font-heading); font-size: 1.3rem }
+.flow > :is(.card, .stats, .near-misses, .envelopes, .columns, [role=tablist]) { margin-top: 1.5rem }
+.flow > .alert { max-width: none }
 
 /* Forms */
 .short-form { max-width: 44rem }
+.wide-form { max-width: none }
 .field { display: grid; gap: .25rem; align-content: start }
 .fields { display: grid; gap: 1rem; grid-template-columns: repeat(auto-fit, minmax(11rem, 1fr)) }
 
@@ -28,6 +31,7 @@ h1 { font-size: 2rem; overflow-wrap: anywhere }
 .area-row { display: grid; grid-template-columns: 1fr 1fr 2.5rem; gap: .5rem; align-items: start; padding-block: .25rem }
 .area-row input { width: 100% }
 .count-list { min-height: 12rem; max-height: 40vh; font-family: ui-monospace, monospace }
+.job-facts { align-self: start }
 .note { white-space: pre-line; overflow-wrap: anywhere; padding-inline-start: .75rem; border-inline-start: 3px solid var(--airmail-red) }
 
 /* A mailing, drawn as an airmail envelope */
@@ -38,10 +42,11 @@ h1 { font-size: 2rem; overflow-wrap: anywhere }
   background: linear-gradient(var(--card) 0 0) padding-box, var(--airmail) border-box, var(--card);
   box-shadow: 0 0 0 1px var(--border), 0 4px 14px -6px #0003;
 }
-.envelope > header, .envelope > footer { display: flex; justify-content: space-between; gap: 1rem }
+.envelope > header, .envelope > footer { display: flex; justify-content: space-between; flex-wrap: nowrap; align-items: start; gap: 1rem }
 .envelope > footer { flex-wrap: wrap; align-items: center; margin-top: auto }
+.envelope p, .envelope > header { margin: 0 }
 .envelope h2 { font-size: 1.4rem; overflow-wrap: anywhere }
-.envelope:hover { box-shadow: 0 0 0 1px var(--ring), 0 6px 18px -6px #0004 }
+.envelopes .envelope:hover { box-shadow: 0 0 0 1px var(--ring), 0 6px 18px -6px #0004 }
 
 /* The title's link covers the whole envelope, apart from its button. */
 .envelope, .envelope .button { position: relative }
@@ -56,6 +61,7 @@ h1 { font-size: 2rem; overflow-wrap: anywhere }
 .postmark small { color: inherit; font-size: .68rem; text-transform: uppercase; letter-spacing: .06em }
 .postmark.overdue { color: var(--destructive) }
 .terms { display: flex; flex-wrap: wrap; gap: .5rem 2rem; margin: 0 }
+.terms-and-note { display: flex; flex-wrap: wrap; align-items: center; gap: 1rem 3rem }
 .terms dt { color: var(--muted-foreground); font-size: .85em }
 .terms dd { margin: 0; font-weight: 600; font-variant-numeric: tabular-nums }
 
@@ -64,7 +70,8 @@ h1 { font-size: 2rem; overflow-wrap: anywhere }
 .headline > p { flex: 100% }
 .headline h2 { flex: 100%; display: flex; justify-content: space-between; align-items: baseline; gap: 1rem; overflow-wrap: anywhere }
 .headline h2 small { font: 1rem var(--font-sans); color: var(--muted-foreground); white-space: nowrap }
-.comparison { flex: 1 1 16rem; display: grid; grid-template-columns: auto 1fr auto; align-items: center; gap: .6rem 1rem }
+.headline .comparison { flex: 999 1 16rem }
+.comparison { display: grid; grid-template-columns: auto 1fr auto; align-items: center; gap: .6rem 1rem }
 .comparison > span { color: var(--muted-foreground) }
 .comparison b { text-align: end; font-variant-numeric: tabular-nums }
 .headline .comparison b { font-size: 1.35rem }
@@ -73,12 +80,14 @@ h1 { font-size: 2rem; overflow-wrap: anywhere }
 .bar > div { height: 100% }
 .bar .alone { background: light-dark(#c9c4bb, #5b5852) }
 .bar .together { background: var(--airmail-blue) }
-.saving { display: grid; justify-items: center; padding: .9rem 1.5rem; color: var(--success); background: var(--success-soft); border: 2px dashed var(--success-mark); border-radius: 4px }
+.saving { flex: 1 0 auto; display: grid; justify-items: center; padding: .9rem 1.5rem; color: var(--success); background: var(--success-soft); border: 2px dashed var(--success-mark); border-radius: 4px }
 .saving strong { font: 700 2rem/1.15 var(--font-heading) }
 .saving.nothing { color: var(--muted-foreground); background: var(--muted); border-color: var(--border) }
-.fine-amount sup { font-size: .7em; opacity: .8; margin-inline-start: 1px }
-.total { text-align: end; padding-inline: .75rem }
-.footnote { color: var(--muted-foreground); font-size: .85em }
+.fine-amount sup { font-size: .7em; opacity: .8; margin-inline-start: 1px; line-height: 0 }
+.fine-amount .zero { opacity: 0 }
+.total { text-align: end; max-width: none }
+.footnote { color: var(--muted-foreground); font-size: .85em; max-width: none }
+.footnote + .footnote { margin-top: -.75rem }
 
 /* How an area came out */
 .outcome-pooled { color: var(--success); background: var(--success-soft); --mark: var(--success-mark) }
@@ -93,10 +102,22 @@ h1 { font-size: 2rem; overflow-wrap: anywhere }
 .gauge .largest { fill: var(--mark) }
 .gauge line { stroke: var(--foreground); stroke-width: 1.5 }
 .near-misses { padding: 1rem 1.25rem; border-radius: var(--radius); background: var(--warning-soft) }
-.near-misses h2 { display: flex; align-items: center; gap: .5rem; font-size: 1.1rem; color: var(--warning) }
+.near-misses h2 { display: flex; align-items: center; gap: .5rem; font-size: 1.15rem; color: var(--warning) }
 .near-misses ul { display: grid; grid-template-columns: repeat(auto-fill, minmax(min(22rem, 100%), 1fr)); gap: .25rem 2rem; margin: .5rem 0 0; padding: 0; list-style: none }
 
+@media print {
+  .not-printed, .shell > header > .row { display: none }
+  .bar, .gauge { print-color-adjust: exact }
+}
+
 /* Signing in */
+.welcome {
+  display: grid; grid-template-columns: repeat(auto-fit, minmax(min(22rem, 100%), 1fr)); align-items: center; align-content: center;
+  gap: 2.5rem 4rem; max-width: 66rem; min-height: 100dvh; margin-inline: auto; padding: 2rem 1.25rem;
+}
+.welcome h1 { font-size: clamp(2rem, 5vw, 2.8rem); line-height: 1.1 }
+.welcome figure { margin: .75rem 0 }
+.pitch { font-size: 1.15rem }
 .sign-in { width: 100%; max-width: 24rem; margin-inline: auto }
 .signed-out { visibility: hidden }
 .sign-in-again { width: 26rem; border: 0; background: none; box-shadow: none }

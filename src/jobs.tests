@@ -141,7 +141,7 @@ test "a customer enters a job, moves it to another mailing, and deletes it" with
 
     tab.click("Flyers")
     expect tab.texts(css("tbody tr")) == ["941 1,200", "K1A 35"]
-    expect tab.texts(css(".stats dd")) == ["1,235", "2"]
+    expect tab.texts(css(".job-facts dd")) == ["1,235", "2"]
     tab.click("Edit")
     tab.click("Remove row 1")
     tab.type("Mailing", "Late March (Mar 15, 2027)")

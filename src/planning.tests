@@ -17,7 +17,7 @@ test "a planner sees the totals, and which areas qualify only by pooling" with t
     expect tab.texts(css(".comparison b")) == ["$624.30", "$564.30"]
     expect tab.texts(css(".saving > *")) == ["Pooling saves", "$60.00", "9.6% less"]
     expect tab.texts(css(".stats dd")) == ["1,049", "850", "1 of 4"]
-    expect tab.texts(css(".near-misses li")) == ["606 needs 1 more piece to save $39.800"]
+    expect tab.texts(css(".near-misses li")) == ["606 needs 1 more piece to save $39.80"]
     expect tab.texts(css("tbody tr")) == [
       "941 Pooled 200 2 $40.000 $100.000",
       "100 Shared 400 2 $20.000 $200.000",

@@ -7,7 +7,7 @@ import ../../src/jobs { Details }
 import ../../src/mailings { Mailing }
 import ./area_rows { AreaRows, drop_blank_rows }
 import ./layout { Field, Shell }
-import ./mailing_parts { TermsList }
+import ./mailing_parts { TermsAndNote }
 
 // A link from a mailing gives its id, so that it starts out chosen.
 view NewJob(mailing: Text? = none) at "/jobs/new" in Shell {
@@ -20,6 +20,7 @@ view NewJob(mailing: Text? = none) at "/jobs/new" in Shell {
   <title>"New job"</title>
   <h1>"New job"</h1>
   <form
+    class="wide-form"
     edits={edit @draft}
     key={1}
     on.submit={
@@ -54,6 +55,7 @@ view EditJob(id: Text) at "/jobs/{id}/edit" in Shell {
   <h1>"Edit job"</h1>
   if @job.why_locked is some(reason) { <p class="alert warning">{reason}</p> }
   <form
+    class="wide-form"
     edits={edit @draft}
     key={id}
     on.submit={
@@ -113,10 +115,7 @@ view JobFields(edit job: Draft<Details>, mailings: List<Mailing>) {
           }
         </select>
       </label>
-      if @chosen is some(mailing) {
-        <TermsList terms={mailing.details.terms}/>
-        if not mailing.details.note.is_blank() { <p class="note">{mailing.details.note}</p> }
-      }
+      if @chosen is some(mailing) { <TermsAndNote mailing={mailing}/> }
     </div>
     <AreaRows rows={edit @job.rows}/>
   </div>

@@ -34,14 +34,25 @@ view JobScreen(id: Text) at "/jobs/{id}" in Shell {
   if @summary.sent_back_because is some(reason) {
     <p class="alert warning">"A planner sent this job back: {reason}"</p>
   }
-  if @job.why_locked is some(reason) {
-    <p class="muted row"><Icon name={icons.lock}/>{reason}</p>
-  }
-  <dl class="stats">
-    <div><dt>"Pieces"</dt><dd>{@summary.pieces.with_commas()}</dd></div>
-    <div><dt>"Areas"</dt><dd>{@summary.area_count.with_commas()}</dd></div>
-  </dl>
-  <CountTable job={@job}/>
+  <div class="columns">
+    <div class="wide"><CountTable job={@job}/></div>
+    <JobFacts job={@job}/>
+  </div>
+}
+
+view JobFacts(job: Job) {
+  <div class="card stack job-facts">
+    <dl class="terms">
+      <div><dt>"Pieces"</dt><dd>{job.summary.pieces.with_commas()}</dd></div>
+      <div><dt>"Areas"</dt><dd>{job.summary.area_count.with_commas()}</dd></div>
+    </dl>
+    if job.why_locked is some(reason) { <p class="muted">{reason}</p> }
+    if job.details.mailing_id is some(mailing_id) {
+      <a href="/mailings/{mailing_id}">"See the postage, alone and together"</a>
+    } else {
+      <p class="muted">"To see its postage, edit it and choose a mailing."</p>
+    }
+  </div>
 }
 
 view JobButtons(job: Job) {
@@ -84,11 +95,9 @@ view CountTable(job: Job) {
   live columns = [data_table.column("area", "Area"), data_table.column("pieces", "Pieces")]
   live table = data_table.table(@rows, row => row.area, @columns)
 
-  <div class="short-form">
-    <Listing table={@table} label="Areas">
-      view cell(row, field) {
-        if field == "area" { "{row.area}" } else { "{row.pieces.with_commas()}" }
-      }
-    </Listing>
-  </div>
+  <Listing table={@table} label="Areas" cards={false}>
+    view cell(row, field) {
+      if field == "area" { "{row.area}" } else { "{row.pieces.with_commas()}" }
+    }
+  </Listing>
 }

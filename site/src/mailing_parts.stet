@@ -20,10 +20,16 @@ pub view MailingHeader(mailing: Mailing, children: view()) {
         "Mailing date {locale.date(mailing.details.mails_on)}"
       </p>
     </hgroup>
-    <div class="row buttons">children()</div>
+    <div class="row not-printed">children()</div>
   </header>
-  <TermsList terms={mailing.details.terms}/>
-  if not mailing.details.note.is_blank() { <p class="note">{mailing.details.note}</p> }
+  <TermsAndNote mailing={mailing}/>
+}
+
+pub view TermsAndNote(mailing: Mailing) {
+  <div class="terms-and-note">
+    <TermsList terms={mailing.details.terms}/>
+    if not mailing.details.note.is_blank() { <p class="note">{mailing.details.note}</p> }
+  </div>
 }
 
 pub view TermsList(terms: Terms) {

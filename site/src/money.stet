@@ -5,13 +5,15 @@ import ../../share/postage { Dollars, Postage }
 
 pub fn dollars(amount: Dollars) -> Text { locale.money(amount, "USD") }
 
+pub fn whole_cents(amount: Postage) -> Dollars { Dollars.units(amount.units / 10) }
+
 pub fn to_a_tenth(amount: Postage) -> Text { locale.money(amount, "USD", decimals: 3) }
 
 // The tenths of a cent are small and raised, as on a gas pump, so the cents are easy to find.
 pub view FineAmount(amount: Postage) {
   <span class="fine-amount">
-    {dollars(Dollars.units(amount.units / 10))}
-    <sup>"{amount.units % 10}"</sup>
+    {dollars(whole_cents(amount))}
+    <sup class.zero={amount.units % 10 == 0}>"{amount.units % 10}"</sup>
   </span>
 }
 

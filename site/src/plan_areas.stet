@@ -5,7 +5,7 @@ import ../../share/postage { Terms }
 import ../../src/planning { Area }
 import ./listing { Listing }
 import ./mailing_parts { OutcomeBadge, OutcomeKey, outcome_column }
-import ./money { FineAmount }
+import ./money { FineAmount, dollars, whole_cents }
 
 const most_near_misses = 4
 
@@ -25,7 +25,7 @@ pub view NearMisses(areas: List<Area>, terms: Terms) {
           <li>
             <b>{area.area}</b>
             " needs {(terms.threshold - area.pieces).with_noun("more piece", "more pieces")} to save "
-            <FineAmount amount={terms.discount() * area.pieces}/>
+            {dollars(whole_cents(terms.discount() * area.pieces))}
           </li>
         }
       </ul>
@@ -43,7 +43,12 @@ pub view AreaTable(areas: List<Area>, terms: Terms) {
     data_table.column("saved", "Pooling saves", searchable: false),
     data_table.column("postage", "Postage", searchable: false),
   ]
-  live table = data_table.table(areas, area => area.area, @columns, default_sort: "-saved,-pieces")
+  live table = data_table.table(
+    areas.sorted_by(area => -area.pieces),
+    area => area.area,
+    @columns,
+    default_sort: "-saved",
+  )
 
   <Listing table={@table} label="Areas">
     view cell(area, field) {
