@@ -85,7 +85,6 @@ h2 { font-family: var(--font-heading); font-size: 1.3rem }
 .saving.nothing { color: var(--muted-foreground); background: var(--muted); border-color: var(--border) }
 .fine-amount sup { font-size: .7em; opacity: .8; margin-inline-start: 1px; line-height: 0 }
 .fine-amount .zero { opacity: 0 }
-.total { text-align: end; max-width: none }
 .footnote { color: var(--muted-foreground); font-size: .85em; max-width: none }
 .footnote + .footnote { margin-top: -.75rem }
 

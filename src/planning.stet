@@ -1,6 +1,8 @@
 // A whole mailing, as its planner sees it.
 import fields
 import server/backend { User }
+import server/http
+import server/members
 import ../share/figures { Figures }
 import ../share/outcome { Outcome }
 import ../share/postage { Postage, Terms }
@@ -9,7 +11,7 @@ import ./account
 import ./closing { Review }
 import ./jobs
 import ./pooling
-import ./state { State }
+import ./state { database, State }
 
 // `largest_lot` is the most pieces that any one customer has there.
 pub data Area {
@@ -24,7 +26,8 @@ pub data Area {
 
 pub Area is fields.Fields
 
-pub data Customer { id: Text, name: Text, figures: Figures }
+// People choose their own names, so it's the address that says whom to bill.
+pub data Customer { id: Text, name: Text, email: Text, figures: Figures }
 
 pub data Plan {
   review: Review,
@@ -47,7 +50,12 @@ fn Area.new(terms: Terms, area: pooling.Area) -> Area {
 }
 
 // Customers and planners share a mailing's address, so a customer gets none, and not a refusal.
-export query plan(user: User, db: State, mailing_id: Text) -> Plan? {
+export query plan(user: User, request: http.Request, mailing_id: Text) -> Plan? {
+  accounts = database.members()
+  database.read(request, db => plan_for(db, accounts, user, mailing_id))
+}
+
+fn plan_for(db: State, accounts: members.Members, user: User, mailing_id: Str) -> Plan? {
   settlement = try access.whole_settlement(db, user, mailing_id)
   terms = access.mailing(db, mailing_id).terms
   Plan {
@@ -57,6 +65,7 @@ export query plan(user: User, db: State, mailing_id: Text) -> Plan? {
     customers: settlement.bills.map(bill => Customer {
       id: bill.customer,
       name: account.name_of(db, bill.customer),
+      email: accounts.get(bill.customer)?.name else "",
       figures: bill.figures(),
     }),
     jobs: access.jobs_in(db, user, mailing_id).map(job => jobs.Summary(db, job)),

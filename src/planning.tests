@@ -1,7 +1,9 @@
-import test_tabs { css }
+import csv
+import test_tabs { TestFile, css }
 import server/scenarios
 import ../share/areas
 import ./account { signed_in }
+import ./closing { close_mailing }
 import ./jobs { add_job }
 import ./mailings { open_mailing }
 import ./main { play }
@@ -44,8 +46,10 @@ test "a planner sees each charge and job, and can open a customer's statement" w
     expect tab.texts(css("tbody tr"))
       == ["Flyers ann 3 420", "Invoices ann 2 300", "Catalogs bo 3 329"]
     tab.click("Customers (2)")
-    expect tab.texts(css("tbody tr"))
-      == ["ann 720 $394.00 $39.00 $355.00", "bo 329 $230.30 $21.00 $209.30"]
+    expect tab.texts(css("tbody tr")) == [
+      "ann ann@example.com 720 $394.00 $39.00 $355.00",
+      "bo bo@example.com 329 $230.30 $21.00 $209.30",
+    ]
     expect tab.is_visible("The charges add up to $564.30")
 
     tab.click("bo")
@@ -81,5 +85,46 @@ test "a customer gets neither the plan nor another's statement" {
     anns_id = (planner.send(Server.planning.plan(mailing)) else never).customers[0].id
     expect bo.send(Server.planning.plan(mailing)) is none
     expect bo.send(Server.statements.of_customer(mailing, anns_id)) fails e and e.kind is :forbidden
+  })
+}
+
+fn outline(file: TestFile) -> List<Text> {
+  rows = csv.rows(file.text().strip_prefix("\u{feff}") else never, ',')
+  [file.name] + rows.map(row => row.join("|"))
+}
+
+test "the figures can be downloaded, under a name that says if they're estimates" with test_tabs {
+  play(() => {
+    Sample { planner, mailing, .. } = sample()
+    tab = planner.open_tab("/mailings/{mailing}")
+    tab.click("Download areas")
+    close_mailing(planner, mailing)
+    tab.visit("/mailings/{mailing}?tab=customers")
+    tab.click("Download charges")
+    tab.click("bo")
+    tab.click("Download")
+
+    files = tab.downloads()
+    expect outline(files[0]) == [
+      "March - areas (estimate).csv",
+      "Area|Rate|Pieces|Customers|Pooling saves|Postage",
+      "100|Shared|400|2|20.000|200.000",
+      "303|Bulk alone|250|1|0.000|125.000",
+      "606|Standard|199|2|0.000|139.300",
+      "941|Pooled|200|2|40.000|100.000",
+    ]
+    expect outline(files[1]) == [
+      "March - charges.csv",
+      "Customer|Email|Pieces|Alone|Saves|Charge",
+      "ann|ann@example.com|720|394.00|39.00|355.00",
+      "bo|bo@example.com|329|230.30|21.00|209.30",
+    ]
+    expect outline(files[2]) == [
+      "March - bo.csv",
+      "Area|Rate|Pieces|Alone|Share of savings|Together",
+      "100|Shared|100|70.000|5.000|65.000",
+      "606|Standard|149|104.300|0.000|104.300",
+      "941|Pooled|80|56.000|16.000|40.000",
+    ]
   })
 }

@@ -39,11 +39,7 @@ view OwnStatement(mailing: Mailing, statement: Statement) {
       }
     </div>
   }
-  <StatementBody
-    statement={statement}
-    is_final={mailing.closed_at is not none}
-    saving_label="You save"
-  />
+  <StatementBody statement={statement} mailing={mailing} saving_label="You save"/>
 }
 
 // A customer's statement, as a planner sees it.
@@ -63,9 +59,5 @@ view CustomerStatement(
   if @statement.figures is none {
     <div class="empty"><h2>"This customer has no mail in this mailing"</h2></div>
   }
-  <StatementBody
-    statement={@statement}
-    is_final={@mailing.closed_at is not none}
-    saving_label="They save"
-  />
+  <StatementBody statement={@statement} mailing={@mailing} saving_label="They save"/>
 }

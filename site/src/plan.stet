@@ -1,17 +1,15 @@
 // A whole mailing, as its planner sees it.
-import fields
 import icons { Icon }
 import extra/data_table
 import widgets/tabs
-import ../../share/postage { Dollars }
 import ../../src/mailings { Mailing }
-import ../../src/planning { Customer, Plan }
+import ../../src/planning { Plan }
 import ./jobs_screen { JobTable }
-import ./listing { Listing }
 import ./mailing_parts { MailingHeader }
-import ./money { Comparison, Saving, dollars }
+import ./money { Comparison, Saving }
 import ./plan_areas { AreaTable, NearMisses }
 import ./plan_buttons { PlanButtons }
+import ./plan_customers { CustomerTable }
 
 pub type Tab = areas | customers | jobs
 
@@ -69,64 +67,12 @@ view Tables(mailing: Mailing, plan: Plan, edit tab: Tab) {
   </tabs.Tabs>
   <tabs.Panel id="plan" class="stack">
     match @tab {
-      :areas => <AreaTable areas={plan.areas} terms={mailing.details.terms}/>
-      :customers => <CustomerTable mailing_id={mailing.id} customers={plan.customers}/>
+      :areas => <AreaTable mailing={mailing} areas={plan.areas}/>
+      :customers => <CustomerTable mailing={mailing} customers={plan.customers}/>
       :jobs => <JobTable
         jobs={plan.jobs}
         detail={data_table.column("customer", "Customer", cell_class: "wrap")}
       />
     }
   </tabs.Panel>
-}
-
-data CustomerRow {
-  id: Text,
-  name: Text,
-  pieces: Int,
-  alone: Dollars,
-  saved: Dollars,
-  charge: Dollars,
-}
-
-CustomerRow is fields.Fields
-
-fn CustomerRow.new(customer: Customer) -> CustomerRow {
-  Customer { id, name, figures } = customer
-  CustomerRow {
-    id,
-    name,
-    pieces: figures.pieces,
-    alone: figures.alone,
-    saved: figures.saved(),
-    charge: figures.together,
-  }
-}
-
-view CustomerTable(mailing_id: Text, customers: List<Customer>) {
-  live columns = [
-    data_table.column("name", "Customer", cell_class: "wrap"),
-    data_table.column("pieces", "Pieces", searchable: false),
-    data_table.column("alone", "Alone", searchable: false),
-    data_table.column("saved", "Saves", searchable: false),
-    data_table.column("charge", "Charge", searchable: false),
-  ]
-  live rows = customers.map(customer => CustomerRow(customer))
-  live table = data_table.table(@rows, row => row.id, @columns, default_sort: "name")
-
-  <Listing table={@table} label="Customers">
-    view cell(row, field) {
-      match field {
-        "name" => <a class="row-link" href="/mailings/{mailing_id}/customers/{row.id}">
-          {row.name}
-        </a>
-        "pieces" => "{row.pieces.with_commas()}"
-        "alone" => "{dollars(row.alone)}"
-        "saved" => <span class={if row.saved > 0 { "success" } else { "muted" }}>
-          {dollars(row.saved)}
-        </span>
-        else => <b>{dollars(row.charge)}</b>
-      }
-    }
-  </Listing>
-  <p class="total">"The charges add up to " <b>{dollars(@rows.sum(row => row.charge))}</b></p>
 }

@@ -2,10 +2,12 @@
 import icons { Icon }
 import extra/data_table
 import ../../share/postage { Terms }
+import ../../src/mailings { Mailing }
 import ../../src/planning { Area }
 import ./listing { Listing }
 import ./mailing_parts { OutcomeBadge, OutcomeKey, outcome_column }
 import ./money { FineAmount, dollars, whole_cents }
+import ./spreadsheets { DownloadButton, download_areas }
 
 const most_near_misses = 4
 
@@ -33,7 +35,7 @@ pub view NearMisses(areas: List<Area>, terms: Terms) {
   }
 }
 
-pub view AreaTable(areas: List<Area>, terms: Terms) {
+pub view AreaTable(mailing: Mailing, areas: List<Area>) {
   live columns = [
     data_table.column("area", "Area"),
     outcome_column(),
@@ -55,7 +57,7 @@ pub view AreaTable(areas: List<Area>, terms: Terms) {
       match field {
         "area" => <b>{area.area}</b>
         "outcome" => <OutcomeBadge outcome={area.outcome}/>
-        "gauge" => <Gauge area={area} threshold={terms.threshold}/>
+        "gauge" => <Gauge area={area} threshold={mailing.details.terms.threshold}/>
         "pieces" => "{area.pieces.with_commas()}"
         "customer_count" => "{area.customer_count.with_commas()}"
         "saved" => <span class={if area.saved > 0 { "success" } else { "muted" }}>
@@ -65,6 +67,7 @@ pub view AreaTable(areas: List<Area>, terms: Terms) {
       }
     }
   </Listing>
+  <div><DownloadButton label="Download areas" on.click={download_areas(mailing, areas)}/></div>
   <OutcomeKey outcomes={areas.map(area => area.outcome)}/>
   <p class="footnote wide-only">
     "In each bar, the solid part is the largest customer's lot and the pale part is the rest. The line is the threshold."

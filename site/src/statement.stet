@@ -3,13 +3,15 @@ import fields
 import extra/data_table
 import ../../share/outcome { Outcome }
 import ../../share/postage { Postage }
+import ../../src/mailings { Mailing }
 import ../../src/statements { Line, Statement }
 import ./jobs_screen { JobTable }
 import ./listing { Listing }
 import ./mailing_parts { OutcomeBadge, OutcomeKey, outcome_column }
 import ./money { Comparison, FineAmount, Saving }
+import ./spreadsheets { DownloadButton, download_statement }
 
-pub view StatementBody(statement: Statement, is_final: Bool, saving_label: Str) {
+pub view StatementBody(mailing: Mailing, statement: Statement, saving_label: Str) {
   figures = statement.figures else return
 
   <div class="card headline">
@@ -19,7 +21,7 @@ pub view StatementBody(statement: Statement, is_final: Bool, saving_label: Str) 
     <Comparison figures={figures}/>
     <Saving figures={figures} label={saving_label}/>
     <p class="muted">
-      if is_final {
+      if mailing.closed_at is not none {
         <b>"Final. "</b>
         "The postage together is the amount to pay."
       } else {
@@ -29,7 +31,13 @@ pub view StatementBody(statement: Statement, is_final: Bool, saving_label: Str) 
     </p>
   </div>
   <section class="stack">
-    <h2>"Area by area"</h2>
+    <header>
+      <h2>"Area by area"</h2>
+      <DownloadButton
+        label="Download"
+        on.click={download_statement(mailing, statement.customer, statement.lines)}
+      />
+    </header>
     <LineTable lines={statement.lines}/>
     <OutcomeKey outcomes={statement.lines.map(line => line.outcome)}/>
   </section>
