@@ -57,10 +57,12 @@ pub fn jobs_in(db: State, user: User, mailing_id: Str) -> List<SeenJob> {
   rows.filter_map(((id, saved)) => read_job(user, id, saved))
 }
 
+pub fn is_own(user: User, saved: Job) -> Bool { saved.customer() == user.id }
+
 // Returns why the user may not edit or delete this job, or none if they may. The page is told this
 // too, so it offers only what the server would allow.
 pub fn refusal_to_change(db: State, user: User, saved: Job) -> Str? {
-  if saved.customer() != user.id { return "Only its customer can change a job." }
+  if not is_own(user, saved) { return "Only its customer can change a job." }
   refusal_if_closed(db, saved)
 }
 

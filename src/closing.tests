@@ -164,3 +164,19 @@ test "a new job whose mailing closes meanwhile can still go in another" with tes
     expect tab.texts(css("h1")) == ["Overflow"]
   })
 }
+
+test "a locked job can be copied into the next mailing, and stays as it was" with test_tabs {
+  play(() => {
+    Sample { planner, bo, mailing, bos_job, .. } = sample()
+    close_mailing(planner, mailing)
+    tab = bo.open_tab("/jobs/{bos_job}")
+    tab.click("Copy to a new job")
+    expect tab.value("Mailing") == ""
+    tab.type("Mailing", "Overflow (Mar 15, 2027)")
+    tab.type("Pieces 1", "90")
+    tab.click("Save job")
+    tab.click("My jobs")
+    expect tab.texts(css("tbody tr"))
+      == ["Catalogs Overflow 3 339", "Reminders Overflow 1 10", "Catalogs March 3 329"]
+  })
+}

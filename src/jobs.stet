@@ -28,7 +28,13 @@ pub data Summary {
 }
 
 // `why_locked` is none if the user may edit and delete the job.
-pub data Job { summary: Summary, details: Details, why_locked: Text?, may_send_back: Bool }
+pub data Job {
+  summary: Summary,
+  details: Details,
+  is_own: Bool,
+  why_locked: Text?,
+  may_send_back: Bool,
+}
 
 pub fn Version.new(job: SeenJob) -> Version { Version { id: job.id, revision: job.saved.revision } }
 
@@ -58,6 +64,7 @@ export query one(user: User, db: State, id: Text) -> Job {
   Job {
     summary: Summary(db, job),
     details: Details(job.saved.mailing_id, job.contents),
+    is_own: access.is_own(user, job.saved),
     why_locked: access.refusal_to_change(db, user, job.saved),
     may_send_back: access.refusal_to_send_back(db, user, job.saved) is none,
   }

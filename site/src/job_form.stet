@@ -12,9 +12,22 @@ import ./mailing_parts { TermsAndNote }
 // A link from a mailing gives its id, so that it starts out chosen.
 view NewJob(mailing: Text? = none) at "/jobs/new" in Shell {
   live all = await Server.mailings.list()
+
+  <NewJobForm mailings={@all} chosen={mailing} original={none}/>
+}
+
+// For mail that goes to the same list each time.
+view CopyJob(id: Text) at "/jobs/{id}/copy" in Shell {
+  live all = await Server.mailings.list()
+  live job = await Server.jobs.one(id)
+
+  <NewJobForm mailings={@all} chosen={none} original={@job.details}/>
+}
+
+view NewJobForm(mailings: List<Mailing>, chosen: Text?, original: Details?) {
   var draft = Draft<Details>.blank().preset((edit new) => {
-    new.mailing_id.set(mailing)
-    new.rows.add().id.set(0)
+    if original is some(details) { new.set(details) } else { new.rows.add().id.set(0) }
+    new.mailing_id.set(chosen)
   })
 
   <title>"New job"</title>
@@ -29,7 +42,7 @@ view NewJob(mailing: Text? = none) at "/jobs/new" in Shell {
       show_saved(id, @draft.mailing_id.text())
     }
   >
-    <JobFields job={edit @draft} mailings={@all}/>
+    <JobFields job={edit @draft} mailings={mailings}/>
     <drafts.Autosave name="new job"/>
     <footer>
       <button class="primary">"Save job"</button>

@@ -79,6 +79,11 @@ view JobButtons(job: Job) {
     if job.may_send_back and job.details.mailing_id is some(mailing_id) {
       <SendBackButton job={job.summary} mailing_id={mailing_id}/>
     }
+    if job.is_own {
+      <a class="button ghost" href="/jobs/{@id}/copy">
+        <Icon name={icons.copy_plus}/>"Copy to a new job"
+      </a>
+    }
     if job.why_locked is none {
       <button class="ghost" on.click={delete()}><Icon name={icons.trash_2}/>"Delete"</button>
       <a class="button primary" href="/jobs/{@id}/edit"><Icon name={icons.pencil}/>"Edit"</a>
