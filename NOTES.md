@@ -29,7 +29,7 @@ Who may see and do what
 - Amounts are in dollars. Rates run from $0.001 to $100, to a tenth of a cent, and the bulk rate has to be the lower one.
 - Areas are worked out to a tenth of a cent. The combined postage and each customer's postage alone are rounded up to a cent, and each charge goes up or down by less than a cent so that they add up.
 - An area is up to 10 letters and digits. Capitals, spaces and hyphens don't matter, but "941" and "94107" are different areas, so a planner should say in the mailing's note how to write them.
-- A job lists each area once, with up to 2,000 areas and 1,000,000 pieces in each.
+- A job lists each area once, with up to 2,000 areas and 1,000,000 pieces in each. A mailing is full at 2,000 jobs, or when its jobs list 200,000 areas between them.
 - Until a mailing is closed, its figures are estimates, which move as jobs come and go or the terms change.
 - A mailing's date can't be set in the past, give or take a day for time zones. The date doesn't close it. Only a planner does.
 - A mailing with no jobs can be deleted but not closed, and one with jobs can be closed but not deleted.

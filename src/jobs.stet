@@ -7,6 +7,11 @@ import ./access { SeenJob }
 import ./account
 import ./state { Reason, State, Title }
 
+// A mailing is priced in one request, so without these, one customer could make it too large to
+// open.
+const max_jobs_in_mailing = 2_000
+const max_rows_in_mailing = 200_000
+
 // The page chooses `id`, by which it tells rows apart while they're edited.
 pub data Row { key id: Int, area: AreaText, pieces: Pieces }
 
@@ -76,6 +81,7 @@ export mutation add(user: User, edit db: State, edit tx: Tx, details: Details) -
   contents = Private(user.id, contents_of(details))
   id = tx.new_id()
   db.jobs.insert(id, state.Job { mailing_id: details.mailing_id, contents })
+  check_not_overfull(db, details.mailing_id)
   id
 }
 
@@ -88,21 +94,18 @@ export mutation update(user: User, edit db: State, id: Text, change: Edit<Detail
   contents = contents_of(details)
   after = Details(details.mailing_id, contents)
 
-  // A new revision would stop a planner who is about to close the mailing, so don't make an idle
-  // one.
-  if after != before {
-    db.jobs.put(id, state.Job {
-      mailing_id: details.mailing_id,
-      contents: Private(user.id, contents),
-      revision: job.saved.revision + 1,
-      sent_back_because: if details.mailing_id is none {
-        job.saved.sent_back_because
-      } else {
-        none
-      },
-    })
-  }
+  // A new revision would stop a planner who is about to close the mailing.
+  if after == before { return after }
 
+  is_draft = details.mailing_id is none
+  db.jobs.put(id, state.Job {
+    mailing_id: details.mailing_id,
+    contents: Private(user.id, contents),
+    revision: job.saved.revision + 1,
+    sent_back_because: if is_draft { job.saved.sent_back_because } else { none },
+  })
+
+  check_not_overfull(db, details.mailing_id)
   after
 }
 
@@ -132,6 +135,18 @@ fn check_mailing(db: State, mailing_id: Text?) {
   if db.closings.has(id) {
     fail calls.invalid(
       "That mailing has closed. Choose another, or keep this as a draft.",
+      field: "mailing_id",
+    )
+  }
+}
+
+// This follows the edit, which is undone if it fails.
+fn check_not_overfull(db: State, mailing_id: Text?) {
+  id = mailing_id else return
+  if db.jobs.count_by(it => it.mailing, id) > max_jobs_in_mailing
+      or db.jobs.sum_by(it => it.rows, id) > max_rows_in_mailing {
+    fail calls.invalid(
+      "That mailing is full. Choose another, or keep this as a draft.",
       field: "mailing_id",
     )
   }

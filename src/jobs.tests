@@ -106,6 +106,20 @@ test "a job is added once, even if it's sent again after the server is killed" {
   })
 }
 
+test "a mailing with 2,000 jobs takes no more, but those in it can still be edited" {
+  set_time_limit(3m)
+  play(() => {
+    (ann, mailing) = (joined("ann"), open_mailing(signed_in("admin")))
+    ids = List.filled_by(2_000, _ => add_job(ann, "Card", mailing, [("941", 1)]))
+    draft = add_job(ann, "Draft", none, [("941", 1)])
+    expect add_job(ann, "Extra", mailing, [("941", 1)]) fails e and e.message.contains("is full")
+    expect change_job(ann, draft, job => job.mailing_id = mailing) fails e
+      and e.message.contains("is full")
+    change_job(ann, ids[0], job => job.rows[0].pieces = 2)
+    expect ann.send(Server.jobs.mine()).count(job => job.mailing_title is not none) == 2_000
+  })
+}
+
 test "only a planner sends a job back, and only the job that they saw" {
   play(() => {
     (ann, planner) = (joined("ann"), signed_in("admin"))

@@ -38,12 +38,19 @@ pub data Job {
 
 pub fn Job.customer(self) -> Str { @contents.owner }
 
-pub data JobIndexes { customer: store.Index<Text>, mailing: store.Index<Text> }
+// `rows` keeps the total of the areas that are listed in each mailing's jobs.
+pub data JobIndexes {
+  customer: store.Index<Text>,
+  mailing: store.Index<Text>,
+  rows: store.Index<Text>,
+}
 
 pub JobIndexes is store.Indexes<Text, Job> {
   fn add_keys(edit self, _id: Text, job: Job) {
     @customer.add(job.customer())
-    if job.mailing_id is some(mailing_id) { @mailing.add(mailing_id) }
+    mailing_id = job.mailing_id else return
+    @mailing.add(mailing_id)
+    @rows.add_amount(mailing_id, job.contents.read_for_index(@rows).counts.size)
   }
 }
 
