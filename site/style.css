@@ -18,7 +18,8 @@
 h1 { font-size: 2rem; overflow-wrap: anywhere }
 h2 { font-family: var(--font-heading); font-size: 1.3rem }
 .flow > :is(.card, .stats, .near-misses, .envelopes, .columns, [role=tablist]) { margin-top: 1.5rem }
-.flow > .alert { max-width: none }
+.flow > .alert { max-width: none; overflow-wrap: anywhere }
+td.wrap { overflow-wrap: anywhere }
 
 /* Forms */
 .short-form { max-width: 44rem }

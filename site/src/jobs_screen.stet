@@ -46,7 +46,7 @@ view MyJobs() at "/jobs" in Shell {
       <p>"A job is one batch of your mail, with the number of pieces for each postal area."</p>
     </div>
   } else {
-    <JobTable jobs={@mine} detail={data_table.column("mailing", "Mailing")}/>
+    <JobTable jobs={@mine} detail={data_table.column("mailing", "Mailing", cell_class: "wrap")}/>
   }
 }
 
