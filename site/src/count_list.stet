@@ -3,13 +3,13 @@ import ../../share/areas { Pieces, area_code, is_area, max_areas }
 
 pub data Problem { message: Text }
 
-// Each line has an area and then a count. Lines for the same area are added up, and a first line
-// with no digits in it is taken for headings.
+// Each line has an area and then a count. Lines for the same area are added up, and the first line
+// may be headings.
 pub fn read(text: Str) -> Map<Text, Pieces> {
   var counts = Map<Text, Pieces>(), is_first = true
   for index, line in (text.strip_prefix("\u{feff}") else text).lines() {
     if line.bytes.all(c => c.is_space() or c is ',' | ';') { continue }
-    is_heading = is_first and not line.bytes.any(c => c.is_digit())
+    is_heading = is_first and looks_like_headings(line)
     is_first = false
     if is_heading { continue }
 
@@ -29,6 +29,12 @@ pub fn read(text: Str) -> Map<Text, Pieces> {
   }
 
   counts
+}
+
+// A heading may have a digit in it, as "ZIP3" does, but only over the areas.
+fn looks_like_headings(line: Str) -> Bool {
+  (area, count) = columns(line.trim()) else return false
+  area.bytes.any(c => c is 'a'..='z' | 'A'..='Z') and not count.bytes.any(c => c.is_digit())
 }
 
 fn read_line(line: Str) -> (Text, Pieces)? {

@@ -23,3 +23,9 @@ test "the limits on a job are kept" {
   expect read(lines[..2_000].join("\n")).size == 2_000
   expect read(lines.join("\n")) fails e and e.message.contains("over 2,000 areas")
 }
+
+test "a first line is only skipped if it can't be meant as a count" {
+  expect outline("{each("ZIP3,Pieces", "Postal area\tNumber of pieces")}\n941,5") == "941=5"
+  expect read("{each("100,many", "SW1,1o", "SW")}\n941,5") fails e
+    and e.message.starts_with("Line 1")
+}
