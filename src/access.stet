@@ -32,7 +32,8 @@ pub data SeenJob { id: Text, saved: Job, contents: Contents }
 // A job is for its customer's eyes, and a planner's too once it's in a mailing.
 pub fn read_job(user: User, id: Str, saved: Job) -> SeenJob? {
   claim (result is not none)
-    == (saved.contents.owner == user.id or (user.role >= 1 and saved.mailing_id is not none))
+    == (saved.contents.owner == user.id
+      or (user.role >= Role.planner.rank() and saved.mailing_id is not none))
 
   may_see_any = is_planner(user) and saved.mailing_id is not none
   reader = private_rows.read_as(if may_see_any { saved.customer() } else { user.id })
@@ -92,7 +93,7 @@ pub fn job_to_send_back(db: State, user: User, id: Str) -> SeenJob {
 // ## Postage
 
 pub fn whole_settlement(db: State, user: User, mailing_id: Str) -> Frozen<Settlement>? {
-  claim if succeeds { (result is not none) == (user.role >= 1) }
+  claim if succeeds { (result is not none) == (user.role >= Role.planner.rank()) }
 
   if is_planner(user) { settle(db, mailing_id) } else { none }
 }
@@ -112,7 +113,7 @@ pub data LotInArea { area: Text, outcome: Outcome, lot: PricedLot }
 pub data CustomerPart { bill: Bill?, lots: List<LotInArea> }
 
 pub fn customer_part(db: State, user: User, mailing_id: Str, customer: Str) -> CustomerPart {
-  claim if succeeds { customer == user.id or user.role >= 1 }
+  claim if succeeds { customer == user.id or user.role >= Role.planner.rank() }
   claim if succeeds and result.bill is some(bill) { bill.customer == customer }
   claim if succeeds {
     every it in result.lots { it.lot.customer == customer }

@@ -1,8 +1,10 @@
 import server/access_test { Customer }
+import server/request_search
 import server/scenarios { anonymous }
 import server/two_worlds
 import ./account { joined, signed_in }
-import ./jobs { add_job }
+import ./closing { close_mailing }
+import ./jobs { add_job, change_job }
 import ./mailings { open_mailing }
 import ./main { play }
 import ./people { invited }
@@ -38,6 +40,12 @@ test "only a planner can tell what a customer's email address is" with scenarios
   })
 }
 
+// This sends thousands of made-up requests, and fails if one breaks a rule or gets a 500.
+test "no request breaks a rule" (seed: request_search.Seed) with scenarios {
+  set_time_limit(5m)
+  request_search.run(play, seed, set_up_users)
+}
+
 // List what a lower role may use after `except`, so that a route that's added later is refused too.
 const only_for_admins = """
   /_calls/people/* except /_calls/people/list /_calls/people/invite /_calls/people/withdraw
@@ -52,8 +60,13 @@ fn set_up_users(name: Str) -> Customer {
   ((clerk, _), (leaver, leaver_id)) =
     (invited("clerk-{name}", :planner), invited("left-{name}", :planner))
   mailing = open_mailing(admin)
-  _ = add_job(user, "{name}'s flyers", mailing, [("941", 120)])
+  flyers = add_job(user, "{name}'s flyers", mailing, [("941", 120)])
+  change_job(user, flyers, job => job.rows[0].pieces = 80)
+  _ = open_mailing(admin, "Empty")
   _ = add_job(leaver, "left-{name}'s cards", none, [("100", 5)])
+  closed = open_mailing(admin)
+  _ = add_job(user, "{name}'s letters", closed, [("941", 200)])
+  close_mailing(admin, closed)
   Customer {
     people: [user],
     staff: [copy admin, copy clerk],  // They may see every user's data.

@@ -278,3 +278,20 @@ test "a job that's sent back shows why, until its customer puts it in a mailing"
     expect ann.send(Server.jobs.one(id)).summary.sent_back_because is none
   })
 }
+
+test "a job that a script wrote can still be opened and sent back by a planner" with test_tabs {
+  play(() => {
+    (ann, planner) = (joined("ann"), signed_in("admin"))
+    rows = [
+      Row { id: Int.max_value(), area: "1", pieces: 1 },
+      Row { id: Int.max_value(), area: "2", pieces: 1 },
+    ]
+    id = ann.send(Server.jobs.add(Details {
+      title: "Odd",
+      mailing_id: open_mailing(planner),
+      rows,
+    }))
+
+    expect planner.open_tab("/jobs/{id}").is_visible("Send back")
+  })
+}
