@@ -1,9 +1,10 @@
+import calls { Edit }
 import tasks
 import test_tabs { becomes_true, css }
 import server/scenarios { TestClient, kill, start }
 import ../share/postage { Dollars }
 import ./jobs { add_job, change_job, job_details, version_of }
-import ./mailings { open_mailing }
+import ./mailings { march, open_mailing }
 import ./main { play }
 import ./statements { Sample, sample }
 import ./planning
@@ -59,6 +60,21 @@ test "a mailing isn't closed by a customer, with no jobs, or from a screen that'
   })
 }
 
+test "new rates stop a closing that didn't see them, but saving a job unchanged doesn't" {
+  play(() => {
+    Sample { planner, bo, mailing, bos_job, .. } = sample()
+    stale = review(planner, mailing)
+    var cheaper = march()
+    cheaper.terms.bulk_rate = 0.40
+    _ = planner.send(Server.mailings.update(mailing, Edit.of(march(), cheaper)))
+    expect planner.send(Server.closing.close(stale)) fails e and e.code == "changed_elsewhere"
+
+    seen = review(planner, mailing)
+    change_job(bo, bos_job, _ => {})
+    planner.send(Server.closing.close(seen))
+  })
+}
+
 test "of a closing and a late job that race, exactly one is taken" {
   play(() => {
     simulate(only: [], () => {
@@ -107,7 +123,8 @@ test "a planner closes a mailing, and a customer's estimate becomes final" with 
       "3 jobs will be locked, and 2 customers will be charged $564.30 in all.",
     )
     office.click("Close and charge")
-    expect not office.is_visible("Close mailing")
+    expect not office.is_visible("Close mailing") and not office.is_visible("Edit")
+    expect not office.is_visible("Nearly at the bulk rate")
 
     expect becomes_true(15s, () => customer.has_text(css(".headline"), "Final"))
     expect customer.texts(css(".comparison b")) == ["$230.30", "$209.30"]

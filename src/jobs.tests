@@ -261,6 +261,7 @@ test "a job that's sent back shows why, until its customer puts it in a mailing"
     (ann, planner) = (joined("ann"), signed_in("admin"))
     id = add_job(ann, "Flyers", open_mailing(planner), [("941", 120)])
     office = planner.open_tab("/jobs/{id}")
+    expect not office.is_visible("Edit") and not office.is_visible("Copy to a new job")
     office.click("Send back")
     office.type("Reason", "Too heavy")
     office.click("Send it back")

@@ -2,7 +2,7 @@ import csv
 import test_tabs { TestFile, css }
 import server/scenarios
 import ../share/areas
-import ./account { signed_in }
+import ./account { joined, signed_in }
 import ./closing { close_mailing }
 import ./jobs { add_job }
 import ./mailings { open_mailing }
@@ -73,6 +73,10 @@ test "a long table can be searched, and only the nearest misses are listed" with
     )
     tab.reload()
     expect tab.texts(css(".near-misses b")) == ["A29", "A28", "A27"]
+    _ = add_job(joined("ann"), "Cards", mailing, [("A0", 76), ("A1", 74), ("A2", 75), ("A3", 74)])
+    tab.reload()
+    expect tab.texts(css(".near-misses b")) == ["A0", "A1", "A29", "A28"]
+    expect tab.texts(css(".stats dd")) == ["4,424", "400", "2 of 30"]
     tab.type("Search areas", "a17")
     test_tabs.wait(1s)
     expect tab.texts(css("tbody tr")) == ["A17 Standard 140 1 $0.000 $98.000"]

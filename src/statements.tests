@@ -68,6 +68,27 @@ test "each customer sees their own postage, alone and together" with test_tabs {
   })
 }
 
+test "areas show tenths of a cent, and the totals are whole cents that add up" with test_tabs {
+  play(() => {
+    (planner, ann) = (signed_in("admin"), joined("ann"))
+    terms = postage.Terms { threshold: 10, standard_rate: 0.784, bulk_rate: 0.593 }
+    mailing = planner.send(Server.mailings.add(mailings.Details { ..mailings.march(), terms }))
+    _ = (
+      add_job(ann, "Cards", mailing, [("941", 7)]),
+      add_job(joined("bo"), "Cards", mailing, [("941", 4)]),
+    )
+
+    tab = ann.open_tab("/mailings/{mailing}")
+    expect tab.texts(css("tbody tr"))[0] == "941 Pooled 7 $5.488 $1.337 $4.151"
+    expect tab.texts(css(".comparison b")) == ["$5.49", "$4.16"]
+
+    // Bo's $2.372 rounds down, since Ann's went up, and the pool costs $6.523.
+    office = planner.open_tab("/mailings/{mailing}?tab=customers")
+    expect office.texts(css("tbody b")) == ["$4.16", "$2.37"]
+    expect office.texts(css(".comparison b")) == ["$8.63", "$6.53"]
+  })
+}
+
 test "an estimate follows the other customers' jobs as they change and leave" with test_tabs {
   play(() => {
     Sample { ann, bo, mailing, bos_job, .. } = sample()
