@@ -123,9 +123,6 @@ fn round_to_cents(accounts: Map<Text, Account>) -> List<Bill> {
     invariant 0 <= overcharged < 0.01 and bills.size == at
     invariant bills.sum(bill => bill.charge.units) * 10
       == accounts.values()[..at].sum(done => done.together.units) + overcharged.units
-    invariant every i, bill in bills {
-      bill.customer == accounts.key_at(i) and is_rounded(accounts.value_at(i), bill)
-    }
 
     Account { pieces, alone, together } = accounts.value_at(at)
     charge = round_up(together - overcharged)

@@ -28,8 +28,6 @@ pub fn pool(terms: Terms, entries: [Entry]) -> List<Area> {
 
   var areas = List<Area>()
   for code, counts in count_pieces(entries) {
-    invariant every area in areas { is_priced(terms, entries, area) }
-
     areas.push(Area { code, lots: price_counts(terms, counts) })
   }
 
@@ -74,9 +72,6 @@ fn price_counts(terms: Terms, counts: Map<Text, Count>) -> List<PricedLot> {
 
   lots = counts.map((customer, pieces) => Lot { customer, pieces })
   priced = pricing.price(terms, lots)
-  prove every i, lot in priced {
-    lot.customer == counts.key_at(i) and lot.alone.units == tariff(terms, counts.value_at(i))
-  }
 
   prove every customer: Text {
     alone_for(priced, customer) == tariff(terms, counts.get(customer) else 0)

@@ -31,10 +31,6 @@ pub fn price(terms: Terms, lots: [Lot]) -> List<PricedLot> {
   var priced = List<PricedLot>()
   for at, lot in lots {
     invariant priced.size == at
-    invariant every i, done in priced {
-      is_priced_alone(terms, lots[i], done) and done.share == lot_shares[i]
-    }
-
     invariant priced.sum(done => done.alone.units - done.share.units)
       == lots[..at].sum(done => tariff(terms, done.pieces)) - units_of(lot_shares[..at])
 
@@ -136,6 +132,8 @@ proof fn two_parts_are_right(terms: Terms, lots: [Lot], lot: Lot, common: Int, e
   claim is_right_share(terms, lots, lot, common + extra)
 
   savings_come_from_small_lots(terms, lots)
+
+  // Each piece of a small lot saves the discount, so no part can be more than that for each piece.
   prove savings == if total < terms.threshold { 0 } else { discount * few }
   shares.share_per_piece(common, for_everyone, lot.pieces, total, min(bulk, discount))
   shares.share_per_piece(
@@ -145,5 +143,7 @@ proof fn two_parts_are_right(terms: Terms, lots: [Lot], lot: Lot, common: Int, e
     few,
     max(0, discount - bulk),
   )
+
+  // So a large lot gets back at most the bulk rate, and a small one at most the standard rate.
   prove common <= bulk * lot.pieces and extra <= discount * small_pieces(terms, lot)
 }

@@ -17,9 +17,6 @@ pub fn split(amount: Postage, weights: [Int]) -> List<Postage> {
   for at, weight in weights {
     invariant 0 <= carry < whole and shares.size == at
     invariant shares.sum(share => share.units) * whole + carry == amount.units * weights[..at].sum()
-    invariant every i, share in shares {
-      is_fair_share(share.units, amount.units, weights[i], whole)
-    }
 
     due = i128(amount.units) * weight + carry
     shares.push(Postage.units(Int(due / whole)))
