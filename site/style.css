@@ -32,6 +32,8 @@ td.wrap { overflow-wrap: anywhere }
 .area-row { display: grid; grid-template-columns: 1fr 1fr 2.5rem; gap: .5rem; align-items: start; padding-block: .25rem }
 .area-row input { width: 100% }
 .count-list { min-height: 12rem; max-height: 40vh; font-family: ui-monospace, monospace }
+.count-bar { width: min(32rem, 38vw) }
+.count-bar div { height: .75rem; min-width: 2px; border-radius: 2px; background: var(--airmail-blue) }
 .job-facts { align-self: start }
 .note { white-space: pre-line; overflow-wrap: anywhere; padding-inline-start: .75rem; border-inline-start: 3px solid var(--airmail-red) }
 
@@ -68,7 +70,7 @@ td.wrap { overflow-wrap: anywhere }
 
 /* Postage, alone and together */
 .headline { display: flex; flex-wrap: wrap; align-items: center; gap: 1.5rem 3rem }
-.headline > p { flex: 100% }
+.headline > p { flex: 100%; max-width: none }
 .headline h2 { flex: 100%; display: flex; justify-content: space-between; align-items: baseline; gap: 1rem; overflow-wrap: anywhere }
 .headline h2 small { font: 1rem var(--font-sans); color: var(--muted-foreground); white-space: nowrap }
 .headline .comparison { flex: 999 1 16rem }

@@ -155,6 +155,8 @@ test "a customer enters a job, moves it to another mailing, and deletes it" with
 
     tab.click("Flyers")
     expect tab.texts(css("tbody tr")) == ["941 1,200", "K1A 35"]
+    expect tab.attribute(css("tr:last-child .count-bar div"), "style")?.contains("width: 2%")
+      == true
     expect tab.texts(css(".job-facts dd")) == ["1,235", "2"]
     tab.click("Edit")
     tab.click("Remove row 1")

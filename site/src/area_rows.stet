@@ -7,6 +7,7 @@ import ./import_dialog { ImportDialog }
 
 pub view AreaRows(edit rows: Draft<List<Row>>) {
   var is_importing = false
+  live area_count = @rows.count(row => not row.area.text().is_blank())
   live pieces = @rows.sum(row => row.pieces.value() else 0)
 
   fn add_row() {
@@ -79,7 +80,7 @@ pub view AreaRows(edit rows: Draft<List<Row>>) {
     <div class="row">
       <button type="button" on.click={add_row()}><Icon name={icons.plus}/>"Add an area"</button>
       <output class="end">
-        "{@pieces.with_noun("piece", "pieces")} in {@rows.size.with_noun("area", "areas")}"
+        "{@pieces.with_noun("piece", "pieces")} in {@area_count.with_noun("area", "areas")}"
       </output>
     </div>
   </div>

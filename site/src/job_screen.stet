@@ -97,12 +97,21 @@ CountRow is fields.Fields
 
 view CountTable(job: Job) {
   live rows = job.details.rows.map(row => CountRow { area: row.area, pieces: row.pieces })
-  live columns = [data_table.column("area", "Area"), data_table.column("pieces", "Pieces")]
+  live most = @rows.map(row => row.pieces).max() else 1
+  live columns = [
+    data_table.column("area", "Area"),
+    data_table.column("bar", "Compared with the largest", has_data: false),
+    data_table.column("pieces", "Pieces", searchable: false),
+  ]
   live table = data_table.table(@rows, row => row.area, @columns)
 
   <Listing table={@table} label="Areas" cards={false}>
     view cell(row, field) {
-      if field == "area" { "{row.area}" } else { "{row.pieces.with_commas()}" }
+      match field {
+        "area" => <b>{row.area}</b>
+        "bar" => <div class="count-bar"><div style.width="{row.pieces * 100 / @most}%"></div></div>
+        else => "{row.pieces.with_commas()}"
+      }
     }
   </Listing>
 }
