@@ -30,7 +30,10 @@ Who may see and do what
 - Areas are worked out to a tenth of a cent. The combined postage and each customer's postage alone are rounded up to a cent, and each charge goes up or down by less than a cent so that they add up.
 - An area is up to 10 letters and digits. Capitals, spaces and hyphens don't matter, but "941" and "94107" are different areas, so a planner should say in the mailing's note how to write them.
 - A job lists each area once, with up to 2,000 areas and 1,000,000 pieces in each. A mailing is full at 2,000 jobs, or when its jobs list 200,000 areas between them.
+- Pasted or imported counts replace the ones in the form. Lines for the same area are added up, and a line that can't be read stops the import.
 - Until a mailing is closed, its figures are estimates, which move as jobs come and go or the terms change.
+- A planner is shown up to four areas that are within a quarter of the threshold.
+- A customer's list of closed mailings has only those that they had mail in.
 - A mailing's date can't be set in the past, give or take a day for time zones. The date doesn't close it. Only a planner does.
 - A mailing with no jobs can be deleted but not closed, and one with jobs can be closed but not deleted.
 - A job that's sent back becomes a draft, and shows the planner's reason until its customer puts it in a mailing again.

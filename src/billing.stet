@@ -52,7 +52,7 @@ pub fn settle(terms: Terms, entries: [Entry]) -> Settlement {
     )
   }
 
-  // Each customer has one bill, which is within a cent of what their lots come to.
+  // Nobody has two bills, and each is within a cent of what its lots come to.
   claim result.bills.all_distinct(bill => bill.customer)
   claim every bill in result.bills {
     -10 < bill.charge.units * 10 - result.areas.sum(area => owed_by(area.lots, bill.customer)) < 10

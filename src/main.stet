@@ -17,8 +17,8 @@ import ./people
 import ./routes
 import ./state { database }
 
-// Only these can look inside a saved job or its charges. This doesn't cover a copy of what's in
-// one.
+// Apart from an index that counts a job's rows, only these can look inside a saved job or its
+// charges. This doesn't cover a copy of what's in one.
 claim never uses private_rows.read_as except [access.read_job, access.settle]
 
 fn main() {

@@ -13,7 +13,6 @@ import ./reset
 import ./statements
 import ./state { database }
 
-// To keep one user from filling the server, add `calls_per_tenant` (`stet doc OVERLOAD`).
 pub fn config() -> http.Config {
   http.Config {
     logged_params: ["id"],  // The log shows each mutation's id, so it mustn't be a secret.
