@@ -1,4 +1,4 @@
-import test_tabs { css }
+import test_tabs { BrowserTab, css }
 import server/scenarios { TestClient, anonymous, kill, start }
 import ./account { joined, signed_in }
 import ./mailings { open_mailing }
@@ -255,6 +255,25 @@ test "counts can be pasted, or dropped in as a file" with test_tabs {
     tab.click("Use these counts")
     tab.click("Save job")
     expect tab.texts(css("tbody tr")) == ["021 8", "606 9"]
+  })
+}
+
+fn paste_counts(tab: BrowserTab, text: Str) {
+  tab.click("Paste or import")
+  tab.type("Areas and pieces", text)
+  tab.click("Use these counts")
+}
+
+test "a pivot table's total isn't billed as an area" with test_tabs {
+  play(() => {
+    mailing = open_mailing(signed_in("admin"))
+    tab = joined("ann").open_tab("/jobs/new?mailing={mailing}")
+    tab.type("Job name", "Flyers")
+    paste_counts(tab, "Row Labels\tCount of ZIP\n100\t85\n941\t120\nGrand Total\t205")
+    expect tab.texts(css("output")) == ["205 pieces in 2 areas"]
+    expect tab.is_visible("1 line of totals was left out.")
+    tab.click("Save job")
+    expect tab.texts(css(".comparison b")) == ["$143.50", "$143.50"]
   })
 }
 
