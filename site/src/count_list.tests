@@ -29,3 +29,92 @@ test "a first line is only skipped if it can't be meant as a count" {
   expect read("{each("100,many", "SW1,1o", "SW")}\n941,5") fails e
     and e.message.starts_with("Line 1")
 }
+
+// ## Lines of totals
+
+table Divider | mark: Str {
+  tab         | "\t"
+  semicolon   | ";"
+  comma       | ","
+  space       | " "
+}
+
+table Place | code: Str {
+  boston    | "021"
+  chicago   | "606"
+  ottawa    | "K1A"
+}
+
+table Prefix | words: Str {
+  nothing    | ""
+  grand      | "Grand "
+  sub        | "Sub"
+  area       | "021 "
+}
+
+table Suffix | words: Str {
+  nothing    | ""
+  colon      | ":"
+  plural     | "s"
+  long       | " für März 2027"
+}
+
+// Each of its five bits puts one letter of "total" in capitals.
+type Capitals = Int where 0 <= it < 32
+type Figure = plain(Int) | grouped(Int) | unreadable
+type TotalLine { prefix: Prefix, capitals: Capitals, suffix: Suffix, figure: Figure }
+
+// These are small enough that no area passes its limit.
+type FewPieces = Int where 1 <= it <= 999
+type Line = mail(Place, FewPieces) | total(TotalLine)
+type Lines = List<Line> where it.size <= 20
+
+type Layout { divider: Divider, is_quoted: Bool, has_headings: Bool }
+
+fn Layout.line(self, first: Str, second: Str) -> Text {
+  quote = if @is_quoted { "\"" } else { "" }
+  "{quote}{first}{quote}{@divider.mark}{quote}{second}{quote}\n"
+}
+
+fn Layout.total_line(self, total: TotalLine) -> Text {
+  letters = List.filled_by(5, i => {
+    if (total.capitals >> i) & 1 == 1 { "TOTAL"[i..i + 1] } else { "total"[i..i + 1] }
+  })
+
+  figure = match total.figure {
+    :plain(number) => "{number}"
+    :grouped(number) => number.with_commas()
+    :unreadable => "#REF!"
+  }
+
+  @line("{total.prefix.words}{letters.join("")}{total.suffix.words}", figure)
+}
+
+// Every figure is drawn freely, and totals may even come above the headings.
+test "a list gives just its mail, with its lines of totals or without them" (
+  layout: Layout,
+  totals_above: List<TotalLine>,
+  lines: Lines,
+) {
+  headings = if layout.has_headings { layout.line("ZIP", "Total") } else { "" }
+  var with_totals = totals_above.map(total => layout.total_line(total)).join("") + headings
+  var without_totals = copy headings, mail = Map<Text, Int>()
+  for line in lines {
+    match line {
+      :mail(place, pieces) => {
+        with_totals += layout.line(place.code, "{pieces}")
+        without_totals += layout.line(place.code, "{pieces}")
+        mail.get_or_insert(place.code, 0) += pieces
+      }
+      :total(total) => with_totals += layout.total_line(total)
+    }
+  }
+
+  for text in [without_totals, with_totals] {
+    if mail.is_empty() {
+      expect read(text) fails Problem { message: "There are no areas in that." }
+    } else {
+      expect outline(text) == mail.map((area, pieces) => "{area}={pieces}").join(" ")
+    }
+  }
+}
