@@ -4,6 +4,9 @@ A web app for a mailing house. A planner opens a mailing with a threshold and tw
 
 NOTES.md has the rules, and the open questions about how savings are shared.
 
+## Totals in a spreadsheet
+In pasted or imported counts, a line whose first column contains "total", in any capitals, is left out, wherever it stands and whatever its count. The form says how many lines of totals were left out. Their figures aren't checked against the other lines. **A total under another name, such as "Sum", is still read as an area.** The rule doesn't apply to areas that are typed by hand, or to jobs that are already saved.
+
 ## Starting it
     ADMIN_EMAIL=you@example.com ADMIN_PASSWORD=a-long-password stet run --watch
 
@@ -37,6 +40,7 @@ In src/access.stet:
 - That the right jobs are fed into the pricing, that each area's shares reach the right bills, and that closing saves the figures that the planner saw. The bills are compared with a plain model on generated mailings, and with sums done by hand.
 - How the savings are shared when they come to more than an area's postage.
 - That no reply gives away another customer's job. Tests call every query as an outsider, and compare the replies with different secrets. A share does say something about its area's total, as NOTES.md explains.
+- That a list gives the same areas and pieces with its lines of totals as without them. Generated lists are compared with the mail that they were made from.
 - Everything on the page, with its figures, bars and downloads.
 - Stale screens, a late job that races a closing, lost replies, crashes and restarts.
 

@@ -1,12 +1,14 @@
 // The part of a job's form that has a row for each area.
 import editing { Draft }
 import icons { Icon }
-import ../../share/areas { AreaText, Pieces }
+import ../../share/areas { AreaText }
 import ../../src/jobs { Row }
+import ./count_list { CountList }
 import ./import_dialog { ImportDialog }
 
 pub view AreaRows(edit rows: Draft<List<Row>>) {
   var is_importing = false
+  var totals_left_out = 0  // by the last import
   live area_count = @rows.count(row => not row.area.text().is_blank())
   live pieces = @rows.sum(row => row.pieces.value() else 0)
 
@@ -20,13 +22,14 @@ pub view AreaRows(edit rows: Draft<List<Row>>) {
     if index + 1 < @rows.size { Window.focus("area-{index + 2}") } else { add_row() }
   }
 
-  fn replace_rows(counts: Map<Text, Pieces>) {
-    @rows.set(counts.map((area, count) => Row {
+  fn replace_rows(list: CountList) {
+    @rows.set(list.counts.map((area, count) => Row {
       id: new_row_id(),
       area: AreaText(area),
       pieces: count,
     }))
 
+    @totals_left_out = list.totals_left_out
     @is_importing = false
   }
 
@@ -40,6 +43,11 @@ pub view AreaRows(edit rows: Draft<List<Row>>) {
     </div>
     if @is_importing {
       <ImportDialog on.read={replace_rows(value)} on.close={@is_importing = false}/>
+    }
+    if @totals_left_out > 0 {
+      <p class="alert" role="status">
+        "{@totals_left_out.with_noun("line of totals was", "lines of totals were")} left out."
+      </p>
     }
     <div class="area-rows">
       <div class="area-row muted" aria-hidden="true">

@@ -1,14 +1,22 @@
 // Reads areas and their counts, as they're pasted from a spreadsheet or saved in a CSV file.
 import ../../share/areas { Pieces, area_code, is_area, max_areas }
 
+const spaces = ascii_set(" ")
+
+pub data CountList { counts: Map<Text, Pieces>, totals_left_out: Int }
 pub data Problem { message: Text }
 
 // Each line has an area and then a count. Lines for the same area are added up, and the first line
-// may be headings.
-pub fn read(text: Str) -> Map<Text, Pieces> {
-  var counts = Map<Text, Pieces>(), is_first = true
+// may be headings. Lines of totals are left out, even above the headings.
+pub fn read(text: Str) -> CountList {
+  var counts = Map<Text, Pieces>(), totals_left_out = 0, is_first = true
   for index, line in (text.strip_prefix("\u{feff}") else text).lines() {
     if line.bytes.all(c => c.is_space() or c is ',' | ';') { continue }
+    if is_total(line, is_first) {
+      totals_left_out += 1
+      continue
+    }
+
     is_heading = is_first and looks_like_headings(line)
     is_first = false
     if is_heading { continue }
@@ -28,7 +36,24 @@ pub fn read(text: Str) -> Map<Text, Pieces> {
     }
   }
 
-  counts
+  CountList { counts, totals_left_out }
+}
+
+// Whether the first column contains "total". The count needn't be readable, or even there.
+fn is_total(line: Str, is_first: Bool) -> Bool {
+  text = line.trim_start().lower_ascii()
+  if not text.contains("total") { return false }
+
+  // A column in quotes may have a divider in it, as "All areas, total" does.
+  if text.strip_prefix("\"") is some(rest) and rest.cut('"').0.contains("total") { return true }
+
+  // "Grand Total" by itself is one column. On the first line it's headings, as "ZIP Total" is.
+  if not is_first and not text.bytes.any(c => c.is_digit() or c is '\t' | ';' | ',') { return true }
+
+  // A tab at the end comes before a blank count, so it isn't trimmed.
+  unquoted = text.replace("\"", "")
+  first_column = columns(unquoted.trim_start().trim_end_chars(spaces))?.0 else unquoted[..]
+  first_column.contains("total")
 }
 
 // A heading may have a digit in it, as "ZIP3" does, but only over the areas.

@@ -1,5 +1,5 @@
 fn outline(text: Str) -> Text {
-  read(text).map((area, pieces) => "{area}={pieces}").join(" ")
+  read(text).counts.map((area, pieces) => "{area}={pieces}").join(" ")
 }
 
 test "columns may be divided in any of the usual ways" {
@@ -20,7 +20,7 @@ test "the limits on a job are kept" {
   expect read("Area,Pieces") fails Problem { message: "There are no areas in that." }
   expect read("1,1000000\n1,1") fails Problem { message: "1 has over 1,000,000 pieces." }
   lines = List.filled_by(2_001, i => "{i},1")
-  expect read(lines[..2_000].join("\n")).size == 2_000
+  expect read(lines[..2_000].join("\n")).counts.size == 2_000
   expect read(lines.join("\n")) fails e and e.message.contains("over 2,000 areas")
 }
 
@@ -31,6 +31,46 @@ test "a first line is only skipped if it can't be meant as a count" {
 }
 
 // ## Lines of totals
+
+fn outline_and_totals(text: Str) -> (Text, Int) { (outline(text), read(text).totals_left_out) }
+
+test outline_and_totals {
+  "021,7\n021,3\n021 Total,10\n606,9\n606 Subtotal,9\nTOTAL:,19" => ("021=10 606=9", 3)
+  "ZIP,Total\n100,900000\n941,800000\nTotal Result,\"1,700,000\"" => ("100=900000 941=800000", 1)
+  "100,85\n941,120"                             => ("100=85 941=120", 0)
+  "\u{feff}Total,85\r\nZIP,Count\r\n100,85\r\n" => ("100=85", 1)
+  "ZIP Total\n100 85"                           => ("100=85", 0)
+  "100,85\nSum,85"                              => ("100=85 SUM=85", 0)
+}
+
+test "a total is left out, however it's written and whatever its count" {
+  line = each(
+    "Total",
+    "Grand Total",
+    "Grand Total,",
+    "021 Total\t",
+    "Total 1,200",
+    "\tTotal\t85",
+    "\"\"\tTotal\t85",
+    "Total\t85\t100%",
+    "All areas, total\t85",
+    `"All areas, total",85`,
+    `"021" Total,85`,
+  )
+
+  expect outline_and_totals("100,85\n{line}\n941,120") == ("100=85 941=120", 1)
+}
+
+test "other bad lines are still refused, under the numbers that they have in the list" {
+  line = each("941,many", "941,total", "SW;total", "SW\ttotal", "941,5,Total", "941 120 total ")
+  expect read("100,85\nTotal,85\n{line}") fails e and e.message.starts_with("Line 3 should have")
+}
+
+test "a total doesn't count as one of a job's areas" {
+  expect read("Area,Pieces\nTotal,205") fails Problem { message: "There are no areas in that." }
+  list = read(List.filled_by(2_000, i => "{i},1000000\n{i} Total,1000000").join("\n"))
+  expect list.counts.size == 2_000 and list.totals_left_out == 2_000
+}
 
 table Divider | mark: Str {
   tab         | "\t"
@@ -110,11 +150,13 @@ test "a list gives just its mail, with its lines of totals or without them" (
     }
   }
 
-  for text in [without_totals, with_totals] {
+  total_count = totals_above.size + lines.count(line => line is :total(_))
+  for (text, left_out) in [(without_totals, 0), (with_totals, total_count)] {
     if mail.is_empty() {
       expect read(text) fails Problem { message: "There are no areas in that." }
     } else {
       expect outline(text) == mail.map((area, pieces) => "{area}={pieces}").join(" ")
+      expect read(text).totals_left_out == left_out
     }
   }
 }

@@ -1,10 +1,9 @@
 // Where a customer pastes their counts, or opens a file of them, in place of typing each one.
 import uploads
 import widgets/dialog
-import ../../share/areas { Pieces }
-import ./count_list
+import ./count_list { CountList }
 
-pub view ImportDialog(on.read: Map<Text, Pieces>, on.close) {
+pub view ImportDialog(on.read: CountList, on.close) {
   var text = ""
   var problem = ""
 
@@ -22,12 +21,12 @@ pub view ImportDialog(on.read: Map<Text, Pieces>, on.close) {
   }
 
   fn use_text() {
-    counts = count_list.read(@text) catch e {
+    list = count_list.read(@text) catch e {
       @problem = e.message
       return
     }
 
-    on.read(counts)
+    on.read(list)
   }
 
   <dialog.Dialog aria-label="Paste or import counts" on.close={on.close()}>
