@@ -3,6 +3,7 @@ import tasks
 import test_tabs { becomes_true, css }
 import server/scenarios { TestClient, kill, start }
 import ../share/postage { Dollars }
+import ./account { joined, signed_in }
 import ./jobs { add_job, change_job, job_details, version_of }
 import ./mailings { march, open_mailing }
 import ./main { play }
@@ -195,5 +196,19 @@ test "a locked job can be copied into the next mailing, and stays as it was" wit
     tab.click("My jobs")
     expect tab.texts(css("tbody tr"))
       == ["Catalogs Overflow 3 339", "Reminders Overflow 1 10", "Catalogs March 3 329"]
+  })
+}
+
+test "a closed job that was saved with a total keeps its areas and its charge" with test_tabs {
+  play(() => {
+    (planner, ann) = (signed_in("admin"), joined("ann"))
+    mailing = open_mailing(planner)
+    id = add_job(ann, "Flyers", mailing, [("100", 85), ("941", 120), ("GRANDTOTAL", 205)])
+    close_mailing(planner, mailing)
+    kill()
+    start([])
+    expect ann.open_tab("/jobs/{id}").texts(css("tbody tr"))
+      == ["100 85", "941 120", "GRANDTOTAL 205"]
+    expect charge(ann, mailing) == 246
   })
 }

@@ -277,6 +277,78 @@ test "a pivot table's total isn't billed as an area" with test_tabs {
   })
 }
 
+test "the form says how many totals were left out of the list that it has" with test_tabs {
+  play(() => {
+    tab = joined("ann").open_tab("/jobs/new")
+    tab.click("Paste or import")
+    file = "021,7\n021,3\n021 Total,10\n606,9\n606 Subtotal,9\nTOTAL:,19\n"
+    tab.add_file("counts.csv", "text/csv", file)
+    tab.drop_files(css(".drop-zone"), ["counts.csv"])
+    tab.click("Use these counts")
+    expect ["Area 1", "Pieces 1", "Area 2", "Pieces 2"].map(field => tab.value(field))
+      == ["021", "10", "606", "9"]
+    expect tab.is_visible("19 pieces in 2 areas")
+    expect tab.is_visible("3 lines of totals were left out.")
+
+    paste_counts(tab, "ZIP,Total\n100,900000\n941,800000\nTotal Result,\"1,700,000\"")
+    expect tab.is_visible("1,700,000 pieces in 2 areas")
+    expect tab.is_visible("1 line of totals was left out.")
+
+    paste_counts(tab, "100,85\n941,120")
+    expect tab.is_visible("205 pieces in 2 areas")
+    expect not tab.screen().lower_ascii().contains("total")
+  })
+}
+
+test "a list that's refused leaves the form's rows as they were" with test_tabs {
+  play(() => {
+    (text, message) = each(
+      ("Area,Pieces\nTotal,205", "There are no areas in that."),
+      ("100,85\nTotal,85\n941,many", "Line 3 should have an area"),
+    )
+
+    tab = joined("ann").open_tab("/jobs/new")
+    tab.type("Area 1", "606")
+    tab.type("Pieces 1", "9")
+    paste_counts(tab, text)
+    expect tab.has_text(css("[role=alert]"), message)
+    tab.click(css("dialog button", text: "Cancel"))
+    expect tab.value("Area 1") == "606" and tab.is_visible("9 pieces in 1 area")
+    expect not tab.screen().contains("left out")
+  })
+}
+
+test "two customers' totals aren't pooled into a discount" with test_tabs {
+  play(() => {
+    planner = signed_in("admin")
+    mailing = open_mailing(planner)
+    for (name, text) in [("ann", "941,120\nTotal,120"), ("bo", "100,90\nTotal,90")] {
+      tab = joined(name).open_tab("/jobs/new?mailing={mailing}")
+      tab.type("Job name", "Flyers")
+      paste_counts(tab, text)
+      tab.click("Save job")
+    }
+
+    office = planner.open_tab("/mailings/{mailing}")
+    expect office.texts(css(".stats dd")) == ["210", "0", "0 of 2"]
+    expect office.texts(css("tbody tr")).sorted()
+      == ["100 Standard 90 1 $0.000 $63.000", "941 Standard 120 1 $0.000 $84.000"]
+    office.click("Customers (2)")
+    expect office.texts(css("tbody b")) == ["$84.00", "$63.00"]
+  })
+}
+
+test "an area that's typed by hand is kept, even if it's called Total" with test_tabs {
+  play(() => {
+    tab = joined("ann").open_tab("/jobs/new")
+    tab.type("Job name", "Flyers")
+    tab.type("Area 1", "Total")
+    tab.type("Pieces 1", "5")
+    tab.click("Save job")
+    expect tab.texts(css("tbody tr")) == ["TOTAL 5"]
+  })
+}
+
 test "a job that's sent back shows why, until its customer puts it in a mailing" with test_tabs {
   play(() => {
     (ann, planner) = (joined("ann"), signed_in("admin"))
