@@ -1,16 +1,16 @@
 # Notes
 
 ## Open questions for the owner
-1. **Who gets the savings in an area that one customer fills alone?** The brief shares out the areas that qualify *only* by pooling. But if Ann has 300 pieces, Bo has 100 and the threshold is 200, Bo's pieces drop to the bulk rate too, and that saving has to go to someone for the charges to add up. Ann's mail made it possible, so we share it by pieces like any other: three quarters to Ann, and a quarter to Bo. These areas are shown as "Shared", apart from the "Pooled" ones.
-2. **May a share be more than the postage?** With a very deep discount, that rule could end up paying Ann to mail. So her share stops where her pieces in that area are free, and the rest goes to the smaller lots, by pieces.
-3. **What is "alone" for a customer with several jobs in a mailing?** We count their jobs together, since they could combine those without anyone's help. Splitting a job in two gains nothing.
-4. **How much of the pool may a customer see?** We show only their own pieces, how each of their areas came out, and their share. They can still infer something about an area's total from those, or by trying other counts, but not whose mail it is.
+None.
 
 ## Rules that must always hold
 Money
 - Nobody pays more than they would by mailing alone, and nobody is paid to mail.
 - The charges add up to the combined postage, to the cent.
 - What pooling saves in an area goes to the customers with mail there, by pieces.
+- Where one customer fills an area alone, what the smaller lots save is shared by pieces among everyone there, that customer included. If Ann has 300 pieces, Bo has 100 and the threshold is 200, Ann gets three quarters of it. These areas are shown as "Shared", apart from the "Pooled" ones.
+- A share stops where the customer's pieces in that area are free, and the rest goes to the smaller lots, by pieces.
+- "Alone" counts a customer's own jobs in a mailing together, so splitting a job in two gains nothing.
 
 Jobs and mailings
 - A job is in at most one mailing. Until it's in one, it's a draft.
@@ -22,6 +22,7 @@ Jobs and mailings
 Who may see and do what
 - A **visitor** can only join or sign in.
 - A **customer** sees every mailing's date and terms, and their own jobs and statements. They can't open anyone else's job, or learn who else is in a mailing. Only they can write, edit or delete their jobs.
+- Of the pool, a customer is shown only their own pieces, how each of their areas came out, and their share. They may infer an area's total from their share, but are never shown whose mail it is.
 - A **planner** opens, edits and closes mailings, and sees every job that's in one and every statement. They can send a job back to its customer, but can't edit it, or see anyone's drafts. They also invite and disable customers, and may have jobs of their own.
 - An **admin** is a planner who also gives out roles.
 

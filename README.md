@@ -2,7 +2,7 @@
 
 A web app for a mailing house. A planner opens a mailing with a threshold and two rates, and customers type, paste or import how many pieces they have for each postal area. The app pools their jobs, finds the areas that reach the bulk rate only together, and shows each customer their postage alone and together. Closing the mailing locks its jobs and makes the charges final. It works out and exports the charges, but doesn't take payments.
 
-NOTES.md has the rules, and the open questions about how savings are shared.
+NOTES.md has the rules, including how savings are shared.
 
 ## Totals in a spreadsheet
 In pasted or imported counts, a line whose first column contains "total", in any capitals, is left out, wherever it stands and whatever its count. The form says how many lines of totals were left out. Their figures aren't checked against the other lines. **A total under another name, such as "Sum", is still read as an area.** The rule doesn't apply to areas that are typed by hand, or to jobs that are already saved.
