@@ -91,6 +91,15 @@ pub spec fn is_right_share(terms: Terms, lots: [Lot], lot: Lot, share: Int) -> B
     // Anywhere, the savings are shared by pieces, unless that would pay someone to mail.
     and (saved(terms, lots) > bulk * total
       or is_fair_share(share, saved(terms, lots), lot.pieces, total))
+    and (saved(terms, lots) <= bulk * total or is_right_deep_share(terms, lots, lot, share))
+}
+
+// Where sharing by pieces would pay someone to mail, each large lot goes free, and the small lots
+// share all the rest of the savings by pieces.
+spec fn is_right_deep_share(terms: Terms, lots: [Lot], lot: Lot, share: Int) -> Bool {
+  if lot.pieces >= terms.threshold { return share == tariff(terms, lot.pieces) }
+  given_to_large = terms.bulk_rate.units * (pooled(lots) - small(terms, lots))
+  is_fair_share(share, saved(terms, lots) - given_to_large, lot.pieces, small(terms, lots))
 }
 
 pub spec fn is_priced_alone(terms: Terms, lot: Lot, priced: PricedLot) -> Bool {
@@ -105,7 +114,9 @@ pub spec fn saved(terms: Terms, lots: [Lot]) -> Int {
   lots.sum(lot => tariff(terms, lot.pieces)) - tariff(terms, pooled(lots))
 }
 
-spec fn small(terms: Terms, lots: [Lot]) -> Int { lots.sum(lot => small_pieces(terms, lot)) }
+spec fn small(terms: Terms, lots: [Lot]) -> Int {
+  lots.sum(lot => if lot.pieces < terms.threshold { lot.pieces } else { 0 })
+}
 
 spec fn units_of(amounts: [Postage]) -> Int { amounts.sum(amount => amount.units) }
 

@@ -29,6 +29,9 @@ test "with a very deep discount, a large lot goes free but isn't paid for" {
 
   // By pieces alone, the first lot would get $45 off its $10.
   expect priced([100, 75, 25], deep).map(lot => lot.together()) == [0, 15, 5]
+
+  // Both large lots go free, and the small ones share the other $83 in thirds.
+  expect shares_of([40, 100, 80, 150], deep) == [27.666, 10, 55.334, 15]
 }
 
 test "the largest lots at the highest rate don't overflow" {
