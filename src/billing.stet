@@ -41,6 +41,11 @@ pub fn Settlement.figures(self) -> Figures {
 pub fn settle(terms: Terms, entries: [Entry]) -> Settlement {
   claim has_each_area_once(result.areas, entries)
 
+  // What pooling saves in an area goes to the customers with mail there, by pieces.
+  claim every area in result.areas {
+    pooling.is_priced(terms, entries, area) and pooling.is_shared(terms, entries, area)
+  }
+
   // The combined postage is the post office's price for all of the mail.
   claim result.postage.units
     == cents(result.areas.sum(area => tariff(terms, pieces_to(entries, area.code))))

@@ -1,7 +1,7 @@
 // Combining everyone's mail, area by area.
 import ../share/outcome { Outcome }
 import ../share/postage { Terms, tariff }
-import ./pricing { Lot, PricedLot }
+import ./pricing { Lot, PricedLot, are_shared_by_pieces }
 
 pub type Count = Int where it >= 1
 
@@ -25,6 +25,7 @@ pub fn Area.outcome(self, terms: Terms) -> Outcome {
 pub fn pool(terms: Terms, entries: [Entry]) -> List<Area> {
   claim has_each_area_once(result, entries)
   claim every area in result { is_priced(terms, entries, area) }
+  claim every area in result { is_shared(terms, entries, area) }
 
   var areas = List<Area>()
   for code, counts in count_pieces(entries) {
@@ -37,6 +38,7 @@ pub fn pool(terms: Terms, entries: [Entry]) -> List<Area> {
 // Returns the number of pieces by area, and then by customer.
 fn count_pieces(entries: [Entry]) -> Map<Text, Map<Text, Count>> {
   claim every entry in entries { result.has(entry.area) }
+  claim every _, counts in result { not counts.is_empty() }
   claim every area, counts in result { counts.values().sum() == pieces_to(entries, area) }
   claim every area, counts in result {
     every customer: Text {
@@ -69,6 +71,13 @@ fn price_counts(terms: Terms, counts: Map<Text, Count>) -> List<PricedLot> {
   claim every customer: Text {
     alone_for(result, customer) == tariff(terms, counts.get(customer) else 0)
   }
+
+  claim result.size == counts.size and every i, lot in result {
+    lot.customer == counts.key_at(i) and lot.pieces == counts.value_at(i)
+  }
+
+  claim every lot in result { lot.alone.units == tariff(terms, lot.pieces) }
+  claim are_shared_by_pieces(terms, result)
 
   lots = counts.map((customer, pieces) => Lot { customer, pieces })
   priced = pricing.price(terms, lots)
@@ -115,6 +124,25 @@ pub spec fn is_priced(terms: Terms, entries: [Entry], area: Area) -> Bool {
   paid_for(area.lots) == tariff(terms, pieces_to(entries, area.code)) and every customer: Text {
     alone_for(area.lots, customer) == tariff(terms, pieces_from(entries, area.code, customer))
   }
+}
+
+// The area has a lot for each customer with mail there and for nobody else, and its savings go to
+// those lots by pieces.
+pub spec fn is_shared(terms: Terms, entries: [Entry], area: Area) -> Bool {
+  has_their_lots(terms, entries, area) and are_shared_by_pieces(terms, area.lots)
+}
+
+spec fn has_their_lots(terms: Terms, entries: [Entry], area: Area) -> Bool {
+  not area.lots.is_empty()
+    and area.lots.all_distinct(lot => lot.customer)
+    and (every customer: Text {
+      area.lots.any(lot => lot.customer == customer)
+        == (pieces_from(entries, area.code, customer) > 0)
+    })
+    and every lot in area.lots {
+      lot.pieces == pieces_from(entries, area.code, lot.customer)
+        and lot.alone.units == tariff(terms, lot.pieces)
+    }
 }
 
 // If no lot but the one at `at` is the customer's, then that's all of their postage.

@@ -26,6 +26,7 @@ pub fn price(terms: Terms, lots: [Lot]) -> List<PricedLot> {
   // Between them, the customers pay just what the post office charges for the pool.
   claim result.sum(lot => lot.alone.units - lot.share.units) == tariff(terms, pooled(lots))
   claim every i, lot in lots { is_right_share(terms, lots, lot, result[i].share.units) }
+  claim are_shared_by_pieces(terms, result)
 
   lot_shares = share_savings(terms, lots)
   var priced = List<PricedLot>()
@@ -81,6 +82,12 @@ fn small_pieces(terms: Terms, lot: Lot) -> Int {
 
 // ## What the claims mean
 // These amounts are in tenths of a cent.
+
+// Whether these are the right shares for an area that has just these lots.
+pub spec fn are_shared_by_pieces(terms: Terms, priced: [PricedLot]) -> Bool {
+  lots = priced.map(it => Lot { customer: it.customer, pieces: it.pieces })
+  every i, it in priced { is_right_share(terms, lots, lots[i], it.share.units) }
+}
 
 pub spec fn is_right_share(terms: Terms, lots: [Lot], lot: Lot, share: Int) -> Bool {
   (alone, bulk, total) = (tariff(terms, lot.pieces), terms.bulk_rate.units, pooled(lots))
