@@ -57,6 +57,10 @@ pub fn settle(terms: Terms, entries: [Entry]) -> Settlement {
     )
   }
 
+  // Everyone with mail has a bill for their number of pieces, and nobody else is billed.
+  claim every entry in entries { result.bills.any(bill => bill.customer == entry.customer) }
+  claim every bill in result.bills { 0 < bill.pieces == pieces_of(entries, bill.customer) }
+
   // Nobody has two bills, and each is within a cent of what its lots come to.
   claim result.bills.all_distinct(bill => bill.customer)
   claim every bill in result.bills {
@@ -65,7 +69,19 @@ pub fn settle(terms: Terms, entries: [Entry]) -> Settlement {
 
   areas = pooling.pool(terms, entries)
   postage = areas.sum(area => area.lots.sum(lot => lot.together()))
-  bills = round_to_cents(add_up(areas))
+  prove every customer: Text {
+    areas.sum(area => pieces_in(area.lots, customer)) == pieces_of(entries, customer)
+  } by {
+    lots_hold_all_pieces(terms, entries, areas, customer)
+  }
+
+  accounts = add_up(areas)
+  bills = round_to_cents(accounts)
+  prove every entry in entries { bills.any(bill => bill.customer == entry.customer) } by {
+    prove pieces_of(entries, entry.customer) > 0
+    prove accounts.position(entry.customer) is some(at) and bills[at].customer == entry.customer
+  }
+
   Settlement { areas, bills, postage: round_up(postage) }
 }
 
@@ -74,11 +90,20 @@ type Account { pieces: Int = 0, alone: Postage = 0, together: Postage = 0 }
 
 // By customer.
 fn add_up(areas: [Area]) -> Map<Text, Account> {
+  proved require every area in areas {
+    every lot in area.lots { lot.pieces > 0 }
+  }
+
   claim result.values().sum(account => account.together.units)
     == areas.sum(area => paid_for(area.lots))
   claim every customer, account in result {
     account.alone.units == areas.sum(area => alone_for(area.lots, customer))
       and account.together.units == areas.sum(area => owed_by(area.lots, customer))
+  }
+
+  claim every _, account in result { account.pieces > 0 }
+  claim every customer: Text {
+    (result.get(customer)?.pieces else 0) == areas.sum(area => pieces_in(area.lots, customer))
   }
 
   var accounts = Map<Text, Account>()
@@ -90,6 +115,8 @@ fn add_up(areas: [Area]) -> Map<Text, Account> {
           == areas[..at].sum(done => alone_for(done.lots, customer))
         and (accounts.get(customer)?.together.units else 0)
           == areas[..at].sum(done => owed_by(done.lots, customer))
+        and (accounts.get(customer)?.pieces else 0)
+          == areas[..at].sum(done => pieces_in(done.lots, customer))
     }
 
     add_lots(edit accounts, area.lots)
@@ -99,6 +126,9 @@ fn add_up(areas: [Area]) -> Map<Text, Account> {
 }
 
 fn add_lots(edit accounts: Map<Text, Account>, lots: [PricedLot]) {
+  proved require every lot in lots { lot.pieces > 0 }
+  proved require every _, account in accounts { account.pieces > 0 }
+  claim every _, account in accounts { account.pieces > 0 }
   claim has_added(old accounts, lots, accounts)
 
   for at, lot in lots {
@@ -144,6 +174,14 @@ fn round_up(amount: Postage) -> Dollars { Dollars.units(amount.units.ceil_div(10
 
 spec fn cents(tenths: Int) -> Int { (tenths + 9).floor_div(10) }
 
+pub spec fn pieces_of(entries: [Entry], customer: Str) -> Int {
+  entries.sum(entry => if entry.customer == customer { entry.pieces } else { 0 })
+}
+
+spec fn pieces_in(lots: [PricedLot], customer: Str) -> Int {
+  lots.sum(lot => if lot.customer == customer { lot.pieces } else { 0 })
+}
+
 spec fn owed_by(lots: [PricedLot], customer: Str) -> Int {
   lots.sum(lot => if lot.customer == customer { lot.alone.units - lot.share.units } else { 0 })
 }
@@ -160,10 +198,77 @@ spec fn has_added(
           == (before.get(customer)?.alone.units else 0) + alone_for(lots, customer)
         and (after.get(customer)?.together.units else 0)
           == (before.get(customer)?.together.units else 0) + owed_by(lots, customer)
+        and (after.get(customer)?.pieces else 0)
+          == (before.get(customer)?.pieces else 0) + pieces_in(lots, customer)
     }
 }
 
 spec fn is_rounded(account: Account, bill: Bill) -> Bool {
-  bill.alone.units == cents(account.alone.units)
+  bill.pieces == account.pieces
+    and bill.alone.units == cents(account.alone.units)
     and -10 < bill.charge.units * 10 - account.together.units < 10
+}
+
+// ## Lemmas
+
+// A customer's pieces come to the same, whether they're added up by area or by row.
+proof fn lots_hold_all_pieces(terms: Terms, entries: [Entry], areas: [Area], customer: Str) {
+  require has_each_area_once(areas, entries)
+  require every area in areas { pooling.is_shared(terms, entries, area) }
+  claim areas.sum(area => pieces_in(area.lots, customer)) == pieces_of(entries, customer)
+
+  prove every area in areas {
+    pieces_in(area.lots, customer) == pieces_from(entries, area.code, customer)
+  } by {
+    one_lot_each(area.lots, customer)
+  }
+
+  areas_cover_entries(entries, areas, customer)
+}
+
+proof fn one_lot_each(lots: [PricedLot], customer: Str) {
+  require lots.all_distinct(lot => lot.customer)
+  claim every lot in lots {
+    if lot.customer == customer { pieces_in(lots, customer) == lot.pieces }
+  }
+
+  claim if lots.all(lot => lot.customer != customer) { pieces_in(lots, customer) == 0 }
+
+  if lots.size > 0 { one_lot_each(lots[..lots.size - 1], customer) }
+}
+
+proof fn areas_cover_entries(entries: [Entry], areas: [Area], customer: Str) {
+  require has_each_area_once(areas, entries)
+  claim areas.sum(area => pieces_from(entries, area.code, customer)) == pieces_of(entries, customer)
+
+  prove every entry in entries {
+    areas.sum(area => part(entry, area, customer))
+      == if entry.customer == customer { entry.pieces } else { 0 }
+  } by {
+    in_one_area(entry, areas, customer)
+  }
+
+  sum_by_rows_or_columns(
+    areas,
+    entries,
+    (area, entry) => part(entry, area, customer),
+    area => pieces_from(entries, area.code, customer),
+    entry => if entry.customer == customer { entry.pieces } else { 0 },
+  )
+}
+
+spec fn part(entry: Entry, area: Area, customer: Str) -> Int {
+  if entry.area == area.code and entry.customer == customer { entry.pieces } else { 0 }
+}
+
+proof fn in_one_area(entry: Entry, areas: [Area], customer: Str) {
+  require areas.all_distinct(area => area.code)
+  claim areas.sum(area => part(entry, area, customer))
+    == if entry.customer == customer and areas.any(area => area.code == entry.area) {
+      entry.pieces
+    } else {
+      0
+    }
+
+  if areas.size > 0 { in_one_area(entry, areas[..areas.size - 1], customer) }
 }
