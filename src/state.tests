@@ -6,6 +6,7 @@ fn sample_state() -> State {
   var sample = State {}
   sample.mailings.insert("open", march().to_row())
   sample.jobs.insert("flyers", job("ann", "open"))
+  sample.mailings.insert("other", march().to_row())
   sample.mailings.insert("closed", march().to_row())
   sample.jobs.insert("mailed", job("ann", "closed"))
   sample.closings.insert("closed", closing())
@@ -21,60 +22,72 @@ fn job(customer: Str, mailing_id: Text?, pieces: Pieces = 100) -> Job {
   Job { mailing_id, contents: Private(customer, contents) }
 }
 
-// Returns whether the rules let this user make this edit. Pat is the only planner.
-fn is_allowed(user_id: Str, make_edit: fn(edit State)) -> Bool {
+// Returns the first rule that this user's edit breaks. Pat is the only planner.
+fn broken_by(user_id: Str, make_edit: fn(edit State)) -> Text? {
   role: Role = if user_id == "pat" { :planner } else { :customer }
   before = sample_state()
   var after = copy before, tx = saved_state.fake_tx(user_id, Moment.epoch(), role.rank())
   make_edit(edit after)
   saved_state.run_rules(before, after, edit tx)
-  tx.broken_rule is none
+  tx.broken_rule.map(broken => Text("{broken.text()}"))
+}
+
+// Each test names the rule that has to refuse an edit, so that another can't hide its loss.
+fn unless(is_allowed: Bool, rule: Text) -> Text? {
+  if is_allowed { none } else { rule }
 }
 
 test "only a planner can set someone else's name" {
-  expect is_allowed(each("ann", "pat"), db => db.names.put("ann", "Ann"))
-  expect not is_allowed("bo", db => db.names.put("ann", "Ann"))
+  user = each("ann", "bo", "pat")
+  expect broken_by(user, db => db.names.put("ann", "Ann"))
+    == unless(user != "bo", "only a planner can set someone else's name")
 }
 
 test "only a planner can change or close a mailing" {
   (user, renamed) = (each("ann", "pat"), Mailing { ..march().to_row(), title: "April" })
-  expect is_allowed(user, db => db.mailings.put(each("open", "new"), renamed)) == (user == "pat")
-  expect is_allowed(user, db => db.closings.put("open", closing())) == (user == "pat")
+  refusal = unless(user == "pat", "only a planner can change or close a mailing")
+  expect broken_by(user, db => db.mailings.put(each("open", "new"), renamed)) == refusal
+  expect broken_by(user, db => db.closings.put("open", closing())) == refusal
 }
+
+const only_own_jobs: Text = "only its customer can write, edit or delete a job"
 
 test "only its customer can write, edit or delete a job" {
   user = each("ann", "bo", "pat")
-  expect is_allowed(user, db => db.jobs.put("new", job("ann", "open"))) == (user == "ann")
-  expect is_allowed(user, db => db.jobs.put("flyers", job("ann", none, 5))) == (user == "ann")
-  expect is_allowed(user, db => db.jobs.remove("flyers")) == (user == "ann")
-  expect not is_allowed(user, db => db.jobs.put("flyers", job("bo", "open")))
+  refusal = unless(user == "ann", only_own_jobs)
+  expect broken_by(user, db => db.jobs.put("new", job("ann", "open"))) == refusal
+  expect broken_by(user, db => db.jobs.put("flyers", job("ann", none, 5))) == refusal
+  expect broken_by(user, db => db.jobs.remove("flyers")) == refusal
+  expect broken_by(user, db => db.jobs.put("flyers", job("bo", "open"))) == only_own_jobs
 }
 
 test "a job's mailing exists" {
-  expect not is_allowed("ann", db => db.jobs.put("flyers", job("ann", "gone")))
-  expect not is_allowed("pat", db => db.mailings.remove("open"))
+  rule = "a job's mailing exists"
+  expect broken_by("ann", db => db.jobs.put("flyers", job("ann", "gone"))) == rule
+  expect broken_by("pat", db => db.mailings.remove("open")) == rule
 }
 
 test "a closed mailing and its charges never change" {
+  rule = "a closed mailing and its charges never change"
   renamed = Mailing { ..march().to_row(), title: "April" }
-  expect not is_allowed("pat", db => db.mailings.put("closed", renamed))
-  expect not is_allowed("pat", db => db.closings.put("closed", closing(Moment.epoch() + 1s)))
-  expect not is_allowed("pat", db => db.closings.remove("closed"))
+  expect broken_by("pat", db => db.mailings.put("closed", renamed)) == rule
+  expect broken_by("pat", db => db.mailings.remove("closed")) == rule
+  expect broken_by("pat", db => db.closings.put("closed", closing(Moment.epoch() + 1s))) == rule
+  expect broken_by("pat", db => db.closings.remove("closed")) == rule
 }
 
 test "no job changes in a closed mailing, leaves it or joins it" {
-  expect not is_allowed("ann", db => db.jobs.put("mailed", job("ann", "closed", 5)))
-  expect not is_allowed("ann", db => db.jobs.put("mailed", job("ann", "open")))
-  expect not is_allowed(each("ann", "pat"), db => db.jobs.put("mailed", job("ann", none)))
-  expect not is_allowed("ann", db => db.jobs.remove("mailed"))
-  expect not is_allowed("ann", db => db.jobs.put(each("flyers", "new"), job("ann", "closed")))
+  rule = "no job changes in a closed mailing, leaves it or joins it"
+  expect broken_by("ann", db => db.jobs.put("mailed", job("ann", "closed", 5))) == rule
+  expect broken_by("ann", db => db.jobs.put("mailed", job("ann", "open"))) == rule
+  expect broken_by(each("ann", "pat"), db => db.jobs.put("mailed", job("ann", none))) == rule
+  expect broken_by("ann", db => db.jobs.remove("mailed")) == rule
+  expect broken_by("ann", db => db.jobs.put(each("flyers", "new"), job("ann", "closed"))) == rule
 }
 
 test "a planner can take a job out of a mailing, but can't put it in another" {
   user = each("bo", "pat")
-  expect is_allowed(user, db => db.jobs.put("flyers", job("ann", none))) == (user == "pat")
-  expect not is_allowed(user, db => {
-    db.mailings.insert("other", march().to_row())
-    db.jobs.put("flyers", job("ann", "other"))
-  })
+  expect broken_by(user, db => db.jobs.put("flyers", job("ann", none)))
+    == unless(user == "pat", only_own_jobs)
+  expect broken_by(user, db => db.jobs.put("flyers", job("ann", "other"))) == only_own_jobs
 }
