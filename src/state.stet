@@ -104,7 +104,7 @@ pub State is saved_state.Stored {
 
     only_own_jobs = jobs.all_changes(before.jobs, (_, old_job, new_job) => {
       (is_none_or_owned(old_job, tx.user_id) and is_none_or_owned(new_job, tx.user_id))
-        or (is_planner and is_only_taken_out(old_job, new_job))
+        or (is_planner and is_only_sent_back(old_job, new_job))
     })
 
     kept_only_own_jobs =
@@ -153,7 +153,11 @@ fn is_none_or_owned(job: Job?, user_id: Str) -> Bool {
   job is none or job?.contents.owner == user_id
 }
 
-fn is_only_taken_out(old_job: Job?, new_job: Job?) -> Bool {
+// Whether the job was only taken out of a mailing, with a reason. A draft is in none to begin with.
+fn is_only_sent_back(old_job: Job?, new_job: Job?) -> Bool {
   (some(before), some(after)) = (old_job, new_job) else return false
-  after.mailing_id is none and after.contents == before.contents
+  before.mailing_id is not none
+    and after.mailing_id is none
+    and after.contents == before.contents
+    and after.sent_back_because is not none
 }

@@ -6,6 +6,7 @@ fn sample_state() -> State {
   var sample = State {}
   sample.mailings.insert("open", march().to_row())
   sample.jobs.insert("flyers", job("ann", "open"))
+  sample.jobs.insert("draft", job("ann", none))
   sample.mailings.insert("other", march().to_row())
   sample.mailings.insert("closed", march().to_row())
   sample.jobs.insert("mailed", job("ann", "closed"))
@@ -20,6 +21,10 @@ fn closing(at: Moment = Moment.epoch()) -> Closing {
 fn job(customer: Str, mailing_id: Text?, pieces: Pieces = 100) -> Job {
   contents = Contents { title: "Flyers", counts: [Count { id: 1, area: "941", pieces }] }
   Job { mailing_id, contents: Private(customer, contents) }
+}
+
+fn sent_back(pieces: Pieces = 100) -> Job {
+  Job { ..job("ann", none, pieces), sent_back_because: "Too heavy" }
 }
 
 // Returns the first rule that this user's edit breaks. Pat is the only planner.
@@ -80,14 +85,28 @@ test "no job changes in a closed mailing, leaves it or joins it" {
   rule = "no job changes in a closed mailing, leaves it or joins it"
   expect broken_by("ann", db => db.jobs.put("mailed", job("ann", "closed", 5))) == rule
   expect broken_by("ann", db => db.jobs.put("mailed", job("ann", "open"))) == rule
-  expect broken_by(each("ann", "pat"), db => db.jobs.put("mailed", job("ann", none))) == rule
+  expect broken_by("ann", db => db.jobs.put("mailed", job("ann", none))) == rule
+  expect broken_by("pat", db => db.jobs.put("mailed", sent_back())) == rule
   expect broken_by("ann", db => db.jobs.remove("mailed")) == rule
   expect broken_by("ann", db => db.jobs.put(each("flyers", "new"), job("ann", "closed"))) == rule
 }
 
 test "a planner can take a job out of a mailing, but can't put it in another" {
   user = each("bo", "pat")
-  expect broken_by(user, db => db.jobs.put("flyers", job("ann", none)))
+  expect broken_by(user, db => db.jobs.put("flyers", sent_back()))
     == unless(user == "pat", only_own_jobs)
-  expect broken_by(user, db => db.jobs.put("flyers", job("ann", "other"))) == only_own_jobs
+  moved = Job { ..sent_back(), mailing_id: "other" }
+  expect broken_by(user, db => db.jobs.put("flyers", each(moved, job("ann", "other"))))
+    == only_own_jobs
+}
+
+test "a planner can't send a job back without a reason, or change it on the way" {
+  expect broken_by("pat", db => db.jobs.put("flyers", job("ann", none))) == only_own_jobs
+  expect broken_by("pat", db => db.jobs.put("flyers", sent_back(pieces: 5))) == only_own_jobs
+}
+
+test "a planner can't touch a draft" {
+  expect broken_by("pat", db => db.jobs.put("draft", sent_back())) == only_own_jobs
+  expect broken_by("pat", db => db.jobs.put("draft", job("ann", "open"))) == only_own_jobs
+  expect broken_by("pat", db => db.jobs.remove("draft")) == only_own_jobs
 }
