@@ -127,6 +127,15 @@ pub State is saved_state.Stored {
     kept_locked =
       tx.keeps_rule("no job changes in a closed mailing, leaves it or joins it", are_locked)
     proved require kept_locked
+
+    // A planner's review names each job by its revision, so a change that kept it would go unseen.
+    are_revised = jobs.all_changes(before.jobs, (_, old_job, new_job) => {
+      (some(earlier), some(later)) = (old_job, new_job) else return true
+      later.revision > earlier.revision
+    })
+
+    kept_revised = tx.keeps_rule("a job's revision rises with each change", are_revised)
+    proved require kept_revised
   }
 
   // These are proved too, and a new release tests them on the rows that it starts with.

@@ -5,11 +5,11 @@ import ./mailings { march }
 fn sample_state() -> State {
   var sample = State {}
   sample.mailings.insert("open", march().to_row())
-  sample.jobs.insert("flyers", job("ann", "open"))
-  sample.jobs.insert("draft", job("ann", none))
+  sample.jobs.insert("flyers", Job { ..job("ann", "open"), revision: 2 })
+  sample.jobs.insert("draft", Job { ..job("ann", none), revision: 2 })
   sample.mailings.insert("other", march().to_row())
   sample.mailings.insert("closed", march().to_row())
-  sample.jobs.insert("mailed", job("ann", "closed"))
+  sample.jobs.insert("mailed", Job { ..job("ann", "closed"), revision: 2 })
   sample.closings.insert("closed", closing())
   sample
 }
@@ -18,9 +18,10 @@ fn closing(at: Moment = Moment.epoch()) -> Closing {
   Closing { at, settlement: Private("closed", Frozen.of(billing.settle(march().terms, []))) }
 }
 
+// This is a revision later than the sample's jobs, so it may replace one.
 fn job(customer: Str, mailing_id: Text?, pieces: Pieces = 100) -> Job {
   contents = Contents { title: "Flyers", counts: [Count { id: 1, area: "941", pieces }] }
-  Job { mailing_id, contents: Private(customer, contents) }
+  Job { mailing_id, contents: Private(customer, contents), revision: 3 }
 }
 
 fn sent_back(pieces: Pieces = 100) -> Job {
@@ -109,4 +110,12 @@ test "a planner can't touch a draft" {
   expect broken_by("pat", db => db.jobs.put("draft", sent_back())) == only_own_jobs
   expect broken_by("pat", db => db.jobs.put("draft", job("ann", "open"))) == only_own_jobs
   expect broken_by("pat", db => db.jobs.remove("draft")) == only_own_jobs
+}
+
+test "a job's revision rises with each change" {
+  revision = each(1, 2, 3)
+  (user, changed) =
+    each(("ann", job("ann", "open", 5)), ("ann", job("ann", "other")), ("pat", sent_back()))
+  expect broken_by(user, db => db.jobs.put("flyers", Job { ..changed, revision }))
+    == unless(revision == 3, "a job's revision rises with each change")
 }
