@@ -6,6 +6,7 @@ import server/private_rows
 import ../share/figures { Figures }
 import ../share/outcome { Outcome }
 import ./billing { Bill, Settlement }
+import ./in_mailing
 import ./pooling { Entry }
 import ./pricing { PricedLot }
 import ./roles { Role }
@@ -54,8 +55,7 @@ pub fn own_jobs(db: State, user: User) -> List<SeenJob> {
 
 // The jobs in a mailing that the user may see, oldest first.
 pub fn jobs_in(db: State, user: User, mailing_id: Str) -> List<SeenJob> {
-  rows = db.jobs.all_with_key(it => it.mailing, mailing_id).to_list()
-  rows.filter_map(((id, saved)) => read_job(user, id, saved))
+  in_mailing.rows(db, mailing_id).filter_map(((id, saved)) => read_job(user, id, saved))
 }
 
 pub fn is_own(user: User, saved: Job) -> Bool { saved.customer() == user.id }
@@ -134,19 +134,36 @@ pub fn customer_part(db: State, user: User, mailing_id: Str, customer: Str) -> C
 // Anyone's postage depends on everyone's jobs, so this reads them all. It's private, and each
 // function that calls it gives out only what the user may see.
 fn settle(db: State, mailing_id: Str) -> Frozen<Settlement> {
+  // A closed mailing has the charges that were saved, and an open one is priced from just its jobs.
+  claim succeeds == (db.closings.has(mailing_id) or db.mailings.has(mailing_id))
+  claim if succeeds { are_current_charges(db, mailing_id, result.value) }
+
   if db.closings.get(mailing_id) is some(closing) {
     saved = closing.settlement.read(private_rows.read_as(mailing_id)) else panic("that's its owner")
     return saved
   }
 
+  rows = in_mailing.rows(db, mailing_id)
   var entries = List<Entry>()
-  for job in db.jobs.all_with_key(it => it.mailing, mailing_id).values() {
+  for at, (_, job) in rows {
+    invariant identical(entries, rows[..at].flat_map(row => in_mailing.mail_of(row.1)))
+
     customer = job.customer()
     contents = job.contents.read(private_rows.read_as(customer)) else panic("that's its owner")
-    for count in contents.counts {
-      entries.push(Entry { customer, area: count.area, pieces: count.pieces })
-    }
+    entries.append(contents.counts.map(count => Entry {
+      customer,
+      area: count.area,
+      pieces: count.pieces,
+    }))
   }
 
+  prove identical(entries, in_mailing.mail(db, mailing_id))
   Frozen.of(billing.settle(mailing(db, mailing_id).terms, entries))
+}
+
+spec fn are_current_charges(db: State, mailing_id: Str, settlement: Settlement) -> Bool {
+  closing =
+    db.closings.row(mailing_id) else return in_mailing.are_its_charges(db, mailing_id, settlement)
+  closing.settlement.read(private_rows.read_as(mailing_id)) is some(saved)
+    and identical(saved.value, settlement)
 }

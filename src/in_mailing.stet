@@ -1,0 +1,71 @@
+// What's in a mailing. The spec functions say so without the index, by looking at every saved job.
+import server/private_rows
+import ./billing { Settlement }
+import ./pooling { Entry }
+import ./state { Job, State }
+
+// The mailing's jobs under their ids, oldest first.
+pub fn rows(db: State, mailing_id: Str) -> List<(Text, Job)> {
+  claim identical(result, jobs(db, mailing_id))
+
+  found = db.jobs.all_with_key(it => it.mailing, mailing_id).to_list()
+  spec wanted = jobs(db, mailing_id)
+  prove is_in_order(found)
+  prove is_in_order(db.jobs.entries())
+  prove is_in_order(wanted)
+  prove every row in found { identical(db.jobs.row(row.0), some(row.1)) }
+  prove every row in wanted { identical(db.jobs.row(row.0), some(row.1)) }
+  prove every row in found { wanted.any(it => it.0 == row.0) }
+  prove every row in wanted { found.any(it => it.0 == row.0) }
+  proof same_rows(found, wanted)
+  found
+}
+
+// ## What the claims mean
+
+pub spec fn jobs(db: State, mailing_id: Str) -> [(Text, Job)] {
+  db.jobs.entries().filter(row => row.1.mailing_id == mailing_id)
+}
+
+// Every row of every job in the mailing, each under its job's customer.
+pub spec fn mail(db: State, mailing_id: Str) -> [Entry] {
+  jobs(db, mailing_id).flat_map(row => mail_of(row.1))
+}
+
+pub spec fn mail_of(job: Job) -> [Entry] {
+  customer = job.contents.owner
+  contents = job.contents.read(private_rows.read_as(customer)) else return []
+  contents.counts.map(count => Entry { customer, area: count.area, pieces: count.pieces })
+}
+
+// Whether these are the charges for just that mail, on the mailing's own terms.
+pub spec fn are_its_charges(db: State, mailing_id: Str, settlement: Settlement) -> Bool {
+  mailing = db.mailings.row(mailing_id) else return false
+  entries = mail(db, mailing_id)
+  entries.size <= Size.max_items() and identical(settlement, billing.settle(mailing.terms, entries))
+}
+
+// ## Lemmas
+
+spec fn is_in_order(listed: [(Text, Job)]) -> Bool {
+  every i, a in listed {
+    every j, b in listed { i >= j or a.0 < b.0 }
+  }
+}
+
+// There's only one way to list the same jobs in the order of their ids.
+proof fn same_rows(a: [(Text, Job)], b: [(Text, Job)]) {
+  require is_in_order(a) and is_in_order(b)
+  require every row in a { b.any(it => it.0 == row.0) }
+  require every row in b { a.any(it => it.0 == row.0) }
+  require every x in a {
+    every y in b { x.0 != y.0 or identical(x, y) }
+  }
+
+  claim identical(a, b)
+
+  if a.size > 0 and b.size > 0 {
+    prove a[a.size - 1].0 == b[b.size - 1].0
+    same_rows(a[..a.size - 1], b[..b.size - 1])
+  }
+}
