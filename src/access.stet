@@ -94,6 +94,9 @@ pub fn job_to_send_back(db: State, user: User, id: Str) -> SeenJob {
 
 pub fn whole_settlement(db: State, user: User, mailing_id: Str) -> Frozen<Settlement>? {
   claim if succeeds { (result is not none) == (user.role >= Role.planner.rank()) }
+  claim if succeeds and result is some(settlement) {
+    in_mailing.are_current_charges(db, mailing_id, settlement.value)
+  }
 
   if is_planner(user) { settle(db, mailing_id) } else { none }
 }
@@ -136,7 +139,7 @@ pub fn customer_part(db: State, user: User, mailing_id: Str, customer: Str) -> C
 fn settle(db: State, mailing_id: Str) -> Frozen<Settlement> {
   // A closed mailing has the charges that were saved, and an open one is priced from just its jobs.
   claim succeeds == (db.closings.has(mailing_id) or db.mailings.has(mailing_id))
-  claim if succeeds { are_current_charges(db, mailing_id, result.value) }
+  claim if succeeds { in_mailing.are_current_charges(db, mailing_id, result.value) }
 
   if db.closings.get(mailing_id) is some(closing) {
     saved = closing.settlement.read(private_rows.read_as(mailing_id)) else panic("that's its owner")
@@ -159,11 +162,4 @@ fn settle(db: State, mailing_id: Str) -> Frozen<Settlement> {
 
   prove identical(entries, in_mailing.mail(db, mailing_id))
   Frozen.of(billing.settle(mailing(db, mailing_id).terms, entries))
-}
-
-spec fn are_current_charges(db: State, mailing_id: Str, settlement: Settlement) -> Bool {
-  closing =
-    db.closings.row(mailing_id) else return in_mailing.are_its_charges(db, mailing_id, settlement)
-  closing.settlement.read(private_rows.read_as(mailing_id)) is some(saved)
-    and identical(saved.value, settlement)
 }

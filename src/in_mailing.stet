@@ -1,8 +1,9 @@
 // What's in a mailing. The spec functions say so without the index, by looking at every saved job.
 import server/private_rows
+import ../share/postage { Terms }
 import ./billing { Settlement }
 import ./pooling { Entry }
-import ./state { Job, State }
+import ./state { Closing, Job, State }
 
 // The mailing's jobs under their ids, oldest first.
 pub fn rows(db: State, mailing_id: Str) -> List<(Text, Job)> {
@@ -38,11 +39,37 @@ pub spec fn mail_of(job: Job) -> [Entry] {
   contents.counts.map(count => Entry { customer, area: count.area, pieces: count.pieces })
 }
 
-// Whether these are the charges for just that mail, on the mailing's own terms.
-pub spec fn are_its_charges(db: State, mailing_id: Str, settlement: Settlement) -> Bool {
-  mailing = db.mailings.row(mailing_id) else return false
+// Whether these are the charges for just that mail, on these terms.
+spec fn are_its_charges(db: State, mailing_id: Str, terms: Terms, settlement: Settlement) -> Bool {
   entries = mail(db, mailing_id)
-  entries.size <= Size.max_items() and identical(settlement, billing.settle(mailing.terms, entries))
+  entries.size <= Size.max_items() and identical(settlement, billing.settle(terms, entries))
+}
+
+// Whether these are the charges that were saved, or else what the mailing would cost if it closed
+// now.
+pub spec fn are_current_charges(db: State, mailing_id: Str, settlement: Settlement) -> Bool {
+  if db.closings.row(mailing_id) is some(closing) {
+    return saved_in(closing, mailing_id) is some(saved) and identical(saved.value, settlement)
+  }
+
+  db.mailings.row(mailing_id) is some(mailing)
+    and are_its_charges(db, mailing_id, mailing.terms, settlement)
+}
+
+// Whether each mailing that a change closes is saved with the charges for the jobs that are left in
+// it.
+pub spec fn closes_with_its_charges(before: State, after: State) -> Bool {
+  every id: Text {
+    if after.closings.row(id) is some(closing) and before.closings.row(id) is none {
+      after.mailings.row(id) is some(mailing)
+        and saved_in(closing, id) is some(saved)
+        and are_its_charges(after, id, mailing.terms, saved.value)
+    }
+  }
+}
+
+spec fn saved_in(closing: Closing, mailing_id: Str) -> Frozen<Settlement>? {
+  closing.settlement.read(private_rows.read_as(mailing_id))
 }
 
 // ## Lemmas

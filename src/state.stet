@@ -8,6 +8,7 @@ import server/store
 import ../share/areas { AreaText, Pieces }
 import ../share/postage { Terms }
 import ./billing { Settlement }
+import ./in_mailing
 import ./roles { Role }
 
 // A form shows the message that follows each `where`.
@@ -136,6 +137,12 @@ pub State is saved_state.Stored {
 
     kept_revised = tx.keeps_rule("a job's revision rises with each change", are_revised)
     proved require kept_revised
+
+    // A closing saves the charges of the jobs that it locks. This is proved and not also guarded,
+    // since a guard would price the whole mailing a second time.
+    if not tx.skips_proof {
+      proved require in_mailing.closes_with_its_charges(before, after)
+    }
   }
 
   // These are proved too, and a new release tests them on the rows that it starts with.
