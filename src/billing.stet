@@ -39,33 +39,7 @@ pub fn Settlement.figures(self) -> Figures {
 }
 
 pub fn settle(terms: Terms, entries: [Entry]) -> Settlement {
-  claim has_each_area_once(result.areas, entries)
-
-  // What pooling saves in an area goes to the customers with mail there, by pieces.
-  claim every area in result.areas {
-    pooling.is_priced(terms, entries, area) and pooling.is_shared(terms, entries, area)
-  }
-
-  // The combined postage is the post office's price for all of the mail.
-  claim result.postage.units
-    == cents(result.areas.sum(area => tariff(terms, pieces_to(entries, area.code))))
-
-  // A customer's postage alone is its price for just their mail.
-  claim every bill in result.bills {
-    bill.alone.units == cents(
-      result.areas.sum(area => tariff(terms, pieces_from(entries, area.code, bill.customer)))
-    )
-  }
-
-  // Everyone with mail has a bill for their number of pieces, and nobody else is billed.
-  claim every entry in entries { result.bills.any(bill => bill.customer == entry.customer) }
-  claim every bill in result.bills { 0 < bill.pieces == pieces_of(entries, bill.customer) }
-
-  // Nobody has two bills, and each is within a cent of what its lots come to.
-  claim result.bills.all_distinct(bill => bill.customer)
-  claim every bill in result.bills {
-    -10 < bill.charge.units * 10 - result.areas.sum(area => owed_by(area.lots, bill.customer)) < 10
-  }
+  claim is_settlement_of(terms, entries, result)
 
   areas = pooling.pool(terms, entries)
   postage = areas.sum(area => area.lots.sum(lot => lot.together()))
@@ -83,6 +57,45 @@ pub fn settle(terms: Terms, entries: [Entry]) -> Settlement {
   }
 
   Settlement { areas, bills, postage: round_up(postage) }
+}
+
+// Everything that's claimed of a mailing's charges, apart from what their types claim.
+pub spec fn is_settlement_of(terms: Terms, entries: [Entry], settlement: Settlement) -> Bool {
+  opaque
+  Settlement { areas, bills, postage } = settlement
+
+  // What pooling saves in an area goes to the customers with mail there, by pieces.
+  are_areas_right = has_each_area_once(areas, entries) and every area in areas {
+    pooling.is_priced(terms, entries, area) and pooling.is_shared(terms, entries, area)
+  }
+
+  // The combined postage is the post office's price for all of the mail.
+  is_postage_right =
+    postage.units == cents(areas.sum(area => tariff(terms, pieces_to(entries, area.code))))
+
+  // Everyone with mail has one bill, for their number of pieces, and nobody else is billed.
+  is_everyone_billed = every entry in entries { bills.any(bill => bill.customer == entry.customer) }
+  are_pieces_right = every bill in bills { 0 < bill.pieces == pieces_of(entries, bill.customer) }
+  is_billed_once = bills.all_distinct(bill => bill.customer)
+
+  // A customer's postage alone is the post office's price for just their mail.
+  is_alone_right = every bill in bills {
+    bill.alone.units
+      == cents(areas.sum(area => tariff(terms, pieces_from(entries, area.code, bill.customer))))
+  }
+
+  // Each charge is within a cent of what its lots come to.
+  are_charges_right = every bill in bills {
+    -10 < bill.charge.units * 10 - areas.sum(area => owed_by(area.lots, bill.customer)) < 10
+  }
+
+  are_areas_right
+    and is_postage_right
+    and is_everyone_billed
+    and are_pieces_right
+    and is_billed_once
+    and is_alone_right
+    and are_charges_right
 }
 
 type Account { pieces: Int = 0, alone: Postage = 0, together: Postage = 0 }

@@ -1,7 +1,6 @@
 // What's in a mailing. The spec functions say so without the index, by looking at every saved job.
 import server/private_rows
-import ../share/postage { Terms }
-import ./billing { Settlement }
+import ./billing { Settlement, is_settlement_of }
 import ./pooling { Entry }
 import ./state { Closing, Job, State }
 
@@ -39,12 +38,6 @@ pub spec fn mail_of(job: Job) -> [Entry] {
   contents.counts.map(count => Entry { customer, area: count.area, pieces: count.pieces })
 }
 
-// Whether these are the charges for just that mail, on these terms.
-spec fn are_its_charges(db: State, mailing_id: Str, terms: Terms, settlement: Settlement) -> Bool {
-  entries = mail(db, mailing_id)
-  entries.size <= Size.max_items() and identical(settlement, billing.settle(terms, entries))
-}
-
 // Whether these are the charges that were saved, or else what the mailing would cost if it closed
 // now.
 pub spec fn are_current_charges(db: State, mailing_id: Str, settlement: Settlement) -> Bool {
@@ -53,7 +46,7 @@ pub spec fn are_current_charges(db: State, mailing_id: Str, settlement: Settleme
   }
 
   db.mailings.row(mailing_id) is some(mailing)
-    and are_its_charges(db, mailing_id, mailing.terms, settlement)
+    and is_settlement_of(mailing.terms, mail(db, mailing_id), settlement)
 }
 
 // Whether each mailing that a change closes is saved with the charges for the jobs that are left in
@@ -63,13 +56,14 @@ pub spec fn closes_with_its_charges(before: State, after: State) -> Bool {
     if after.closings.row(id) is some(closing) and before.closings.row(id) is none {
       after.mailings.row(id) is some(mailing)
         and saved_in(closing, id) is some(saved)
-        and are_its_charges(after, id, mailing.terms, saved.value)
+        and is_settlement_of(mailing.terms, mail(after, id), saved.value)
     }
   }
 }
 
 spec fn saved_in(closing: Closing, mailing_id: Str) -> Frozen<Settlement>? {
-  closing.settlement.read(private_rows.read_as(mailing_id))
+  if closing.settlement.owner != mailing_id { return none }
+  closing.settlement.read(private_rows.read_as(closing.settlement.owner))
 }
 
 // ## Lemmas
