@@ -55,6 +55,10 @@ pub fn own_jobs(db: State, user: User) -> List<SeenJob> {
 
 // The jobs in a mailing that the user may see, oldest first.
 pub fn jobs_in(db: State, user: User, mailing_id: Str) -> List<SeenJob> {
+  spec shown = in_mailing.jobs(db, mailing_id)
+    .filter(row => user.role >= Role.planner.rank() or row.1.contents.owner == user.id)
+  claim identical(result.map(seen => (seen.id, seen.saved)), shown)
+
   in_mailing.rows(db, mailing_id).filter_map(((id, saved)) => read_job(user, id, saved))
 }
 
