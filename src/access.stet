@@ -108,6 +108,20 @@ pub fn whole_settlement(db: State, user: User, mailing_id: Str) -> Frozen<Settle
 // A planner gets the whole mailing's figures, and a customer their own. It's none if there's no
 // such mail.
 pub fn headline(db: State, user: User, mailing_id: Str) -> Figures? {
+  claim succeeds == (db.closings.has(mailing_id) or db.mailings.has(mailing_id))
+  claim if succeeds and settle(db, mailing_id) returns settlement {
+    if user.role >= Role.planner.rank() {
+      are_whole_figures(result, settlement.value)
+    } else {
+      are_own_figures(result, settlement.bills, user.id)
+    }
+  }
+
+  // However an open mailing is priced, a customer is shown just the pieces in their own jobs.
+  claim if succeeds and user.role < Role.planner.rank() and not db.closings.has(mailing_id) {
+    (result?.pieces else 0) == billing.pieces_of(in_mailing.mail(db, mailing_id), user.id)
+  }
+
   settlement = settle(db, mailing_id)
   if settlement.bills.is_empty() { return none }
   if is_planner(user) { return settlement.figures() }
@@ -166,4 +180,23 @@ fn settle(db: State, mailing_id: Str) -> Frozen<Settlement> {
 
   prove identical(entries, in_mailing.mail(db, mailing_id))
   Frozen.of(billing.settle(mailing(db, mailing_id).terms, entries))
+}
+
+// ## What the claims mean
+
+// Whether these are the figures on the customer's own bill, or none if they have no bill.
+pub spec fn are_own_figures(shown: Figures?, bills: [Bill], customer: Str) -> Bool {
+  figures = shown else return bills.all(bill => bill.customer != customer)
+  any bill in bills {
+    bill.customer == customer
+      and figures == Figures { pieces: bill.pieces, alone: bill.alone, together: bill.charge }
+  }
+}
+
+spec fn are_whole_figures(shown: Figures?, settlement: Settlement) -> Bool {
+  figures = shown else return settlement.bills.is_empty()
+  not settlement.bills.is_empty()
+    and figures.pieces == settlement.bills.sum(bill => bill.pieces)
+    and figures.alone.units == settlement.bills.sum(bill => bill.alone.units)
+    and figures.together == settlement.postage
 }
