@@ -140,6 +140,12 @@ pub fn customer_part(db: State, user: User, mailing_id: Str, customer: Str) -> C
     every it in result.lots { it.lot.customer == customer }
   }
 
+  // The settlement lists areas in the order that anyone's jobs first named them, which would tell a
+  // customer where others have mail.
+  claim if succeeds {
+    every i in 1..result.lots.size { result.lots[i - 1].area <= result.lots[i].area }
+  }
+
   if customer != user.id and not is_planner(user) { fail calls.not_found() }
   terms = mailing(db, mailing_id).terms
   settlement = settle(db, mailing_id)
@@ -149,6 +155,7 @@ pub fn customer_part(db: State, user: User, mailing_id: Str, customer: Str) -> C
     lots.push(LotInArea { area: area.code, outcome: area.outcome(terms), lot })
   }
 
+  lots.sort_by(it => it.area[..])
   CustomerPart { bill: settlement.bills.first_where(bill => bill.customer == customer), lots }
 }
 

@@ -1,11 +1,12 @@
 import test_tabs { becomes_true, css }
-import server/scenarios { TestClient }
+import server/scenarios { Reply, TestClient, anonymous }
 import server/two_worlds
 import ../share/areas { AreaText, Pieces }
 import ./account { joined, signed_in }
 import ./jobs { add_job, change_job }
 import ./mailings { open_mailing }
 import ./main { play }
+import ./overview
 
 with scenarios
 
@@ -114,13 +115,23 @@ test "a newcomer sees none of the others' mail, and adds a job from the mailing"
   })
 }
 
+test "the order of a statement's areas doesn't show where others have mail" {
+  play(() => {
+    (bo, mailing) = (joined("bo"), open_mailing(signed_in("admin")))
+    _ = add_job(joined("ann"), "Flyers", mailing, [(each("941", "606"), 7)])
+    _ = add_job(bo, "Catalogs", mailing, [("606", 1), ("100", 1), ("941", 1)])
+    expect bo.send(Server.statements.mine(mailing)).lines.map(line => line.area)
+      == ["100", "606", "941"]
+  })
+}
+
 test "nothing that a customer reads or does tells them what another's job is called" {
   set_time_limit(5m)
   two_worlds.run(play, worlds => add_secret_job(edit worlds, "Notices", [("941", 7)]))
 }
 
 // A share depends on the pool, so a customer who changes their own counts can learn something of an
-// area's total. NOTES.md says so, and this tests everything else.
+// area's total. NOTES.md says so, and the two tests after this one cover adding and editing a job.
 test "a customer can't tell what another's job has in it, unless it changes their share" {
   set_time_limit(5m)
   two_worlds.run(
@@ -144,4 +155,53 @@ fn add_secret_job(
     () => ann.post_call(Server.jobs.add(jobs.job_details("Flyers", mailing, [("941", 7)]))),
     () => ann.post_call(Server.jobs.add(jobs.job_details(title, mailing, counts))),
   )
+}
+
+// No area can reach this threshold, so there's no share that could excuse a difference.
+test "where nothing pools, adding and editing jobs tells a customer nothing of another's counts" {
+  set_time_limit(5m)
+  two_worlds.run(play, worlds => {
+    (ann, bo) = (joined("ann"), joined("bo"))
+    var details = mailings.march()
+    details.terms.threshold = 1_000_000_000_000
+    mailing = signed_in("admin").send(Server.mailings.add(details))
+    _ = worlds.secretly_either(
+      owner: ann,
+      outsiders: [bo, joined("cy")],
+      () => post_job(ann, mailing, [("941", 7)]),
+      () => post_job(ann, mailing, [("606", 900), ("100", 9), ("303", 1)]),
+    )
+
+    try_counts(bo, mailing)
+  })
+}
+
+// Each area has the same total in both worlds, so every share is the same too.
+test "where mail pools, adding and editing jobs doesn't tell a customer whose mail it is" {
+  set_time_limit(5m)
+  two_worlds.run(play, worlds => {
+    (ann, bo, cy, planner) = (joined("ann"), joined("bo"), joined("cy"), signed_in("admin"))
+    mailing = open_mailing(planner)
+    _ = worlds.secretly_either(
+      owner: planner,
+      outsiders: [bo, anonymous()],
+      () => post_job(ann, mailing, [("941", 120), ("100", 300), ("606", 50)]),
+      () => post_job(cy, mailing, [("606", 50), ("100", 300), ("941", 120)]),
+    )
+
+    try_counts(bo, mailing)
+  })
+}
+
+fn post_job(customer: TestClient, mailing: Text, counts: [(AreaText, Pieces)]) -> Reply {
+  customer.post_call(Server.jobs.add(jobs.job_details("Flyers", mailing, counts)))
+}
+
+// Adds a job and edits it, as someone would who was probing the pool, and looks at each result.
+fn try_counts(customer: TestClient, mailing: Text) {
+  id = add_job(customer, "Catalogs", mailing, [("100", 100), ("941", 79), ("303", 1), ("606", 149)])
+  for pieces in [80, 200, 1_000_000] {
+    _ = (customer.send(Server.statements.mine(mailing)), customer.send(Server.overview.list()))
+    change_job(customer, id, job => job.rows[1].pieces = Pieces(pieces))
+  }
 }
