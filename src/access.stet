@@ -7,7 +7,7 @@ import ../share/figures { Figures }
 import ../share/outcome { Outcome }
 import ./billing { Bill, Settlement }
 import ./in_mailing
-import ./pooling { Entry }
+import ./pooling { Area, Entry }
 import ./pricing { PricedLot }
 import ./roles { Role }
 import ./state { Contents, Job, Mailing, State }
@@ -43,12 +43,28 @@ pub fn read_job(user: User, id: Str, saved: Job) -> SeenJob? {
 
 // Someone else's job gets the same answer as one that doesn't exist.
 pub fn job(db: State, user: User, id: Str) -> SeenJob {
+  claim succeeds == (db.jobs.row(id) is some(saved) and may_see(user, saved))
+  claim if succeeds { result.id == id and is_as_saved(db, result) }
+
   if db.jobs.get(id) is some(saved) and read_job(user, id, saved) is some(seen) { return seen }
   fail calls.not_found("We can't find that job. It may have been deleted, or not be yours.")
 }
 
 // The newest comes first.
 pub fn own_jobs(db: State, user: User) -> List<SeenJob> {
+  claim succeeds
+  claim if succeeds {
+    every seen in result {
+      seen.saved.contents.owner == user.id and is_as_saved(db, seen)
+    }
+  }
+
+  claim if succeeds {
+    every id: Text {
+      if db.jobs.row(id)?.contents.owner == user.id { result.any(seen => seen.id == id) }
+    }
+  }
+
   ids = db.jobs.all_with_key(it => it.customer, user.id).reversed().keys()
   ids.map(id => job(db, user, id))
 }
@@ -140,6 +156,12 @@ pub fn customer_part(db: State, user: User, mailing_id: Str, customer: Str) -> C
     every it in result.lots { it.lot.customer == customer }
   }
 
+  // Nothing of theirs is left out or altered.
+  claim if succeeds and settle(db, mailing_id) returns settlement {
+    is_their_bill(result.bill, settlement.bills, customer)
+      and are_their_lots(result.lots, settlement.areas, customer)
+  }
+
   // The settlement lists areas in the order that anyone's jobs first named them, which would tell a
   // customer where others have mail.
   claim if succeeds {
@@ -150,11 +172,14 @@ pub fn customer_part(db: State, user: User, mailing_id: Str, customer: Str) -> C
   terms = mailing(db, mailing_id).terms
   settlement = settle(db, mailing_id)
   var lots = List<LotInArea>()
-  for area in settlement.areas {
+  for at, area in settlement.areas {
+    invariant are_their_lots(lots, settlement.areas[..at], customer)
+
     lot = area.lots.first_where(it => it.customer == customer) else continue
     lots.push(LotInArea { area: area.code, outcome: area.outcome(terms), lot })
   }
 
+  prove are_their_lots(lots, settlement.areas, customer)
   lots.sort_by(it => it.area[..])
   CustomerPart { bill: settlement.bills.first_where(bill => bill.customer == customer), lots }
 }
@@ -191,8 +216,37 @@ fn settle(db: State, mailing_id: Str) -> Frozen<Settlement> {
 
 // ## What the claims mean
 
+spec fn may_see(user: User, saved: Job) -> Bool {
+  saved.contents.owner == user.id
+    or (user.role >= Role.planner.rank() and saved.mailing_id is not none)
+}
+
+spec fn is_as_saved(db: State, seen: SeenJob) -> Bool {
+  db.jobs.row(seen.id) is some(saved)
+    and identical(seen.saved, saved)
+    and saved.contents.read(private_rows.read_as(saved.contents.owner)) is some(contents)
+    and identical(seen.contents, contents)
+}
+
+spec fn is_their_bill(shown: Bill?, bills: [Bill], customer: Str) -> Bool {
+  bill = shown else return bills.all(it => it.customer != customer)
+  bills.has(bill)
+}
+
+spec fn are_their_lots(lots: [LotInArea], areas: [Area], customer: Str) -> Bool {
+  are_all_real = every it in lots {
+    any area in areas { area.code == it.area and area.lots.has(it.lot) }
+  }
+
+  are_all_there = every area in areas {
+    if area.lots.any(lot => lot.customer == customer) { lots.any(it => it.area == area.code) }
+  }
+
+  are_all_real and are_all_there
+}
+
 // Whether these are the figures on the customer's own bill, or none if they have no bill.
-pub spec fn are_own_figures(shown: Figures?, bills: [Bill], customer: Str) -> Bool {
+spec fn are_own_figures(shown: Figures?, bills: [Bill], customer: Str) -> Bool {
   figures = shown else return bills.all(bill => bill.customer != customer)
   any bill in bills {
     bill.customer == customer

@@ -16,6 +16,7 @@ pub fn Area.outcome(self, terms: Terms) -> Outcome {
   spec is_enough = @lots.sum(lot => lot.pieces) >= terms.threshold
   claim (result is :standard) == not is_enough
   claim (result is :pooled) == (is_enough and every lot in @lots { lot.pieces < terms.threshold })
+  claim (result is :bulk) == (is_enough and every lot in @lots { lot.pieces >= terms.threshold })
 
   if not terms.qualifies(@pieces()) { return :standard }
   if not @lots.any(lot => terms.qualifies(lot.pieces)) { return :pooled }
