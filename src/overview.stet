@@ -14,6 +14,12 @@ pub data Overview { open: List<Listed>, closed: List<Listed> }
 
 // A customer's closed mailings are just those that they had mail in.
 export query list(user: User, db: State) -> Overview {
+  claim if succeeds {
+    every listed in result.open + result.closed {
+      access.headline(db, user, listed.mailing.id) == listed.figures
+    }
+  }
+
   all = mailings.by_date(db)
     .map(mailing => Listed { figures: access.headline(db, user, mailing.id), mailing })
   Overview {

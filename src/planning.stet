@@ -8,9 +8,11 @@ import ../share/outcome { Outcome }
 import ../share/postage { Postage, Terms }
 import ./access
 import ./account
+import ./billing { Settlement }
 import ./closing { Review }
 import ./jobs
 import ./pooling
+import ./roles { Role }
 import ./state { database, State }
 
 // `largest_lot` is the most pieces that any one customer has there.
@@ -56,6 +58,18 @@ export query plan(user: User, request: http.Request, mailing_id: Text) -> Plan? 
 }
 
 fn plan_for(db: State, accounts: members.Members, user: User, mailing_id: Str) -> Plan? {
+  claim if succeeds { (result is not none) == (user.role >= Role.planner.rank()) }
+
+  // The charges that a planner is shown are those for the review that they would close.
+  claim if succeeds and result is some(shown) {
+    shown.review.mailing_id == mailing_id and closing.is_current(db, shown.review)
+  }
+
+  claim if succeeds and result is some(shown) {
+    access.whole_settlement(db, user, mailing_id) returns some(settlement)
+      and shows_charges(shown, settlement.value)
+  }
+
   settlement = try access.whole_settlement(db, user, mailing_id)
   terms = access.mailing(db, mailing_id).terms
   Plan {
@@ -70,4 +84,14 @@ fn plan_for(db: State, accounts: members.Members, user: User, mailing_id: Str) -
     }),
     jobs: access.jobs_in(db, user, mailing_id).map(job => jobs.Summary(db, job)),
   }
+}
+
+spec fn shows_charges(shown: Plan, settlement: Settlement) -> Bool {
+  shown.figures.together == settlement.postage
+    and shown.customers.size == settlement.bills.size
+    and every i, bill in settlement.bills {
+      shown.customers[i].id == bill.customer
+        and shown.customers[i].figures
+          == Figures { pieces: bill.pieces, alone: bill.alone, together: bill.charge }
+    }
 }

@@ -3,7 +3,7 @@ import server/backend { Staff, User }
 import ../share/figures { Figures }
 import ../share/outcome { Outcome }
 import ../share/postage { Postage }
-import ./access
+import ./access { CustomerPart, LotInArea }
 import ./account
 import ./jobs
 import ./state { State }
@@ -20,6 +20,10 @@ pub data Statement {
 }
 
 export query mine(user: User, db: State, mailing_id: Text) -> Statement {
+  claim if succeeds {
+    access.customer_part(db, user, mailing_id, user.id) returns part and shows(result, part)
+  }
+
   statement(db, user, mailing_id, user.id)
 }
 
@@ -29,6 +33,11 @@ export query of_customer(
   mailing_id: Text,
   customer_id: Text,
 ) -> Statement {
+  claim if succeeds {
+    access.customer_part(db, User.of_staff(staff), mailing_id, customer_id) returns part
+      and shows(result, part)
+  }
+
   statement(db, User.of_staff(staff), mailing_id, customer_id)
 }
 
@@ -47,4 +56,18 @@ fn statement(db: State, user: User, mailing_id: Str, customer: Str) -> Statement
     }),
     jobs: their_jobs.map(job => jobs.Summary(db, job)),
   }
+}
+
+// Whether the statement has just that bill's figures, and a line for each of those lots.
+spec fn shows(shown: Statement, part: CustomerPart) -> Bool {
+  shown.figures == part.bill.map(bill => Figures {
+    pieces: bill.pieces,
+    alone: bill.alone,
+    together: bill.charge,
+  })
+    and shown.lines.size == part.lots.size
+    and every i, line in shown.lines {
+      LotInArea { area, outcome, lot } = part.lots[i]
+      line == Line { area, outcome, pieces: lot.pieces, alone: lot.alone, share: lot.share }
+    }
 }
