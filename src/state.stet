@@ -95,7 +95,9 @@ pub State is saved_state.Stored {
     is_planner = tx.role >= Role.planner.rank()
 
     only_own_name = names.all_changes(before.names, (member_id, _, _) => member_id == tx.user_id)
-    tx.guard_rule("only a planner can set someone else's name", only_own_name or is_planner)
+    kept_names =
+      tx.keeps_rule("only a planner can set someone else's name", only_own_name or is_planner)
+    proved require kept_names
 
     only_planners = mailings.all_changes(before.mailings, (_, _, _) => is_planner)
       and closings.all_changes(before.closings, (_, _, _) => is_planner)
