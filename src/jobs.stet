@@ -77,6 +77,10 @@ export query one(user: User, db: State, id: Text) -> Job {
 
 // Returns the new job's id.
 export mutation add(user: User, edit db: State, edit tx: Tx, details: Details) -> Text {
+  claim if succeeds {
+    is_saved_as_entered(db, result, details) and db.jobs.differs_only_at((old db).jobs, result)
+  }
+
   check_mailing(db, details.mailing_id)
   contents = Private(user.id, contents_of(details))
   id = tx.new_id()
@@ -87,6 +91,12 @@ export mutation add(user: User, edit db: State, edit tx: Tx, details: Details) -
 
 // Choosing another mailing takes the job out of the one that it was in.
 export mutation update(user: User, edit db: State, id: Text, change: Edit<Details>) -> Details {
+  claim if succeeds {
+    every began_as: Details {
+      if change.over(began_as) returns typed { is_saved_as_entered(db, id, typed) }
+    }
+  }
+
   job = access.job_to_change(db, user, id)
   before = Details(job.saved.mailing_id, job.contents)
   details = change.over(before)
@@ -153,6 +163,8 @@ fn check_not_overfull(db: State, mailing_id: Text?) {
 }
 
 fn contents_of(details: Details) -> state.Contents {
+  claim if succeeds { is_as_entered(result, details) }
+
   if details.rows.is_empty() { fail calls.invalid("Add at least one area.") }
   if details.rows.size > max_areas {
     fail calls.invalid(
@@ -172,4 +184,22 @@ fn contents_of(details: Details) -> state.Contents {
   }
 
   state.Contents { title: details.title, counts }
+}
+
+// ## What the claims mean
+
+// Whether these have the title and each row that was entered, with its area in the one spelling.
+spec fn is_as_entered(contents: state.Contents, details: Details) -> Bool {
+  contents.title == details.title
+    and 1 <= contents.counts.size == details.rows.size
+    and contents.counts.all_distinct(count => count.area)
+    and every i, count in contents.counts {
+      count.area == area_code(details.rows[i].area) and count.pieces == details.rows[i].pieces
+    }
+}
+
+spec fn is_saved_as_entered(db: State, id: Text, details: Details) -> Bool {
+  job = db.jobs.row(id) else return false
+  contents = job.contents.read(private_rows.read_as(job.contents.owner)) else return false
+  job.mailing_id == details.mailing_id and is_as_entered(contents, details)
 }
