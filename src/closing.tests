@@ -96,6 +96,33 @@ test "of a closing and a late job that race, exactly one is taken" {
   })
 }
 
+test "of a closing and an edit that race, exactly one is taken" {
+  play(() => {
+    simulate(only: [], () => {
+      (planner, ann) = (signed_in("admin"), joined("ann"))
+      mailing = open_mailing(planner)
+      id = add_job(ann, "Flyers", mailing, [("941", 100)])
+      seen = review(planner, mailing)
+      change = Edit.of(
+        job_details("Flyers", mailing, [("941", 100)]),
+        job_details("Flyers", mailing, [("941", 200)]),
+      )
+      statuses = tasks.map_index(2, i => {
+        if i == 0 {
+          planner.post_call(Server.closing.close(seen)).status()
+        } else {
+          ann.post_call(Server.jobs.update(id, change)).status()
+        }
+      })
+
+      is_closed = ann.send(Server.mailings.one(mailing)).closed_at is not none
+      expect statuses.map(status => status == 200) == [is_closed, not is_closed]
+      expect ann.send(Server.jobs.one(id)).summary.pieces == if is_closed { 100 } else { 200 }
+      expect charge(ann, mailing) == if is_closed { 70 } else { 100 }
+    })
+  })
+}
+
 test "a closing is saved once and lasts, even if the server crashes or its disk fails" {
   play(() => {
     Sample { planner, ann, bo, mailing, .. } = sample()

@@ -1,0 +1,228 @@
+// Compares the server with a plain model, as jobs come and go in two mailings. Each claim is about
+// one call, while these tests follow a planner's review through the changes that come after it.
+import calls { Edit, Seen }
+import server/scenarios { TestClient, kill, start }
+import ../share/areas { AreaText, Pieces }
+import ../share/postage { Dollars }
+import ./account { joined, signed_in }
+import ./closing
+import ./jobs { add_job, change_job, version_of }
+import ./mailings { open_mailing }
+import ./main { play }
+import ./planning { Plan }
+import ./statements
+
+with scenarios
+
+type Customer = ann | bo
+type Month = march | april
+
+table Mail | area: Str | pieces: Int {
+  few      | "941"     | 80
+  more     | "941"     | 120
+  enough   | "941"     | 200
+  far      | "100"     | 150
+}
+
+fn Mail.counts(self) -> List<(AreaText, Pieces)> { [(AreaText(@area), Pieces(@pieces))] }
+
+// Those that name a customer are about their newest job.
+type Step =
+  | add(Customer, Month?, Mail)
+  | change(Customer, Month?, Mail)
+  | delete(Customer)
+  | send_back(Customer)
+  | toggle_threshold(Month)
+  | review(Month)
+  | close(Month)
+  | crash
+
+type Steps = List<Step> where it.size <= 16
+
+data ModelJob { id: Text, customer: Customer, month: Month?, mail: Mail, edits: Int = 0 }
+
+// `reviewed` is the plan that the planner last looked at, and `basis` what it was made from.
+data ModelMailing {
+  id: Text,
+  threshold: Int = 200,
+  is_closed: Bool = false,
+  reviewed: Plan? = none,
+  basis: (Int, List<ModelJob>) = (0, []),
+}
+
+type Model {
+  planner: TestClient,
+  clients: List<TestClient>,
+  mailings: List<ModelMailing>,
+  jobs: List<ModelJob> = [],
+}
+
+test "the server agrees with a plain list of jobs" (steps: Steps) {
+  set_time_limit(3m)
+  run(steps)
+}
+
+test "a review is stale once a job has left and come back, or been swapped for its twin" {
+  leaving: [Step] = each(
+    [:change(:ann, none, :more), :change(:ann, :march, :more)],
+    [:delete(:ann), :add(:ann, :march, :more)],
+  )
+  run(leaving + [:close(:march), :review(:march), :close(:march)])
+}
+
+test "a review outlasts a crash, a job that came and went, and a change to another mailing" {
+  run([
+    :add(:bo, :march, :far), :delete(:bo), :add(:bo, :april, :far), :crash, :close(:march),
+    :delete(:ann),
+  ])
+}
+
+// Each run starts with a pooled area in March that the planner has looked at.
+fn run(steps: [Step]) {
+  opening: [Step] = [:add(:ann, :march, :more), :add(:bo, :march, :few), :review(:march)]
+  play(() => {
+    planner = signed_in("admin")
+    var model = Model {
+      clients: [joined("ann"), joined("bo")],
+      mailings: Month.all.map(_ => ModelMailing { id: open_mailing(planner) }),
+      planner,
+    }
+
+    for step in opening + steps {
+      model.take_step(step)
+      for month in Month.all { model.compare(month) }
+    }
+  })
+}
+
+fn Model.take_step(edit self, step: Step) {
+  match step {
+    :add(customer, month, mail) => {
+      var id = ""
+      is_taken = is_accepted(() => {
+        id = add_job(@clients[Int(customer)], "Job", @id_of(month), mail.counts())
+      })
+
+      expect is_taken == not @is_closed(month)
+      if is_taken { @jobs.push(ModelJob { id, customer, month, mail }) }
+    }
+    :change(customer, month, mail) => {
+      at = @newest(customer) else return
+      job = copy @jobs[at]
+      is_taken = is_accepted(() => change_job(@clients[Int(customer)], job.id, details => {
+        details = jobs.job_details("Job", @id_of(month), mail.counts())
+      }))
+
+      expect is_taken == not (@is_closed(job.month) or @is_closed(month))
+      if is_taken and (month, mail) != (job.month, job.mail) {
+        @jobs[at] = ModelJob { ..job, month, mail, edits: job.edits + 1 }
+      }
+    }
+    :delete(customer) => {
+      at = @newest(customer) else return
+      client = @clients[Int(customer)]
+      is_taken =
+        is_accepted(() => client.send(Server.jobs.delete(version_of(client, @jobs[at].id))))
+      expect is_taken == not @is_closed(@jobs[at].month)
+      if is_taken { @jobs.remove(at) }
+    }
+    :send_back(customer) => {
+      at = @newest(customer) else return
+      job = copy @jobs[at]
+      seen = version_of(@clients[Int(customer)], job.id)
+      is_taken = is_accepted(() => @planner.send(Server.jobs.send_back(seen, "Too heavy")))
+      expect is_taken == (job.month is not none and not @is_closed(job.month))
+      if is_taken {
+        @jobs[at] = ModelJob { ..job, month: none, edits: job.edits + 1 }
+      }
+    }
+    :toggle_threshold(month) => {
+      mailing = copy @mailings[Int(month)]
+      was = @planner.send(Server.mailings.one(mailing.id)).details
+      var now = copy was
+      now.terms.threshold = if mailing.threshold == 200 { 120 } else { 200 }
+      is_taken = is_accepted(() => {
+        _ = @planner.send(Server.mailings.update(mailing.id, Edit.of(was, now)))
+      })
+
+      expect is_taken == not mailing.is_closed
+      if is_taken { @mailings[Int(month)].threshold = now.terms.threshold }
+    }
+    :review(month) => {
+      @mailings[Int(month)].reviewed = @plan(month)
+      @mailings[Int(month)].basis = @basis(month)
+    }
+    :close(month) => {
+      mailing = copy @mailings[Int(month)]
+      reviewed = mailing.reviewed else return
+      is_taken = is_accepted(() => @planner.send(Server.closing.close(Seen.of(reviewed.review))))
+      expect is_taken
+        == (not mailing.is_closed
+          and mailing.basis == @basis(month)
+          and not @jobs_in(month).is_empty())
+      if is_taken { @mailings[Int(month)].is_closed = true }
+    }
+    :crash => {
+      kill()
+      start([])
+    }
+  }
+}
+
+fn Model.compare(self, month: Month) {
+  (mailing, plan, in_it) = (@mailings[Int(month)], @plan(month), @jobs_in(month))
+  expect plan.jobs.map(job => job.version.id) == in_it.map(job => job.id)
+  expect plan.figures.together == postage(in_it, mailing.threshold)
+  if mailing.is_closed { expect plan == mailing.reviewed }
+
+  var charged = Dollars(0)
+  for customer in Customer.all {
+    theirs = in_it.filter(job => job.customer == customer)
+    shown = @clients[Int(customer)].send(Server.statements.mine(mailing.id)).figures
+    expect (shown is none) == theirs.is_empty()
+    figures = shown else continue
+    expect figures.pieces == theirs.sum(job => job.mail.pieces)
+    expect figures.alone == postage(theirs, mailing.threshold)
+      and 0 <= figures.together <= figures.alone
+    charged += figures.together
+  }
+
+  expect charged == plan.figures.together
+}
+
+fn postage(mailed: [ModelJob], threshold: Int) -> Dollars {
+  counts = ["941", "100"].map(
+    area => mailed.filter(job => job.mail.area == area).sum(job => job.mail.pieces)
+  )
+  Dollars.units(counts.sum(count => count * if count >= threshold { 50 } else { 70 }))
+}
+
+// A 500 is neither an answer nor a refusal.
+fn is_accepted(call: fn() fails calls.CallError) -> Bool {
+  call() catch refusal {
+    expect refusal.kind is :invalid | :forbidden | :not_found
+    return false
+  }
+
+  true
+}
+
+fn Model.plan(self, month: Month) -> Plan {
+  @planner.send(Server.planning.plan(@mailings[Int(month)].id)) else never
+}
+
+fn Model.jobs_in(self, month: Month) -> List<ModelJob> { @jobs.filter(job => job.month == month) }
+
+fn Model.basis(self, month: Month) -> (Int, List<ModelJob>) {
+  (@mailings[Int(month)].threshold, @jobs_in(month))
+}
+
+fn Model.newest(self, customer: Customer) -> Int? {
+  @jobs.find_last_where(job => job.customer == customer)
+}
+
+fn Model.id_of(self, month: Month?) -> Text? { month.map(it => copy @mailings[Int(it)].id) }
+
+fn Model.is_closed(self, month: Month?) -> Bool {
+  month is some(it) and @mailings[Int(it)].is_closed
+}
