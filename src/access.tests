@@ -1,13 +1,14 @@
+import calls { Seen }
 import server/access_test { Customer }
 import server/request_search
 import server/scenarios { anonymous }
 import server/two_worlds
 import ./account { joined, signed_in }
 import ./closing { close_mailing }
-import ./jobs { add_job, change_job }
+import ./jobs { add_job, change_job, job_details }
 import ./mailings { open_mailing }
 import ./main { play }
-import ./people { invited }
+import ./people { id_of, invited }
 
 // This fails if a user can see or change what's another's, or use what's only for staff. It finds
 // each export by itself, and what's meant for everyone is listed here.
@@ -40,10 +41,35 @@ test "only a planner can tell what a customer's email address is" with scenarios
   })
 }
 
+test "not even an admin can tell what's in a customer's draft" with scenarios {
+  set_time_limit(5m)
+  two_worlds.run(play, worlds => {
+    (admin, ann) = (signed_in("admin"), joined("ann"))
+    _ = add_job(ann, "Flyers", open_mailing(admin), [("941", 120)])
+    _ = worlds.secretly_either(
+      owner: ann,
+      outsiders: [admin, joined("bo")],
+      () => ann.post_call(Server.jobs.add(job_details("Cards", none, [("941", 80)]))),
+      () => ann.post_call(Server.jobs.add(job_details("Notices", none, [("100", 5), ("606", 7)]))),
+    )
+  })
+}
+
 // This sends thousands of made-up requests, and fails if one breaks a rule or gets a 500.
 test "no request breaks a rule" (seed: request_search.Seed) with scenarios {
   set_time_limit(5m)
-  request_search.run(play, seed, set_up_users)
+  request_search.run(play, seed, set_up_search)
+}
+
+// The search doesn't find a working delete or withdrawal by itself, so this shows it one of each.
+fn set_up_search(name: Str) -> Customer {
+  (users, admin) = (set_up_users(name), signed_in("admin"))
+  mistake = admin.send(Server.mailings.one(open_mailing(admin, "Mistake")))
+  admin.send(Server.mailings.delete(Seen.of(mistake)))
+  admin.send(Server.people.invite("new-{name}", "new-{name}@example.com", :customer))
+  admin.send(Server.people.invite("wrong-{name}", "wrong-{name}@example.com", :customer))
+  admin.send(Server.people.withdraw(id_of(admin, "wrong-{name}")))
+  users
 }
 
 // List what a lower role may use after `except`, so that a route that's added later is refused too.
