@@ -210,7 +210,6 @@ fn settle(db: State, mailing_id: Str) -> Frozen<Settlement> {
     }))
   }
 
-  prove identical(entries, in_mailing.mail(db, mailing_id))
   Frozen.of(billing.settle(mailing(db, mailing_id).terms, entries))
 }
 

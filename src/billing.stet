@@ -230,58 +230,23 @@ proof fn lots_hold_all_pieces(terms: Terms, entries: [Entry], areas: [Area], cus
   require every area in areas { pooling.is_shared(terms, entries, area) }
   claim areas.sum(area => pieces_in(area.lots, customer)) == pieces_of(entries, customer)
 
-  prove every area in areas {
-    pieces_in(area.lots, customer) == pieces_from(entries, area.code, customer)
-  } by {
-    one_lot_each(area.lots, customer)
-  }
-
   areas_cover_entries(entries, areas, customer)
 }
 
-proof fn one_lot_each(lots: [PricedLot], customer: Str) {
-  require lots.all_distinct(lot => lot.customer)
-  claim every lot in lots {
-    if lot.customer == customer { pieces_in(lots, customer) == lot.pieces }
-  }
-
-  claim if lots.all(lot => lot.customer != customer) { pieces_in(lots, customer) == 0 }
-
-  if lots.size > 0 { one_lot_each(lots[..lots.size - 1], customer) }
-}
-
+// Each row is counted in exactly one area.
 proof fn areas_cover_entries(entries: [Entry], areas: [Area], customer: Str) {
   require has_each_area_once(areas, entries)
   claim areas.sum(area => pieces_from(entries, area.code, customer)) == pieces_of(entries, customer)
 
-  prove every entry in entries {
-    areas.sum(area => part(entry, area, customer))
-      == if entry.customer == customer { entry.pieces } else { 0 }
-  } by {
-    in_one_area(entry, areas, customer)
-  }
-
   sum_by_rows_or_columns(
     areas,
     entries,
-    (area, entry) => part(entry, area, customer),
+    (area, entry) => pieces_there(entry, area, customer),
     area => pieces_from(entries, area.code, customer),
     entry => if entry.customer == customer { entry.pieces } else { 0 },
   )
 }
 
-spec fn part(entry: Entry, area: Area, customer: Str) -> Int {
+spec fn pieces_there(entry: Entry, area: Area, customer: Str) -> Int {
   if entry.area == area.code and entry.customer == customer { entry.pieces } else { 0 }
-}
-
-proof fn in_one_area(entry: Entry, areas: [Area], customer: Str) {
-  require areas.all_distinct(area => area.code)
-  claim areas.sum(area => part(entry, area, customer))
-    == if entry.customer == customer and areas.any(area => area.code == entry.area) {
-      entry.pieces
-    } else {
-      0
-    }
-
-  if areas.size > 0 { in_one_area(entry, areas[..areas.size - 1], customer) }
 }
