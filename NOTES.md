@@ -1,7 +1,9 @@
 # Notes
 
 ## Open questions for the owner
-None.
+- Is it acceptable that a customer can infer two small things about the others' mail, besides an area's total? Neither says whose mail it is, and both are allowed for now.
+  - With rates in tenths of a cent, whether their charge rounds up or down depends on the others' totals, even where nothing pools. Some charge has to give for the charges to add up to the cent.
+  - By adding jobs until a mailing is full, they can count the others' jobs, or the areas that those list. Only a separate limit for each customer would hide that.
 
 ## Rules that must always hold
 Money
@@ -16,14 +18,15 @@ Jobs and mailings
 - A job is in at most one mailing. Until it's in one, it's a draft.
 - Once a mailing is closed, no job in it can be changed, moved or deleted, and none can join it.
 - A closed mailing's threshold, rates and charges never change, and it's never reopened or deleted.
-- A planner only closes the jobs and terms that they were looking at.
+- A planner only closes the jobs and terms that they were looking at, so a job's revision rises with each change.
+- A closing saves the charges for just the jobs that it locks.
 - A pasted or imported list gives the same areas and pieces with its lines of totals as without them.
 
 Who may see and do what
 - A **visitor** can only join or sign in.
 - A **customer** sees every mailing's date and terms, and their own jobs and statements. They can't open anyone else's job, or learn who else is in a mailing. Only they can write, edit or delete their jobs.
-- Of the pool, a customer is shown only their own pieces, how each of their areas came out, and their share. They may infer an area's total from their share, but are never shown whose mail it is.
-- A **planner** opens, edits and closes mailings, and sees every job that's in one and every statement. They can send a job back to its customer, but can't edit it, or see anyone's drafts. They also invite and disable customers, and may have jobs of their own.
+- Of the pool, a customer is shown only their own pieces, how each of their areas came out, and their share. They may infer an area's total from their share, but are never shown whose mail it is. The order of their areas doesn't depend on anyone else's mail.
+- A **planner** opens, edits and closes mailings, and sees every job that's in one and every statement. They can send a job back to its customer, with a reason, but can't edit it, or see or touch anyone else's drafts. They also invite and disable customers, and may have jobs of their own.
 - An **admin** is a planner who also gives out roles.
 
 ## Other rules that a user would notice

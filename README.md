@@ -17,36 +17,54 @@ Open http://127.0.0.1:8081, and sign in as that admin to open a mailing. Anyone 
     stet accept                       # records the saved types, after they change
 
 ## What's proved
-For any terms and counts, in src/billing.stet:
+For any terms and counts, in src/billing.stet, src/pooling.stet and src/pricing.stet:
 - **Nobody pays more than they would by mailing alone,** and no charge is below zero. "Alone" is the post office's price for just that customer's pieces, rounded up to a cent.
 - **The charges add up to the combined postage,** which is its price for all of the pieces, rounded up to a cent.
+- Everyone with mail has one bill, with their number of pieces, and nobody else has one. Its charge is within a cent of what their lots come to, after their shares.
+- **An area's savings go to the customers with mail there, by pieces,** to within a tenth of a cent. Where that would pay someone to mail, each large lot goes free, and the small lots share the rest by pieces.
+- An area is "Pooled" exactly when its lots reach the threshold together and none does alone, and each piece then costs the bulk rate. The other three labels are exact too.
 
-For any one area, in src/pricing.stet and src/pooling.stet:
-- It's marked "Pooled" exactly when its lots reach the threshold together and none does alone. Each piece then costs the bulk rate.
-- Its savings are shared by pieces, to within a tenth of a cent, unless they come to more than the area's whole postage.
+For every mutation, including any that's added later, in src/state.stet:
+- **No job changes in a closed mailing, leaves it or joins it,** and that mailing's terms and saved charges never change.
+- **A closing saves charges that keep all of the rules above,** for just the jobs that it locks, on the mailing's own terms.
+- Only its customer can write, edit or delete a job. All that a planner can do to someone else's is take it out of its mailing, with a reason, so they can't touch a draft.
+- A job's revision rises with each change to it.
+- Only a planner can change or close a mailing, or set someone else's name.
+- A job's mailing always exists. A job can't be in two, since it has room for one mailing's id.
 
-Those proofs are about calls that return. That the sums don't overflow at the largest mailing is only tested.
+For the mutations that there are now, in src/jobs.stet and src/closing.stet:
+- A job that's added or edited is saved with the title, mailing, areas and pieces that were entered, and lists each area once.
+- A planner's closing is accepted exactly when the mailing is open, has jobs, and still has the terms and the jobs that they reviewed, each at the same revision. It changes nothing else.
 
-For every mutation, in src/state.stet:
-- No job changes in a closed mailing, leaves it or joins it, and that mailing's terms and saved charges never change.
-- Only its customer can write, edit or delete a job. All that a planner can do to one is take it out of its mailing, with a reason.
-- Only a planner can change or close a mailing, and a job's mailing always exists. A job can't be in two, since it has room for one mailing's id.
+For what's read, in src/access.stet and the queries that use it:
+- An open mailing is priced from every row of its own jobs and from nothing else, each under its job's customer. A closed one gives the charges that were saved.
+- **The functions that open a job do so only for its customer,** or for a planner once it's in a mailing. A customer's list has all of their own jobs and no others.
+- A customer's statement has their own bill and all of their own lots, in the order of the areas' codes, and nobody else's. The overview gives a customer the figures on their own bill, and a planner the whole mailing's.
+- Only a planner gets a mailing's plan. The charges in it are for the very jobs and terms in its review.
 
-In src/access.stet:
-- The function that opens a job does so only for its customer, or for a planner once it's in a mailing.
-- The function behind a statement gives a customer only their own bill and lots, and the one behind a whole mailing only answers a planner.
+### Where the proofs stop
+- They're about calls that return. That the sums don't overflow at the largest mailing is only tested.
+- They trust Stet's library to say who is signed in, and to store and index the rows. They end at the value that a query returns, and don't cover the page.
+- The rules in src/state.stet are about this release's changes, so they say nothing of charges that another release saved.
+- Each claim is about one call. That a revision still means the same job a while later also depends on ids never being used twice.
+
+## What's checked at run time
+Each rule in src/state.stet is also checked at every change, which saves nothing if it breaks one. The exception is the rule about a closing's charges, which is only proved.
 
 ## What's only tested
-- That the right jobs are fed into the pricing, that each area's shares reach the right bills, and that closing saves the figures that the planner saw. The bills are compared with a plain model on generated mailings, and with sums done by hand.
-- How the savings are shared when they come to more than an area's postage.
-- That no reply gives away another customer's job. Tests call every query as an outsider, and compare the replies with different secrets. A share does say something about its area's total, as NOTES.md explains.
+- That a closed mailing keeps the very cents that the planner saw, whatever happened between the review and the closing. The server is compared with a plain model on generated steps, and the bills with another model and with sums done by hand.
+- That a valid job, edit or send-back is accepted, and that a full mailing refuses more.
+- How an area is spelled when it's saved, since the claim and the code share that function.
+- The rest of each reply: the label beside an area, the planner's table of areas, a job's summary and rows, and which mailings are listed.
+- That no reply gives away another customer's job, or a draft to a planner. Tests call the queries and mutations as an outsider, and compare the replies with different secrets. Adding and editing a job are tried where nothing pools, and where each area's total is the same but the mail is someone else's. They use rates in whole cents, and mailings that are far from full. NOTES.md says what a customer can still infer.
+- Joining, signing in, and who may invite, disable or give a role to whom.
 - That a list gives the same areas and pieces with its lines of totals as without them. Generated lists are compared with the mail that they were made from.
 - Everything on the page, with its figures, bars and downloads.
-- Stale screens, a late job that races a closing, lost replies, crashes and restarts.
+- Stale screens, a late job or an edit that races a closing, lost replies, crashes and restarts.
 
 ## The code
 - src/ is the server. Start at state.stet, which has the saved data and its rules, and access.stet, which says who may see and do what.
-- The money goes through shares.stet, pricing.stet (one area), pooling.stet (every area) and billing.stet (each customer). None of them reads the store.
+- The money goes through shares.stet, pricing.stet (one area), pooling.stet (every area) and billing.stet (each customer). None of them reads the store. in_mailing.stet says which jobs they're given.
 - site/ is the page, which starts in site/src/app.stet. share/ has what both sides use.
 - The page uses Stet's look, data tables, tabs, dialogs, toasts, icons and file drop zone. A job's rows are a plain form and not data_table's grid, since the grid edits rows that exist, while a form's draft also adds them and outlasts a reload. A mailing is chosen with a select and not a combobox, since few are open at once. The bars are drawn by hand, as there's no part for charts.
 
