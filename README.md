@@ -38,13 +38,13 @@ For the mutations that there are now, in src/jobs.stet and src/closing.stet:
 
 For what's read, in src/access.stet and the queries that use it:
 - An open mailing is priced from every row of its own jobs and from nothing else, each under its job's customer. A closed one gives the charges that were saved.
-- **The functions that open a job do so only for its customer,** or for a planner once it's in a mailing. A customer's list has all of their own jobs and no others.
+- **The functions that open a job do so only for its customer,** or for a planner once it's in a mailing. The one behind a customer's list gives all of their own jobs and no others.
 - A customer's statement has their own bill and all of their own lots, in the order of the areas' codes, and nobody else's. The overview gives a customer the figures on their own bill, and a planner the whole mailing's.
-- Only a planner gets a mailing's plan. The charges in it are for the very jobs and terms in its review.
+- The function behind a mailing's plan only answers a planner. While the mailing is open, the charges in it are for the very jobs and terms in its review.
 
 ### Where the proofs stop
 - They're about calls that return. That the sums don't overflow at the largest mailing is only tested.
-- They trust Stet's library to say who is signed in, and to store and index the rows. They end at the value that a query returns, and don't cover the page.
+- They trust Stet's library to say who is signed in, and to store and index the rows. They don't cover how a reply is sent, or the page.
 - The rules in src/state.stet are about this release's changes, so they say nothing of charges that another release saved.
 - Each claim is about one call. That a revision still means the same job a while later also depends on ids never being used twice.
 
@@ -53,9 +53,9 @@ Each rule in src/state.stet is also checked at every change, which saves nothing
 
 ## What's only tested
 - That a closed mailing keeps the very cents that the planner saw, whatever happened between the review and the closing. The server is compared with a plain model on generated steps, and the bills with another model and with sums done by hand.
-- That a valid job, edit or send-back is accepted, and that a full mailing refuses more.
+- That a valid job, edit or send-back is accepted, that a statement, the overview or a plan isn't wrongly refused, and that a full mailing refuses more.
 - How an area is spelled when it's saved, since the claim and the code share that function.
-- The rest of each reply: the label beside an area, the planner's table of areas, a job's summary and rows, and which mailings are listed.
+- The rest of each reply: the label beside an area, the planner's table of areas, what's shown of a job or a list of jobs, and which mailings are listed.
 - That no reply gives away another customer's job, or a draft to a planner. Tests call the queries and mutations as an outsider, and compare the replies with different secrets. Adding and editing a job are tried where nothing pools, and where each area's total is the same but the mail is someone else's. They use rates in whole cents, and mailings that are far from full. NOTES.md says what a customer can still infer.
 - Joining, signing in, and who may invite, disable or give a role to whom.
 - That a list gives the same areas and pieces with its lines of totals as without them. Generated lists are compared with the mail that they were made from.
