@@ -16,6 +16,11 @@ test "a line that can't be read is named, and never guessed at" {
   expect read("100,5\n\n{line}") fails e and e.message.starts_with("Line 3 should have")
 }
 
+test "a third column isn't read as more of the count" {
+  line = each("941,120,305", `"941","120","305"`, `941,"120",305`, `"1,200",941`, "941 1,200,000")
+  expect read("ZIP,Pieces,Route\n{line}") fails e and e.message.starts_with("Line 2 should have")
+}
+
 test "the limits on a job are kept" {
   expect read("Area,Pieces") fails Problem { message: "There are no areas in that." }
   expect read("1,1000000\n1,1") fails Problem { message: "1 has over 1,000,000 pieces." }
