@@ -165,3 +165,48 @@ test "a list gives just its mail, with its lines of totals or without them" (
     }
   }
 }
+
+// ## Any row of a spreadsheet
+
+type Lead = Int where 1 <= it <= 999
+
+// A number by its groups of three digits, since those are what a comma can be mistaken among.
+type Number = units(Lead) | thousands(Lead, Lead) | millions(Lead, Lead)
+type Cell { number: Number, has_commas: Bool, is_quoted: Bool }
+type MoreCells = List<Cell> where it.size <= 2
+
+fn Cell.value(self) -> Int {
+  match @number {
+    :units(units) => units
+    :thousands(thousands, units) => thousands * 1_000 + units
+    :millions(millions, thousands) => millions * 1_000_000 + thousands * 1_000
+  }
+}
+
+fn Cell.text(self) -> Text {
+  digits = if @has_commas { @value().with_commas() } else { "{@value()}" }
+  if @is_quoted { "\"{digits}\"" } else { digits }
+}
+
+// An area may have spaces in it, so where those divide a line, no third column can be told from it.
+test "a row gives the area and the count in its first two cells, or is refused" (
+  divider: Divider,
+  place: Place,
+  count: Cell,
+  more: MoreCells,
+) {
+  cells = if divider is :space { [count][..] } else { ([count] + more)[..] }
+  line = "{place.code}{divider.mark}{cells.map(cell => cell.text()).join(divider.mark)}"
+  taken = outline(line) catch _ {
+    may_be_divided = count.text().has(',') and match divider {
+      :tab | :semicolon => false
+      :comma => not count.is_quoted
+      :space => true
+    }
+
+    expect cells.size > 1 or count.value() > 1_000_000 or may_be_divided
+    return
+  }
+
+  expect taken == "{place.code}={count.value()}"
+}
