@@ -63,10 +63,25 @@ fn looks_like_headings(line: Str) -> Bool {
 }
 
 fn read_line(line: Str) -> (Text, Pieces)? {
-  unquoted = line.replace("\"", "")
-  (area, count) = try columns(unquoted.trim())
+  if may_have_third_column(line) { return none }
+  (first, second) = try columns(line.trim())
+  area = without_quotes(first)
   if not is_area(area) { return none }
-  (area_code(area), try read_count(count.trim()))
+  (area_code(area), try read_count(without_quotes(second)))
+}
+
+// Where commas divide a line, a count can only have one if it's set apart, by quotes or as in
+// "941, 1,200". In "941,120,305", the 305 may be a column of its own.
+fn may_have_third_column(line: Str) -> Bool {
+  if line.has('\t') or line.has(';') { return false }
+  rest = line.cut(',').1 else return false
+  rest.has(',') and not (rest.starts_with("\"") or rest.starts_with(" "))
+}
+
+// Quotes are only dropped from around a whole cell. Any others show that it's more or less than
+// one.
+fn without_quotes(cell: Str) -> Str {
+  (cell.trim().strip_prefix("\"")?.strip_suffix("\"") else cell).trim()
 }
 
 // A count may have a comma in it and an area a space, so those only divide a line that has nothing
@@ -85,7 +100,7 @@ fn columns(line: Str) -> (Str, Str)? {
   (area, try count)
 }
 
-// Commas are only taken between thousands, so that a third column isn't read as more digits.
+// Commas are only taken between thousands.
 fn read_count(text: Str) -> Pieces? {
   pieces = try Pieces.of(try text.replace(",", "").to_int())
   if text == "{pieces}" or text == pieces.with_commas() { pieces } else { none }

@@ -7,6 +7,11 @@ test "columns may be divided in any of the usual ways" {
     == "K1A0=1200"
 }
 
+test "a count with a comma is taken where a space or quotes set it apart" {
+  expect outline(each("941, 1,200", `941,"1,200"`, `"941", "1,200"`)) == "941=1200"
+  expect outline(`"SW1A 1","120"`) == "SW1A1=120"
+}
+
 test "headings and blank lines are skipped, and an area's lines are added up" {
   expect outline("\u{feff}Area,Pieces\r\n021,5\r\n,\r\n941,7\r\n021,10\r\n") == "021=15 941=7"
 }
