@@ -258,6 +258,18 @@ test "counts can be pasted, or dropped in as a file" with test_tabs {
   })
 }
 
+test "of two files that are dropped together, one isn't quietly left out" with test_tabs {
+  play(() => {
+    tab = joined("ann").open_tab("/jobs/new")
+    tab.click("Paste or import")
+    tab.add_file("east.csv", "text/csv", "021,7\n")
+    tab.add_file("west.csv", "text/csv", "941,9\n")
+    tab.drop_files(css(".drop-zone"), ["east.csv", "west.csv"])
+    expect tab.value("Areas and pieces") == ""
+    expect tab.is_visible("Open one file at a time. To use several, paste their lines together.")
+  })
+}
+
 fn paste_counts(tab: BrowserTab, text: Str) {
   tab.click("Paste or import")
   tab.type("Areas and pieces", text)
