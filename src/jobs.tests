@@ -270,6 +270,23 @@ test "of two files that are dropped together, one isn't quietly left out" with t
   })
 }
 
+test "whatever files are dropped, the dialog has all of their lines or says why not"
+    with test_tabs {
+  play(() => {
+    files: [Str] = ["east.csv", "west.csv", "book.xlsx"]
+    chosen = each(1..8)
+    names = files.filter(name => (chosen >> (files.find(name) else never)) & 1 == 1)
+    tab = joined("ann").open_tab("/jobs/new")
+    tab.click("Paste or import")
+    tab.add_file("east.csv", "text/csv", "021,7\n")
+    tab.add_file("west.csv", "text/csv", "941,9\n")
+    tab.add_file("book.xlsx", "application/zip", [0x50, 0x4b, 0xff, 0xfe])
+    tab.drop_files(css(".drop-zone"), names)
+    line_count = tab.value("Areas and pieces").lines().size
+    expect tab.count(css("dialog [role=alert]")) == if line_count == names.size { 0 } else { 1 }
+  })
+}
+
 fn paste_counts(tab: BrowserTab, text: Str) {
   tab.click("Paste or import")
   tab.type("Areas and pieces", text)
