@@ -7,8 +7,14 @@ pub view ImportDialog(on.read: CountList, on.close) {
   var text = ""
   var problem = ""
 
-  action open_file(file: File) {
+  action open_file(files: List<File>) {
     restart if running
+
+    file = files.first() else return
+    if files.size > 1 {
+      @problem = "Open one file at a time. To use several, paste their lines together."
+      return
+    }
 
     contents = await Files.read_text(file)
     @problem = if contents is none {
@@ -30,7 +36,7 @@ pub view ImportDialog(on.read: CountList, on.close) {
   }
 
   <dialog.Dialog aria-label="Paste or import counts" on.close={on.close()}>
-    <uploads.DropZone class="stack" on.files={for file in value { open_file(file) }}>
+    <uploads.DropZone class="stack" on.files={open_file(value)}>
       <h2>"Paste or import counts"</h2>
       <p class="muted">
         "Give each line an area and then its pieces, as in two columns of a spreadsheet. These will replace the areas in the form."
@@ -48,7 +54,7 @@ pub view ImportDialog(on.read: CountList, on.close) {
         <uploads.FileButton
           accept=".csv,.tsv,.txt"
           multiple={false}
-          on.files={for file in value { open_file(file) }}
+          on.files={open_file(value)}
         >
           "Open a CSV file"
         </uploads.FileButton>
