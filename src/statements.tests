@@ -125,6 +125,21 @@ test "the order of a statement's areas doesn't show where others have mail" {
   })
 }
 
+test "the cent that a charge is rounded by doesn't show where others have mail" {
+  play(() => {
+    (ann, bo, cy) = (joined("ann"), joined("bo"), joined("cy"))
+    terms = postage.Terms { threshold: 200, standard_rate: 0.784, bulk_rate: 0.593 }
+    mailing =
+      signed_in("admin").send(Server.mailings.add(mailings.Details { ..mailings.march(), terms }))
+    _ = add_job(ann, "Flyers", mailing, [("941", 7)])
+    _ = add_job(cy, "Cards", mailing, [("606", 3)])
+    _ = add_job(bo, "Catalogs", mailing, [(each("100", "606", "941"), 3)])
+
+    // Nothing pools. The $7.84 for the two older jobs leaves nothing over to take off his $2.352.
+    expect bo.send(Server.statements.mine(mailing)).figures?.together == 2.36
+  })
+}
+
 test "nothing that a customer reads or does tells them what another's job is called" {
   set_time_limit(5m)
   two_worlds.run(play, worlds => add_secret_job(edit worlds, "Notices", [("941", 7)]))
