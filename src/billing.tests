@@ -83,3 +83,39 @@ fn model_cost(terms: Terms, entries: [Entry], customer: Str) -> F64 {
 fn count_of(entries: [Entry], customer: Str) -> Int {
   entries.filter(entry => entry.customer == customer).sum(entry => entry.pieces)
 }
+
+// ## Where the odd cents go
+
+// `new_area` is where the same pieces go in a second mailing.
+type Row { customer: Small, area: Small, new_area: Small, pieces: Some }
+
+fn charges(terms: Terms, entries: [Entry]) -> Map<Text, Dollars> {
+  Map.of(settle(terms, entries).bills, bill => (bill.customer, bill.charge))
+}
+
+test "where nothing pools, no charge depends on where anyone's mail goes, or on who they are" (
+  rows: List<Row>,
+  rate: Tenths,
+) {
+  terms = Terms {
+    threshold: Int.max_value(),
+    standard_rate: Postage.units(rate + 1),
+    bulk_rate: Postage.units(rate),
+  }
+
+  before = charges(terms, rows.map(row => Entry {
+    customer: "{row.customer}",
+    area: "{row.area}",
+    pieces: row.pieces,
+  }))
+
+  after = charges(terms, rows.map(row => Entry {
+    customer: "{3 - row.customer}",
+    area: "{row.new_area}",
+    pieces: row.pieces,
+  }))
+
+  for customer in 0..=3 {
+    expect before.get("{customer}") == after.get("{3 - customer}")
+  }
+}
