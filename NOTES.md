@@ -2,7 +2,7 @@
 
 ## Open questions for the owner
 - Is it acceptable that a customer can infer two small things about the others' mail, besides an area's total? Neither says whose mail it is, and both are allowed for now.
-  - With rates in tenths of a cent, whether their charge rounds up or down depends on the others' totals, even where nothing pools. Some charge has to give for the charges to add up to the cent.
+  - With rates in tenths of a cent, whether their charge rounds up or down depends on the totals of those with older jobs, even where nothing pools. Some charge has to give for the charges to add up to the cent.
   - By adding jobs until a mailing is full, they can count the others' jobs, or the areas that those list. Only a separate limit for each customer would hide that.
 
 ## Rules that must always hold
@@ -25,14 +25,14 @@ Jobs and mailings
 Who may see and do what
 - A **visitor** can only join or sign in.
 - A **customer** sees every mailing's date and terms, and their own jobs and statements. They can't open anyone else's job, or learn who else is in a mailing. Only they can write, edit or delete their jobs.
-- Of the pool, a customer is shown only their own pieces, how each of their areas came out, and their share. They may infer an area's total from their share, but are never shown whose mail it is. The order of their areas doesn't depend on anyone else's mail.
+- Of the pool, a customer is shown only their own pieces, how each of their areas came out, and their share. They may infer an area's total from their share, but are never shown whose mail it is. The order of their areas doesn't depend on anyone else's mail. Where nothing pools, their charge doesn't depend on where that goes, or whose it is.
 - A **planner** opens, edits and closes mailings, and sees every job that's in one and every statement. They can send a job back to its customer, with a reason, but can't edit it, or see or touch anyone else's drafts. They also invite and disable customers, and may have jobs of their own.
 - An **admin** is a planner who also gives out roles.
 
 ## Other rules that a user would notice
 - An area qualifies when it has the threshold's number of pieces or more, and then all of its pieces go at the bulk rate.
 - Amounts are in dollars. Rates run from $0.001 to $100, to a tenth of a cent, and the bulk rate has to be the lower one.
-- Areas are worked out to a tenth of a cent. The combined postage and each customer's postage alone are rounded up to a cent, and each charge goes up or down by less than a cent so that they add up.
+- Areas are worked out to a tenth of a cent. The combined postage and each customer's postage alone are rounded up to a cent, and each charge goes up or down by less than a cent so that they add up. They're rounded in the order of each customer's oldest job.
 - An area is up to 10 letters and digits. Capitals, spaces and hyphens don't matter, but "941" and "94107" are different areas, so a planner should say in the mailing's note how to write them.
 - A job lists each area once, with up to 2,000 areas and 1,000,000 pieces in each. A mailing is full at 2,000 jobs, or when its jobs list 200,000 areas between them.
 - Pasted or imported counts replace the ones in the form, and come from one file at a time. Lines for the same area are added up, and a line that can't be read stops the import.

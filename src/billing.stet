@@ -49,8 +49,23 @@ pub fn settle(terms: Terms, entries: [Entry]) -> Settlement {
     lots_hold_all_pieces(terms, entries, areas, customer)
   }
 
-  accounts = add_up(areas)
+  prove every customer: Text {
+    areas.sum(area => alone_for(area.lots, customer))
+      == areas.sum(area => tariff(terms, pieces_from(entries, area.code, customer)))
+  }
+
+  accounts = in_order_of_arrival(add_up(areas), entries)
+  prove every customer, account in accounts {
+    account.alone.units == areas.sum(area => alone_for(area.lots, customer))
+      and account.together.units == areas.sum(area => owed_by(area.lots, customer))
+      and 0 < account.pieces == pieces_of(entries, customer)
+  }
+
   bills = round_to_cents(accounts)
+  prove every bill in bills {
+    bill.alone.units == cents(areas.sum(area => alone_for(area.lots, bill.customer)))
+  }
+
   prove every entry in entries { bills.any(bill => bill.customer == entry.customer) } by {
     prove pieces_of(entries, entry.customer) > 0
     prove accounts.position(entry.customer) is some(at) and bills[at].customer == entry.customer
@@ -154,6 +169,24 @@ fn add_lots(edit accounts: Map<Text, Account>, lots: [PricedLot]) {
       together: account.together + lot.together(),
     }
   }
+}
+
+// A charge's cent depends on those before it. So in the order of their areas, it would tell a
+// customer where others have mail, and in the order of their ids, who else is in the mailing.
+fn in_order_of_arrival(accounts: Map<Text, Account>, entries: [Entry]) -> Map<Text, Account> {
+  proved require every customer, _ in accounts { entries.any(entry => entry.customer == customer) }
+  claim every customer: Text { identical(result.get(customer), accounts.get(customer)) }
+  claim result.values().sum(account => account.together.units)
+    == accounts.values().sum(account => account.together.units)
+
+  var ordered = Map<Text, Account>()
+  for entry in entries {
+    if ordered.has(entry.customer) { continue }
+    ordered[entry.customer] = accounts.get(entry.customer) else panic("all mail has an account")
+  }
+
+  proof permutation_of_equal_maps(ordered, accounts)
+  ordered
 }
 
 // Each charge is rounded up, after taking off what those before it were overcharged by rounding.
