@@ -1,0 +1,74 @@
+"""Starts the built server for a script, and calls it as the page would."""
+import json
+import os
+import re
+import subprocess
+import time
+import urllib.request
+import uuid
+from contextlib import contextmanager
+from decimal import Decimal
+
+PASSWORD = "a-long-password"
+
+
+def wait_for_log(pattern):
+    for _ in range(3_000):
+        with open("server.log") as log:
+            if found := re.search(pattern, log.read(), re.DOTALL):
+                return found
+        time.sleep(0.02)
+    raise TimeoutError(f"the server never logged {pattern}")
+
+
+@contextmanager
+def running_server(**more_settings):
+    settings = {"DATA": "data", "SMTP": "log", "ADMIN_EMAIL": "admin@example.com", "ADMIN_PASSWORD": PASSWORD}
+    settings |= more_settings
+    with open("server.log", "w") as log:
+        server = subprocess.Popen([os.environ["PROGRAM"]], env=os.environ | settings, stdout=log, stderr=log)
+    try:
+        wait_for_log("listening on")
+        yield
+    finally:
+        server.terminate()
+        server.wait()
+
+
+class Client:
+    def __init__(self):
+        self.opener = urllib.request.build_opener(
+            urllib.request.HTTPCookieProcessor(), urllib.request.ProxyHandler({})
+        )
+
+    def call(self, export, **arguments):
+        headers = {"content-type": "application/json", "idempotency-key": str(uuid.uuid4())}
+        body = json.dumps(arguments, default=float).encode()
+        request = urllib.request.Request(f"{os.environ['URL']}/_calls/{export}", body, headers)
+        with self.opener.open(request, timeout=60) as reply:
+            return json.load(reply, parse_float=Decimal)
+
+
+def admin():
+    client = Client()
+    client.call("account/sign_in", email="admin@example.com", password=PASSWORD)
+    return client
+
+
+def joined(name):
+    client, account = Client(), {"name": name, "email": f"{name}@example.com", "password": PASSWORD}
+    client.call("account/join", code=None, **account)
+    code = wait_for_log(rf"{name}@example\.com.*?\b(\w{{4}}-\w{{4}}-\w{{4}})\b")[1]
+    client.call("account/join", code=code, **account)
+    return client
+
+
+def open_mailing(planner, threshold=200, standard_rate=0.70, bulk_rate=0.50):
+    terms = {"threshold": threshold, "standard_rate": standard_rate, "bulk_rate": bulk_rate}
+    details = {"title": "Large", "mails_on": "9999-12-31", "terms": terms, "note": ""}
+    return planner.call("mailings/add", details=details)
+
+
+def add_job(client, mailing, counts):
+    rows = [{"id": area, "area": f"{area:010}", "pieces": count} for area, count in enumerate(counts)]
+    return client.call("jobs/add", details={"title": "Everywhere", "mailing_id": mailing, "rows": rows})
