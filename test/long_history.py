@@ -1,8 +1,17 @@
 #!/usr/bin/env python3
-"""Closes many full mailings on the built server, and checks that their customer's jobs still load."""
-from support.server import add_job, admin, joined, open_mailing, running_server
+"""Closes many full mailings on the built server, and checks that every query still answers."""
+import re
+from pathlib import Path
 
-MAILINGS, JOBS, AREAS = 13, 100, 2_000
+from support.server import admin, job_details, joined, open_mailing, running_server
+
+# One copy of this many rows is more than the 256 MiB that a request may use.
+MAILINGS, JOBS, AREAS = 25, 100, 2_000
+
+
+def every_query():
+    sources = (Path(__file__).parent.parent / "src").glob("*.stet")
+    return {f"{file.stem}/{name}" for file in sources for name in re.findall(r"export query (\w+)", file.read_text())}
 
 
 def main():
@@ -10,9 +19,32 @@ def main():
         planner, customer = admin(), joined("ann")
         for _ in range(MAILINGS):
             mailing = open_mailing(planner)
-            for _ in range(JOBS):
-                add_job(customer, mailing, [1] * AREAS)
-            planner.call("closing/close", seen=planner.call("planning/plan", mailing_id=mailing)["review"])
+            details = job_details(mailing, [1] * AREAS)
+            jobs = [customer.call("jobs/add", details=details) for _ in range(JOBS)]
+            plan = planner.call("planning/plan", mailing_id=mailing)
+            planner.call("closing/close", seen=plan["review"])
+
+        for_everyone = {
+            "account/is_admin": {},
+            "account/is_staff": {},
+            "account/my_name": {},
+            "jobs/mine": {},
+            "jobs/one": {"id": jobs[0]},
+            "mailings/list": {},
+            "mailings/one": {"id": mailing},
+            "overview/list": {},
+            "planning/plan": {"mailing_id": mailing},
+            "statements/mine": {"mailing_id": mailing},
+        }
+        for_planners = for_everyone | {
+            "people/list": {},
+            "statements/of_customer": {"mailing_id": mailing, "customer_id": plan["customers"][0]["id"]},
+        }
+        assert set(for_planners) == every_query(), "list each query above, with its arguments"
+        for client, queries in (planner, for_planners), (customer, for_everyone):
+            for query, arguments in queries.items():
+                print(query, flush=True)
+                client.call(query, **arguments)
 
         assert [job["pieces"] for job in customer.call("jobs/mine")] == [AREAS] * JOBS * MAILINGS
 

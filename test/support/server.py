@@ -69,6 +69,10 @@ def open_mailing(planner, threshold=200, standard_rate=0.70, bulk_rate=0.50):
     return planner.call("mailings/add", details=details)
 
 
-def add_job(client, mailing, counts):
+def job_details(mailing, counts):
     rows = [{"id": area, "area": f"{area:010}", "pieces": count} for area, count in enumerate(counts)]
-    return client.call("jobs/add", details={"title": "Everywhere", "mailing_id": mailing, "rows": rows})
+    return {"title": "Everywhere", "mailing_id": mailing, "rows": rows}
+
+
+def add_job(client, mailing, counts):
+    return client.call("jobs/add", details=job_details(mailing, counts))
