@@ -50,23 +50,13 @@ pub fn job(db: State, user: User, id: Str) -> SeenJob {
   fail calls.not_found("We can't find that job. It may have been deleted, or not be yours.")
 }
 
-// The newest comes first.
-pub fn own_jobs(db: State, user: User) -> List<SeenJob> {
-  claim succeeds
-  claim if succeeds {
-    every seen in result {
-      seen.saved.contents.owner == user.id and is_as_saved(db, seen)
-    }
+// The newest comes first. Open them one at a time, since years of jobs don't fit in a request.
+pub fn own_job_ids(db: State, user: User) -> List<Text> {
+  claim every id: Text {
+    result.has(id) == (db.jobs.row(id)?.contents.owner == user.id)
   }
 
-  claim if succeeds {
-    every id: Text {
-      if db.jobs.row(id)?.contents.owner == user.id { result.any(seen => seen.id == id) }
-    }
-  }
-
-  ids = db.jobs.all_with_key(it => it.customer, user.id).reversed().keys()
-  ids.map(id => job(db, user, id))
+  db.jobs.all_with_key(it => it.customer, user.id).reversed().keys()
 }
 
 // The jobs in a mailing that the user may see, oldest first.

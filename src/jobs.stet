@@ -61,7 +61,22 @@ fn Details.new(mailing_id: Text?, contents: state.Contents) -> Details {
 }
 
 export query mine(user: User, db: State) -> List<Summary> {
-  access.own_jobs(db, user).map(job => Summary(db, job))
+  claim succeeds
+  claim if succeeds {
+    every id: Text {
+      result.any(it => it.version.id == id) == (db.jobs.row(id)?.contents.owner == user.id)
+    }
+  }
+
+  ids = access.own_job_ids(db, user)
+  var summaries = List<Summary>()
+  for at, id in ids {
+    invariant summaries.map(it => it.version.id) == ids[..at]
+
+    summaries.push(Summary(db, access.job(db, user, id)))
+  }
+
+  summaries
 }
 
 export query one(user: User, db: State, id: Text) -> Job {

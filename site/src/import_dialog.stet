@@ -51,11 +51,7 @@ pub view ImportDialog(on.read: CountList, on.close) {
       ></textarea>
       if not @problem.is_empty() { <p class="alert danger" role="alert">{@problem}</p> }
       <div class="row">
-        <uploads.FileButton
-          accept=".csv,.tsv,.txt"
-          multiple={false}
-          on.files={open_file(value)}
-        >
+        <uploads.FileButton accept=".csv,.tsv,.txt" multiple={false} on.files={open_file(value)}>
           "Open a CSV file"
         </uploads.FileButton>
         <button type="button" class="end" on.click={on.close()}>"Cancel"</button>
