@@ -7,11 +7,6 @@ import ./access { SeenJob }
 import ./account
 import ./state { Reason, State, Title }
 
-// A mailing is priced in one request, so without these, one customer could make it too large to
-// open.
-const max_jobs_in_mailing = 2_000
-const max_rows_in_mailing = 200_000
-
 // The page chooses `id`, by which it tells rows apart while they're edited.
 pub data Row { key id: Int, area: AreaText, pieces: Pieces }
 
@@ -168,8 +163,7 @@ fn check_mailing(db: State, mailing_id: Text?) {
 // This follows the edit, which is undone if it fails.
 fn check_not_overfull(db: State, mailing_id: Text?) {
   id = mailing_id else return
-  if db.jobs.count_by(it => it.mailing, id) > max_jobs_in_mailing
-      or db.jobs.sum_by(it => it.rows, id) > max_rows_in_mailing {
+  if not db.mailing_load(id).fits() {
     fail calls.invalid(
       "That mailing is full. Choose another, or keep this as a draft.",
       field: "mailing_id",

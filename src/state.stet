@@ -39,19 +39,25 @@ pub data Job {
 
 pub fn Job.customer(self) -> Str { @contents.owner }
 
-// `rows` keeps the total of the areas that are listed in each mailing's jobs.
+// `rows` keeps the total of the areas that are listed in each mailing's jobs, and `drafts` in each
+// customer's drafts.
 pub data JobIndexes {
   customer: store.Index<Text>,
   mailing: store.Index<Text>,
   rows: store.Index<Text>,
+  drafts: store.Index<Text>,
 }
 
 pub JobIndexes is store.Indexes<Text, Job> {
   fn add_keys(edit self, _id: Text, job: Job) {
     @customer.add(job.customer())
-    mailing_id = job.mailing_id else return
-    @mailing.add(mailing_id)
-    @rows.add_amount(mailing_id, job.contents.read_for_index(@rows).counts.size)
+    row_count = job.contents.read_for_index(@rows).counts.size
+    if job.mailing_id is some(mailing_id) {
+      @mailing.add(mailing_id)
+      @rows.add_amount(mailing_id, row_count)
+    } else {
+      @drafts.add_amount(job.customer(), row_count)
+    }
   }
 }
 
@@ -70,6 +76,31 @@ pub type State {
 }
 
 pub State is store.Tables
+
+// How much is in a mailing, or in one customer's drafts.
+pub data Load { jobs: Int, rows: Int }
+
+// A mailing is priced in one request, and drafts are kept in memory. So without this, one customer
+// could make a mailing too large to open, or leave no room for anyone else's jobs.
+const max_load = Load { jobs: 2_000, rows: 200_000 }
+
+pub fn State.mailing_load(self, id: Str) -> Load {
+  Load { jobs: @jobs.count_by(it => it.mailing, id), rows: @jobs.sum_by(it => it.rows, id) }
+}
+
+pub fn State.draft_load(self, customer: Str) -> Load {
+  Load {
+    jobs: @jobs.count_by(it => it.drafts, customer),
+    rows: @jobs.sum_by(it => it.drafts, customer),
+  }
+}
+
+pub fn Load.fits(self) -> Bool { @jobs <= max_load.jobs and @rows <= max_load.rows }
+
+// A send-back can take drafts past the limit. They can still be edited then, but can't grow.
+pub fn Load.may_follow(self, earlier: Load) -> Bool {
+  @fits() or (@jobs <= earlier.jobs and @rows <= earlier.rows)
+}
 
 pub const database = saved_state.Database<State>.new()
 
@@ -139,6 +170,16 @@ pub State is saved_state.Stored {
 
     kept_revised = tx.keeps_rule("a job's revision rises with each change", are_revised)
     proved require kept_revised
+
+    has_room = jobs.all_changes(before.jobs, (_, old_job, new_job) => {
+      job = new_job else return true
+      if job.mailing_id is some(id) { return after.mailing_load(id).fits() }
+      after.draft_load(job.customer()).may_follow(before.draft_load(job.customer()))
+        or (is_planner and is_only_sent_back(old_job, new_job))
+    })
+
+    kept_room = tx.keeps_rule("a job is only saved where there's room for it", has_room)
+    proved require kept_room
 
     // A closing saves the charges of the jobs that it locks. This is proved and not also guarded,
     // since a guard would price the whole mailing a second time.

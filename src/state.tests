@@ -28,10 +28,13 @@ fn sent_back(pieces: Pieces = 100) -> Job {
   Job { ..job("ann", none, pieces), sent_back_because: "Too heavy" }
 }
 
-// Returns the first rule that this user's edit breaks. Pat is the only planner.
 fn broken_by(user_id: Str, make_edit: fn(edit State)) -> Text? {
+  broken_from(sample_state(), user_id, make_edit)
+}
+
+// Returns the first rule that this user's edit breaks. Pat is the only planner.
+fn broken_from(before: State, user_id: Str, make_edit: fn(edit State)) -> Text? {
   role: Role = if user_id == "pat" { :planner } else { :customer }
-  before = sample_state()
   var after = copy before, tx = saved_state.fake_tx(user_id, Moment.epoch(), role.rank())
   make_edit(edit after)
   saved_state.run_rules(before, after, edit tx)
@@ -118,4 +121,37 @@ test "a job's revision rises with each change" {
     each(("ann", job("ann", "open", 5)), ("ann", job("ann", "other")), ("pat", sent_back()))
   expect broken_by(user, db => db.jobs.put("flyers", Job { ..changed, revision }))
     == unless(revision == 3, "a job's revision rises with each change")
+}
+
+const has_room: Text = "a job is only saved where there's room for it"
+
+fn job_with_rows(mailing_id: Text?, row_count: Int) -> Job {
+  counts = List.filled_by(row_count, i => Count { id: i, area: "941", pieces: 1 })
+  Job { ..job("ann", mailing_id), contents: Private("ann", Contents { title: "Flyers", counts }) }
+}
+
+test "a mailing, or a customer's drafts, take up to 2,000 jobs and 200,000 rows" {
+  (place, extra) = (each(some(Text("open")), none), each(0, 1))
+  refusal = unless(extra == 0, has_room)
+
+  // The sample already has a job of one row in each.
+  expect broken_by("ann", db => {
+    for i in 0..1_999 + extra { db.jobs.put("{i}", job("ann", place)) }
+  }) == refusal
+
+  expect broken_by("ann", db => db.jobs.put("new", job_with_rows(place, 199_999 + extra)))
+    == refusal
+}
+
+test "drafts that are past the limit can't grow, but stop nothing else" {
+  var full = sample_state()
+  full.jobs.put("large", job_with_rows(none, 200_000))
+  expect broken_from(full, "ann", db => db.jobs.put("new", job("ann", none))) == has_room
+  expect broken_from(full, "ann", db => db.jobs.put("flyers", sent_back())) == has_room
+  expect broken_from(full, "ann", db => db.jobs.put("draft", job_with_rows(none, 2))) == has_room
+
+  expect broken_from(full, "ann", db => db.jobs.put("draft", job("ann", none, 5))) is none
+  expect broken_from(full, "ann", db => db.jobs.put("new", job("ann", "open"))) is none
+  expect broken_from(full, "bo", db => db.jobs.put("new", job("bo", none))) is none
+  expect broken_from(full, "pat", db => db.jobs.put("flyers", sent_back())) is none
 }
