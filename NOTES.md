@@ -35,6 +35,7 @@ Who may see and do what
 - Areas are worked out to a tenth of a cent. The combined postage and each customer's postage alone are rounded up to a cent, and each charge goes up or down by less than a cent so that they add up. They're rounded in the order of each customer's oldest job.
 - An area is up to 10 letters and digits. Capitals, spaces and hyphens don't matter, but "941" and "94107" are different areas, so a planner should say in the mailing's note how to write them.
 - A job lists each area once, with up to 2,000 areas and 1,000,000 pieces in each. A mailing is full at 2,000 jobs, or when its jobs list 200,000 areas between them.
+- A customer's drafts are full at the same figures. They can't then add a draft, lengthen one or take a job out of a mailing until they've made room. A planner can still send a job back.
 - Pasted or imported counts replace the ones in the form, and come from one file at a time. Lines for the same area are added up, and a line that can't be read stops the import.
 - Where commas divide a line, a count with a comma needs quotes around it or a space before it. "941,1,200" stops the import, since the 200 may be a third column.
 - A first line such as "Total,Pieces" is a line of totals, so headings may still follow it. The line numbers in messages count lines of totals too. The form's note about totals is for the last list that it took, and isn't saved.

@@ -120,6 +120,26 @@ test "a mailing with 2,000 jobs takes no more, but those in it can still be edit
   })
 }
 
+test "a customer with 2,000 drafts gets no more, unless a planner sends one back" {
+  set_time_limit(3m)
+  play(() => {
+    (ann, planner) = (joined("ann"), signed_in("admin"))
+    mailing = open_mailing(planner)
+    drafts = List.filled_by(2_000, _ => add_job(ann, "Card", none, [("941", 1)]))
+    id = add_job(ann, "Flyers", mailing, [("941", 1)])
+    full = "Your drafts are full. Delete some, or choose a mailing for this job."
+    expect add_job(ann, "Extra", none, [("941", 1)]) fails e and e.message == full
+    expect change_job(ann, id, job => job.mailing_id = none) fails e and e.message == full
+
+    planner.send(Server.jobs.send_back(version_of(planner, id), "Too heavy"))
+    change_job(ann, id, job => job.rows[0].pieces = 2)
+    change_job(ann, id, job => job.mailing_id = mailing)
+    ann.send(Server.jobs.delete(version_of(ann, drafts[0])))
+    _ = add_job(ann, "Extra", none, [("941", 1)])
+    expect ann.send(Server.jobs.mine()).count(job => job.mailing_title is none) == 2_000
+  })
+}
+
 test "only a planner sends a job back, and only the job that they saw" {
   play(() => {
     (ann, planner) = (joined("ann"), signed_in("admin"))

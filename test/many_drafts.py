@@ -23,7 +23,8 @@ def main():
         planner, customer, strangers = admin(), joined("ann"), [joined("bo"), joined("cy")]
         mailing = open_mailing(planner)
         outcomes = [save_until_refused(stranger) for stranger in strangers]
-        print(outcomes, flush=True)
+        for saved, refusal in outcomes:
+            assert saved * AREAS == 200_000 and b"Your drafts are full" in refusal, (saved, refusal)
 
         add_job(customer, mailing, [1] * AREAS)
         planner.call("closing/close", seen=planner.call("planning/plan", mailing_id=mailing)["review"])
