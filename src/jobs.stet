@@ -107,6 +107,8 @@ export mutation update(user: User, edit db: State, id: Text, change: Edit<Detail
     }
   }
 
+  claim if succeeds { db.jobs.differs_only_at((old db).jobs, id) }
+
   job = access.job_to_change(db, user, id)
   before = Details(job.saved.mailing_id, job.contents)
   details = change.over(before)
@@ -130,12 +132,23 @@ export mutation update(user: User, edit db: State, id: Text, change: Edit<Detail
 }
 
 export mutation delete(user: User, edit db: State, seen: Seen<Version>) {
+  claim if succeeds {
+    touches_only(old db, db, seen.value) and db.jobs.row(seen.value.id) is none
+  }
+
   job = access.job_to_change(db, user, seen.value.id)
   seen.check_unchanged(Version(job))
   db.jobs.remove(job.id)
 }
 
 export mutation send_back(staff: Staff, edit db: State, seen: Seen<Version>, reason: Reason) {
+  claim if succeeds {
+    touches_only(old db, db, seen.value)
+      and db.jobs.row(seen.value.id) is some(job)
+      and job.mailing_id is none
+      and job.sent_back_because == reason
+  }
+
   job = access.job_to_send_back(db, User.of_staff(staff), seen.value.id)
   seen.check_unchanged(Version(job))
   db.jobs.put(job.id, state.Job {
@@ -217,4 +230,10 @@ spec fn is_saved_as_entered(db: State, id: Text, details: Details) -> Bool {
   job = db.jobs.row(id) else return false
   contents = job.contents.read(private_rows.read_as(job.contents.owner)) else return false
   job.mailing_id == details.mailing_id and is_as_entered(contents, details)
+}
+
+// Whether the job was still at that revision, and every other job is as it was.
+spec fn touches_only(before: State, after: State, seen: Version) -> Bool {
+  before.jobs.row(seen.id)?.revision == seen.revision
+    and after.jobs.differs_only_at(before.jobs, seen.id)
 }

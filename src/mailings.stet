@@ -37,6 +37,8 @@ export query one(_: User, db: State, id: Text) -> Mailing {
 
 // Returns the new mailing's id.
 export mutation add(_: Staff, edit db: State, edit tx: Tx, now: Now, details: Details) -> Text {
+  claim if succeeds { is_only_saved(old db, db, result, details) }
+
   check_not_past(details.mails_on, now)
   id = tx.new_id()
   db.mailings.insert(id, details.to_row())
@@ -50,6 +52,12 @@ export mutation update(
   id: Text,
   change: Edit<Details>,
 ) -> Details {
+  claim if succeeds {
+    every began_as: Details {
+      if change.over(began_as) returns typed { is_only_saved(old db, db, id, typed) }
+    }
+  }
+
   before = Details(access.mailing_to_change(db, id))
   details = change.over(before)
 
@@ -75,4 +83,11 @@ fn check_not_past(day: time.Date, now: Moment) {
   if day < time.date(now - 12h) {
     fail calls.invalid("That date has already passed.", field: "mails_on")
   }
+}
+
+// Whether the mailing has just what was entered, and every other mailing is as it was.
+spec fn is_only_saved(before: State, after: State, id: Text, details: Details) -> Bool {
+  state.Mailing { title, mails_on, terms, note } = after.mailings.row(id) else return false
+  details == Details { title, mails_on, terms, note }
+    and after.mailings.differs_only_at(before.mailings, id)
 }
