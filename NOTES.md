@@ -1,6 +1,12 @@
 # Notes
 
 ## Open questions for the owner
+- **May one customer fill a whole mailing? Please settle this before anyone can join online.** Today they can, with 100 jobs of 2,000 areas or 2,000 small ones, and everyone else is then told that it's full. Disabling them leaves the jobs, so a planner has to send back each one. Each full mailing that's open also adds about 0.15 s to everyone's first screen. The alternatives are a share of the limit for each customer, which would also refuse a real customer of that size, or customers only by invitation.
+- Is 2,000 drafts, or 200,000 areas between them, enough for one customer? It's there to stop one account from filling the server, and comes to about 12 MB. Someone with many email addresses can still open many accounts, and nobody else can delete their drafts. Invitations would stop that, as would letting an admin delete a disabled customer's drafts.
+- Should an import refuse these lines, which can be read in two ways? It takes them as below, and shows the rows in the form before they're saved. Refusing them would also refuse the lists that mean just that.
+  - "941 120 305", with only spaces, is 305 pieces for 941120, though 305 may be a third column.
+  - A first line of "ZIP,2027" is 2,027 pieces for an area called ZIP, though it may be headings.
+  - A first line of "SW1A,n/a" is skipped as headings, though it may be an area whose count is missing.
 - Is it acceptable that a customer can infer two small things about the others' mail, besides an area's total? Neither says whose mail it is, and both are allowed for now.
   - With rates in tenths of a cent, whether their charge rounds up or down depends on the totals of those with older jobs, even where nothing pools. Some charge has to give for the charges to add up to the cent.
   - By adding jobs until a mailing is full, they can count the others' jobs, or the areas that those list. Only a separate limit for each customer would hide that.
@@ -20,6 +26,7 @@ Jobs and mailings
 - A closed mailing's threshold, rates and charges never change, and it's never reopened or deleted.
 - A planner only closes the jobs and terms that they were looking at, so a job's revision rises with each change.
 - A closing saves the charges for just the jobs that it locks.
+- A job is only saved where there's room for it, in its mailing or among its customer's drafts. A send-back is the exception.
 - A pasted or imported list gives the same areas and pieces with its lines of totals as without them.
 
 Who may see and do what

@@ -29,16 +29,19 @@ For every mutation, including any that's added later, in src/state.stet:
 - **A closing saves charges that keep all of the rules above,** for just the jobs that it locks, on the mailing's own terms.
 - Only its customer can write, edit or delete a job. All that a planner can do to someone else's is take it out of its mailing, with a reason, so they can't touch a draft.
 - A job's revision rises with each change to it.
+- No job is saved in a mailing that it would overfill, and a customer's drafts only grow past their limit by a planner's send-back.
 - Only a planner can change or close a mailing, or set someone else's name.
 - A job's mailing always exists. A job can't be in two, since it has room for one mailing's id.
 
-For the mutations that there are now, in src/jobs.stet and src/closing.stet:
+For the mutations that there are now, in src/jobs.stet, src/mailings.stet and src/closing.stet:
 - A job that's added or edited is saved with the title, mailing, areas and pieces that were entered, and lists each area once.
+- A job is only deleted or sent back at the revision that was seen. Adding, editing, deleting or sending back a job changes no other.
+- A mailing that's opened or edited is saved with the name, date, terms and note that were entered, and no other mailing changes.
 - A planner's closing is accepted exactly when the mailing is open, has jobs, and still has the terms and the jobs that they reviewed, each at the same revision. It changes nothing else.
 
 For what's read, in src/access.stet and the queries that use it:
 - An open mailing is priced from every row of its own jobs and from nothing else, each under its job's customer. A closed one gives the charges that were saved.
-- **The functions that open a job do so only for its customer,** or for a planner once it's in a mailing. The one behind a customer's list gives all of their own jobs and no others.
+- **The functions that open a job do so only for its customer,** or for a planner once it's in a mailing. A customer's list has all of their own jobs and no others.
 - A customer's statement has their own bill and all of their own lots, in the order of the areas' codes, and nobody else's. The overview gives a customer the figures on their own bill, and a planner the whole mailing's.
 - The function behind a mailing's plan only answers a planner. While the mailing is open, the charges in it are for the very jobs and terms in its review.
 
@@ -53,12 +56,14 @@ Each rule in src/state.stet is also checked at every change, which saves nothing
 
 ## What's only tested
 - That a closed mailing keeps the very cents that the planner saw, whatever happened between the review and the closing. The server is compared with a plain model on generated steps, and the bills with another model and with sums done by hand.
-- That a valid job, edit or send-back is accepted, that a statement, the overview or a plan isn't wrongly refused, and that a full mailing refuses more.
+- That a valid job, edit or send-back is accepted, that a statement, the overview or a plan isn't wrongly refused, and the figures at which a mailing or a customer's drafts are full, since the rule and the code share those.
+- Whose charges round up and whose down. The claims allow either, and generated mailings show that where nothing pools, it doesn't depend on anyone's areas or on who they are.
+- That every query still answers once 25 full mailings have closed, and that two strangers' drafts can't fill a small server.
 - How an area is spelled when it's saved, since the claim and the code share that function.
 - The rest of each reply: the label beside an area, the planner's table of areas, what's shown of a job or a list of jobs, and which mailings are listed.
 - That no reply gives away another customer's job, or a draft to a planner. Tests call the queries and mutations as an outsider, and compare the replies with different secrets. Adding and editing a job are tried where nothing pools, and where each area's total is the same but the mail is someone else's. They use rates in whole cents, and mailings that are far from full. NOTES.md says what a customer can still infer.
 - Joining, signing in, and who may invite, disable or give a role to whom.
-- That a list gives the same areas and pieces with its lines of totals as without them. Generated lists are compared with the mail that they were made from.
+- That a list gives the same areas and pieces with its lines of totals as without them. Generated lists are compared with the mail that they were made from. Generated rows with more columns have to give their first two or be refused, unless only spaces divide them.
 - Everything on the page, with its figures, bars and downloads.
 - Stale screens, a late job or an edit that races a closing, lost replies, crashes and restarts.
 
