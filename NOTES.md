@@ -2,14 +2,10 @@
 
 ## Open questions for the owner
 - **May one customer fill a whole mailing? Please settle this before anyone can join online.** Today they can, with 100 jobs of 2,000 areas or 2,000 small ones, and everyone else is then told that it's full. Disabling them leaves the jobs, so a planner has to send back each one. Each full mailing that's open also adds about 0.15 s to everyone's first screen. The alternatives are a share of the limit for each customer, which would also refuse a real customer of that size, or customers only by invitation.
-- Is 2,000 drafts, or 200,000 areas between them, enough for one customer? It's there to stop one account from filling the server, and comes to about 12 MB. Someone with many email addresses can still open many accounts, and nobody else can delete their drafts. Invitations would stop that, as would letting an admin delete a disabled customer's drafts.
 - Should an import refuse these lines, which can be read in two ways? It takes them as below, and shows the rows in the form before they're saved. Refusing them would also refuse the lists that mean just that.
   - "941 120 305", with only spaces, is 305 pieces for 941120, though 305 may be a third column.
   - A first line of "ZIP,2027" is 2,027 pieces for an area called ZIP, though it may be headings.
   - A first line of "SW1A,n/a" is skipped as headings, though it may be an area whose count is missing.
-- Is it acceptable that a customer can infer two small things about the others' mail, besides an area's total? Neither says whose mail it is, and both are allowed for now.
-  - With rates in tenths of a cent, whether their charge rounds up or down depends on the totals of those with older jobs, even where nothing pools. Some charge has to give for the charges to add up to the cent.
-  - By adding jobs until a mailing is full, they can count the others' jobs, or the areas that those list. Only a separate limit for each customer would hide that.
 
 ## Rules that must always hold
 Money
@@ -33,6 +29,7 @@ Who may see and do what
 - A **visitor** can only join or sign in.
 - A **customer** sees every mailing's date and terms, and their own jobs and statements. They can't open anyone else's job, or learn who else is in a mailing. Only they can write, edit or delete their jobs.
 - Of the pool, a customer is shown only their own pieces, how each of their areas came out, and their share. They may infer an area's total from their share, but are never shown whose mail it is. The order of their areas doesn't depend on anyone else's mail. Where nothing pools, their charge doesn't depend on where that goes, or whose it is.
+- A customer may also infer two small things, neither of which says whose mail it is. With rates in tenths of a cent, which way their charge rounds depends on the totals of those with older jobs. And a mailing that's full gives away something of how many jobs or areas the others have.
 - A **planner** opens, edits and closes mailings, and sees every job that's in one and every statement. They can send a job back to its customer, with a reason, but can't edit it, or see or touch anyone else's drafts. They also invite and disable customers, and may have jobs of their own.
 - An **admin** is a planner who also gives out roles.
 
@@ -42,7 +39,7 @@ Who may see and do what
 - Areas are worked out to a tenth of a cent. The combined postage and each customer's postage alone are rounded up to a cent, and each charge goes up or down by less than a cent so that they add up. They're rounded in the order of each customer's oldest job.
 - An area is up to 10 letters and digits. Capitals, spaces and hyphens don't matter, but "941" and "94107" are different areas, so a planner should say in the mailing's note how to write them.
 - A job lists each area once, with up to 2,000 areas and 1,000,000 pieces in each. A mailing is full at 2,000 jobs, or when its jobs list 200,000 areas between them.
-- A customer's drafts are full at the same figures. They can't then add a draft, lengthen one or take a job out of a mailing until they've made room. A planner can still send a job back.
+- A customer's drafts are full at the same figures. They can't then add a draft, lengthen one or take a job out of a mailing until they've made room. A planner can still send a job back. The limit is for each account, and nobody else can delete an account's drafts.
 - Pasted or imported counts replace the ones in the form, and come from one file at a time. Lines for the same area are added up, and a line that can't be read stops the import.
 - Where commas divide a line, a count with a comma needs quotes around it or a space before it. "941,1,200" stops the import, since the 200 may be a third column.
 - A first line such as "Total,Pieces" is a line of totals, so headings may still follow it. The line numbers in messages count lines of totals too. The form's note about totals is for the last list that it took, and isn't saved.

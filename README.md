@@ -10,7 +10,7 @@ In pasted or imported counts, a line whose first column contains "total", in any
 ## Starting it
     ADMIN_EMAIL=you@example.com ADMIN_PASSWORD=a-long-password stet run --watch
 
-Open http://127.0.0.1:8081, and sign in as that admin to open a mailing. Anyone can join as a customer, with a code that's mailed to them, and `stet run` prints the mail. To have customers come only by invitation, change share/joining.stet. On the People screen, planners invite and disable customers, and admins give out roles. Any admin can demote or disable another.
+Open http://127.0.0.1:8081, and sign in as that admin to open a mailing. Anyone can join as a customer, with a code that's mailed to them, and `stet run` prints the mail. To have customers come only by invitation, change share/joining.stet. **Joining by invitation is the remedy against someone with many accounts,** since the limits on a customer's jobs are for each account. On the People screen, planners invite and disable customers, and admins give out roles. Any admin can demote or disable another.
 
     stet prove --thorough             # proves the claims
     stet test --thorough --scripts    # needs Node 22.15 or later, Chromium and Python 3.9 or later
