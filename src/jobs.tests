@@ -151,6 +151,54 @@ test "only a planner sends a job back, and only the job that they saw" {
   })
 }
 
+// ## One customer's limit in a mailing
+
+const over_limit =
+  "That's more than one customer may have in a mailing. Choose another, or keep this as a draft."
+
+fn one_piece_each(area_count: Int) -> List<(AreaText, Pieces)> {
+  List.filled_by(area_count, i => (AreaText("{i}"), Pieces(1)))
+}
+
+test "a customer's 201st job in a mailing is refused, and leaves room for others" {
+  set_time_limit(3m)
+  play(() => {
+    planner = signed_in("admin")
+    (eve, mailing) =
+      (if each(false, true) { copy planner } else { joined("eve") }, open_mailing(planner))
+    ids = List.filled_by(200, _ => add_job(eve, "Card", mailing, [("941", 1)]))
+    expect add_job(eve, "Extra", mailing, [("941", 1)]) fails e and e.message == over_limit
+
+    _ = add_job(eve, "Extra", none, [("941", 1)])
+    elsewhere = add_job(eve, "Extra", open_mailing(planner, "April"), [("941", 1)])
+    expect change_job(eve, elsewhere, job => job.mailing_id = mailing) fails e
+      and e.message == over_limit
+    _ = add_job(joined("ann"), "Flyers", mailing, [("941", 120)])
+
+    eve.send(Server.jobs.delete(version_of(eve, ids[0])))
+    _ = add_job(eve, "Extra", mailing, [("941", 1)])
+  })
+}
+
+test "a customer's jobs in a mailing list up to 50,000 areas between them" {
+  set_time_limit(3m)
+  play(() => {
+    (eve, mailing) = (joined("eve"), open_mailing(signed_in("admin")))
+    ids = List.filled_by(25, _ => add_job(eve, "Everywhere", mailing, one_piece_each(2_000)))
+    draft = add_job(eve, "Draft", none, [("941", 1)])
+    expect add_job(eve, "Extra", mailing, [("941", 1)]) fails e and e.message == over_limit
+    expect change_job(eve, draft, job => job.mailing_id = mailing) fails e
+      and e.message == over_limit
+    change_job(eve, ids[0], job => job.rows[0].pieces = 2)
+
+    change_job(eve, ids[0], job => job.rows.truncate(1_999))
+    change_job(eve, draft, job => job.mailing_id = mailing)
+    last_row = Row { id: 1_999, area: "1999", pieces: 1 }
+    expect change_job(eve, ids[0], job => job.rows.push(last_row)) fails e
+      and e.message == over_limit
+  })
+}
+
 // ## Through the page
 
 test "a customer enters a job, moves it to another mailing, and deletes it" with test_tabs {
