@@ -5,7 +5,7 @@ import server/members
 import server/private_rows { Private }
 import server/saved_state
 import server/store
-import ../share/areas { AreaText, Pieces }
+import ../share/areas { AreaText, Pieces, max_areas }
 import ../share/postage { Terms }
 import ./billing { Settlement }
 import ./in_mailing
@@ -39,12 +39,13 @@ pub data Job {
 
 pub fn Job.customer(self) -> Str { @contents.owner }
 
-// `rows` keeps the total of the areas that are listed in each mailing's jobs, and `drafts` in each
-// customer's drafts.
+// `rows` keeps the total of the areas that are listed in each mailing's jobs, `customer_rows` in
+// each customer's jobs there, and `drafts` in each customer's drafts.
 pub data JobIndexes {
   customer: store.Index<Text>,
   mailing: store.Index<Text>,
   rows: store.Index<Text>,
+  customer_rows: store.Index<(Text, Text)>,  // by the mailing and the customer
   drafts: store.Index<Text>,
 }
 
@@ -55,6 +56,7 @@ pub JobIndexes is store.Indexes<Text, Job> {
     if job.mailing_id is some(mailing_id) {
       @mailing.add(mailing_id)
       @rows.add_amount(mailing_id, row_count)
+      @customer_rows.add_amount((mailing_id, job.customer()), row_count)
     } else {
       @drafts.add_amount(job.customer(), row_count)
     }
@@ -77,29 +79,45 @@ pub type State {
 
 pub State is store.Tables
 
-// How much is in a mailing, or in one customer's drafts.
+// How much is in a mailing, in one customer's jobs there, or in their drafts.
 pub data Load { jobs: Int, rows: Int }
 
-// A mailing is priced in one request, and drafts are kept in memory. So without this, one customer
-// could make a mailing too large to open, or leave no room for anyone else's jobs.
-const max_load = Load { jobs: 2_000, rows: 200_000 }
+// A mailing is priced in one request, and drafts are kept in memory. So without these, a mailing
+// could be too large to open, or one customer's drafts could leave no room for anyone else's jobs.
+pub const mailing_limit = Load { jobs: 2_000, rows: 200_000 }
+pub const draft_limit = Load { jobs: 2_000, rows: 200_000 }
+
+// What one customer may have in one mailing.
+pub const customer_limit = Load { jobs: 200, rows: 50_000 }
 
 pub fn State.mailing_load(self, id: Str) -> Load {
   Load { jobs: @jobs.count_by(it => it.mailing, id), rows: @jobs.sum_by(it => it.rows, id) }
 }
 
-pub fn State.draft_load(self, customer: Str) -> Load {
-  Load {
+// The customer's jobs in that mailing, or with none, their drafts.
+pub fn State.customer_load(self, customer: Text, mailing_id: Text?) -> Load {
+  id = mailing_id else return Load {
     jobs: @jobs.count_by(it => it.drafts, customer),
     rows: @jobs.sum_by(it => it.drafts, customer),
   }
+
+  Load {
+    jobs: @jobs.count_by(it => it.customer_rows, (id, customer)),
+    rows: @jobs.sum_by(it => it.customer_rows, (id, customer)),
+  }
 }
 
-pub fn Load.fits(self) -> Bool { @jobs <= max_load.jobs and @rows <= max_load.rows }
+pub fn Load.fits(self, limit: Load) -> Bool { @jobs <= limit.jobs and @rows <= limit.rows }
 
-// A send-back can take drafts past the limit. They can still be edited then, but can't grow.
-pub fn Load.may_follow(self, earlier: Load) -> Bool {
-  @fits() or (@jobs <= earlier.jobs and @rows <= earlier.rows)
+// Older jobs, or a send-back, can leave a customer past a limit. They can still edit their jobs
+// then, but neither figure can grow.
+pub fn Load.may_follow(self, earlier: Load, limit: Load) -> Bool { @fits(limit) or @fits(earlier) }
+
+// Whatever one customer may have in a mailing, there's room beside it for another's largest job.
+pub proof fn nobody_fills_a_mailing_alone(theirs: Load) {
+  claim if theirs.fits(customer_limit) {
+    theirs.jobs + 1 <= mailing_limit.jobs and theirs.rows + max_areas <= mailing_limit.rows
+  }
 }
 
 pub const database = saved_state.Database<State>.new()
@@ -173,13 +191,22 @@ pub State is saved_state.Stored {
 
     has_room = jobs.all_changes(before.jobs, (_, old_job, new_job) => {
       job = new_job else return true
-      if job.mailing_id is some(id) { return after.mailing_load(id).fits() }
-      after.draft_load(job.customer()).may_follow(before.draft_load(job.customer()))
+      if job.mailing_id is some(id) { return after.mailing_load(id).fits(mailing_limit) }
+      stays_within(draft_limit, before, after, job)
         or (is_planner and is_only_sent_back(old_job, new_job))
     })
 
     kept_room = tx.keeps_rule("a job is only saved where there's room for it", has_room)
     proved require kept_room
+
+    leaves_room = jobs.all_changes(before.jobs, (_, _, new_job) => {
+      job = new_job else return true
+      job.mailing_id is none or stays_within(customer_limit, before, after, job)
+    })
+
+    kept_room_for_others =
+      tx.keeps_rule("no customer's jobs in a mailing grow past their limit", leaves_room)
+    proved require kept_room_for_others
 
     // A closing saves the charges of the jobs that it locks. This is proved and not also guarded,
     // since a guard would price the whole mailing a second time.
@@ -210,6 +237,13 @@ pub State is saved_state.Stored {
 
 fn is_none_or_owned(job: Job?, user_id: Str) -> Bool {
   job is none or job?.contents.owner == user_id
+}
+
+// Whether what the job's customer has, in the place where it's now saved, hasn't grown past the
+// limit.
+fn stays_within(limit: Load, before: State, after: State, job: Job) -> Bool {
+  earlier = before.customer_load(job.customer(), job.mailing_id)
+  after.customer_load(job.customer(), job.mailing_id).may_follow(earlier, limit)
 }
 
 // Whether the job was only taken out of a mailing, with a reason. A draft is in none to begin with.

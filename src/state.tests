@@ -125,22 +125,36 @@ test "a job's revision rises with each change" {
 
 const has_room: Text = "a job is only saved where there's room for it"
 
-fn job_with_rows(mailing_id: Text?, row_count: Int) -> Job {
+fn job_with_rows(mailing_id: Text?, row_count: Int, customer: Str = "ann") -> Job {
   counts = List.filled_by(row_count, i => Count { id: i, area: "941", pieces: 1 })
-  Job { ..job("ann", mailing_id), contents: Private("ann", Contents { title: "Flyers", counts }) }
+  Job {
+    ..job(customer, mailing_id),
+    contents: Private(customer, Contents { title: "Flyers", counts }),
+  }
 }
 
-test "a mailing, or a customer's drafts, take up to 2,000 jobs and 200,000 rows" {
-  (place, extra) = (each(some(Text("open")), none), each(0, 1))
+test "a mailing takes up to 2,000 jobs and 200,000 rows, whoever's they are" {
+  extra = each(0, 1)
   refusal = unless(extra == 0, has_room)
 
-  // The sample already has a job of one row in each.
+  // The sample already has a job of one row there.
+  var many = sample_state(), large = sample_state()
+  for i in 0..1_998 + extra { many.jobs.put("{i}", job("customer {i}", "open")) }
+  expect broken_from(many, "ann", db => db.jobs.put("new", job("ann", "open"))) == refusal
+  large.jobs.put("large", job_with_rows("open", 199_998 + extra, customer: "bo"))
+  expect broken_from(large, "ann", db => db.jobs.put("new", job("ann", "open"))) == refusal
+}
+
+test "a customer's drafts take up to 2,000 jobs and 200,000 rows" {
+  extra = each(0, 1)
+  refusal = unless(extra == 0, has_room)
+
+  // The sample already has a draft of one row.
   expect broken_by("ann", db => {
-    for i in 0..1_999 + extra { db.jobs.put("{i}", job("ann", place)) }
+    for i in 0..1_999 + extra { db.jobs.put("{i}", job("ann", none)) }
   }) == refusal
 
-  expect broken_by("ann", db => db.jobs.put("new", job_with_rows(place, 199_999 + extra)))
-    == refusal
+  expect broken_by("ann", db => db.jobs.put("new", job_with_rows(none, 199_999 + extra))) == refusal
 }
 
 test "drafts that are past the limit can't grow, but stop nothing else" {
@@ -154,4 +168,33 @@ test "drafts that are past the limit can't grow, but stop nothing else" {
   expect broken_from(full, "ann", db => db.jobs.put("new", job("ann", "open"))) is none
   expect broken_from(full, "bo", db => db.jobs.put("new", job("bo", none))) is none
   expect broken_from(full, "pat", db => db.jobs.put("flyers", sent_back())) is none
+}
+
+const leaves_room: Text = "no customer's jobs in a mailing grow past their limit"
+
+test "a customer has up to 200 jobs and 50,000 rows in a mailing, even if they're a planner" {
+  (user, extra) = (each("bo", "pat"), each(0, 1))
+  refusal = unless(extra == 0, leaves_room)
+  expect broken_by(user, db => {
+    for i in 0..200 + extra { db.jobs.put("{i}", job(user, "open")) }
+  }) == refusal
+
+  expect broken_by(user, db => db.jobs.put("new", job_with_rows("open", 50_000 + extra, user)))
+    == refusal
+}
+
+test "a customer who is past either figure in a mailing can't add to either, but can do the rest" {
+  (job_count, row_count) = each((300, 1), (2, 30_000))
+  var past = sample_state()
+  for i in 0..job_count { past.jobs.put("{i}", job_with_rows("open", row_count)) }
+  expect broken_from(past, "ann", db => db.jobs.put(each("new", "draft"), job("ann", "open")))
+    == leaves_room
+  expect broken_from(past, "ann", db => db.jobs.put("flyers", job_with_rows("open", 2)))
+    == leaves_room
+
+  expect broken_from(past, "ann", db => db.jobs.put("flyers", job("ann", "open", 5))) is none
+  expect broken_from(past, "ann", db => db.jobs.put("flyers", job("ann", "other"))) is none
+  expect broken_from(past, "ann", db => db.jobs.put("flyers", job("ann", none))) is none
+  expect broken_from(past, "ann", db => db.jobs.remove("flyers")) is none
+  expect broken_from(past, "bo", db => db.jobs.put("new", job("bo", "open"))) is none
 }
