@@ -1,7 +1,6 @@
 # Notes
 
 ## Open questions for the owner
-- **May one customer fill a whole mailing? Please settle this before anyone can join online.** Today they can, with 100 jobs of 2,000 areas or 2,000 small ones, and everyone else is then told that it's full. Disabling them leaves the jobs, so a planner has to send back each one. Each full mailing that's open also adds about 0.15 s to everyone's first screen. The alternatives are a share of the limit for each customer, which would also refuse a real customer of that size, or customers only by invitation.
 - Should an import refuse these lines, which can be read in two ways? It takes them as below, and shows the rows in the form before they're saved. Refusing them would also refuse the lists that mean just that.
   - "941 120 305", with only spaces, is 305 pieces for 941120, though 305 may be a third column.
   - A first line of "ZIP,2027" is 2,027 pieces for an area called ZIP, though it may be headings.
@@ -23,6 +22,7 @@ Jobs and mailings
 - A planner only closes the jobs and terms that they were looking at, so a job's revision rises with each change.
 - A closing saves the charges for just the jobs that it locks.
 - A job is only saved where there's room for it, in its mailing or among its customer's drafts. A send-back is the exception.
+- No customer's jobs in a mailing grow past their limit, so nobody fills one alone.
 - A pasted or imported list gives the same areas and pieces with its lines of totals as without them.
 
 Who may see and do what
@@ -39,7 +39,9 @@ Who may see and do what
 - Areas are worked out to a tenth of a cent. The combined postage and each customer's postage alone are rounded up to a cent, and each charge goes up or down by less than a cent so that they add up. They're rounded in the order of each customer's oldest job.
 - An area is up to 10 letters and digits. Capitals, spaces and hyphens don't matter, but "941" and "94107" are different areas, so a planner should say in the mailing's note how to write them.
 - A job lists each area once, with up to 2,000 areas and 1,000,000 pieces in each. A mailing is full at 2,000 jobs, or when its jobs list 200,000 areas between them.
-- A customer's drafts are full at the same figures. They can't then add a draft, lengthen one or take a job out of a mailing until they've made room. A planner can still send a job back. The limit is for each account, and nobody else can delete an account's drafts.
+- In any one mailing, a customer or a planner may have up to 200 jobs, which list up to 50,000 areas between them. Adding, lengthening or moving in a job that would pass either figure is refused, and they're told of this limit even if the mailing is full too.
+- A customer whose older jobs are past that limit keeps them, and is billed for them all. They can edit them, take them out or delete them, but neither figure may grow while they're past it.
+- A customer's drafts are full at the same figures as a mailing. They can't then add a draft, lengthen one or take a job out of a mailing until they've made room. A planner can still send a job back. The limit is for each account, and nobody else can delete an account's drafts.
 - Pasted or imported counts replace the ones in the form, and come from one file at a time. Lines for the same area are added up, and a line that can't be read stops the import.
 - Where commas divide a line, a count with a comma needs quotes around it or a space before it. "941,1,200" stops the import, since the 200 may be a third column.
 - A first line such as "Total,Pieces" is a line of totals, so headings may still follow it. The line numbers in messages count lines of totals too. The form's note about totals is for the last list that it took, and isn't saved.

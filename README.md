@@ -30,6 +30,7 @@ For every mutation, including any that's added later, in src/state.stet:
 - Only its customer can write, edit or delete a job. All that a planner can do to someone else's is take it out of its mailing, with a reason, so they can't touch a draft.
 - A job's revision rises with each change to it.
 - No job is saved in a mailing that it would overfill, and a customer's drafts only grow past their limit by a planner's send-back.
+- **No customer's jobs in a mailing grow past their limit,** and if they're already past it, neither their number nor their areas grow. Within it, they always leave room for another's largest job.
 - Only a planner can change or close a mailing, or set someone else's name.
 - A job's mailing always exists. A job can't be in two, since it has room for one mailing's id.
 
@@ -56,9 +57,10 @@ Each rule in src/state.stet is also checked at every change, which saves nothing
 
 ## What's only tested
 - That a closed mailing keeps the very cents that the planner saw, whatever happened between the review and the closing. The server is compared with a plain model on generated steps, and the bills with another model and with sums done by hand.
-- That a valid job, edit or send-back is accepted, that a statement, the overview or a plan isn't wrongly refused, and the figures at which a mailing or a customer's drafts are full, since the rule and the code share those.
+- That a valid job, edit or send-back is accepted, that a statement, the overview or a plan isn't wrongly refused, and the figures at which a mailing, a customer's part of it or their drafts are full, since the rules and the code share those figures and the counting.
 - Whose charges round up and whose down. The claims allow either, and generated mailings show that where nothing pools, it doesn't depend on anyone's areas or on who they are.
-- That every query still answers once 25 full mailings have closed, and that two strangers' drafts can't fill a small server.
+- That a customer whose older jobs are past their limit can still edit them, and is billed for them all.
+- That every query still answers once 100 mailings have closed, 25 of them full, and that two strangers' drafts can't fill a small server.
 - How an area is spelled when it's saved, since the claim and the code share that function.
 - The rest of each reply: the label beside an area, the planner's table of areas, what's shown of a job or a list of jobs, and which mailings are listed.
 - That no reply gives away another customer's job, or a draft to a planner. Tests call the queries and mutations as an outsider, and compare the replies with different secrets. Adding and editing a job are tried where nothing pools, and where each area's total is the same but the mail is someone else's. They use rates in whole cents, and mailings that are far from full. NOTES.md says what a customer can still infer.

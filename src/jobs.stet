@@ -5,7 +5,7 @@ import server/private_rows { Private }
 import ../share/areas { AreaText, Pieces, area_code, max_areas }
 import ./access { SeenJob }
 import ./account
-import ./state { Load, Reason, State, Title, draft_limit, mailing_limit }
+import ./state { Load, Reason, State, Title, customer_limit, draft_limit, mailing_limit }
 
 // The page chooses `id`, by which it tells rows apart while they're edited.
 pub data Row { key id: Int, area: AreaText, pieces: Pieces }
@@ -93,9 +93,9 @@ export mutation add(user: User, edit db: State, edit tx: Tx, details: Details) -
 
   check_mailing(db, details.mailing_id)
   contents = Private(user.id, contents_of(details))
-  (id, drafts_before) = (tx.new_id(), db.customer_load(user.id, none))
+  (id, earlier) = (tx.new_id(), db.customer_load(user.id, details.mailing_id))
   db.jobs.insert(id, state.Job { mailing_id: details.mailing_id, contents })
-  check_not_overfull(db, user, details.mailing_id, drafts_before)
+  check_not_overfull(db, user, details.mailing_id, earlier)
   id
 }
 
@@ -119,7 +119,7 @@ export mutation update(user: User, edit db: State, id: Text, change: Edit<Detail
   // A new revision would stop a planner who is about to close the mailing.
   if after == before { return after }
 
-  (is_draft, drafts_before) = (details.mailing_id is none, db.customer_load(user.id, none))
+  (is_draft, earlier) = (details.mailing_id is none, db.customer_load(user.id, details.mailing_id))
   db.jobs.put(id, state.Job {
     mailing_id: details.mailing_id,
     contents: Private(user.id, contents),
@@ -127,7 +127,7 @@ export mutation update(user: User, edit db: State, id: Text, change: Edit<Detail
     sent_back_because: if is_draft { job.saved.sent_back_because } else { none },
   })
 
-  check_not_overfull(db, user, details.mailing_id, drafts_before)
+  check_not_overfull(db, user, details.mailing_id, earlier)
   after
 }
 
@@ -173,16 +173,24 @@ fn check_mailing(db: State, mailing_id: Text?) {
   }
 }
 
-// This follows the edit, which is undone if it fails.
-fn check_not_overfull(db: State, user: User, mailing_id: Text?, drafts_before: Load) {
-  if mailing_id is some(id) and not db.mailing_load(id).fits(mailing_limit) {
-    fail calls.invalid(
-      "That mailing is full. Choose another, or keep this as a draft.",
-      field: "mailing_id",
-    )
-  }
+// This follows the edit, which is undone if it fails. `earlier` is what the user had there before.
+fn check_not_overfull(db: State, user: User, mailing_id: Text?, earlier: Load) {
+  theirs = db.customer_load(user.id, mailing_id)
+  if mailing_id is some(id) {
+    if not theirs.may_follow(earlier, customer_limit) {
+      fail calls.invalid(
+        "That's more than one customer may have in a mailing. Choose another, or keep this as a draft.",
+        field: "mailing_id",
+      )
+    }
 
-  if mailing_id is none and not db.customer_load(user.id, none).may_follow(drafts_before, draft_limit) {
+    if not db.mailing_load(id).fits(mailing_limit) {
+      fail calls.invalid(
+        "That mailing is full. Choose another, or keep this as a draft.",
+        field: "mailing_id",
+      )
+    }
+  } else if not theirs.may_follow(earlier, draft_limit) {
     fail calls.invalid(
       "Your drafts are full. Delete some, or choose a mailing for this job.",
       field: "mailing_id",

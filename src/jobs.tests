@@ -110,13 +110,15 @@ test "a mailing with 2,000 jobs takes no more, but those in it can still be edit
   set_time_limit(3m)
   play(() => {
     (ann, mailing) = (joined("ann"), open_mailing(signed_in("admin")))
-    ids = List.filled_by(2_000, _ => add_job(ann, "Card", mailing, [("941", 1)]))
+    others = List.filled_by(10, i => joined("customer{i}"))
+    ids = List.filled_by(2_000, i => add_job(others[i % 10], "Card", mailing, [("941", 1)]))
     draft = add_job(ann, "Draft", none, [("941", 1)])
     expect add_job(ann, "Extra", mailing, [("941", 1)]) fails e and e.message.contains("is full")
     expect change_job(ann, draft, job => job.mailing_id = mailing) fails e
       and e.message.contains("is full")
-    change_job(ann, ids[0], job => job.rows[0].pieces = 2)
-    expect ann.send(Server.jobs.mine()).count(job => job.mailing_title is not none) == 2_000
+    change_job(others[0], ids[0], job => job.rows[0].pieces = 2)
+    listed = ([ann] + others).flat_map(customer => customer.send(Server.jobs.mine()))
+    expect listed.count(job => job.mailing_title is not none) == 2_000
   })
 }
 
@@ -153,7 +155,7 @@ test "only a planner sends a job back, and only the job that they saw" {
 
 // ## One customer's limit in a mailing
 
-const over_limit =
+pub const over_limit =
   "That's more than one customer may have in a mailing. Choose another, or keep this as a draft."
 
 fn one_piece_each(area_count: Int) -> List<(AreaText, Pieces)> {
@@ -196,6 +198,21 @@ test "a customer's jobs in a mailing list up to 50,000 areas between them" {
     last_row = Row { id: 1_999, area: "1999", pieces: 1 }
     expect change_job(eve, ids[0], job => job.rows.push(last_row)) fails e
       and e.message == over_limit
+  })
+}
+
+test "in a full mailing, a customer who is at their own limit is told of that" {
+  set_time_limit(3m)
+  play(() => {
+    mailing = open_mailing(signed_in("admin"))
+    four = List.filled_by(4, i => joined("customer{i}"))
+    for i in 0..100 {
+      _ = add_job(four[i % 4], "Everywhere", mailing, one_piece_each(2_000))
+    }
+
+    expect add_job(joined("ann"), "Flyers", mailing, [("941", 1)]) fails e
+      and e.message == "That mailing is full. Choose another, or keep this as a draft."
+    expect add_job(four[0], "Extra", mailing, [("941", 1)]) fails e and e.message == over_limit
   })
 }
 

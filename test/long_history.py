@@ -5,8 +5,9 @@ from pathlib import Path
 
 from support.server import admin, job_details, joined, open_mailing, running_server
 
-# One copy of this many rows is more than the 256 MiB that a request may use.
-MAILINGS, JOBS, AREAS = 25, 100, 2_000
+# Ann has all that one customer may in each mailing, and one copy of that many rows is more than the
+# 256 MiB that a request may use. Three others fill up 25 of the mailings.
+MAILINGS, FULL_MAILINGS, JOBS, AREAS = 100, 25, 25, 2_000
 
 
 def every_query():
@@ -17,10 +18,14 @@ def every_query():
 def main():
     with running_server():
         planner, customer = admin(), joined("ann")
-        for _ in range(MAILINGS):
+        others = [joined(name) for name in ("bo", "cy", "di")]
+        for number in range(MAILINGS):
             mailing = open_mailing(planner)
             details = job_details(mailing, [1] * AREAS)
             jobs = [customer.call("jobs/add", details=details) for _ in range(JOBS)]
+            if number >= MAILINGS - FULL_MAILINGS:
+                for other in others * JOBS:
+                    other.call("jobs/add", details=details)
             plan = planner.call("planning/plan", mailing_id=mailing)
             planner.call("closing/close", seen=plan["review"])
 

@@ -1,0 +1,68 @@
+// Data that an earlier release saved, and that no call could save today.
+import server/members
+import server/private_rows { Private }
+import server/rules
+import server/saved_state
+import server/scenarios
+import server/store
+import ./account { signed_in }
+import ./closing { close_mailing }
+import ./jobs { add_job, change_job, over_limit }
+import ./mailings { march }
+import ./main { play_after }
+import ./state { Closing, Contents, Count, Job, Mailing, UserName }
+import ./statements
+
+with scenarios
+
+// The same tables as `State`, with no limit on a customer's jobs.
+type LaxState {
+  names: store.Table<Text, UserName> = store.Table(),
+  mailings: store.Table<Text, Mailing> = store.Table(),
+  jobs: store.Table<Text, Job> = store.Table(),
+  closings: store.Table<Text, Closing> = store.Table(),
+}
+
+LaxState is store.Tables
+
+LaxState is saved_state.Stored {
+  keeps_members = true
+  keeps_jobs = true
+
+  fn rules(_before: LaxState, _after: LaxState, edit _tx: saved_state.Tx) {}
+}
+
+// Saves an open mailing in which Eve has 300 jobs, each of 1 piece for 941.
+fn write_older_data() {
+  database = saved_state.Database<LaxState>.new()
+  with saved_state.Store = database.open(state.store_options) {
+    password = members.hash_password("a-password", database)
+    database.change(rules.no_caller(), (db, tx) => {
+      eve = members.add_account(edit tx, "eve@example.com", password, database)
+      db.mailings.insert("march", march().to_row())
+      card = Contents { title: "Card", counts: [Count { id: 0, area: "941", pieces: 1 }] }
+      for i in 0..300 {
+        db.jobs.insert("{i}", Job { mailing_id: "march", contents: Private(eve.id, card) })
+      }
+    })
+  }
+}
+
+fn older_release(_name: Str) -> u8 {
+  write_older_data() catch e { panic("{e}") }
+  0
+}
+
+test "a customer who was already past the limit can't add more, and is billed for every job" {
+  play_after(older_release, () => {
+    (planner, eve) = (signed_in("admin"), signed_in("eve"))
+    expect add_job(eve, "Extra", "march", [("941", 1)]) fails e and e.message == over_limit
+    second_area = jobs.Row { id: 1, area: "100", pieces: 1 }
+    expect change_job(eve, "0", job => job.rows.push(second_area)) fails e
+      and e.message == over_limit
+    change_job(eve, "0", job => job.rows[0].pieces = 2)
+
+    close_mailing(planner, "march")
+    expect eve.send(Server.statements.mine("march")).figures?.together == 150.50
+  })
+}
