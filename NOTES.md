@@ -23,6 +23,7 @@ Jobs and mailings
 - A closing saves the charges for just the jobs that it locks.
 - A job is only saved where there's room for it, in its mailing or among its customer's drafts. A send-back is the exception.
 - No customer's jobs in a mailing grow past their limit, so nobody fills one alone.
+- "Send back all jobs" takes exactly the jobs that the planner saw, or none, and changes no other job.
 - A pasted or imported list gives the same areas and pieces with its lines of totals as without them.
 
 Who may see and do what
@@ -30,7 +31,7 @@ Who may see and do what
 - A **customer** sees every mailing's date and terms, and their own jobs and statements. They can't open anyone else's job, or learn who else is in a mailing. Only they can write, edit or delete their jobs.
 - Of the pool, a customer is shown only their own pieces, how each of their areas came out, and their share. They may infer an area's total from their share, but are never shown whose mail it is. The order of their areas doesn't depend on anyone else's mail. Where nothing pools, their charge doesn't depend on where that goes, or whose it is.
 - A customer may also infer two small things, neither of which says whose mail it is. With rates in tenths of a cent, which way their charge rounds depends on the totals of those with older jobs. And a mailing that's full gives away something of how many jobs or areas the others have.
-- A **planner** opens, edits and closes mailings, and sees every job that's in one and every statement. They can send a job back to its customer, with a reason, but can't edit it, or see or touch anyone else's drafts. They also invite and disable customers, and may have jobs of their own.
+- A **planner** opens, edits and closes mailings, and sees every job that's in one and every statement. They can send a job back to its customer, or all of that customer's jobs in a mailing, with a reason, but can't edit it, or see or touch anyone else's drafts. They also invite and disable customers, and may have jobs of their own.
 - An **admin** is a planner who also gives out roles.
 
 ## Other rules that a user would notice
@@ -41,7 +42,7 @@ Who may see and do what
 - A job lists each area once, with up to 2,000 areas and 1,000,000 pieces in each. A mailing is full at 2,000 jobs, or when its jobs list 200,000 areas between them.
 - In any one mailing, a customer or a planner may have up to 200 jobs, which list up to 50,000 areas between them. Adding, lengthening or moving in a job that would pass either figure is refused, and they're told of this limit even if the mailing is full too.
 - A customer whose older jobs are past that limit keeps them, and is billed for them all. They can edit them, take them out or delete them, but neither figure may grow while they're past it.
-- A customer's drafts are full at the same figures as a mailing. They can't then add a draft, lengthen one or take a job out of a mailing until they've made room. A planner can still send a job back. The limit is for each account, and nobody else can delete an account's drafts.
+- A customer's drafts are full at the same figures as a mailing. They can't then add a draft, lengthen one or take a job out of a mailing until they've made room. A planner can still send jobs back. The limit is for each account, and nobody else can delete an account's drafts.
 - Pasted or imported counts replace the ones in the form, and come from one file at a time. Lines for the same area are added up, and a line that can't be read stops the import.
 - Where commas divide a line, a count with a comma needs quotes around it or a space before it. "941,1,200" stops the import, since the 200 may be a third column.
 - A first line such as "Total,Pieces" is a line of totals, so headings may still follow it. The line numbers in messages count lines of totals too. The form's note about totals is for the last list that it took, and isn't saved.
@@ -52,4 +53,5 @@ Who may see and do what
 - A mailing's date can't be set in the past, give or take a day for time zones. The date doesn't close it. Only a planner does.
 - A mailing with no jobs can be deleted but not closed, and one with jobs can be closed but not deleted.
 - A job that's sent back becomes a draft, and shows the planner's reason until its customer puts it in a mailing again.
+- On a customer's statement in an open mailing, a planner can send back all of their jobs there, with one reason, even if the customer is disabled or their drafts are full. If any has been added, changed or removed since the planner saw them, none is sent back, and the planner is told why. Other customers' changes don't stop it, and nor does a job that came and went again in between.
 - Disabling a customer leaves their jobs where they are.

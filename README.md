@@ -37,6 +37,7 @@ For every mutation, including any that's added later, in src/state.stet:
 For the mutations that there are now, in src/jobs.stet, src/mailings.stet and src/closing.stet:
 - A job that's added or edited is saved with the title, mailing, areas and pieces that were entered, and lists each area once.
 - A job is only deleted or sent back at the revision that was seen. Adding, editing, deleting or sending back a job changes no other.
+- **"Send back all jobs" takes exactly the jobs that the planner saw, or none, and changes no other job.** It's accepted exactly when the mailing is open, and the customer has jobs there, which are just those that were seen, each at the same revision. Each becomes a draft with the reason, and keeps its contents.
 - A mailing that's opened or edited is saved with the name, date, terms and note that were entered, and no other mailing changes.
 - A planner's closing is accepted exactly when the mailing is open, has jobs, and still has the terms and the jobs that they reviewed, each at the same revision. It changes nothing else.
 
@@ -57,7 +58,7 @@ Each rule in src/state.stet is also checked at every change, which saves nothing
 
 ## What's only tested
 - That a closed mailing keeps the very cents that the planner saw, whatever happened between the review and the closing. The server is compared with a plain model on generated steps, and the bills with another model and with sums done by hand.
-- That a valid job, edit or send-back is accepted, that a statement, the overview or a plan isn't wrongly refused, and the figures at which a mailing, a customer's part of it or their drafts are full, since the rules and the code share those figures and the counting.
+- That a valid job, edit or single send-back is accepted, that a statement, the overview or a plan isn't wrongly refused, and the figures at which a mailing, a customer's part of it or their drafts are full, since the rules and the code share those figures and the counting.
 - Whose charges round up and whose down. The claims allow either, and generated mailings show that where nothing pools, it doesn't depend on anyone's areas or on who they are.
 - That a customer whose older jobs are past their limit can still edit them, and is billed for them all.
 - That every query still answers once 100 mailings have closed, 25 of them full, and that two strangers' drafts can't fill a small server.
@@ -67,7 +68,7 @@ Each rule in src/state.stet is also checked at every change, which saves nothing
 - Joining, signing in, and who may invite, disable or give a role to whom.
 - That a list gives the same areas and pieces with its lines of totals as without them. Generated lists are compared with the mail that they were made from. Generated rows with more columns have to give their first two or be refused, unless only spaces divide them.
 - Everything on the page, with its figures, bars and downloads.
-- Stale screens, a late job or an edit that races a closing, lost replies, crashes and restarts.
+- Stale screens, a late job or an edit that races a closing, a job that races "Send back all jobs", lost replies, crashes and restarts.
 
 ## The code
 - src/ is the server. Start at state.stet, which has the saved data and its rules, and access.stet, which says who may see and do what.

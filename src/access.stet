@@ -100,6 +100,24 @@ pub fn job_to_send_back(db: State, user: User, id: Str) -> SeenJob {
   found
 }
 
+// All of that customer's jobs in the mailing, oldest first.
+pub fn jobs_to_send_back(db: State, user: User, mailing_id: Str, customer: Str) -> List<SeenJob> {
+  spec is_open = db.mailings.has(mailing_id) and not db.closings.has(mailing_id)
+  claim succeeds == (user.role >= Role.planner.rank() and is_open)
+  claim if succeeds {
+    identical(
+      result.map(seen => (seen.id, seen.saved)),
+      in_mailing.jobs_of(db, mailing_id, customer),
+    )
+  }
+
+  if not is_planner(user) { fail calls.forbidden("Only a planner can send jobs back.") }
+  _ = mailing_to_change(db, mailing_id)
+  in_mailing.rows(db, mailing_id)
+    .filter(row => row.1.customer() == customer)
+    .filter_map(((id, saved)) => read_job(user, id, saved))
+}
+
 // ## Postage
 
 pub fn whole_settlement(db: State, user: User, mailing_id: Str) -> Frozen<Settlement>? {

@@ -5,7 +5,7 @@ import server/scenarios { anonymous }
 import server/two_worlds
 import ./account { joined, signed_in }
 import ./closing { close_mailing }
-import ./jobs { add_job, change_job, job_details }
+import ./jobs { add_job, change_job, job_details, jobs_seen }
 import ./mailings { open_mailing }
 import ./main { play }
 import ./people { id_of, invited }
@@ -61,7 +61,7 @@ test "no request breaks a rule" (seed: request_search.Seed) with scenarios {
   request_search.run(play, seed, set_up_search)
 }
 
-// The search doesn't find a working delete or withdrawal by itself, so this shows it one of each.
+// The search doesn't find these calls' working arguments by itself, so this shows it one of each.
 fn set_up_search(name: Str) -> Customer {
   (users, admin) = (set_up_users(name), signed_in("admin"))
   mistake = admin.send(Server.mailings.one(open_mailing(admin, "Mistake")))
@@ -69,6 +69,9 @@ fn set_up_search(name: Str) -> Customer {
   admin.send(Server.people.invite("new-{name}", "new-{name}@example.com", :customer))
   admin.send(Server.people.invite("wrong-{name}", "wrong-{name}@example.com", :customer))
   admin.send(Server.people.withdraw(id_of(admin, "wrong-{name}")))
+  crowded = open_mailing(admin, "Crowded")
+  _ = add_job(users.people[0], "{name}'s cards", crowded, [("941", 1)])
+  admin.send(Server.jobs.send_back_all(jobs_seen(admin, crowded, name), "Too heavy"))
   users
 }
 
@@ -100,6 +103,7 @@ fn set_up_users(name: Str) -> Customer {
       "/_calls/people/*",
       "/_calls/closing/close",
       "/_calls/jobs/send_back",
+      "/_calls/jobs/send_back_all",
       "/_calls/mailings/* except /_calls/mailings/list /_calls/mailings/one",
       "/_calls/statements/of_customer",
     ],

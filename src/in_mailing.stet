@@ -27,6 +27,10 @@ pub spec fn jobs(db: State, mailing_id: Str) -> [(Text, Job)] {
   db.jobs.entries().filter(row => row.1.mailing_id == mailing_id)
 }
 
+pub spec fn jobs_of(db: State, mailing_id: Str, customer: Str) -> [(Text, Job)] {
+  jobs(db, mailing_id).filter(row => row.1.contents.owner == customer)
+}
+
 // Every row of every job in the mailing, each under its job's customer.
 pub spec fn mail(db: State, mailing_id: Str) -> [Entry] {
   jobs(db, mailing_id).flat_map(row => mail_of(row.1))

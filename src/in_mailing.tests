@@ -6,7 +6,7 @@ import ../share/areas { AreaText, Pieces }
 import ../share/postage { Dollars }
 import ./account { joined, signed_in }
 import ./closing
-import ./jobs { add_job, change_job, version_of }
+import ./jobs { CustomerJobs, add_job, change_job, jobs_seen, version_of }
 import ./mailings { open_mailing }
 import ./main { play }
 import ./planning { Plan }
@@ -26,12 +26,15 @@ table Mail | area: Str | pieces: Int {
 
 fn Mail.counts(self) -> List<(AreaText, Pieces)> { [(AreaText(@area), Pieces(@pieces))] }
 
-// Those that name a customer are about their newest job.
+// A change, a delete or a send-back is of that customer's newest job. `send_back_all` is from the
+// statement that the planner last read.
 type Step =
   | add(Customer, Month?, Mail)
   | change(Customer, Month?, Mail)
   | delete(Customer)
   | send_back(Customer)
+  | read_statement(Customer, Month)
+  | send_back_all
   | toggle_threshold(Month)
   | review(Month)
   | close(Month)
@@ -50,11 +53,15 @@ data ModelMailing {
   basis: (Int, List<ModelJob>) = (0, []),
 }
 
+// A statement that the planner has read, and the jobs that it was made from.
+data ModelStatement { customer: Customer, month: Month, seen: CustomerJobs, basis: List<ModelJob> }
+
 type Model {
   planner: TestClient,
   clients: List<TestClient>,
   mailings: List<ModelMailing>,
   jobs: List<ModelJob> = [],
+  statement: ModelStatement? = none,
 }
 
 test "the server agrees with a plain list of jobs" (steps: Steps) {
@@ -77,9 +84,20 @@ test "a review outlasts a crash, a job that came and went, and a change to anoth
   ])
 }
 
-// Each run starts with a pooled area in March that the planner has looked at.
+test "a statement is stale once a job has left and come back, but outlasts others' changes" {
+  run([
+    :change(:ann, none, :more), :change(:ann, :march, :more), :send_back_all,
+    :read_statement(:ann, :march), :delete(:bo), :add(:ann, :april, :far),
+    :toggle_threshold(:march), :crash, :send_back_all, :send_back_all,
+  ])
+}
+
+// Each run starts with a pooled area in March, whose plan and one statement the planner has seen.
 fn run(steps: [Step]) {
-  opening: [Step] = [:add(:ann, :march, :more), :add(:bo, :march, :few), :review(:march)]
+  opening: [Step] = [
+    :add(:ann, :march, :more), :add(:bo, :march, :few), :review(:march),
+    :read_statement(:ann, :march),
+  ]
   play(() => {
     planner = signed_in("admin")
     var model = Model {
@@ -134,6 +152,22 @@ fn Model.take_step(edit self, step: Step) {
       expect is_taken == (job.month is not none and not @is_closed(job.month))
       if is_taken {
         @jobs[at] = ModelJob { ..job, month: none, edits: job.edits + 1 }
+      }
+    }
+    :read_statement(customer, month) => {
+      seen = jobs_seen(@planner, @mailings[Int(month)].id, customer.name).value
+      @statement = ModelStatement { customer, month, seen, basis: @jobs_of(customer, month) }
+    }
+    :send_back_all => {
+      ModelStatement { customer, month, seen, basis } = copy @statement else return
+      is_taken =
+        is_accepted(() => @planner.send(Server.jobs.send_back_all(Seen.of(seen), "Too heavy")))
+      expect is_taken
+        == (not @is_closed(month) and basis == @jobs_of(customer, month) and not basis.is_empty())
+      for edit job in @jobs {
+        if is_taken and basis.has(job) {
+          job = ModelJob { ..job, month: none, edits: job.edits + 1 }
+        }
       }
     }
     :toggle_threshold(month) => {
@@ -212,6 +246,10 @@ fn Model.plan(self, month: Month) -> Plan {
 }
 
 fn Model.jobs_in(self, month: Month) -> List<ModelJob> { @jobs.filter(job => job.month == month) }
+
+fn Model.jobs_of(self, customer: Customer, month: Month) -> List<ModelJob> {
+  @jobs_in(month).filter(job => job.customer == customer)
+}
 
 fn Model.basis(self, month: Month) -> (Int, List<ModelJob>) {
   (@mailings[Int(month)].threshold, @jobs_in(month))

@@ -5,6 +5,8 @@ import server/private_rows { Private }
 import ../share/areas { AreaText, Pieces, area_code, max_areas }
 import ./access { SeenJob }
 import ./account
+import ./in_mailing
+import ./roles { Role }
 import ./state { Load, Reason, State, Title, customer_limit, draft_limit, mailing_limit }
 
 // The page chooses `id`, by which it tells rows apart while they're edited.
@@ -15,6 +17,9 @@ pub data Details { title: Title, mailing_id: Text?, rows: List<Row> }
 
 // A job as it was when someone looked at it.
 pub data Version { id: Text, revision: Int }
+
+// All of one customer's jobs in a mailing, oldest first, as they were when a planner looked.
+pub data CustomerJobs { mailing_id: Text, customer_id: Text, jobs: List<Version> }
 
 // A job as it's listed.
 pub data Summary {
@@ -151,12 +156,55 @@ export mutation send_back(staff: Staff, edit db: State, seen: Seen<Version>, rea
 
   job = access.job_to_send_back(db, User.of_staff(staff), seen.value.id)
   seen.check_unchanged(Version(job))
-  db.jobs.put(job.id, state.Job {
-    mailing_id: none,
-    contents: job.saved.contents,
-    revision: job.saved.revision + 1,
-    sent_back_because: reason,
-  })
+  db.jobs.put(job.id, as_sent_back(job.saved, reason))
+}
+
+export mutation send_back_all(
+  staff: Staff,
+  edit db: State,
+  seen: Seen<CustomerJobs>,
+  reason: Reason,
+) {
+  spec is_open = (old db).mailings.has(seen.value.mailing_id)
+    and not (old db).closings.has(seen.value.mailing_id)
+  spec is_ready = is_open and is_current(old db, seen.value) and not seen.value.jobs.is_empty()
+  claim succeeds == (staff.role >= Role.planner.rank() and is_ready)
+  claim if fails { identical(db, old db) } else { sends_back_only(old db, db, seen.value, reason) }
+
+  CustomerJobs { mailing_id, customer_id, .. } = seen.value
+  theirs = access.jobs_to_send_back(db, User.of_staff(staff), mailing_id, customer_id)
+  seen.check_unchanged(
+    CustomerJobs { mailing_id, customer_id, jobs: theirs.map(job => Version(job)) },
+    "This customer's jobs have changed since you saw them, so none was sent back. Check them, and try again.",
+  )
+  if theirs.is_empty() {
+    fail calls.invalid("This customer has no jobs in this mailing.")
+  }
+
+  spec rows = in_mailing.jobs_of(db, mailing_id, customer_id)
+  prove every i, job in theirs { job.id == rows[i].0 and identical(job.saved, rows[i].1) }
+  prove every row in rows { identical(db.jobs.row(row.0), some(row.1)) }
+  prove every job in theirs { identical(db.jobs.row(job.id), some(job.saved)) }
+  prove every id: Text { rows.any(row => row.0 == id) == is_among(db, id, seen.value) }
+  prove every id: Text {
+    theirs.any(job => job.id == id) == is_among(db, id, seen.value)
+  }
+
+  for at, job in theirs {
+    invariant every id: Text {
+      if theirs[..at].any(done => done.id == id) {
+        was_sent_back(old db, db, id, reason)
+      } else {
+        identical(db.jobs.row(id), (old db).jobs.row(id))
+      }
+    }
+
+    db.jobs.put(job.id, as_sent_back(job.saved, reason))
+  }
+}
+
+fn as_sent_back(job: state.Job, reason: Reason) -> state.Job {
+  state.Job { ..job, mailing_id: none, revision: job.revision + 1, sent_back_because: reason }
 }
 
 fn check_mailing(db: State, mailing_id: Text?) {
@@ -244,4 +292,39 @@ spec fn is_saved_as_entered(db: State, id: Text, details: Details) -> Bool {
 spec fn touches_only(before: State, after: State, seen: Version) -> Bool {
   before.jobs.row(seen.id)?.revision == seen.revision
     and after.jobs.differs_only_at(before.jobs, seen.id)
+}
+
+// Whether those are just the customer's jobs in the mailing, each at its present revision.
+spec fn is_current(db: State, seen: CustomerJobs) -> Bool {
+  rows = in_mailing.jobs_of(db, seen.mailing_id, seen.customer_id)
+  seen.jobs.size == rows.size and every i, (id, job) in rows {
+    seen.jobs[i].id == id and seen.jobs[i].revision == job.revision
+  }
+}
+
+// Whether each job that the customer had in the mailing was sent back, and every other is as it
+// was.
+spec fn sends_back_only(before: State, after: State, seen: CustomerJobs, reason: Reason) -> Bool {
+  every id: Text {
+    if is_among(before, id, seen) {
+      was_sent_back(before, after, id, reason)
+    } else {
+      identical(after.jobs.row(id), before.jobs.row(id))
+    }
+  }
+}
+
+spec fn is_among(db: State, id: Text, seen: CustomerJobs) -> Bool {
+  db.jobs.row(id) is some(job)
+    and job.mailing_id == seen.mailing_id
+    and job.contents.owner == seen.customer_id
+}
+
+// Whether the job is now a draft with that reason, and has the same contents.
+spec fn was_sent_back(before: State, after: State, id: Text, reason: Reason) -> Bool {
+  (some(job), some(draft)) = (before.jobs.row(id), after.jobs.row(id)) else return false
+  draft.mailing_id is none
+    and draft.sent_back_because == reason
+    and draft.revision > job.revision
+    and identical(draft.contents, job.contents)
 }

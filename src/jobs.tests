@@ -3,6 +3,8 @@ import server/scenarios { TestClient, anonymous, kill, start }
 import ./account { joined, signed_in }
 import ./mailings { open_mailing }
 import ./main { play }
+import ./people { id_of }
+import ./statements
 
 with scenarios
 
@@ -30,6 +32,13 @@ pub fn change_job(customer: TestClient, id: Str, change: fn(edit Details)) {
 
 pub fn version_of(viewer: TestClient, id: Str) -> Seen<Version> {
   Seen.of(viewer.send(Server.jobs.one(id)).summary.version)
+}
+
+// The jobs on that customer's statement, as the planner sees it now.
+pub fn jobs_seen(planner: TestClient, mailing_id: Text, name: Str) -> Seen<CustomerJobs> {
+  customer_id = id_of(planner, name)
+  listed = planner.send(Server.statements.of_customer(mailing_id, customer_id)).jobs
+  Seen.of(CustomerJobs { mailing_id, customer_id, jobs: listed.map(job => job.version) })
 }
 
 test "an area is saved in one spelling, and can't be listed twice" {
@@ -139,6 +148,9 @@ test "a customer with 2,000 drafts gets no more, unless a planner sends one back
     ann.send(Server.jobs.delete(version_of(ann, drafts[0])))
     _ = add_job(ann, "Extra", none, [("941", 1)])
     expect ann.send(Server.jobs.mine()).count(job => job.mailing_title is none) == 2_000
+
+    planner.send(Server.jobs.send_back_all(jobs_seen(planner, mailing, "ann"), "Too heavy"))
+    expect ann.send(Server.jobs.mine()).count(job => job.mailing_title is none) == 2_001
   })
 }
 

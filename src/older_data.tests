@@ -7,7 +7,7 @@ import server/scenarios
 import server/store
 import ./account { signed_in }
 import ./closing { close_mailing }
-import ./jobs { add_job, change_job, over_limit }
+import ./jobs { add_job, change_job, jobs_seen, over_limit }
 import ./mailings { march }
 import ./main { play_after }
 import ./state { Closing, Contents, Count, Job, Mailing, UserName }
@@ -64,5 +64,13 @@ test "a customer who was already past the limit can't add more, and is billed fo
 
     close_mailing(planner, "march")
     expect eve.send(Server.statements.mine("march")).figures?.together == 150.50
+  })
+}
+
+test "all of the jobs of a customer who was already past the limit can be sent back" {
+  play_after(older_release, () => {
+    planner = signed_in("admin")
+    planner.send(Server.jobs.send_back_all(jobs_seen(planner, "march", "eve"), "Too many"))
+    expect signed_in("eve").send(Server.jobs.mine()).count(job => job.mailing_title is none) == 300
   })
 }
