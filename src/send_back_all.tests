@@ -1,5 +1,6 @@
 // A planner sends back all of one customer's jobs in a mailing.
 import tasks
+import test_tabs { BrowserTab, css }
 import server/scenarios { TestClient, kill, start }
 import ./account { joined, signed_in }
 import ./closing { close_mailing }
@@ -137,5 +138,101 @@ test "they all go back or none does, even if the server crashes or its disk fail
     expect sent_back(eve).size is 0 | 2
     same_call.send(sending_back)
     expect sent_back(eve) == ["Second", "First"]
+  })
+}
+
+// ## Through the page
+
+fn open_eves_statement(planner: TestClient, mailing: Str) -> BrowserTab {
+  tab = planner.open_tab("/mailings/{mailing}?tab=customers")
+  tab.click("eve")
+  tab
+}
+
+test "a planner sends them back from the statement, though another customer has edited a job"
+    with test_tabs {
+  play(() => {
+    Sample { planner, ann, eve, mailing, anns_job, .. } = sample()
+    office = open_eves_statement(planner, mailing)
+    office.click("Send back all jobs")
+    expect office.is_visible("2 jobs will leave this mailing, and go to eve's drafts.")
+    office.type("Reason", "Not our customer")
+
+    // This also moves Eve's estimate, on the screen behind the dialog.
+    change_job(ann, anns_job, job => job.rows[0].pieces = 90)
+    test_tabs.wait(15s)
+    office.click("Send them back")
+    expect office.is_visible("The jobs have gone back to eve.")
+    expect office.texts(css("tbody tr")) == ["ann ann@example.com 90 $63.00 $0.00 $63.00"]
+
+    tab = eve.open_tab("/jobs")
+    expect tab.texts(css("tbody tr")) == [
+      "Draft Draft 1 50",
+      "Elsewhere April 1 50",
+      "Second Sent back 1 50",
+      "First Sent back 1 50",
+    ]
+    tab.click("First")
+    expect tab.is_visible("A planner sent this job back: Not our customer")
+  })
+}
+
+test "a job that comes in while the planner is deciding stops it once, and they're told why"
+    with test_tabs {
+  play(() => {
+    Sample { planner, eve, mailing, .. } = sample()
+    office = open_eves_statement(planner, mailing)
+    office.click("Send back all jobs")
+    office.type("Reason", "Too heavy")
+
+    // The page may hear of the job before the press, or only from the refusal.
+    if each(false, true) {
+      _ = add_job(eve, "Late", mailing, [("941", 1)])
+      test_tabs.wait(15s)
+      office.click("Send them back")
+    } else {
+      office.set_network(:late_request(2s))
+      office.click("Send them back")
+      _ = add_job(eve, "Late", mailing, [("941", 1)])
+      office.set_network(:ok)
+      test_tabs.wait(15s)
+    }
+
+    expect office.has_text(css("dialog"), "changed since") and sent_back(eve).is_empty()
+    expect office.has_text(css("dialog"), "3 jobs will leave")
+    office.click("Send them back")
+    expect sent_back(eve) == ["Late", "Second", "First"]
+  })
+}
+
+test "a planner is also told why if the last of the jobs goes while they're deciding"
+    with test_tabs {
+  play(() => {
+    Sample { planner, eve, mailing, .. } = sample()
+    office = open_eves_statement(planner, mailing)
+    office.click("Send back all jobs")
+    office.type("Reason", "Too heavy")
+    for version in jobs_seen(planner, mailing, "eve").value.jobs {
+      eve.send(Server.jobs.delete(version_of(eve, version.id)))
+    }
+
+    test_tabs.wait(15s)
+    office.click("Send them back")
+    expect office.has_text(css("dialog"), "changed since")
+    office.click("Cancel")
+    expect not office.is_visible("Send back all jobs")
+  })
+}
+
+test "it's only offered to a planner, and only until the mailing closes" with test_tabs {
+  play(() => {
+    Sample { planner, eve, mailing, .. } = sample()
+    expect not eve.open_tab("/mailings/{mailing}").is_visible("Send back all jobs")
+    office = open_eves_statement(planner, mailing)
+    expect office.is_visible("Send back all jobs")
+    close_mailing(planner, mailing)
+    office.reload()
+    expect office.has_text(css(".headline"), "Final")
+      and not office.is_visible("Send back all jobs")
   })
 }

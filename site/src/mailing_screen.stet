@@ -5,6 +5,7 @@ import ../../src/statements { Statement }
 import ./layout { Shell }
 import ./mailing_parts { MailingHeader }
 import ./plan { PlanBody, Tab }
+import ./send_back { SendBackAllButton }
 import ./statement { StatementBody }
 import ../../src/planning
 
@@ -55,6 +56,7 @@ view CustomerStatement(
     <a class="button ghost" href="/mailings/{id}?tab=customers">
       <Icon name={icons.arrow_left}/>"All customers"
     </a>
+    <SendBackAllButton mailing={@mailing} customer_id={customer_id} statement={@statement}/>
   </MailingHeader>
   if @statement.figures is none {
     <div class="empty"><h2>"This customer has no mail in this mailing"</h2></div>
