@@ -26,6 +26,12 @@ test "a third column isn't read as more of the count" {
   expect read("ZIP,Pieces,Route\n{line}") fails e and e.message.starts_with("Line 2 should have")
 }
 
+test "a third column isn't billed where only spaces divide a line" {
+  line = each("941 120 305", " 941   120  305 ", "SW1A 1 120", "SW1A 1AA 85 7")
+  expect read("ZIP Pieces Route\n{line}") fails e and e.message.starts_with("Line 2 should have")
+  expect outline_and_totals("941 120\nSW1A 1AA 85\nTotal 205 7") == ("941=120 SW1A1AA=85", 1)
+}
+
 test "the limits on a job are kept" {
   expect read("Area,Pieces") fails Problem { message: "There are no areas in that." }
   expect read("1,1000000\n1,1") fails Problem { message: "1 has over 1,000,000 pieces." }
