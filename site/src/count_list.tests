@@ -199,16 +199,24 @@ fn Cell.text(self) -> Text {
   if @is_quoted { "\"{digits}\"" } else { digits }
 }
 
-// An area may have spaces in it, so where those divide a line, no third column can be told from it.
+// What a blank cell or a margin leaves at a line's end.
+table Padding | mark: Str {
+  nothing     | ""
+  space       | " "
+  tab         | "\t"
+}
+
 test "a row gives the area and the count in its first two cells, or is refused" (
   divider: Divider,
   place: Place,
   count: Cell,
   more: MoreCells,
+  before: Padding,
+  after: Padding,
 ) {
-  cells = if divider is :space { [count][..] } else { ([count] + more)[..] }
+  cells = [count] + more
   line = "{place.code}{divider.mark}{cells.map(cell => cell.text()).join(divider.mark)}"
-  taken = outline(line) catch _ {
+  taken = outline("{before.mark}{line}{after.mark}") catch _ {
     may_be_divided = count.text().has(',') and match divider {
       :tab | :semicolon => false
       :comma => not count.is_quoted
@@ -220,4 +228,26 @@ test "a row gives the area and the count in its first two cells, or is refused" 
   }
 
   expect taken == "{place.code}={count.value()}"
+}
+
+table Word | text: Str | is_number: Bool {
+  number   | "12"      | true
+  zeros    | "007"     | true
+  mixed    | "1A"      | false
+  letters  | "SW"      | false
+}
+
+type AreaWords = List<Word> where 1 <= it.size <= 3
+
+test "spaces may divide an area too, unless a number then comes before the count" (
+  words: AreaWords,
+  pieces: FewPieces,
+) {
+  gap = each(" ", "   ")
+  line = "{words.map(word => word.text).join(gap)}{gap}{pieces}"
+  if words.size > 1 and words.last()?.is_number == true {
+    expect read(line) fails e and e.message.starts_with("Line 1 should have")
+  } else {
+    expect outline(line) == "{words.map(word => word.text).join("")}={pieces}"
+  }
 }
