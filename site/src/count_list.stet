@@ -63,19 +63,25 @@ fn looks_like_headings(line: Str) -> Bool {
 }
 
 fn read_line(line: Str) -> (Text, Pieces)? {
-  if may_have_third_column(line) { return none }
+  if may_have_third_column(line.trim()) { return none }
   (first, second) = try columns(line.trim())
   area = without_quotes(first)
   if not is_area(area) { return none }
   (area_code(area), try read_count(without_quotes(second)))
 }
 
-// Where commas divide a line, a count can only have one if it's set apart, by quotes or as in
-// "941, 1,200". In "941,120,305", the 305 may be a column of its own.
+// In "941,120,305" or "941 120 305", the 305 may be a column of its own.
 fn may_have_third_column(line: Str) -> Bool {
   if line.has('\t') or line.has(';') { return false }
-  rest = line.cut(',').1 else return false
-  rest.has(',') and not (rest.starts_with("\"") or rest.starts_with(" "))
+
+  // A count can only have a comma if it's set apart, by quotes or as in "941, 1,200".
+  if line.cut(',').1 is some(rest) {
+    return rest.has(',') and not (rest.starts_with("\"") or rest.starts_with(" "))
+  }
+
+  words = line.words().list()
+  words.size >= 3
+    and words[words.size - 2..].all(word => without_quotes(word).bytes.all(c => c.is_digit()))
 }
 
 // Quotes are only dropped from around a whole cell. Any others show that it's more or less than

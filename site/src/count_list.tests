@@ -3,8 +3,9 @@ fn outline(text: Str) -> Text {
 }
 
 test "columns may be divided in any of the usual ways" {
-  expect outline(each("k1a 0\t1,200", "K1A0;1200", "k1a 0, 1200", `"K1A0","1,200"`, "K1A 0 1200"))
+  expect outline(each("k1a 0\t1,200", "K1A0;1200", "k1a 0, 1200", `"K1A0","1,200"`, "K1A0 1200"))
     == "K1A0=1200"
+  expect outline(`"K1A 0" 1200`) == "K1A0=1200"
 }
 
 test "a count with a comma is taken where a space or quotes set it apart" {
@@ -30,6 +31,11 @@ test "a third column isn't billed where only spaces divide a line" {
   line = each("941 120 305", " 941   120  305 ", "SW1A 1 120", "SW1A 1AA 85 7")
   expect read("ZIP Pieces Route\n{line}") fails e and e.message.starts_with("Line 2 should have")
   expect outline_and_totals("941 120\nSW1A 1AA 85\nTotal 205 7") == ("941=120 SW1A1AA=85", 1)
+}
+
+test "neither quotes nor a tab at a line's end hide a third column" {
+  line = each(`941 120 "305"`, "941 120 305\t", "941,120,305\t", "\t941,120,305")
+  expect read("100,5\n{line}") fails e and e.message.starts_with("Line 2 should have")
 }
 
 test "the limits on a job are kept" {
