@@ -426,6 +426,24 @@ test "the form says how many totals were left out of the list that it has" with 
   })
 }
 
+test "a first line that's skipped as headings is quoted, until another list is taken"
+    with test_tabs {
+  play(() => {
+    tab = joined("ann").open_tab("/jobs/new")
+    paste_counts(tab, "SW1A,n/a\nN1,50")
+    expect tab.value("Area 1") == "N1" and tab.is_visible("50 pieces in 1 area")
+    expect tab.is_visible("Line 1, “SW1A,n/a”, was left out as headings.")
+
+    paste_counts(tab, "Total,120\nZIP,Pieces\n941,120")
+    expect tab.value("Area 1") == "941" and tab.is_visible("120 pieces in 1 area")
+    expect tab.is_visible("Line 2, “ZIP,Pieces”, was left out as headings.")
+    expect tab.is_visible("1 line of totals was left out.")
+
+    paste_counts(tab, "941,120")
+    expect not tab.screen().contains("left out")
+  })
+}
+
 test "a list that's refused leaves the form's rows as they were" with test_tabs {
   play(() => {
     (text, message) = each(
