@@ -444,6 +444,40 @@ test "a first line that's skipped as headings is quoted, until another list is t
   })
 }
 
+// How many lines the form's notes own up to leaving out. A note that quotes a line has to be right.
+fn lines_left_out(tab: BrowserTab, lines: [Str]) -> Int {
+  tab.texts(css("form .alert")).sum(note => {
+    number =
+      note.strip_prefix("Line ")?.cut(',').0.to_int() else return note.cut(' ').0.to_int() else 0
+    expect note.contains("“{lines[number - 1]}”")
+    1
+  })
+}
+
+test "each line of a list that's taken is either in the form, or said to be left out"
+    with test_tabs {
+  set_time_limit(3m)
+  play(() => {
+    // No line has more than one piece, so the form's pieces count the lines that it took.
+    without_count: [Str] = ["ZIP,Pieces", "SW1A,n/a", "SW1A;", "N1 none", "941,n/a"]
+    kinds = without_count + ["941,1", "Total,1", ""]
+    tab = joined("ann").open_tab("/jobs/new")
+    first = each(kinds)
+    for second in kinds {
+      lines = [first, second, "100,1"]
+      paste_counts(tab, lines.join("\n"))
+      if tab.count(css("dialog [role=alert]")) == 1 {
+        expect without_count.has(first) or without_count.has(second)
+        tab.click(css("dialog button", text: "Cancel"))
+        continue
+      }
+
+      taken = tab.texts(css("output"))[0].cut(' ').0.to_int() else never
+      expect taken + lines_left_out(tab, lines) == lines.count(line => not line.is_empty())
+    }
+  })
+}
+
 test "a list that's refused leaves the form's rows as they were" with test_tabs {
   play(() => {
     (text, message) = each(
