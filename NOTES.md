@@ -1,9 +1,7 @@
 # Notes
 
 ## Open questions for the owner
-- Should an import refuse these lines, which can be read in two ways? It takes them as below, and shows the rows in the form before they're saved. Refusing them would also refuse the lists that mean just that.
-  - A first line of "ZIP,2027" is 2,027 pieces for an area called ZIP, though it may be headings.
-  - A first line of "SW1A,n/a" is skipped as headings, though it may be an area whose count is missing.
+None.
 
 ## Rules that must always hold
 Money
@@ -24,6 +22,7 @@ Jobs and mailings
 - No customer's jobs in a mailing grow past their limit, so nobody fills one alone.
 - "Send back all jobs" takes exactly the jobs that the planner saw, or none, and changes no other job.
 - A pasted or imported list gives the same areas and pieces with its lines of totals as without them.
+- Each line of a list that's taken is in the form, or else the form says that it was left out, unless it's blank.
 
 Who may see and do what
 - A **visitor** can only join or sign in.
@@ -45,7 +44,7 @@ Who may see and do what
 - Pasted or imported counts replace the ones in the form, and come from one file at a time. Lines for the same area are added up, and a line that can't be read stops the import.
 - Where commas divide a line, a count with a comma needs quotes around it or a space before it. "941,1,200" stops the import, since the 200 may be a third column.
 - A tab or a space at either end of a line doesn't divide it, and a number in quotes is still all digits. So `941 120 "305"` stops the import, as "941 120 305" does.
-- A first line such as "Total,Pieces" is a line of totals, so headings may still follow it. The line numbers in messages count lines of totals too. The form's note about totals is for the last list that it took, and isn't saved.
+- A first line such as "Total,Pieces" is a line of totals, so headings may still follow it. The line numbers in messages and notes count blank lines and lines of totals too. The form's notes about headings and totals are for the last list that it took, and aren't saved.
 - Where only spaces divide a line, its last word is its count, so "941 total" stops the import, and "ZIP Total" on the first line is headings. Further down, a line of just words, such as "Grand Total", is all one column.
 - Until a mailing is closed, its figures are estimates, which move as jobs come and go or the terms change.
 - A planner is shown up to four areas that are within a quarter of the threshold.

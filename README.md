@@ -7,6 +7,8 @@ NOTES.md has the rules, including how savings are shared.
 ## Pasting or importing counts
 **Columns.** Each line has an area and then its pieces. Where only spaces divide a line of three or more words, and its last two are both all digits, it stops the import like any line that can't be read. That refuses "941 120 305", whose 305 may be a third column, and "SW1A 1 120" too, while "SW1A 1AA 85" is taken. Only the last two words are tested, so "941 120 A5 305" is still 305 pieces for 941120A5. Lines of totals are left out first.
 
+**Headings.** The first line, apart from blank lines and totals, is skipped as headings if its first column has a letter and the rest has no digit. The form then says so, and quotes up to 60 characters of it: "Line 1, “SW1A,n/a”, was left out as headings." Headings with a number aren't known as such, so **"ZIP,2027" is still read as an area.** And **the first column is the area, whatever the headings say.**
+
 **Totals.** In pasted or imported counts, a line whose first column contains "total", in any capitals, is left out, wherever it stands and whatever its count. The form says how many lines of totals were left out. Their figures aren't checked against the other lines. **A total under another name, such as "Sum", is still read as an area.** The rule doesn't apply to areas that are typed by hand, or to jobs that are already saved.
 
 ## Starting it
@@ -69,6 +71,7 @@ Each rule in src/state.stet is also checked at every change, which saves nothing
 - That no reply gives away another customer's job, or a draft to a planner. Tests call the queries and mutations as an outsider, and compare the replies with different secrets. Adding and editing a job are tried where nothing pools, and where each area's total is the same but the mail is someone else's. They use rates in whole cents, and mailings that are far from full. NOTES.md says what a customer can still infer.
 - Joining, signing in, and who may invite, disable or give a role to whom.
 - That a list gives the same areas and pieces with its lines of totals as without them. Generated lists are compared with the mail that they were made from. Generated rows with more columns of numbers have to give their first two or be refused, whatever divides them.
+- That the form says when it leaves out a line as headings or totals.
 - Everything on the page, with its figures, bars and downloads.
 - Stale screens, a late job or an edit that races a closing, a job that races "Send back all jobs", lost replies, crashes and restarts.
 

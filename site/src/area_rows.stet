@@ -3,11 +3,12 @@ import editing { Draft }
 import icons { Icon }
 import ../../share/areas { AreaText }
 import ../../src/jobs { Row }
-import ./count_list { CountList }
+import ./count_list { CountList, Headings }
 import ./import_dialog { ImportDialog }
 
 pub view AreaRows(edit rows: Draft<List<Row>>) {
   var is_importing = false
+  var headings: Headings? = none  // that the last import left out
   var totals_left_out = 0  // by the last import
   live area_count = @rows.count(row => not row.area.text().is_blank())
   live pieces = @rows.sum(row => row.pieces.value() else 0)
@@ -29,6 +30,7 @@ pub view AreaRows(edit rows: Draft<List<Row>>) {
       pieces: count,
     }))
 
+    @headings = list.headings
     @totals_left_out = list.totals_left_out
     @is_importing = false
   }
@@ -43,6 +45,11 @@ pub view AreaRows(edit rows: Draft<List<Row>>) {
     </div>
     if @is_importing {
       <ImportDialog on.read={replace_rows(value)} on.close={@is_importing = false}/>
+    }
+    if @headings is some(skipped) {
+      <p class="alert" role="status">
+        "Line {skipped.line_number}, “{skipped.excerpt}”, was left out as headings."
+      </p>
     }
     if @totals_left_out > 0 {
       <p class="alert" role="status">

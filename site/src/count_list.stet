@@ -3,13 +3,17 @@ import ../../share/areas { Pieces, area_code, is_area, max_areas }
 
 const spaces = ascii_set(" ")
 
-pub data CountList { counts: Map<Text, Pieces>, totals_left_out: Int }
+// A line that was skipped as headings. `excerpt` is its first 60 characters.
+pub data Headings { line_number: Int, excerpt: Text }
+
+pub data CountList { counts: Map<Text, Pieces>, headings: Headings?, totals_left_out: Int }
 pub data Problem { message: Text }
 
 // Each line has an area and then a count. Lines for the same area are added up, and the first line
 // may be headings. Lines of totals are left out, even above the headings.
 pub fn read(text: Str) -> CountList {
   var counts = Map<Text, Pieces>(), totals_left_out = 0, is_first = true
+  var headings: Headings? = none
   for index, line in (text.strip_prefix("\u{feff}") else text).lines() {
     if line.bytes.all(c => c.is_space() or c is ',' | ';') { continue }
     if is_total(line, is_first) {
@@ -19,7 +23,10 @@ pub fn read(text: Str) -> CountList {
 
     is_heading = is_first and looks_like_headings(line)
     is_first = false
-    if is_heading { continue }
+    if is_heading {
+      headings = Headings { line_number: index + 1, excerpt: line.trim().first_chars(60) }
+      continue
+    }
 
     (area, pieces) = read_line(line) else fail Problem {
       message: "Line {index + 1} should have an area and then from 1 to 1,000,000 pieces, as in “941, 120”.",
@@ -36,7 +43,7 @@ pub fn read(text: Str) -> CountList {
     }
   }
 
-  CountList { counts, totals_left_out }
+  CountList { counts, headings, totals_left_out }
 }
 
 // Whether the first column contains "total". The count needn't be readable, or even there.

@@ -52,6 +52,19 @@ test "a first line is only skipped if it can't be meant as a count" {
     and e.message.starts_with("Line 1")
 }
 
+test "the line that's skipped is given by its number, with up to 60 of its characters" {
+  expect read("\u{feff}\r\n ZIP,Pieces \r\n941,5").headings
+    == Headings { line_number: 2, excerpt: "ZIP,Pieces" }
+  expect read("ZIP,{"é".repeat(each(56, 57, 5_000))}\n941,5").headings?.excerpt
+    == "ZIP,{"é".repeat(56)}"
+  expect read(each("941,5", "Total,Pieces\n941,5")).headings is none
+}
+
+test "headings don't say which column is which, and any with a count are read as an area" {
+  expect outline("Pieces,ZIP\n120,941") == "120=941"
+  expect outline("ZIP,2027\n941,5") == "ZIP=2027 941=5"
+}
+
 // ## Lines of totals
 
 fn outline_and_totals(text: Str) -> (Text, Int) { (outline(text), read(text).totals_left_out) }
