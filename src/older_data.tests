@@ -1,4 +1,5 @@
 // Data that an earlier release saved, and that no call could save today.
+import test_tabs
 import server/members
 import server/private_rows { Private }
 import server/rules
@@ -72,5 +73,20 @@ test "all of the jobs of a customer who was already past the limit can be sent b
     planner = signed_in("admin")
     planner.send(Server.jobs.send_back_all(jobs_seen(planner, "march", "eve"), "Too many"))
     expect signed_in("eve").send(Server.jobs.mine()).count(job => job.mailing_title is none) == 300
+  })
+}
+
+test "the form tells a customer who is past the limit, and can save the job as a draft"
+    with test_tabs {
+  play_after(older_release, () => {
+    tab = signed_in("eve").open_tab("/jobs/new?mailing=march")
+    tab.type("Job name", "Extra")
+    tab.type("Area 1", "941")
+    tab.type("Pieces 1", "1")
+    tab.click("Save job")
+    expect tab.is_visible(over_limit)
+    tab.type("Mailing", "None yet (keep as a draft)")
+    tab.click("Save job")
+    expect tab.is_visible("To see its postage, edit it and choose a mailing.")
   })
 }
