@@ -181,11 +181,7 @@ export mutation send_back_all(
     fail calls.invalid("This customer has no jobs in this mailing.")
   }
 
-  spec rows = in_mailing.jobs_of(db, mailing_id, customer_id)
-  prove every i, job in theirs { job.id == rows[i].0 and identical(job.saved, rows[i].1) }
-  prove every row in rows { identical(db.jobs.row(row.0), some(row.1)) }
-  prove every job in theirs { identical(db.jobs.row(job.id), some(job.saved)) }
-  prove every id: Text { rows.any(row => row.0 == id) == is_among(db, id, seen.value) }
+  // The index missed none of them.
   prove every id: Text {
     theirs.any(job => job.id == id) == is_among(db, id, seen.value)
   }

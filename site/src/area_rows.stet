@@ -9,7 +9,7 @@ import ./import_dialog { ImportDialog }
 pub view AreaRows(edit rows: Draft<List<Row>>) {
   var is_importing = false
   var headings: Headings? = none  // that the last import left out
-  var totals_left_out = 0  // by the last import
+  var totals_left_out = 0         // by the last import
   live area_count = @rows.count(row => not row.area.text().is_blank())
   live pieces = @rows.sum(row => row.pieces.value() else 0)
 

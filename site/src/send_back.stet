@@ -41,7 +41,8 @@ pub view SendBackButton(job: Summary, mailing_id: Text) {
 // closes or the last job goes.
 pub view SendBackAllButton(mailing: Mailing, customer_id: Text, statement: Statement) {
   live versions = statement.jobs.map(job => job.version)
-  live decision = calls.deciding_on(CustomerJobs { mailing_id: mailing.id, customer_id, jobs: @versions })
+  live decision =
+    calls.deciding_on(CustomerJobs { mailing_id: mailing.id, customer_id, jobs: @versions })
   var is_asking = false
 
   if mailing.closed_at is none and not @versions.is_empty() {
