@@ -69,6 +69,7 @@ fn set_up_search(name: Str) -> Customer {
   admin.send(Server.people.invite("new-{name}", "new-{name}@example.com", :customer))
   admin.send(Server.people.invite("wrong-{name}", "wrong-{name}@example.com", :customer))
   admin.send(Server.people.withdraw(id_of(admin, "wrong-{name}")))
+  admin.send(Server.people.set_role(id_of(admin, "old-{name}"), :planner))
   crowded = open_mailing(admin, "Crowded")
   _ = add_job(users.people[0], "{name}'s cards", crowded, [("941", 1)])
   admin.send(Server.jobs.send_back_all(jobs_seen(admin, crowded, name), "Too heavy"))
