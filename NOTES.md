@@ -43,7 +43,7 @@ Who may see and do what
 - A customer's drafts are full at the same figures as a mailing. They can't then add a draft, lengthen one or take a job out of a mailing until they've made room. A planner can still send jobs back. The limit is for each account, and nobody else can delete an account's drafts.
 - Pasted or imported counts replace the ones in the form, and come from one file at a time. Lines for the same area are added up, and a line that can't be read stops the import.
 - Where commas divide a line, a count with a comma needs quotes around it or a space before it. "941,1,200" stops the import, since the 200 may be a third column.
-- A tab or a space at either end of a line doesn't divide it, and a number in quotes is still all digits. So `941 120 "305"` stops the import, as "941 120 305" does.
+- A third column isn't hidden by quotes around it, or by a tab at either end of the line. So `941 120 "305"` stops the import, as "941 120 305" does.
 - A first line such as "Total,Pieces" is a line of totals, so headings may still follow it. The line numbers in messages and notes count blank lines and lines of totals too. The form's notes about headings and totals are for the last list that it took, and aren't saved.
 - Where only spaces divide a line, its last word is its count, so "941 total" stops the import, and "ZIP Total" on the first line is headings. Further down, a line of just words, such as "Grand Total", is all one column.
 - Until a mailing is closed, its figures are estimates, which move as jobs come and go or the terms change.

@@ -41,7 +41,7 @@ For every mutation, including any that's added later, in src/state.stet:
 For the mutations that there are now, in src/jobs.stet, src/mailings.stet and src/closing.stet:
 - A job that's added or edited is saved with the title, mailing, areas and pieces that were entered, and lists each area once.
 - A job is only deleted or sent back at the revision that was seen. Adding, editing, deleting or sending back a job changes no other.
-- **"Send back all jobs" takes exactly the jobs that the planner saw, or none, and changes no other job.** It's accepted exactly when the mailing is open, and the customer has jobs there, which are just those that were seen, each at the same revision. Each becomes a draft with the reason, and keeps its contents.
+- **"Send back all jobs" takes exactly the jobs that the planner saw, or none, and changes no other job.** It's accepted exactly when a planner asks, the mailing is open, and the customer has jobs there, which are just those that were seen, each at the same revision. Each becomes a draft with the reason, and keeps its contents.
 - A mailing that's opened or edited is saved with the name, date, terms and note that were entered, and no other mailing changes.
 - A planner's closing is accepted exactly when the mailing is open, has jobs, and still has the terms and the jobs that they reviewed, each at the same revision. It changes nothing else.
 
