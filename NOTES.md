@@ -11,18 +11,22 @@ Money
 - Where one customer fills an area alone, what the smaller lots save is shared by pieces among everyone there, that customer included. If Ann has 300 pieces, Bo has 100 and the threshold is 200, Ann gets three quarters of it. These areas are shown as "Shared", apart from the "Pooled" ones.
 - A share stops where the customer's pieces in that area are free, and the rest goes to the smaller lots, by pieces.
 - "Alone" counts a customer's own jobs in a mailing together, so splitting a job in two gains nothing.
+- A ZIP mailing's charges are just what they'd be had everyone written only its three or five digits.
 
 Jobs and mailings
 - A job is in at most one mailing. Until it's in one, it's a draft.
+- Every job in a ZIP mailing fits it. An area fits if, without spaces and hyphens, it's five or nine digits, or three in a 3-digit mailing. A missing zero is never guessed.
 - Once a mailing is closed, no job in it can be changed, moved or deleted, and none can join it.
-- A closed mailing's threshold, rates and charges never change, and it's never reopened or deleted.
-- A planner only closes the jobs and terms that they were looking at, so a job's revision rises with each change.
+- A closed mailing's threshold, rates, choice of areas and charges never change, and it's never reopened or deleted.
+- A planner only closes the jobs and terms that they were looking at, including the choice of areas, so a job's revision rises with each change.
 - A closing saves the charges for just the jobs that it locks.
 - A job is only saved where there's room for it, in its mailing or among its customer's drafts. A send-back is the exception.
 - No customer's jobs in a mailing grow past their limit, so nobody fills one alone.
 - "Send back all jobs" takes exactly the jobs that the planner saw, or none, and changes no other job.
 - A pasted or imported list gives the same areas and pieces with its lines of totals as without them.
 - Each line of a list that's taken is in the form, or else the form says that it was left out, unless it's blank.
+- Every address in an address list is counted once, or reported as left out.
+- An address list's names and streets never reach the server or the browser's storage.
 
 Who may see and do what
 - A **visitor** can only join or sign in.
@@ -36,7 +40,11 @@ Who may see and do what
 - An area qualifies when it has the threshold's number of pieces or more, and then all of its pieces go at the bulk rate.
 - Amounts are in dollars. Rates run from $0.001 to $100, to a tenth of a cent, and the bulk rate has to be the lower one.
 - Areas are worked out to a tenth of a cent. The combined postage and each customer's postage alone are rounded up to a cent, and each charge goes up or down by less than a cent so that they add up. They're rounded in the order of each customer's oldest job.
-- An area is up to 10 letters and digits. Capitals, spaces and hyphens don't matter, but "941" and "94107" are different areas, so a planner should say in the mailing's note how to write them.
+- An area is up to 10 letters and digits. Capitals, spaces and hyphens don't matter.
+- A mailing's areas are "As written", "3-digit ZIP" or "5-digit ZIP", which is shown wherever its threshold is. The first is the default, and what older mailings have. There "941" and "94107" are different areas, so a planner should say in the mailing's note how to write them.
+- In a ZIP mailing, pieces count under their area's first three or five digits, alone as well as together, and statements, the plan and downloads show those. A job keeps its areas as entered, and the limits count them as listed.
+- Adding, editing or moving in a job with an area that doesn't fit is refused, at the first such area, even if there's no room for the job either. Drafts take any area.
+- A planner can change an open mailing's choice of areas. If any job there wouldn't fit, none of the edit is saved, and they're told how many jobs, with the name and customer of the oldest, which is the one that was first saved.
 - A job lists each area once, with up to 2,000 areas and 1,000,000 pieces in each. A mailing is full at 2,000 jobs, or when its jobs list 200,000 areas between them.
 - In any one mailing, a customer or a planner may have up to 200 jobs, which list up to 50,000 areas between them. Adding, lengthening or moving in a job that would pass either figure is refused, and they're told of this limit even if the mailing is full too.
 - A customer whose older jobs are past that limit keeps them, and is billed for them all. They can edit them, take them out or delete them, but neither figure may grow while they're past it.
@@ -44,7 +52,7 @@ Who may see and do what
 - Pasted or imported counts replace the ones in the form, and come from one file at a time. Lines for the same area are added up, and a line that can't be read stops the import.
 - Where commas divide a line, a count with a comma needs quotes around it or a space before it. "941,1,200" stops the import, since the 200 may be a third column.
 - A third column isn't hidden by quotes around it, or by a tab at either end of the line. So `941 120 "305"` stops the import, as "941 120 305" does.
-- A first line such as "Total,Pieces" is a line of totals, so headings may still follow it. The line numbers in messages and notes count blank lines and lines of totals too. The form's notes about headings and totals are for the last list that it took, and aren't saved.
+- A first line such as "Total,Pieces" is a line of totals, so headings may still follow it. The line numbers in messages and notes count blank lines and lines of totals too. The form's notes are for the last list that it took, whether of counts or of addresses, and aren't saved.
 - Where only spaces divide a line, its last word is its count, so "941 total" stops the import, and "ZIP Total" on the first line is headings. Further down, a line of just words, such as "Grand Total", is all one column.
 - Until a mailing is closed, its figures are estimates, which move as jobs come and go or the terms change.
 - A planner is shown up to four areas that are within a quarter of the threshold.
