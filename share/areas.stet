@@ -18,3 +18,21 @@ pub fn is_area(text: Str) -> Bool {
 expect area_code(" sw1-a 2") == "SW1A2" and area_code("021") == "021"
 expect is_area(each("941", "k1a", "94107-1234"))
 expect not is_area(each("", " - ", "94.1", "é1", "12345678901"))
+
+// What a mailing takes an area to be.
+pub table AreaKind | label: Str    | wanted: Str {
+  as_written       | "As written"  | "up to 10 letters and digits"
+  zip3             | "3-digit ZIP" | "3, 5 or 9 digits"
+  zip5             | "5-digit ZIP" | "5 or 9 digits"
+}
+
+// `code` is an area as it's saved, without spaces and hyphens.
+pub fn AreaKind.takes(self, code: Str) -> Bool {
+  if self is :as_written { return true }
+  (code.size is 5 | 9 or (code.size == 3 and self is :zip3)) and code.bytes.all(c => c.is_digit())
+}
+
+expect AreaKind.zip3.takes(each("021", "94107", "941071234"))
+expect not AreaKind.zip3.takes(each("", "21", "2134", "941071", "21341234", "9410712345", "K1A"))
+expect AreaKind.zip5.takes(each("94107", "941071234"))
+expect not AreaKind.zip5.takes(each("941", "2134", "9410A", "94107123A"))

@@ -3,6 +3,7 @@
 import calls
 import server/backend { User }
 import server/private_rows
+import ../share/areas { AreaKind }
 import ../share/figures { Figures }
 import ../share/outcome { Outcome }
 import ./billing { Bill, Settlement }
@@ -116,6 +117,12 @@ pub fn jobs_to_send_back(db: State, user: User, mailing_id: Str, customer: Str) 
   in_mailing.rows(db, mailing_id)
     .filter(row => row.1.customer() == customer)
     .filter_map(((id, saved)) => read_job(user, id, saved))
+}
+
+// The mailing's jobs that have an area which that kind doesn't take, oldest first.
+pub fn jobs_that_dont_fit(db: State, user: User, mailing_id: Str, kind: AreaKind) -> List<SeenJob> {
+  if not is_planner(user) { fail calls.forbidden("Only a planner can change a mailing.") }
+  jobs_in(db, user, mailing_id).filter(job => not job.contents.fits(kind))
 }
 
 // ## Postage

@@ -96,7 +96,7 @@ export mutation add(user: User, edit db: State, edit tx: Tx, details: Details) -
     is_saved_as_entered(db, result, details) and db.jobs.differs_only_at((old db).jobs, result)
   }
 
-  check_mailing(db, details.mailing_id)
+  check_mailing(db, details)
   contents = Private(user.id, contents_of(details))
   (id, earlier) = (tx.new_id(), db.customer_load(user.id, details.mailing_id))
   db.jobs.insert(id, state.Job { mailing_id: details.mailing_id, contents })
@@ -117,7 +117,7 @@ export mutation update(user: User, edit db: State, id: Text, change: Edit<Detail
   job = access.job_to_change(db, user, id)
   before = Details(job.saved.mailing_id, job.contents)
   details = change.over(before)
-  check_mailing(db, details.mailing_id)
+  check_mailing(db, details)
   contents = contents_of(details)
   after = Details(details.mailing_id, contents)
 
@@ -203,17 +203,27 @@ fn as_sent_back(job: state.Job, reason: Reason) -> state.Job {
   state.Job { ..job, mailing_id: none, revision: job.revision + 1, sent_back_because: reason }
 }
 
-fn check_mailing(db: State, mailing_id: Text?) {
-  id = mailing_id else return
-  if not db.mailings.has(id) {
-    fail calls.invalid("That mailing has been deleted. Choose another.", field: "mailing_id")
-  }
+fn check_mailing(db: State, details: Details) {
+  id = details.mailing_id else return
+  mailing = db.mailings.get(id)
+    else fail calls.invalid("That mailing has been deleted. Choose another.", field: "mailing_id")
 
   if db.closings.has(id) {
     fail calls.invalid(
       "That mailing has closed. Choose another, or keep this as a draft.",
       field: "mailing_id",
     )
+  }
+
+  kind = mailing.terms.area_kind
+  for i, row in details.rows {
+    area = area_code(row.area)
+    if not kind.takes(area) {
+      fail calls.invalid(
+        "{area} doesn't fit a {kind.label} mailing. Enter {kind.wanted}.",
+        field: "rows[{i}].area",
+      )
+    }
   }
 }
 

@@ -2,8 +2,10 @@
 import calls { Edit, Seen }
 import time
 import server/backend { Now, Staff, Tx, User }
+import ../share/areas { AreaKind }
 import ../share/postage { Terms }
 import ./access
+import ./account
 import ./state { Note, State, Title }
 
 // What a planner enters.
@@ -46,7 +48,7 @@ export mutation add(_: Staff, edit db: State, edit tx: Tx, now: Now, details: De
 }
 
 export mutation update(
-  _: Staff,
+  staff: Staff,
   edit db: State,
   now: Now,
   id: Text,
@@ -63,6 +65,10 @@ export mutation update(
 
   // A mailing that's running late can still have its rates corrected.
   if details.mails_on != before.mails_on { check_not_past(details.mails_on, now) }
+  if details.terms.area_kind != before.terms.area_kind {
+    check_jobs_fit(db, User.of_staff(staff), id, details.terms.area_kind)
+  }
+
   db.mailings.put(id, details.to_row())
   details
 }
@@ -83,6 +89,18 @@ fn check_not_past(day: time.Date, now: Moment) {
   if day < time.date(now - 12h) {
     fail calls.invalid("That date has already passed.", field: "mails_on")
   }
+}
+
+fn check_jobs_fit(db: State, planner: User, id: Str, kind: AreaKind) {
+  misfits = access.jobs_that_dont_fit(db, planner, id, kind)
+  oldest = misfits.first() else return
+  how_many = misfits.size.with_noun("job doesn't", "jobs don't")
+  which = if misfits.size == 1 { "It's" } else { "The oldest is" }
+  customer = account.name_of(db, oldest.saved.customer())
+  fail calls.invalid(
+    "{how_many} fit a {kind.label} mailing, so nothing was saved. {which} “{oldest.contents.title}”, from {customer}.",
+    field: "terms.area_kind",
+  )
 }
 
 // Whether the mailing has just what was entered, and every other mailing is as it was.

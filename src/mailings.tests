@@ -23,6 +23,13 @@ pub fn open_mailing(planner: TestClient, title: state.Title = "March") -> Text {
   planner.send(Server.mailings.add(Details { ..march(), title }))
 }
 
+pub fn change_mailing(planner: TestClient, id: Str, change: fn(edit Details)) {
+  before = planner.send(Server.mailings.one(id)).details
+  var after = copy before
+  change(edit after)
+  _ = planner.send(Server.mailings.update(id, Edit.of(before, after)))
+}
+
 test "a planner opens a mailing, and a customer sees its terms" with test_tabs {
   play(() => {
     customer = open_tab("/", browser: "phone")

@@ -5,7 +5,7 @@ import server/members
 import server/private_rows { Private }
 import server/saved_state
 import server/store
-import ../share/areas { AreaText, Pieces, max_areas }
+import ../share/areas { AreaKind, AreaText, Pieces, max_areas }
 import ../share/postage { Terms }
 import ./billing { Settlement }
 import ./in_mailing
@@ -27,6 +27,8 @@ pub data Mailing { title: Title, mails_on: time.Date, terms: Terms, note: Note }
 
 pub data Count { id: Int, area: AreaText, pieces: Pieces }
 pub data Contents { title: Title, counts: List<Count> }
+
+pub fn Contents.fits(self, kind: AreaKind) -> Bool { @counts.all(count => kind.takes(count.area)) }
 
 // A job has room for one mailing's id, so it can never be in two. `revision` goes up with each
 // change, and the owner of `contents` is the job's customer.
@@ -232,7 +234,32 @@ pub State is saved_state.Stored {
 
     kept_mailings = checks.keeps_rule("a job's mailing exists", mailing_exists and none_stranded)
     proved require kept_mailings
+
+    changed_jobs_fit = jobs.all_changes(before.jobs, (_, _, new_job) => {
+      job = new_job else return true
+      id = job.mailing_id else return true
+      mailings.get(id) is some(mailing) and job_fits(job, mailing.terms.area_kind)
+    })
+
+    changed_kinds_fit = mailings.all_changes(before.mailings, (id, earlier, later) => {
+      kind = later?.terms.area_kind else return true
+      kind is :as_written
+        or earlier?.terms.area_kind == kind
+        or in_mailing.rows(after, id).all(row => job_fits(row.1, kind))
+    })
+
+    kept_fit = checks.keeps_rule(
+      "every job in a ZIP mailing fits it",
+      changed_jobs_fit and changed_kinds_fit,
+    )
+    proved require kept_fit
   }
+}
+
+// This looks inside anyone's job, so it's private, and only for the rule above.
+fn job_fits(job: Job, kind: AreaKind) -> Bool {
+  contents = job.contents.read(private_rows.read_as(job.customer())) else panic("that's its owner")
+  contents.fits(kind)
 }
 
 fn is_none_or_owned(job: Job?, user_id: Str) -> Bool {

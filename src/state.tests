@@ -76,6 +76,19 @@ test "a job's mailing exists" {
   expect broken_by("pat", db => db.mailings.remove("open")) == rule
 }
 
+test "every job in a ZIP mailing fits it" {
+  kind = each(AreaKind.all)
+  refusal = unless(kind != :zip5, "every job in a ZIP mailing fits it")  // The jobs are for 941.
+  var mailing = march().to_row(), before = sample_state()
+  mailing.terms.area_kind = kind
+  expect broken_by("pat", db => db.mailings.put("open", mailing)) == refusal
+  expect broken_by("pat", db => db.mailings.put("other", mailing)) is none
+
+  before.mailings.put("other", mailing)
+  id = each("new", "draft", "flyers")
+  expect broken_from(before, "ann", db => db.jobs.put(id, job("ann", "other"))) == refusal
+}
+
 test "a closed mailing and its charges never change" {
   rule = "a closed mailing and its charges never change"
   renamed = Mailing { ..march().to_row(), title: "April" }
