@@ -32,6 +32,15 @@ pub fn AreaKind.takes(self, code: Str) -> Bool {
   (code.size is 5 | 9 or (code.size == 3 and self is :zip3)) and code.bytes.all(c => c.is_digit())
 }
 
+// The area that pieces for `code` count under.
+pub fn AreaKind.area_of(self, code: Str) -> Str {
+  match self {
+    :as_written => code
+    :zip3 => code.first_bytes(3)
+    :zip5 => code.first_bytes(5)
+  }
+}
+
 expect AreaKind.zip3.takes(each("021", "94107", "941071234"))
 expect not AreaKind.zip3.takes(each("", "21", "2134", "941071", "21341234", "9410712345", "K1A"))
 expect AreaKind.zip5.takes(each("94107", "941071234"))

@@ -211,21 +211,22 @@ fn settle(db: State, mailing_id: Str) -> Frozen<Settlement> {
     return saved
   }
 
+  terms = mailing(db, mailing_id).terms
   rows = in_mailing.rows(db, mailing_id)
   var entries = List<Entry>()
   for at, (_, job) in rows {
-    invariant identical(entries, rows[..at].flat_map(row => in_mailing.mail_of(row.1)))
+    invariant identical(entries, rows[..at].flat_map(row => in_mailing.mail_of(row.1, terms.area_kind)))
 
     customer = job.customer()
     contents = job.contents.read(private_rows.read_as(customer)) else panic("that's its owner")
     entries.append(contents.counts.map(count => Entry {
       customer,
-      area: count.area,
+      area: terms.area_kind.area_of(count.area),
       pieces: count.pieces,
     }))
   }
 
-  Frozen.of(billing.settle(mailing(db, mailing_id).terms, entries))
+  Frozen.of(billing.settle(terms, entries))
 }
 
 // ## What the claims mean

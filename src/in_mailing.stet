@@ -1,5 +1,6 @@
 // What's in a mailing. The spec functions say so without the index, by looking at every saved job.
 import server/private_rows
+import ../share/areas { AreaKind }
 import ./billing { Settlement, is_settlement_of }
 import ./pooling { Entry }
 import ./state { Closing, Job, State }
@@ -31,15 +32,21 @@ pub spec fn jobs_of(db: State, mailing_id: Str, customer: Str) -> [(Text, Job)] 
   jobs(db, mailing_id).filter(row => row.1.contents.owner == customer)
 }
 
-// Every row of every job in the mailing, each under its job's customer.
+// Every row of every job in the mailing, each under its job's customer and the area that it counts
+// under.
 pub spec fn mail(db: State, mailing_id: Str) -> [Entry] {
-  jobs(db, mailing_id).flat_map(row => mail_of(row.1))
+  mailing = db.mailings.row(mailing_id) else return []
+  jobs(db, mailing_id).flat_map(row => mail_of(row.1, mailing.terms.area_kind))
 }
 
-pub spec fn mail_of(job: Job) -> [Entry] {
+pub spec fn mail_of(job: Job, kind: AreaKind) -> [Entry] {
   customer = job.contents.owner
   contents = job.contents.read(private_rows.read_as(customer)) else return []
-  contents.counts.map(count => Entry { customer, area: count.area, pieces: count.pieces })
+  contents.counts.map(count => Entry {
+    customer,
+    area: kind.area_of(count.area),
+    pieces: count.pieces,
+  })
 }
 
 // Whether these are the charges that were saved, or else what the mailing would cost if it closed

@@ -1,25 +1,40 @@
 // Data that an earlier release saved, and that no call could save today.
 import test_tabs
+import time
 import server/members
 import server/private_rows { Private }
 import server/rules
 import server/saved_state
 import server/scenarios
 import server/store
+import ../share/areas { AreaText, Pieces }
+import ../share/postage { Rate, Threshold }
 import ./account { signed_in }
+import ./billing
 import ./closing { close_mailing }
 import ./jobs { add_job, change_job, jobs_seen, over_limit }
-import ./mailings { march }
+import ./mailings { change_mailing, march }
 import ./main { play_after }
-import ./state { Closing, Contents, Count, Job, Mailing, UserName }
+import ./pooling { Entry }
+import ./state { Closing, Contents, Count, Job, UserName }
 import ./statements
+import ./zip_mailings { pays }
 
 with scenarios
+
+// A mailing from before it could say what an area is.
+data OlderTerms { threshold: Threshold, standard_rate: Rate, bulk_rate: Rate }
+data OlderMailing { title: Text, mails_on: time.Date, terms: OlderTerms, note: Text }
+
+fn older_march() -> OlderMailing {
+  terms = OlderTerms { threshold: 200, standard_rate: 0.70, bulk_rate: 0.50 }
+  OlderMailing { title: "March", mails_on: march().mails_on, terms, note: "" }
+}
 
 // The same tables as `State`, with no limit on a customer's jobs.
 type LaxState {
   names: store.Table<Text, UserName> = store.Table(),
-  mailings: store.Table<Text, Mailing> = store.Table(),
+  mailings: store.Table<Text, OlderMailing> = store.Table(),
   jobs: store.Table<Text, Job> = store.Table(),
   closings: store.Table<Text, Closing> = store.Table(),
 }
@@ -33,18 +48,36 @@ LaxState is saved_state.Stored {
   fn rules(_before: LaxState, _after: LaxState, edit _tx: saved_state.Tx) {}
 }
 
-// Saves an open mailing in which Eve has 300 jobs, each of 1 piece for 941.
+// Saves an open mailing in which Eve has 300 jobs, each of 1 piece for 941. Two more, "open" and
+// "closed", each have Ann's 120 pieces for 94107 and Bo's 80 for 941.
 fn write_older_data() {
   database = saved_state.Database<LaxState>.new()
   with saved_state.Store = database.open(state.store_options) {
     password = members.hash_password("a-password", database)
     database.change(rules.no_caller(), (db, tx) => {
       eve = members.add_account(edit tx, "eve@example.com", password, database)
-      db.mailings.insert("march", march().to_row())
+      db.mailings.insert("march", older_march())
       card = Contents { title: "Card", counts: [Count { id: 0, area: "941", pieces: 1 }] }
       for i in 0..300 {
         db.jobs.insert("{i}", Job { mailing_id: "march", contents: Private(eve.id, card) })
       }
+
+      entries = [("ann", "94107", 120), ("bo", "941", 80)].map(((name, area, pieces)) => {
+        member = members.add_account(edit tx, "{name}@example.com", password, database)
+        Entry { customer: member.id, area, pieces: pooling.Count(pieces) }
+      })
+
+      for id in ["open", "closed"] {
+        db.mailings.insert(id, older_march())
+        for entry in entries {
+          count = Count { id: 0, area: AreaText(entry.area), pieces: Pieces(entry.pieces) }
+          contents = Private(entry.customer, Contents { title: "Flyers", counts: [count] })
+          db.jobs.insert("{id} {entry.area}", Job { mailing_id: id, contents })
+        }
+      }
+
+      settlement = Private("closed", Frozen.of(billing.settle(march().terms, entries)))
+      db.closings.insert("closed", Closing { at: tx.now, settlement })
     })
   }
 }
@@ -88,5 +121,21 @@ test "the form tells a customer who is past the limit, and can save the job as a
     tab.type("Mailing", "None yet (keep as a draft)")
     tab.click("Save job")
     expect tab.is_visible("To see its postage, edit it and choose a mailing.")
+  })
+}
+
+test "older mailings are as written, and only the open one can become a ZIP mailing" {
+  play_after(older_release, () => {
+    (planner, ann, bo) = (signed_in("admin"), signed_in("ann"), signed_in("bo"))
+    for id in ["open", "closed"] {
+      expect ann.send(Server.mailings.one(id)).details.terms.area_kind is :as_written
+      expect pays(ann, id) == (84, 84) and pays(bo, id) == (56, 56)
+    }
+
+    change_mailing(planner, "open", it => it.terms.area_kind = :zip3)
+    expect change_mailing(planner, "closed", it => it.terms.area_kind = :zip3) fails e
+      and e.message == "This mailing has already been closed."
+    expect pays(ann, "open") == (60, 84) and pays(bo, "open") == (40, 56)
+    expect pays(ann, "closed") == (84, 84) and pays(bo, "closed") == (56, 56)
   })
 }

@@ -1,12 +1,16 @@
 // Mailings whose areas are ZIP codes.
-import calls { Edit }
+import calls { Edit, Seen }
 import tasks
 import server/scenarios { TestClient }
-import ../share/areas { AreaKind, AreaText }
+import ../share/areas { AreaKind, AreaText, Pieces }
+import ../share/postage { Dollars, Terms }
 import ./account { joined, signed_in }
-import ./jobs { add_job, change_job, job_details }
+import ./closing { close_mailing }
+import ./jobs { add_job, change_job, job_details, version_of }
 import ./mailings { change_mailing, march, open_mailing }
 import ./main { play }
+import ./planning { Plan }
+import ./statements { Sample }
 
 with scenarios
 
@@ -19,6 +23,30 @@ fn march_by(kind: AreaKind) -> mailings.Details {
 // Returns the mailing's id.
 pub fn open_mailing_by(planner: TestClient, kind: AreaKind) -> Text {
   planner.send(Server.mailings.add(march_by(kind)))
+}
+
+fn plan_of(planner: TestClient, mailing: Str) -> Plan {
+  planner.send(Server.planning.plan(mailing)) else never
+}
+
+// What the customer pays, and what they would alone.
+pub fn pays(customer: TestClient, mailing: Str) -> (Dollars, Dollars) {
+  figures = customer.send(Server.statements.mine(mailing)).figures else never
+  (figures.together, figures.alone)
+}
+
+fn lines(customer: TestClient, mailing: Str) -> List<Text> {
+  customer.send(Server.statements.mine(mailing)).lines
+    .map(line => "{line.area} {line.outcome.label} {line.pieces}")
+}
+
+// A 3-digit mailing, in which 941 is written in three ways.
+fn zip_sample() -> Sample {
+  (planner, ann, bo) = (signed_in("admin"), joined("ann"), joined("bo"))
+  mailing = open_mailing_by(planner, :zip3)
+  _ = add_job(ann, "Flyers", mailing, [("94107", 70), ("94110-1234", 50)])
+  bos_job = add_job(bo, "Catalogs", mailing, [("941", 80)])
+  Sample { planner, ann, bo, mailing, bos_job }
 }
 
 // ## Which jobs fit
@@ -81,5 +109,127 @@ test "of a new choice and a job that wouldn't fit it, which race, exactly one is
       expect statuses.map(status => status == 200) == [is_changed, not is_changed]
       expect bo.send(Server.jobs.mine()).is_empty() == is_changed
     })
+  })
+}
+
+// ## Charges
+
+test "three, five and nine digits pool in a 3-digit mailing, and a job keeps its own areas" {
+  play(() => {
+    Sample { planner, ann, bo, mailing, .. } = zip_sample()
+    plan = plan_of(planner, mailing)
+    expect plan.areas.map(it => "{it.area} {it.outcome.label}") == ["941 Pooled"]
+    expect pays(ann, mailing) == (60, 84) and pays(bo, mailing) == (40, 56)
+    expect lines(ann, mailing) == ["941 Pooled 120"]
+    expect ann.send(Server.jobs.one(plan.jobs[0].version.id)).details.rows
+        .map(row => Text(row.area))
+      == ["94107", "941101234"]
+  })
+}
+
+test "a ZIP's leading zero is one of its three digits" {
+  play(() => {
+    (ann, bo, mailing) = (joined("ann"), joined("bo"), open_mailing_by(signed_in("admin"), :zip3))
+    _ = add_job(ann, "Flyers", mailing, [("021", 100)])
+    _ = add_job(bo, "Catalogs", mailing, [("02134", 100)])
+    for customer in [ann, bo] {
+      expect lines(customer, mailing) == ["021 Pooled 100"] and pays(customer, mailing) == (50, 70)
+    }
+  })
+}
+
+test "a new choice moves the estimates, and stops a closing that didn't see it" {
+  play(() => {
+    (planner, ann, bo) = (signed_in("admin"), joined("ann"), joined("bo"))
+    mailing = open_mailing_by(planner, :zip5)
+    _ = add_job(ann, "Flyers", mailing, [("94107", 150), ("94110", 150)])
+    _ = add_job(bo, "Catalogs", mailing, [("94107-1234", 100)])
+    expect pays(ann, mailing) == (180, 210) and pays(bo, mailing) == (50, 70)
+
+    stale = Seen.of(plan_of(planner, mailing).review)
+    change_mailing(planner, mailing, it => it.terms.area_kind = :zip3)
+    expect lines(ann, mailing) == ["941 Shared 300"]
+    expect pays(ann, mailing) == (135, 150) and pays(bo, mailing) == (65, 70)
+    expect planner.send(Server.closing.close(stale)) fails e and e.code == "changed_elsewhere"
+  })
+}
+
+test "a job that wouldn't fit stops the whole edit, until it's sent back" {
+  play(() => {
+    Sample { planner, ann, bo, mailing, bos_job } = zip_sample()
+    terms = Terms { ..march().terms, threshold: 100, area_kind: :zip5 }
+    expect change_mailing(planner, mailing, it => it.terms = terms) fails e
+      and e.message
+        == "1 job doesn't fit a 5-digit ZIP mailing, so nothing was saved. It's “Catalogs”, from bo."
+    expect planner.send(Server.mailings.one(mailing)).details == march_by(:zip3)
+
+    planner.send(Server.jobs.send_back(version_of(planner, bos_job), "Use five digits"))
+    change_mailing(planner, mailing, it => it.terms = terms)
+    expect change_job(bo, bos_job, job => job.mailing_id = mailing) fails e
+      and e.message.starts_with("941 doesn't fit")
+
+    close_mailing(planner, mailing)
+    expect change_mailing(planner, mailing, it => it.terms.area_kind = :zip3) fails e
+      and e.message == "This mailing has already been closed."
+    expect lines(ann, mailing) == ["94107 Standard 70", "94110 Standard 50"]
+    expect pays(ann, mailing) == (84, 84)
+  })
+}
+
+// Each is written out by hand, so that the test below doesn't share the code that shortens it.
+table Zip    | written: Str | five: Str | three: Str {
+  soma       | "94107"      | "94107"   | "941"
+  soma_block | "94107-1234" | "94107"   | "941"
+  mission    | "94110 1234" | "94110"   | "941"
+  sacramento | "942031234"  | "94203"   | "942"
+  allston    | "02134"      | "02134"   | "021"
+}
+
+type FewPieces = Int where 1 <= it <= 12
+type DrawnJob { is_anns: Bool, counts: Map<Zip, FewPieces> }
+type DrawnJobs = List<DrawnJob> where it.size <= 5
+
+test "a ZIP mailing costs what it would had everyone written only its digits" (
+  drawn: DrawnJobs,
+  is_by_three: Bool,
+) {
+  set_time_limit(3m)
+  play(() => {
+    (planner, ann, bo) = (signed_in("admin"), joined("ann"), joined("bo"))
+    var details = march()
+    details.terms = Terms { threshold: 10, standard_rate: 0.784, bulk_rate: 0.593 }
+    plain = planner.send(Server.mailings.add(details))
+    details.terms.area_kind = if is_by_three { :zip3 } else { :zip5 }
+    by_zip = planner.send(Server.mailings.add(details))
+
+    for job in drawn {
+      if job.counts.is_empty() { continue }
+      var shortened = Map<Text, Int>()
+      for zip, pieces in job.counts {
+        shortened.get_or_insert(if is_by_three { zip.three } else { zip.five }, 0) += pieces
+      }
+
+      customer = if job.is_anns { ann } else { bo }
+      _ = add_job(
+        customer,
+        "Job",
+        by_zip,
+        job.counts.map((zip, pieces) => (AreaText(zip.written), Pieces(pieces))),
+      )
+      _ = add_job(
+        customer,
+        "Job",
+        plain,
+        shortened.map((area, pieces) => (AreaText(area), Pieces(pieces))),
+      )
+    }
+
+    (found, wanted) = (plan_of(planner, by_zip), plan_of(planner, plain))
+    expect (found.figures, found.areas, found.customers)
+      == (wanted.figures, wanted.areas, wanted.customers)
+    for customer in [ann, bo] {
+      expect customer.send(Server.statements.mine(by_zip)).lines
+        == customer.send(Server.statements.mine(plain)).lines
+    }
   })
 }
