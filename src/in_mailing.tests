@@ -2,12 +2,12 @@
 // one call, while these tests follow a planner's review through the changes that come after it.
 import calls { Edit, Seen }
 import server/scenarios { TestClient, kill, start }
-import ../share/areas { AreaText, Pieces }
+import ../share/areas { AreaKind, AreaText, Pieces }
 import ../share/postage { Dollars }
 import ./account { joined, signed_in }
 import ./closing
 import ./jobs { CustomerJobs, add_job, change_job, jobs_seen, version_of }
-import ./mailings { open_mailing }
+import ./mailings { change_mailing, open_mailing }
 import ./main { play }
 import ./planning { Plan }
 import ./statements
@@ -17,11 +17,23 @@ with scenarios
 type Customer = ann | bo
 type Month = march | april
 
-table Mail | area: Str | pieces: Int {
-  few      | "941"     | 80
-  more     | "941"     | 120
-  enough   | "941"     | 200
-  far      | "100"     | 150
+table Mail | area: Str   | pieces: Int {
+  few      | "941"       | 80
+  more     | "941"       | 120
+  enough   | "941"       | 200
+  far      | "100"       | 150
+  five     | "94107"     | 120
+  nine     | "941071234" | 80
+  abroad   | "K1A"       | 150
+}
+
+// The area that the mail counts under, or none if it doesn't fit.
+table counted_under(mail: Mail, kind: AreaKind) -> Str? {
+  _              | :as_written                       => mail.area
+  :few or :more or :enough or :five or :nine | :zip3 => "941"
+  :far           | :zip3                             => "100"
+  :five or :nine | :zip5                             => "94107"
+  _              | _                                 => none
 }
 
 fn Mail.counts(self) -> List<(AreaText, Pieces)> { [(AreaText(@area), Pieces(@pieces))] }
@@ -36,6 +48,7 @@ type Step =
   | read_statement(Customer, Month)
   | send_back_all
   | toggle_threshold(Month)
+  | choose(Month, AreaKind)
   | review(Month)
   | close(Month)
   | crash
@@ -48,9 +61,10 @@ data ModelJob { id: Text, customer: Customer, month: Month?, mail: Mail, edits: 
 data ModelMailing {
   id: Text,
   threshold: Int = 200,
+  kind: AreaKind = :as_written,
   is_closed: Bool = false,
   reviewed: Plan? = none,
-  basis: (Int, List<ModelJob>) = (0, []),
+  basis: (Int, AreaKind, List<ModelJob>) = (0, :as_written, []),
 }
 
 // A statement that the planner has read, and the jobs that it was made from.
@@ -92,6 +106,14 @@ test "a statement is stale once a job has left and come back, but outlasts other
   ])
 }
 
+test "a job moves between mailings of different kinds, wherever it fits" {
+  run([
+    :choose(:april, :zip5), :choose(:march, :zip5), :choose(:march, :zip3), :close(:march),
+    :add(:bo, :march, :abroad), :add(:bo, :march, :nine), :change(:bo, :april, :nine),
+    :change(:ann, :april, :more), :change(:ann, :april, :five), :choose(:april, :as_written),
+  ])
+}
+
 // Each run starts with a pooled area in March, whose plan and one statement the planner has seen.
 fn run(steps: [Step]) {
   opening: [Step] = [
@@ -121,7 +143,7 @@ fn Model.take_step(edit self, step: Step) {
         id = add_job(@clients[Int(customer)], "Job", @id_of(month), mail.counts())
       })
 
-      expect is_taken == not @is_closed(month)
+      expect is_taken == (not @is_closed(month) and @takes(month, mail))
       if is_taken { @jobs.push(ModelJob { id, customer, month, mail }) }
     }
     :change(customer, month, mail) => {
@@ -131,7 +153,7 @@ fn Model.take_step(edit self, step: Step) {
         details = jobs.job_details("Job", @id_of(month), mail.counts())
       }))
 
-      expect is_taken == not (@is_closed(job.month) or @is_closed(month))
+      expect is_taken == (not (@is_closed(job.month) or @is_closed(month)) and @takes(month, mail))
       if is_taken and (month, mail) != (job.month, job.mail) {
         @jobs[at] = ModelJob { ..job, month, mail, edits: job.edits + 1 }
       }
@@ -182,6 +204,13 @@ fn Model.take_step(edit self, step: Step) {
       expect is_taken == not mailing.is_closed
       if is_taken { @mailings[Int(month)].threshold = now.terms.threshold }
     }
+    :choose(month, kind) => {
+      id = copy @mailings[Int(month)].id
+      is_taken = is_accepted(() => change_mailing(@planner, id, it => it.terms.area_kind = kind))
+      all_fit = @jobs_in(month).all(job => counted_under(job.mail, kind) is not none)
+      expect is_taken == (not @is_closed(month) and all_fit)
+      if is_taken { @mailings[Int(month)].kind = kind }
+    }
     :review(month) => {
       @mailings[Int(month)].reviewed = @plan(month)
       @mailings[Int(month)].basis = @basis(month)
@@ -206,7 +235,7 @@ fn Model.take_step(edit self, step: Step) {
 fn Model.compare(self, month: Month) {
   (mailing, plan, in_it) = (@mailings[Int(month)], @plan(month), @jobs_in(month))
   expect plan.jobs.map(job => job.version.id) == in_it.map(job => job.id)
-  expect plan.figures.together == postage(in_it, mailing.threshold)
+  expect plan.figures.together == postage(in_it, mailing)
   if mailing.is_closed { expect plan == mailing.reviewed }
 
   var charged = Dollars(0)
@@ -216,19 +245,20 @@ fn Model.compare(self, month: Month) {
     expect (shown is none) == theirs.is_empty()
     figures = shown else continue
     expect figures.pieces == theirs.sum(job => job.mail.pieces)
-    expect figures.alone == postage(theirs, mailing.threshold)
-      and 0 <= figures.together <= figures.alone
+    expect figures.alone == postage(theirs, mailing) and 0 <= figures.together <= figures.alone
     charged += figures.together
   }
 
   expect charged == plan.figures.together
 }
 
-fn postage(mailed: [ModelJob], threshold: Int) -> Dollars {
-  counts = ["941", "100"].map(
-    area => mailed.filter(job => job.mail.area == area).sum(job => job.mail.pieces)
+fn postage(mailed: [ModelJob], mailing: ModelMailing) -> Dollars {
+  counts = ["941", "100", "94107", "941071234", "K1A"].map(
+    area => mailed
+      .filter(job => counted_under(job.mail, mailing.kind) == area)
+      .sum(job => job.mail.pieces)
   )
-  Dollars.units(counts.sum(count => count * if count >= threshold { 50 } else { 70 }))
+  Dollars.units(counts.sum(count => count * if count >= mailing.threshold { 50 } else { 70 }))
 }
 
 // A 500 is neither an answer nor a refusal.
@@ -251,8 +281,13 @@ fn Model.jobs_of(self, customer: Customer, month: Month) -> List<ModelJob> {
   @jobs_in(month).filter(job => job.customer == customer)
 }
 
-fn Model.basis(self, month: Month) -> (Int, List<ModelJob>) {
-  (@mailings[Int(month)].threshold, @jobs_in(month))
+fn Model.basis(self, month: Month) -> (Int, AreaKind, List<ModelJob>) {
+  (@mailings[Int(month)].threshold, @mailings[Int(month)].kind, @jobs_in(month))
+}
+
+fn Model.takes(self, month: Month?, mail: Mail) -> Bool {
+  chosen = month else return true
+  counted_under(mail, @mailings[Int(chosen)].kind) is not none
 }
 
 fn Model.newest(self, customer: Customer) -> Int? {
