@@ -47,7 +47,7 @@ test "a planner opens a mailing, and a customer sees its terms" with test_tabs {
 
     expect test_tabs.becomes_true(15s, () => customer.is_visible("Spring drop"))
     expect customer.has_text(css(".envelope"), "Mar 15, 2027")
-    expect customer.texts(css(".terms dd")) == ["150 pieces", "$0.780", "$0.593"]
+    expect customer.texts(css(".terms dd")) == ["150 pieces", "$0.780", "$0.593", "As written"]
   })
 }
 

@@ -1,5 +1,5 @@
 // Data that an earlier release saved, and that no call could save today.
-import test_tabs
+import test_tabs { css }
 import time
 import server/members
 import server/private_rows { Private }
@@ -124,11 +124,12 @@ test "the form tells a customer who is past the limit, and can save the job as a
   })
 }
 
-test "older mailings are as written, and only the open one can become a ZIP mailing" {
+test "older mailings are as written, and only the open one can become a ZIP mailing"
+    with test_tabs {
   play_after(older_release, () => {
     (planner, ann, bo) = (signed_in("admin"), signed_in("ann"), signed_in("bo"))
     for id in ["open", "closed"] {
-      expect ann.send(Server.mailings.one(id)).details.terms.area_kind is :as_written
+      expect ann.open_tab("/mailings/{id}").has_text(css(".terms"), "As written")
       expect pays(ann, id) == (84, 84) and pays(bo, id) == (56, 56)
     }
 

@@ -92,7 +92,7 @@ test "a customer gets neither the plan nor another's statement" {
   })
 }
 
-fn outline(file: TestFile) -> List<Text> {
+pub fn outline(file: TestFile) -> List<Text> {
   rows = csv.rows(file.text().strip_prefix("\u{feff}") else never, ',')
   [file.name] + rows.map(row => row.join("|"))
 }

@@ -1,6 +1,7 @@
 // Mailings whose areas are ZIP codes.
 import calls { Edit, Seen }
 import tasks
+import test_tabs { becomes_true, css }
 import server/scenarios { TestClient }
 import ../share/areas { AreaKind, AreaText, Pieces }
 import ../share/postage { Dollars, Terms }
@@ -231,5 +232,67 @@ test "a ZIP mailing costs what it would had everyone written only its digits" (
       expect customer.send(Server.statements.mine(by_zip)).lines
         == customer.send(Server.statements.mine(plain)).lines
     }
+  })
+}
+
+// ## Through the page
+
+test "a planner opens a ZIP mailing, and the choice is shown wherever the threshold is"
+    with test_tabs {
+  play(() => {
+    office = signed_in("admin").open_tab("/mailings/new")
+    office.type("Name", "March")
+    office.type("Mailing date", "2027-03-15")
+    office.type("Threshold", "200")
+    office.type("Standard rate", "0.70")
+    office.type("Bulk rate", "0.50")
+    office.type("Areas", "5-digit ZIP")
+    office.click("Open the mailing")
+
+    terms: List<Text> = ["200 pieces", "$0.700", "$0.500", "5-digit ZIP"]
+    tab = joined("ann").open_tab("/")
+    expect office.texts(css(".terms dd")) == terms and tab.texts(css(".terms dd")) == terms
+    for link in ["March", "Add a job"] {
+      tab.click(link)
+      expect tab.texts(css(".terms dd")) == terms
+    }
+  })
+}
+
+test "a statement, the plan and their downloads show the mailing's areas" with test_tabs {
+  play(() => {
+    Sample { planner, ann, mailing, .. } = zip_sample()
+    (tab, office) = (ann.open_tab("/mailings/{mailing}"), planner.open_tab("/mailings/{mailing}"))
+    expect tab.texts(css("tbody tr")) == ["941 Pooled 120 $84.000 $24.000 $60.000", "Flyers 2 120"]
+    expect office.texts(css("tbody tr")) == ["941 Pooled 200 2 $40.000 $100.000"]
+
+    tab.click("Download")
+    office.click("Download areas")
+    expect planning.outline(tab.downloads()[0])[2..] == ["941|Pooled|120|84.000|24.000|60.000"]
+    expect planning.outline(office.downloads()[0])[2..] == ["941|Pooled|200|2|40.000|100.000"]
+  })
+}
+
+test "the forms say what doesn't fit, and a new choice moves a statement that's open"
+    with test_tabs {
+  play(() => {
+    Sample { planner, ann, bo, mailing, bos_job } = zip_sample()
+    form = bo.open_tab("/jobs/{bos_job}/edit")
+    form.click("Add an area")
+    form.type("Area 2", "21")
+    form.type("Pieces 2", "5")
+    form.click("Save job")
+    expect form.texts(css(".field-error"))
+      == ["21 doesn't fit a 3-digit ZIP mailing. Enter 3, 5 or 9 digits."]
+    expect form.is_focused("Area 2")
+
+    (tab, office) =
+      (ann.open_tab("/mailings/{mailing}"), planner.open_tab("/mailings/{mailing}/edit"))
+    office.type("Areas", "5-digit ZIP")
+    office.click("Save")
+    expect office.has_text(css(".field-error"), "1 job doesn't fit") and office.is_focused("Areas")
+    office.type("Areas", "As written")
+    office.click("Save")
+    expect becomes_true(15s, () => tab.texts(css(".comparison b")) == ["$84.00", "$84.00"])
   })
 }

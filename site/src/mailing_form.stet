@@ -1,6 +1,7 @@
-// Where a planner enters a mailing's date, threshold and rates.
+// Where a planner enters a mailing's date, threshold, rates and kind of area.
 import editing { Draft }
 import router
+import ../../share/areas { AreaKind }
 import ../../src/account
 import ../../src/mailings { Details }
 import ./layout { Field, Shell }
@@ -41,7 +42,7 @@ view EditMailing(id: Text) at "/mailings/{id}/edit" in PlannersOnly {
   <title>"Edit {@mailing.details.title}"</title>
   <hgroup>
     <h1>"Edit mailing"</h1>
-    <p>"A new threshold or rate changes every customer's estimate at once."</p>
+    <p>"A new threshold, rate or choice of areas changes every customer's estimate at once."</p>
   </hgroup>
   <form
     class="card short-form"
@@ -88,11 +89,22 @@ view MailingFields(edit mailing: Draft<Details>) {
       required
     />
   </div>
+  <div class="field">
+    <label>
+      "Areas"
+      <select value={edit @mailing.terms.area_kind}>
+        for kind in AreaKind.all {
+          <option value={kind.name}>{kind.label}</option>
+        }
+      </select>
+    </label>
+    <small class="muted">"A ZIP mailing takes only ZIP codes, and pools them by their first three or five digits."</small>
+  </div>
   <label>
     "Note to customers"
     <textarea
       value={edit @mailing.note}
-      placeholder="Say how to write an area, such as the first three digits of the ZIP code."
+      placeholder="If areas are taken as written, say how to write one."
     ></textarea>
   </label>
 }

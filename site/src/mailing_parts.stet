@@ -37,6 +37,7 @@ pub view TermsList(terms: Terms) {
     <div><dt>"Bulk from"</dt><dd>{terms.threshold.with_noun("piece", "pieces")}</dd></div>
     <div><dt>"Standard rate"</dt><dd>{to_a_tenth(terms.standard_rate)}</dd></div>
     <div><dt>"Bulk rate"</dt><dd>{to_a_tenth(terms.bulk_rate)}</dd></div>
+    <div><dt>"Areas"</dt><dd>{terms.area_kind.label}</dd></div>
   </dl>
 }
 
