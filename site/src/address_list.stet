@@ -1,0 +1,153 @@
+// Counts a list of addresses by ZIP code, as it's pasted from a spreadsheet or saved in a CSV file.
+import csv
+import unicode
+import ../../share/areas { AreaKind, Pieces, max_areas }
+import ./count_list { Headings, Problem }
+
+// A list whose headings have been read. `text` begins with them.
+pub type AddressList {
+  pub readonly headings: Headings,
+  pub readonly columns: List<Text>,
+  divider: csv.Separator,
+  text: Text,
+}
+
+// `left_out` has the numbers of the rows that weren't counted.
+pub data Tally { counts: Map<Text, Pieces>, counted: Int, given_a_zero: Int, left_out: List<Int> }
+
+// `number` is the one that a spreadsheet shows beside the row.
+data Row { number: Int, cells: List<Text> }
+
+data Zip { digits: Text, was_given_a_zero: Bool }
+
+// The first row that isn't blank is headings.
+pub fn read(text: Str) -> AddressList {
+  lines = (text.strip_prefix("\u{feff}") else text).replace("\r\n", "\n").replace("\r", "\n")
+  var rest = lines[..], number = 1
+  while not rest.is_empty() {
+    (line, divider) = first_row(rest)
+    if read_rows(line, divider, number).first() is some(row) {
+      headings = Headings { line_number: number, excerpt: line.trim().first_chars(60) }
+      return AddressList { headings, columns: row.cells, divider, text: rest }
+    }
+
+    rest = rest[min(line.size + 1, rest.size)..]
+    number += 1
+  }
+
+  fail Problem { message: "There are no addresses in that." }
+}
+
+pub fn AddressList.likely_column(self) -> Int? {
+  @columns.map(it => it.lower_ascii()).find_where(it => it.contains("zip") or it.contains("postal"))
+}
+
+// `kind` is that of the mailing that's chosen, if one is.
+pub fn AddressList.count(self, zip_column: Int, kind: AreaKind?) -> Tally {
+  require 0 <= zip_column < @columns.size
+
+  rows = read_rows(@text, @divider, @headings.line_number)
+  tally = tally_rows(
+    rows[1..],
+    @columns.size,
+    zip_column,
+    if kind is some(:zip3) { :zip3 } else { :zip5 },
+  )
+  if tally.counts.is_empty() {
+    fail Problem { message: "No row has a ZIP code in that column, and a cell for each heading." }
+  }
+
+  if tally.counts.size > max_areas {
+    fail Problem {
+      message: "That has over {max_areas.with_commas()} areas, so split it into several jobs.",
+    }
+  }
+
+  tally
+}
+
+fn tally_rows(rows: [Row], width: Int, zip_column: Int, kind: AreaKind) -> Tally {
+  var tally = Tally { counts: Map(), counted: 0, given_a_zero: 0, left_out: [] }
+  for row in rows {
+    zip = row.zip(width, zip_column) else {
+      tally.left_out.push(row.number)
+      continue
+    }
+
+    area = kind.area_of(zip.digits)
+    tally.counts[area] = Pieces.of((tally.counts.get(area) else 0) + 1)
+      else fail Problem { message: "{area} has over 1,000,000 pieces." }
+    tally.counted += 1
+    if zip.was_given_a_zero { tally.given_a_zero += 1 }
+  }
+
+  tally
+}
+
+// In a row of another width, that cell may belong to another column, such as the house's number.
+fn Row.zip(self, width: Int, column: Int) -> Zip? {
+  if @cells.size == width { read_zip(@cells[column]) } else { none }
+}
+
+fn read_zip(cell: Str) -> Zip? {
+  text = unicode.trim(cell)
+
+  // A spreadsheet takes 02134 for a number, and drops its zero.
+  if is_digits(text, 4) { return Zip { digits: "0{text}", was_given_a_zero: true } }
+
+  digits = text.first_bytes(5)
+  rest = text[digits.size..]
+  plus_four = rest.strip_prefix("-") else rest.strip_prefix(" ") else rest
+  is_zip = is_digits(digits, 5) and (rest.is_empty() or is_digits(plus_four, 4))
+  if is_zip { Zip { digits, was_given_a_zero: false } } else { none }
+}
+
+fn is_digits(text: Str, size: Int) -> Bool {
+  text.size == size and text.bytes.all(c => c.is_digit())
+}
+
+// Returns the text's first row, and what divides it. The csv library can't find that row, since it
+// has to be told the divider.
+fn first_row(text: Str) -> (Str, csv.Separator) {
+  var divider: csv.Separator = ',', is_quoted = false, may_open_quote = true
+  for at, c in text.bytes {
+    if is_quoted {
+      is_quoted = c != '"'  // A doubled quote closes the cell, and opens it again.
+    } else if c == '"' and may_open_quote {
+      is_quoted = true
+    } else if c == '\n' {
+      return (text[..at], divider)
+    } else if c != ' ' {
+      if c == '\t' { divider = '\t' }
+      if c == ';' and divider == ',' { divider = ';' }
+      may_open_quote = c == divider
+    }
+  }
+
+  (text, divider)
+}
+
+// Returns the rows that aren't blank. A quote that doesn't begin a cell is just text.
+fn read_rows(text: Str, divider: csv.Separator, first_number: Int) -> List<Row> {
+  strict =
+    csv.repair(text, divider, csv.Leniency { quotes: :allow_stray, trim_around_quotes: true })
+  var reader = csv.reader_with_blank_lines(strict, divider)
+  var rows = List<Row>(), number = first_number
+  loop {
+    has_row = reader.next() catch e {
+      // If a later cell's quote were taken to close this one, the rows between would vanish.
+      fault = if e.kind is :unclosed_quote {
+        "that's never closed"
+      } else {
+        "that isn't closed at the end of its cell"
+      }
+
+      fail Problem { message: "Row {number} has a quote {fault}." }
+    }
+
+    if not has_row { return rows }
+    is_blank = reader.row.all(cell => cell.bytes.all(c => c.is_space() or c is ',' | ';'))
+    if not is_blank { rows.push(Row { number, cells: reader.row }) }
+    number += 1
+  }
+}
