@@ -12,8 +12,12 @@ pub type Rate = Postage where 0 < it <= 100, "Enter a rate from $0.001 to $100."
 pub type Threshold = Int where it >= 2, "Enter a threshold of at least 2 pieces."
 
 // An area that gets `threshold` pieces or more has them all mailed at the bulk rate.
-pub data Terms { threshold: Threshold, standard_rate: Rate, bulk_rate: Rate, area_kind: AreaKind = :as_written }
-  where bulk_rate < standard_rate, "The bulk rate has to be lower than the standard rate."
+pub data Terms {
+  threshold: Threshold,
+  standard_rate: Rate,
+  bulk_rate: Rate,
+  area_kind: AreaKind = :as_written,
+} where bulk_rate < standard_rate, "The bulk rate has to be lower than the standard rate."
 
 // What it costs to mail this many pieces to one area.
 pub fn Terms.postage(self, pieces: Int) -> Postage {

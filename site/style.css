@@ -28,7 +28,7 @@ td.wrap { overflow-wrap: anywhere }
 .fields { display: grid; gap: 1rem; grid-template-columns: repeat(auto-fit, minmax(11rem, 1fr)) }
 
 .job-form { display: grid; gap: 1.5rem; align-items: start; grid-template-columns: repeat(auto-fit, minmax(min(22rem, 100%), 1fr)) }
-.job-form .alert { overflow-wrap: anywhere }
+.job-form .alert, .file-name { overflow-wrap: anywhere }
 .area-rows { max-height: 55vh; overflow-y: auto; padding: 4px; margin: -4px }
 .area-row { display: grid; grid-template-columns: 1fr 1fr 2.5rem; gap: .5rem; align-items: start; padding-block: .25rem }
 .area-row input { width: 100% }

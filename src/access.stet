@@ -215,7 +215,10 @@ fn settle(db: State, mailing_id: Str) -> Frozen<Settlement> {
   rows = in_mailing.rows(db, mailing_id)
   var entries = List<Entry>()
   for at, (_, job) in rows {
-    invariant identical(entries, rows[..at].flat_map(row => in_mailing.mail_of(row.1, terms.area_kind)))
+    invariant identical(
+      entries,
+      rows[..at].flat_map(row => in_mailing.mail_of(row.1, terms.area_kind)),
+    )
 
     customer = job.customer()
     contents = job.contents.read(private_rows.read_as(customer)) else panic("that's its owner")

@@ -384,7 +384,7 @@ test "whatever files are dropped, the dialog has all of their lines or says why 
   })
 }
 
-fn paste_counts(tab: BrowserTab, text: Str) {
+pub fn paste_counts(tab: BrowserTab, text: Str) {
   tab.click("Paste or import")
   tab.type("Areas and pieces", text)
   tab.click("Use these counts")

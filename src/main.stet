@@ -19,7 +19,11 @@ import ./state { database }
 
 // Apart from an index that counts a job's rows, only these can look inside a saved job or its
 // charges. This doesn't cover a copy of what's in one.
-claim never uses private_rows.read_as except [access.read_job, access.settle, state.State.invariants]
+claim never uses private_rows.read_as except [
+  access.read_job,
+  access.settle,
+  state.State.invariants,
+]
 
 fn main() {
   system.private_file_modes()  // so that this machine's other users can't read what it saves

@@ -1,15 +1,20 @@
 // The part of a job's form that has a row for each area.
 import editing { Draft }
 import icons { Icon }
-import ../../share/areas { AreaText }
+import ../../share/areas { AreaKind, AreaText }
 import ../../src/jobs { Row }
+import ./address_dialog { AddressDialog, Counted, TallyNotes }
+import ./address_list { Tally }
 import ./count_list { CountList, Headings }
 import ./import_dialog { ImportDialog }
 
-pub view AreaRows(edit rows: Draft<List<Row>>) {
+// `kind` is that of the mailing that's chosen, if one is.
+pub view AreaRows(edit rows: Draft<List<Row>>, kind: AreaKind?) {
   var is_importing = false
+  var is_counting = false
   var headings: Headings? = none  // that the last import left out
   var totals_left_out = 0         // by the last import
+  var tally: Tally? = none        // if the last import was of addresses
   live area_count = @rows.count(row => not row.area.text().is_blank())
   live pieces = @rows.sum(row => row.pieces.value() else 0)
 
@@ -32,19 +37,38 @@ pub view AreaRows(edit rows: Draft<List<Row>>) {
 
     @headings = list.headings
     @totals_left_out = list.totals_left_out
+    @tally = none
     @is_importing = false
   }
 
+  fn use_addresses(counted: Counted) {
+    replace_rows(CountList {
+      counts: counted.tally.counts,
+      headings: counted.headings,
+      totals_left_out: 0,
+    })
+
+    @tally = counted.tally
+    @is_counting = false
+  }
+
   <div class="card stack">
+    <h2>"Pieces for each area"</h2>
     <div class="row">
-      <h2>"Pieces for each area"</h2>
-      <button type="button" class="ghost end" on.click={@is_importing = true}>
+      <button type="button" class="ghost" on.click={@is_importing = true}>
         <Icon name={icons.clipboard_paste}/>
         "Paste or import"
+      </button>
+      <button type="button" class="ghost" on.click={@is_counting = true}>
+        <Icon name={icons.book_user}/>
+        "Count an address list"
       </button>
     </div>
     if @is_importing {
       <ImportDialog on.read={replace_rows(value)} on.close={@is_importing = false}/>
+    }
+    if @is_counting {
+      <AddressDialog kind={kind} on.count={use_addresses(value)} on.close={@is_counting = false}/>
     }
     if @headings is some(skipped) {
       <p class="alert" role="status">
@@ -56,6 +80,7 @@ pub view AreaRows(edit rows: Draft<List<Row>>) {
         "{@totals_left_out.with_noun("line of totals was", "lines of totals were")} left out."
       </p>
     }
+    if @tally is some(tally) { <TallyNotes tally={tally}/> }
     <div class="area-rows">
       <div class="area-row muted" aria-hidden="true">
         <span>"Postal area"</span><span>"Pieces"</span>

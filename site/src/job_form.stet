@@ -130,6 +130,6 @@ view JobFields(edit job: Draft<Details>, mailings: List<Mailing>) {
       </label>
       if @chosen is some(mailing) { <TermsAndNote mailing={mailing}/> }
     </div>
-    <AreaRows rows={edit @job.rows}/>
+    <AreaRows rows={edit @job.rows} kind={@chosen?.details.terms.area_kind}/>
   </div>
 }

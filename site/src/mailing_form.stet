@@ -98,7 +98,9 @@ view MailingFields(edit mailing: Draft<Details>) {
         }
       </select>
     </label>
-    <small class="muted">"A ZIP mailing takes only ZIP codes, and pools them by their first three or five digits."</small>
+    <small class="muted">
+      "A ZIP mailing takes only ZIP codes, and pools them by their first three or five digits."
+    </small>
   </div>
   <label>
     "Note to customers"

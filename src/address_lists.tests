@@ -1,0 +1,162 @@
+// Counting an address list in a job's form. site/src/address_list.tests has the reading of one.
+import test_tabs { BrowserTab, css }
+import server/scenarios
+import ../share/areas { AreaKind }
+import ./account { joined, signed_in }
+import ./jobs
+import ./main { play }
+import ./zip_mailings { open_mailing_by }
+
+with scenarios, test_tabs
+
+const four_addresses = """
+  Name,Street,ZIP Code
+  "Lee, Ann",1 Main St,94107
+  Total Wine,2 Oak St,94107-1234
+  Bo,3 Elm St,2134
+  Cy,4 Pine St,94110
+  """
+
+// Ann's form for a new job, in a mailing of that kind or in none.
+fn job_form(kind: AreaKind? = none) -> BrowserTab {
+  query = if kind is some(it) { "?mailing={open_mailing_by(signed_in("admin"), it)}" } else { "" }
+  joined("ann").open_tab("/jobs/new{query}")
+}
+
+fn paste_addresses(tab: BrowserTab, text: Str) {
+  tab.click("Count an address list")
+  tab.paste("Addresses", text)
+}
+
+fn drop_addresses(tab: BrowserTab, text: Str) {
+  tab.click("Count an address list")
+  tab.add_file("addresses.csv", "text/csv", text)
+  tab.drop_files(css(".drop-zone"), ["addresses.csv"])
+}
+
+fn form_rows(tab: BrowserTab) -> List<Text> {
+  List.filled_by(
+    tab.count(css(".area-row button")),
+    i => "{tab.value("Area {i + 1}")}={tab.value("Pieces {i + 1}")}",
+  )
+}
+
+fn notes(tab: BrowserTab) -> List<Text> { tab.texts(css(".job-form .alert[role=status]")) }
+
+test "an address list replaces the form's areas, by the chosen mailing's digits" {
+  play(() => {
+    kind: AreaKind? = each(none, :as_written, :zip3, :zip5)
+    tab = job_form(kind)
+    tab.type("Area 1", "606")
+    paste_addresses(tab, four_addresses)
+    expect tab.value("ZIP column") == "2"
+    tab.click("Count addresses")
+    expect form_rows(tab).join(" ")
+      == if kind is some(:zip3) { "941=3 021=1" } else { "94107=2 02134=1 94110=1" }
+    expect notes(tab) == [
+      "Line 1, “Name,Street,ZIP Code”, was left out as headings.",
+      "4 addresses were counted, and 1 got a leading zero.",
+      "0 rows were left out.",
+    ]
+  })
+}
+
+test "it's the mailing that's chosen at the count that decides the digits" {
+  play(() => {
+    tab = job_form(:zip3)
+    tab.type("Job name", "Flyers")
+    tab.type("Mailing", "None yet (keep as a draft)")
+    paste_addresses(tab, four_addresses)
+    tab.click("Count addresses")
+    tab.type("Mailing", "March (Mar 15, 2027)")
+    expect form_rows(tab) == ["94107=2", "02134=1", "94110=1"]
+    tab.click("Save job")
+    expect tab.texts(css("tbody tr")) == [
+      "021 Standard 1 $0.700 $0.000 $0.700",
+      "941 Standard 3 $2.100 $0.000 $2.100",
+      "Flyers 3 4",
+    ]
+  })
+}
+
+test "the customer picks a column, and a list that's refused leaves the form as it was" {
+  play(() => {
+    text =
+      "Name,Code\n\"Ann\nLee\",94107\nBo,\n,\nCy,K1A 0B1\nDi,Jr,94107\nEd,94107-123\nFlo,941071234"
+    tab = job_form()
+    paste_addresses(tab, text)
+    tab.click("Count addresses")
+    expect tab.value("ZIP column") == ""
+      and tab.is_visible("Pick the column that has the ZIP codes.")
+    tab.type("ZIP column", "Code")
+    tab.click("Count addresses")
+    expect form_rows(tab) == ["94107=2"]
+
+    paste_addresses(tab, text)
+    tab.type("ZIP column", "Name")
+    tab.click("Count addresses")
+    expect tab.has_text(css("dialog [role=alert]"), "No row has a ZIP code in that column")
+    tab.click(css("dialog button", text: "Cancel"))
+    expect form_rows(tab) == ["94107=2"]
+    expect notes(tab)[1..] == [
+      "2 addresses were counted, and 0 got a leading zero.",
+      "4 rows were left out: 3, 5, 6, 7. A row needs a ZIP code, and one cell for each heading.",
+    ]
+  })
+}
+
+test "the column that was picked outlasts a change to the rows, but not to the headings" {
+  play(() => {
+    (more_headings, area) = each(("", "94107"), (" code", "10001"))
+    tab = job_form()
+    paste_addresses(tab, "Billing ZIP,Home ZIP")
+    tab.type("ZIP column", "Home ZIP")
+    tab.paste("Addresses", "{more_headings}\n10001,94107")
+    tab.click("Count addresses")
+    expect form_rows(tab) == ["{area}=1"]
+  })
+}
+
+test "the form gives the numbers of the first ten rows that were left out" {
+  play(() => {
+    (missing, start) =
+      each((10, "10 rows were left out:"), (11, "11 rows were left out, starting with"))
+    tab = job_form()
+    paste_addresses(tab, "ZIP\n94107" + "\nnone".repeat(missing))
+    tab.click("Count addresses")
+    expect notes(tab)[2].starts_with("{start} 3, 4, 5, 6, 7, 8, 9, 10, 11, 12. ")
+  })
+}
+
+test "the notes are for the last list of either kind, and aren't saved" {
+  play(() => {
+    tab = job_form()
+    paste_addresses(tab, four_addresses)
+    tab.click("Count addresses")
+    for_addresses = notes(tab)
+    jobs.paste_counts(tab, "941,120\nTotal,120")
+    expect notes(tab) == ["1 line of totals was left out."]
+
+    paste_addresses(tab, four_addresses)
+    tab.click("Count addresses")
+    expect notes(tab) == for_addresses
+    tab.reload()
+    expect form_rows(tab).size == 3 and notes(tab).is_empty()
+  })
+}
+
+test "a list comes from one text file, which can be removed again" {
+  play(() => {
+    tab = job_form()
+    drop_addresses(tab, four_addresses)
+    expect tab.is_visible("addresses.csv") and tab.value("ZIP column") == "2"
+    tab.click("Remove file")
+    tab.add_file("book.xlsx", "application/zip", [0x50, 0x4b, 0xff, 0xfe])
+    tab.drop_files(css(".drop-zone"), ["addresses.csv", "book.xlsx"])
+    expect tab.is_visible("Open one file at a time.")
+    tab.drop_files(css(".drop-zone"), ["book.xlsx"])
+    expect tab.has_text(css("dialog [role=alert]"), "That isn't a text file.")
+    tab.click("Count addresses")
+    expect tab.is_visible("There are no addresses in that.")
+  })
+}
