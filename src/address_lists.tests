@@ -160,3 +160,31 @@ test "a list comes from one text file, which can be removed again" {
     expect tab.is_visible("There are no addresses in that.")
   })
 }
+
+fn everything_stored(tab: BrowserTab) -> Text {
+  test_tabs.wait(10s)
+  tab.hide()
+  tab.show()
+  test_tabs.TabStorageArea.all
+    .flat_map(area => tab.stored_keys(area).map(key => "{key} {tab.stored(area, key) else ""}"))
+    .join("\n")
+}
+
+// With no headings, a name and a street are in the list of columns, and in the form's note.
+test "no name or street is stored, whether a list is counted, refused or left open" {
+  set_time_limit(3m)
+  play(() => {
+    tab = job_form()
+    tab.type("Job name", "Flyers")
+    paste_addresses(tab, "Quillfeather,1 Larkspur St,94107\n".repeat(2))
+    column = each("94107", "Quillfeather")
+    tab.type("ZIP column", column)
+    if each(true, false) { tab.click("Count addresses") }
+    before_reload = everything_stored(tab)
+    tab.reload()
+    for stored in [before_reload, everything_stored(tab)] {
+      expect stored.contains("Flyers")
+      expect not stored.contains("Quillfeather") and not stored.contains("Larkspur")
+    }
+  })
+}

@@ -1,4 +1,5 @@
 """Starts the built server for a script, and calls it as the page would."""
+import http.cookiejar
 import json
 import os
 import re
@@ -37,8 +38,9 @@ def running_server(**more_settings):
 
 class Client:
     def __init__(self):
+        self.cookies = http.cookiejar.CookieJar()
         self.opener = urllib.request.build_opener(
-            urllib.request.HTTPCookieProcessor(), urllib.request.ProxyHandler({})
+            urllib.request.HTTPCookieProcessor(self.cookies), urllib.request.ProxyHandler({})
         )
 
     def call(self, export, **arguments):
@@ -63,8 +65,8 @@ def joined(name):
     return client
 
 
-def open_mailing(planner, threshold=200, standard_rate=0.70, bulk_rate=0.50):
-    terms = {"threshold": threshold, "standard_rate": standard_rate, "bulk_rate": bulk_rate}
+def open_mailing(planner, threshold=200, standard_rate=0.70, bulk_rate=0.50, area_kind="as_written"):
+    terms = {"threshold": threshold, "standard_rate": standard_rate, "bulk_rate": bulk_rate, "area_kind": area_kind}
     details = {"title": "Large", "mails_on": "9999-12-31", "terms": terms, "note": ""}
     return planner.call("mailings/add", details=details)
 
