@@ -28,12 +28,23 @@ pub table AreaKind | label: Str    | wanted: Str {
 
 // `code` is an area as it's saved, without spaces and hyphens.
 pub fn AreaKind.takes(self, code: Str) -> Bool {
+  spec is_digits = every c in code.bytes { '0' <= c <= '9' }
+  claim result == match self {
+    :as_written => true
+    :zip3 => is_digits and code.size is 3 | 5 | 9
+    :zip5 => is_digits and code.size is 5 | 9
+  }
+
   if self is :as_written { return true }
   (code.size is 5 | 9 or (code.size == 3 and self is :zip3)) and code.bytes.all(c => c.is_digit())
 }
 
 // The area that pieces for `code` count under.
 pub fn AreaKind.area_of(self, code: Str) -> Str {
+  claim if self is :as_written { result == code }
+  claim if self is :zip3 and @takes(code) { result.bytes == code.bytes[..3] }
+  claim if self is :zip5 and @takes(code) { result.bytes == code.bytes[..5] }
+
   match self {
     :as_written => code
     :zip3 => code.first_bytes(3)

@@ -121,8 +121,24 @@ pub fn jobs_to_send_back(db: State, user: User, mailing_id: Str, customer: Str) 
 
 // The mailing's jobs that have an area which that kind doesn't take, oldest first.
 pub fn jobs_that_dont_fit(db: State, user: User, mailing_id: Str, kind: AreaKind) -> List<SeenJob> {
+  spec wanted = in_mailing.jobs(db, mailing_id).filter(row => not in_mailing.fits(row.1, kind))
+  claim succeeds == (user.role >= Role.planner.rank())
+  claim if succeeds { identical(result.map(seen => (seen.id, seen.saved)), wanted) }
+
   if not is_planner(user) { fail calls.forbidden("Only a planner can change a mailing.") }
-  jobs_in(db, user, mailing_id).filter(job => not job.contents.fits(kind))
+  rows = in_mailing.rows(db, mailing_id)
+  var misfits = List<SeenJob>()
+  for at, (id, saved) in rows {
+    invariant identical(
+      misfits.map(seen => (seen.id, seen.saved)),
+      rows[..at].filter(row => not in_mailing.fits(row.1, kind)),
+    )
+
+    seen = read_job(user, id, saved) else panic("a planner sees every job in a mailing")
+    if not seen.contents.fits(kind) { misfits.push(seen) }
+  }
+
+  misfits
 }
 
 // ## Postage

@@ -49,6 +49,11 @@ pub spec fn mail_of(job: Job, kind: AreaKind) -> [Entry] {
   })
 }
 
+pub spec fn fits(job: Job, kind: AreaKind) -> Bool {
+  contents = job.contents.read(private_rows.read_as(job.contents.owner)) else return false
+  every count in contents.counts { kind.takes(count.area) }
+}
+
 // Whether these are the charges that were saved, or else what the mailing would cost if it closed
 // now.
 pub spec fn are_current_charges(db: State, mailing_id: Str, settlement: Settlement) -> Bool {

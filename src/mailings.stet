@@ -43,6 +43,7 @@ export mutation add(_: Staff, edit db: State, edit tx: Tx, now: Now, details: De
 
   check_not_past(details.mails_on, now)
   id = tx.new_id()
+  if db.jobs.count_by(it => it.mailing, id) > 0 { panic("a new mailing has no jobs to fit") }
   db.mailings.insert(id, details.to_row())
   id
 }

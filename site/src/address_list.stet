@@ -67,8 +67,18 @@ pub fn AddressList.count(self, zip_column: Int, kind: AreaKind?) -> Tally {
 }
 
 fn tally_rows(rows: [Row], width: Int, zip_column: Int, kind: AreaKind) -> Tally {
+  claim if succeeds { is_tally_of(rows, width, zip_column, kind, result) }
+
+  // Whatever a ZIP is taken to be, no address goes missing, and none is billed twice.
+  claim if succeeds {
+    result.counts.values().sum() + result.left_out.size == rows.size
+  }
+
   var tally = Tally { counts: Map(), counted: 0, given_a_zero: 0, left_out: [] }
-  for row in rows {
+  for at, row in rows {
+    invariant is_tally_of(rows[..at], width, zip_column, kind, tally)
+    invariant tally.counted + tally.left_out.size == at
+
     zip = row.zip(width, zip_column) else {
       tally.left_out.push(row.number)
       continue
@@ -150,4 +160,18 @@ fn read_rows(text: Str, divider: csv.Separator, first_number: Int) -> List<Row> 
     if not is_blank { rows.push(Row { number, cells: reader.row }) }
     number += 1
   }
+}
+
+// ## What the claims mean
+
+// Whether each row with a ZIP is one piece for its area, and just the others are reported.
+spec fn is_tally_of(rows: [Row], width: Int, column: Int, kind: AreaKind, tally: Tally) -> Bool {
+  tally.counted == tally.counts.values().sum()
+    and tally.given_a_zero == rows.count(row => row.zip(width, column)?.was_given_a_zero == true)
+    and tally.left_out == rows.filter(row => row.zip(width, column) is none).map(row => row.number)
+    and every area: Text {
+      (tally.counts.get(area) else 0) == rows.count(
+        row => row.zip(width, column) is some(zip) and kind.area_of(zip.digits) == area
+      )
+    }
 }
