@@ -54,7 +54,7 @@ Who may see and do what
 - A third column isn't hidden by quotes around it, or by a tab at either end of the line. So `941 120 "305"` stops the import, as "941 120 305" does.
 - A first line such as "Total,Pieces" is a line of totals, so headings may still follow it. The line numbers in messages and notes count blank lines and lines of totals too. The form's notes are for the last list that it took, whether of counts or of addresses, and aren't saved.
 - Where only spaces divide a line, its last word is its count, so "941 total" stops the import, and "ZIP Total" on the first line is headings. Further down, a line of just words, such as "Grand Total", is all one column.
-- In an address list, a quote only opens a quoted cell at that cell's start, or after spaces there, so `12" Subs` is just a name. A list is also refused if text follows the closing quote of a cell that has a line break or a doubled quote, since an unclosed quote may have swallowed rows there. Either refusal gives the row's number.
+- In an address list, a quote only opens a quoted cell at that cell's start, or after spaces there, so `12" Subs` is just a name. A list is also refused where text follows a closing quote and rows or cells may have run together, as when the quoted part has a line break. Either refusal gives the row's number.
 - An address list's row is blank if it has only spaces, tabs, commas and semicolons, whichever of them divides the list. A list with over 1,000,000 addresses for one area is refused, as a job couldn't hold it.
 - An address list's file has to be UTF-8, as a file of counts does, and only its name is shown. The column that was picked stays picked until the headings change.
 - Until a mailing is closed, its figures are estimates, which move as jobs come and go or the terms change.

@@ -1,8 +1,24 @@
 # Postage Saved Together
 
-A web app for a mailing house. A planner opens a mailing with a threshold and two rates, and customers type, paste or import how many pieces they have for each postal area. The app pools their jobs, finds the areas that reach the bulk rate only together, and shows each customer their postage alone and together. Closing the mailing locks its jobs and makes the charges final. It works out and exports the charges, but doesn't take payments.
+A web app for a mailing house. A planner opens a mailing with a threshold and two rates, and customers type, paste or import how many pieces they have for each postal area, or have an address list counted. The app pools their jobs, finds the areas that reach the bulk rate only together, and shows each customer their postage alone and together. Closing the mailing locks its jobs and makes the charges final. It works out and exports the charges, but doesn't take payments.
 
 NOTES.md has the rules, including how savings are shared.
+
+## What an area is
+A planner chooses "As written", "3-digit ZIP" or "5-digit ZIP" for each mailing. The first is the default, and there "941", "94107" and "94107-1234" are three areas.
+
+An area fits a ZIP mailing if, without spaces and hyphens, it's five or nine digits, or three in a 3-digit mailing. Its pieces count under its first three or five digits, alone as well as together, though its job keeps it as entered. A job with an area that doesn't fit is refused, and "21" is never taken for "021". Drafts take any area. A planner can change an open mailing's choice, if every job there would fit.
+
+## Counting an address list
+"Count an address list", in a job's form, takes pasted text or one UTF-8 file. Each address is one piece, duplicates included, and the result replaces the form's areas. It's counted in the page, so names and streets never reach the server or the browser's storage.
+
+**Cells.** The first row that isn't blank is headings, **even if it's really an address,** so the form quotes it. Tabs divide the cells if that row has one outside quotes, else semicolons likewise, else commas. A quoted cell may hold dividers, doubled quotes and line breaks, and if its quote is never closed, the list is refused. A quote in the middle of a cell is just text.
+
+**ZIPs.** The customer picks the ZIP column. The first whose heading contains "zip" or "postal", in any capitals, starts out picked. A ZIP is five digits, perhaps followed by four more after a hyphen, a space or nothing, and spaces around it don't matter. Just four digits get back the leading zero that spreadsheets drop, so "501" and "21341234" aren't ZIPs. **ZIPs aren't checked to exist, and a mistyped four digits get a zero too.**
+
+**Rows.** A row without a ZIP, or with more or fewer cells than the headings, is left out. Blank rows, including those of just dividers, are ignored, and the rule below about totals doesn't apply. The form says how many addresses were counted, how many got a zero, and how many rows were left out, with the first ten numbered as a spreadsheet would.
+
+**Areas.** Addresses are counted by three digits if a 3-digit mailing is chosen in the form at that moment, and otherwise by five. So **a job that was counted by three digits has to be counted again for a 5-digit mailing.** A list that gives no area, or over 2,000, is refused, and the form stays as it was.
 
 ## Pasting or importing counts
 **Columns.** Each line has an area and then its pieces. Where only spaces divide a line of three or more words, and its last two are both all digits, it stops the import like any line that can't be read. That refuses "941 120 305", whose 305 may be a third column, and "SW1A 1 120" too, while "SW1A 1AA 85" is taken. Only the last two words are tested, so "941 120 A5 305" is still 305 pieces for 941120A5. Lines of totals are left out first.
@@ -31,6 +47,7 @@ For any terms and counts, in src/billing.stet, src/pooling.stet and src/pricing.
 For every mutation, including any that's added later, in src/state.stet:
 - **No job changes in a closed mailing, leaves it or joins it,** and that mailing's terms and saved charges never change.
 - **A closing saves charges that keep all of the rules above,** for just the jobs that it locks, on the mailing's own terms.
+- **Every job in a ZIP mailing fits it,** whether it's the job that changes or the mailing's choice, which is one of its terms.
 - Only its customer can write, edit or delete a job. All that a planner can do to someone else's is take it out of its mailing, with a reason, so they can't touch a draft.
 - A job's revision rises with each change to it.
 - No job is saved in a mailing that it would overfill, and a customer's drafts only grow past their limit by a planner's send-back.
@@ -47,13 +64,18 @@ For the mutations that there are now, in src/jobs.stet, src/mailings.stet and sr
 
 For what's read, in src/access.stet and the queries that use it:
 - An open mailing is priced from every row of its own jobs and from nothing else, each under its job's customer. A closed one gives the charges that were saved.
+- **In a ZIP mailing, each row is priced under its first three or five digits,** both in an estimate and at the closing. In any other, it's priced under its area as it was saved.
+- The jobs that are found not to fit a new choice are exactly those that don't, oldest first.
 - **The functions that open a job do so only for its customer,** or for a planner once it's in a mailing. A customer's list has all of their own jobs and no others.
 - A customer's statement has their own bill and all of their own lots, in the order of the areas' codes, and nobody else's. The overview gives a customer the figures on their own bill, and a planner the whole mailing's.
 - The function behind a mailing's plan only answers a planner. While the mailing is open, the charges in it are for the very jobs and terms in its review.
 
+For an address list, in site/src/address_list.stet:
+- **Each row that's read is one piece for its ZIP's area, or else is listed as left out,** and the numbers counted and given a zero are exact. Dividing the text into rows, and reading a row's ZIP, are only tested.
+
 ### Where the proofs stop
 - They're about calls that return. That the sums don't overflow at the largest mailing is only tested.
-- They trust Stet's library to say who is signed in, and to store and index the rows. They don't cover how a reply is sent, or the page.
+- They trust Stet's library to say who is signed in, and to store and index the rows. They don't cover how a reply is sent, or what the page shows.
 - The rules in src/state.stet are about this release's changes, so they say nothing of charges that another release saved.
 - Each claim is about one call. That a revision still means the same job a while later also depends on ids never being used twice.
 
@@ -63,6 +85,10 @@ Each rule in src/state.stet is also checked at every change, which saves nothing
 ## What's only tested
 - That a closed mailing keeps the very cents that the planner saw, whatever happened between the review and the closing. The server is compared with a plain model on generated steps, and the bills with another model and with sums done by hand.
 - That a valid job, edit or single send-back is accepted, that a statement, the overview or a plan isn't wrongly refused, and the figures at which a mailing, a customer's part of it or their drafts are full, since the rules and the code share those figures and the counting.
+- That a ZIP mailing's charges match, to the cent, those of an "As written" mailing in which everyone wrote only its digits. Generated jobs are put in both.
+- That a job or a choice of areas that fits is accepted, and what a refusal says.
+- How an address list is divided into rows and cells, what a ZIP is, and when a list is refused. Generated lists are compared with the addresses that they were made from.
+- That no name or street is sent or stored. Chromium counts a file of 100,000 addresses within ten seconds, and its requests and storage are searched before and after the job is saved. For a pasted list, just the storage is searched.
 - Whose charges round up and whose down. The claims allow either, and generated mailings show that where nothing pools, it doesn't depend on anyone's areas or on who they are.
 - That a customer whose older jobs are past their limit can still edit them, and is billed for them all.
 - That every query still answers once 100 mailings have closed, 25 of them full, and that two strangers' drafts can't fill a small server.
@@ -73,13 +99,13 @@ Each rule in src/state.stet is also checked at every change, which saves nothing
 - That a list gives the same areas and pieces with its lines of totals as without them. Generated lists are compared with the mail that they were made from. Generated rows with more columns of numbers have to give their first two or be refused, whatever divides them.
 - That the form says when it leaves out a line as headings or totals.
 - Everything on the page, with its figures, bars and downloads.
-- Stale screens, a late job or an edit that races a closing, a job that races "Send back all jobs", lost replies, crashes and restarts.
+- Stale screens, a late job or an edit that races a closing, a job that races "Send back all jobs" or a new choice of areas, lost replies, crashes and restarts.
 
 ## The code
 - src/ is the server. Start at state.stet, which has the saved data and its rules, and access.stet, which says who may see and do what.
 - The money goes through shares.stet, pricing.stet (one area), pooling.stet (every area) and billing.stet (each customer). None of them reads the store. in_mailing.stet says which jobs they're given.
 - site/ is the page, which starts in site/src/app.stet. share/ has what both sides use.
-- The page uses Stet's look, data tables, tabs, dialogs, toasts, icons and file drop zone. A job's rows are a plain form and not data_table's grid, since the grid edits rows that exist, while a form's draft also adds them and outlasts a reload. A mailing is chosen with a select and not a combobox, since few are open at once. The bars are drawn by hand, as there's no part for charts.
+- The page uses Stet's look, data tables, tabs, dialogs, toasts, icons and file drop zone. A job's rows are a plain form and not data_table's grid, since the grid edits rows that exist, while a form's draft also adds them and outlasts a reload. A mailing is chosen with a select and not a combobox, since few are open at once, and so are its kind of area and an address list's ZIP column. The bars are drawn by hand, as there's no part for charts.
 
 ## Putting it online
 Stet's pages are experimental, and `stet doc KNOWN.pages` lists their known bugs.
