@@ -44,14 +44,20 @@ test "only a planner can tell what a customer's email address is" with scenarios
 test "not even an admin can tell what's in a customer's draft" with scenarios {
   set_time_limit(5m)
   two_worlds.run(play, worlds => {
-    (admin, ann) = (signed_in("admin"), joined("ann"))
+    (admin, ann, bo) = (signed_in("admin"), joined("ann"), joined("bo"))
     _ = add_job(ann, "Flyers", open_mailing(admin), [("941", 120)])
     _ = worlds.secretly_either(
       owner: ann,
-      outsiders: [admin, joined("bo")],
+      outsiders: [admin, bo],
       () => ann.post_call(Server.jobs.add(job_details("Cards", none, [("941", 80)]))),
       () => ann.post_call(Server.jobs.add(job_details("Notices", none, [("100", 5), ("606", 7)]))),
     )
+
+    // two_worlds doesn't find an edit's arguments by itself.
+    for outsider in [admin, bo] {
+      id = add_job(outsider, "Catalogs", none, [("941", 1)])
+      change_job(outsider, id, job => job.rows[0].area = "606")
+    }
   })
 }
 
