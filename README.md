@@ -71,7 +71,7 @@ For what's read, in src/access.stet and the queries that use it:
 - The function behind a mailing's plan only answers a planner. While the mailing is open, the charges in it are for the very jobs and terms in its review.
 
 For an address list, in site/src/address_list.stet:
-- **Each row that's read is one piece for its ZIP's area, or else is listed as left out,** and the numbers counted and given a zero are exact. Dividing the text into rows, and reading a row's ZIP, are only tested.
+- **Each row that's read is one piece for its ZIP's area, or else is listed as left out,** and the numbers counted and given a zero are exact. Dividing the text into rows, reading a row's ZIP, and choosing three digits or five are only tested.
 
 ### Where the proofs stop
 - They're about calls that return. That the sums don't overflow at the largest mailing is only tested.
