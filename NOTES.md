@@ -1,24 +1,25 @@
 # Notes
 
 ## Open questions for the owner
-None.
+- **Should a near miss be topped up even where that costs more?** The ticket tops up every area within a quarter of the threshold, but with a bulk rate over three quarters of the standard one, that can break "nobody pays more than they would by mailing alone". At $0.70 and $0.60 with a threshold of 200, 150 pieces cost $105.00, or $120.00 topped up. So for now such an area stays "Standard", whatever its customers save elsewhere. To top it up too, someone would have to pay the difference.
 
 ## Rules that must always hold
 Money
 - Nobody pays more than they would by mailing alone, and nobody is paid to mail.
-- The charges add up to the combined postage, to the cent.
+- The charges add up to the combined postage, to the cent, including what's paid for a topped-up area's missing pieces.
 - What pooling saves in an area goes to the customers with mail there, by pieces.
 - Where one customer fills an area alone, what the smaller lots save is shared by pieces among everyone there, that customer included. If Ann has 300 pieces, Bo has 100 and the threshold is 200, Ann gets three quarters of it. These areas are shown as "Shared", apart from the "Pooled" ones.
 - A share stops where the customer's pieces in that area are free, and the rest goes to the smaller lots, by pieces.
-- "Alone" counts a customer's own jobs in a mailing together, so splitting a job in two gains nothing.
+- A topped-up area costs the threshold times the bulk rate, which the customers with mail there divide by pieces. Nothing is topped up unless the mailing has "Top up near misses" on, and with it off, it affects no figure.
+- "Alone" counts a customer's own jobs in a mailing together, so splitting a job in two gains nothing. It's never topped up.
 - A ZIP mailing's charges are just what they'd be had everyone written only its three or five digits.
 
 Jobs and mailings
 - A job is in at most one mailing. Until it's in one, it's a draft.
 - Every job in a ZIP mailing fits it. An area fits if, without spaces and hyphens, it's five or nine digits, or three in a 3-digit mailing. A missing zero is never guessed.
 - Once a mailing is closed, no job in it can be changed, moved or deleted, and none can join it.
-- A closed mailing's threshold, rates, choice of areas and charges never change, and it's never reopened or deleted.
-- A planner only closes the jobs and terms that they were looking at, including the choice of areas, so a job's revision rises with each change.
+- A closed mailing's threshold, rates, choice of areas, "Top up near misses" and charges never change, and it's never reopened or deleted.
+- A planner only closes the jobs and terms that they were looking at, including the choice of areas and "Top up near misses", so a job's revision rises with each change.
 - A closing saves the charges for just the jobs that it locks.
 - A job is only saved where there's room for it, in its mailing or among its customer's drafts. A send-back is the exception.
 - No customer's jobs in a mailing grow past their limit, so nobody fills one alone.
@@ -38,6 +39,9 @@ Who may see and do what
 
 ## Other rules that a user would notice
 - An area qualifies when it has the threshold's number of pieces or more, and then all of its pieces go at the bulk rate.
+- "Top up near misses" is off by default and in older mailings. When it's on, that's shown wherever the threshold is. A planner can change it while the mailing is open.
+- With it on, an area is "Topped up" if everyone's pieces together fall short of the threshold by a quarter of it or less, even if they're all one customer's, unless that would cost more than the standard rate does. If it costs just the same, it's topped up.
+- Every count of pieces is of real ones. A topped-up area's pieces count as "At the bulk rate", and what it saves is part of "Pooling saves", but it isn't one of the "Areas that qualify only by pooling".
 - Amounts are in dollars. Rates run from $0.001 to $100, to a tenth of a cent, and the bulk rate has to be the lower one.
 - Areas are worked out to a tenth of a cent. The combined postage and each customer's postage alone are rounded up to a cent, and each charge goes up or down by less than a cent so that they add up. They're rounded in the order of each customer's oldest job.
 - An area is up to 10 letters and digits. Capitals, spaces and hyphens don't matter.
@@ -58,7 +62,7 @@ Who may see and do what
 - An address list's row is blank if it has only spaces, tabs, commas and semicolons, whichever of them divides the list. A list with over 1,000,000 addresses for one area is refused, as a job couldn't hold it.
 - An address list's file has to be UTF-8, as a file of counts does, and only its name is shown. The column that was picked stays picked until the headings change.
 - Until a mailing is closed, its figures are estimates, which move as jobs come and go or the terms change.
-- A planner is shown up to four areas that are within a quarter of the threshold.
+- A planner is shown up to four areas that are within a quarter of the threshold and aren't topped up.
 - A customer's list of closed mailings has only those that they had mail in.
 - A mailing's date can't be set in the past, give or take a day for time zones. The date doesn't close it. Only a planner does.
 - A mailing with no jobs can be deleted but not closed, and one with jobs can be closed but not deleted.
