@@ -1,7 +1,7 @@
 // Adding up each customer's areas, and rounding the totals to whole cents.
 import server/store
 import ../share/figures { Figures }
-import ../share/postage { Dollars, Postage, Terms, tariff }
+import ../share/postage { Dollars, Postage, Terms, combined_tariff, tariff }
 import ./pooling { Area, Entry, alone_for, has_each_area_once, paid_for, pieces_from, pieces_to }
 import ./pricing { PricedLot }
 
@@ -84,9 +84,9 @@ pub spec fn is_settlement_of(terms: Terms, entries: [Entry], settlement: Settlem
     pooling.is_priced(terms, entries, area) and pooling.is_shared(terms, entries, area)
   }
 
-  // The combined postage is the post office's price for all of the mail.
+  // The combined postage is the post office's price for all of the mail, and for any topping up.
   is_postage_right =
-    postage.units == cents(areas.sum(area => tariff(terms, pieces_to(entries, area.code))))
+    postage.units == cents(areas.sum(area => combined_tariff(terms, pieces_to(entries, area.code))))
 
   // Everyone with mail has one bill, for their number of pieces, and nobody else is billed.
   is_everyone_billed = every entry in entries { bills.any(bill => bill.customer == entry.customer) }

@@ -29,6 +29,13 @@ test "fractions of a cent are neither lost nor charged twice" {
   expect settlement.postage == 1.78
 }
 
+test "a topped-up area's odd cent is charged once" {
+  terms = Terms { threshold: 200, standard_rate: 0.70, bulk_rate: 0.50, tops_up_near_misses: true }
+  settlement = settled(terms, [("ann", "941", 60), ("bo", "941", 60), ("cy", "941", 60)])
+  expect outline(settlement) == ["ann 60 42.00 33.34", "bo 60 42.00 33.33", "cy 60 42.00 33.33"]
+  expect settlement.postage == 100
+}
+
 test "an empty mailing costs nothing" {
   settlement = settled(Terms { threshold: 2, standard_rate: 1, bulk_rate: 0.5 }, [])
   expect settlement.bills.is_empty() and settlement.postage == 0
@@ -48,8 +55,32 @@ test "the bills match a plain model" (
     threshold: threshold + 1,
     standard_rate: Postage.units(bulk + discount),
     bulk_rate: Postage.units(bulk),
+    tops_up_near_misses: each(false, true),
   }
 
+  check_against_model(terms, rows)
+}
+
+// Few areas in the test above are near misses, so here the threshold follows the first one's
+// pieces.
+test "the bills match that model around the edges of topping up" (
+  rows: List<(Small, Small, Some)>,
+  bulk: Tenths,
+  discount: Tenths,
+) {
+  (_, first_area, _) = rows.first() else return
+  total = rows.filter(row => row.1 == first_area).sum(row => row.2)
+  terms = Terms {
+    threshold: max(2, total + each(0, 1, total / 3, total / 3 + 1)),
+    standard_rate: Postage.units(bulk + discount),
+    bulk_rate: Postage.units(bulk),
+    tops_up_near_misses: true,
+  }
+
+  check_against_model(terms, rows)
+}
+
+fn check_against_model(terms: Terms, rows: [(Small, Small, Some)]) {
   entries = rows.map(((who, area, pieces)) => Entry { customer: "{who}", area: "{area}", pieces })
   bills = settle(terms, entries).bills
   expect Set.of(bills.map(bill => bill.customer)) == Set.of(entries.map(entry => entry.customer))
@@ -70,7 +101,11 @@ fn model_cost(terms: Terms, entries: [Entry], customer: Str) -> F64 {
   (standard, bulk) = (F64(terms.standard_rate), F64(terms.bulk_rate))
   mine = count_of(entries, customer)
   total = entries.sum(entry => entry.pieces)
-  if total < terms.threshold { return F64(mine) * standard }
+  if total < terms.threshold {
+    is_near = F64(terms.threshold - total) <= 0.25 * F64(terms.threshold)
+    if not (terms.tops_up_near_misses and is_near) { return F64(mine) * standard }
+    return F64(mine) * min(standard, F64(terms.threshold) * bulk / F64(total))
+  }
 
   small =
     entries.filter(it => count_of(entries, it.customer) < terms.threshold).sum(it => it.pieces)

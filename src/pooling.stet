@@ -1,6 +1,6 @@
 // Combining everyone's mail, area by area.
 import ../share/outcome { Outcome }
-import ../share/postage { Terms, tariff }
+import ../share/postage { Terms, combined_tariff, tariff }
 import ./pricing { Lot, PricedLot, are_shared_by_pieces }
 
 pub type Count = Int where it >= 1
@@ -68,7 +68,7 @@ fn count_pieces(entries: [Entry]) -> Map<Text, Map<Text, Count>> {
 }
 
 fn price_counts(terms: Terms, counts: Map<Text, Count>) -> List<PricedLot> {
-  claim paid_for(result) == tariff(terms, counts.values().sum())
+  claim paid_for(result) == combined_tariff(terms, counts.values().sum())
   claim every customer: Text {
     alone_for(result, customer) == tariff(terms, counts.get(customer) else 0)
   }
@@ -122,9 +122,10 @@ pub spec fn has_each_area_once(areas: [Area], entries: [Entry]) -> Bool {
 }
 
 pub spec fn is_priced(terms: Terms, entries: [Entry], area: Area) -> Bool {
-  paid_for(area.lots) == tariff(terms, pieces_to(entries, area.code)) and every customer: Text {
-    alone_for(area.lots, customer) == tariff(terms, pieces_from(entries, area.code, customer))
-  }
+  paid_for(area.lots) == combined_tariff(terms, pieces_to(entries, area.code))
+    and every customer: Text {
+      alone_for(area.lots, customer) == tariff(terms, pieces_from(entries, area.code, customer))
+    }
 }
 
 // The area has a lot for each customer with mail there and for nobody else, and its savings go to

@@ -1,12 +1,12 @@
 // What one postal area costs, and how its savings are shared. NOTES.md explains the choices.
 import server/store
-import ../share/postage { Postage, Terms, tariff }
+import ../share/postage { Postage, Terms, combined_tariff, is_topped_up, tariff }
 import ./shares { is_fair_share }
 
 // All of one customer's pieces for an area, from all of their jobs.
 pub data Lot { customer: Text, pieces: Int } where pieces >= 1
 
-// `share` is the customer's part of what pooling saves in the area.
+// `share` is the customer's part of what pooling or topping up saves in the area.
 pub type PricedLot {
   pub readonly customer: Text,
   pub readonly pieces: Int,
@@ -24,7 +24,7 @@ pub fn price(terms: Terms, lots: [Lot]) -> List<PricedLot> {
   claim result.size == lots.size and every i, lot in lots { is_priced_alone(terms, lot, result[i]) }
 
   // Between them, the customers pay just what the post office charges for the pool.
-  claim result.sum(lot => lot.alone.units - lot.share.units) == tariff(terms, pooled(lots))
+  claim result.sum(lot => lot.alone.units - lot.share.units) == combined_tariff(terms, pooled(lots))
   claim every i, lot in lots { is_right_share(terms, lots, lot, result[i].share.units) }
   claim are_shared_by_pieces(terms, result)
 
@@ -53,12 +53,7 @@ fn share_savings(terms: Terms, lots: [Lot]) -> List<Postage> {
   prove counts.sum() == pooled(lots) and small_counts.sum() == small(terms, lots)
   proof savings_come_from_small_lots(terms, lots)
 
-  savings = if terms.qualifies(counts.sum()) {
-    terms.discount() * small_counts.sum()
-  } else {
-    Postage(0)
-  }
-
+  savings = lots.sum(lot => terms.postage(lot.pieces)) - terms.combined_postage(counts.sum())
   for_everyone = min(savings, terms.bulk_rate * counts.sum())
   prove savings.units == saved(terms, lots)
   common = shares.split(for_everyone, counts)
@@ -95,6 +90,9 @@ pub spec fn is_right_share(terms: Terms, lots: [Lot], lot: Lot, share: Int) -> B
   0 <= share <= alone
     // In an area that only qualifies by pooling, everyone pays exactly the bulk rate.
     and (not is_only_pooled or alone - share == bulk * lot.pieces)
+    // In one that's topped up, they divide its postage by pieces.
+    and (not is_topped_up(terms, total)
+      or is_fair_share(alone - share, bulk * terms.threshold, lot.pieces, total))
     // Anywhere, the savings are shared by pieces, unless that would pay someone to mail.
     and (saved(terms, lots) > bulk * total
       or is_fair_share(share, saved(terms, lots), lot.pieces, total))
@@ -118,7 +116,7 @@ pub spec fn is_priced_alone(terms: Terms, lot: Lot, priced: PricedLot) -> Bool {
 pub spec fn pooled(lots: [Lot]) -> Int { lots.sum(lot => lot.pieces) }
 
 pub spec fn saved(terms: Terms, lots: [Lot]) -> Int {
-  lots.sum(lot => tariff(terms, lot.pieces)) - tariff(terms, pooled(lots))
+  lots.sum(lot => tariff(terms, lot.pieces)) - combined_tariff(terms, pooled(lots))
 }
 
 spec fn small(terms: Terms, lots: [Lot]) -> Int {
@@ -151,8 +149,9 @@ proof fn two_parts_are_right(terms: Terms, lots: [Lot], lot: Lot, common: Int, e
 
   savings_come_from_small_lots(terms, lots)
 
-  // Each piece of a small lot saves the discount, so no part can be more than that for each piece.
-  prove savings == if total < terms.threshold { 0 } else { discount * few }
+  // A small lot's pieces save at most the discount, so no part can be more than that for each
+  // piece.
+  prove 0 <= savings <= discount * few
   shares.share_per_piece(common, for_everyone, lot.pieces, total, min(bulk, discount))
   shares.share_per_piece(
     extra,
