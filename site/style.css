@@ -96,6 +96,7 @@ td.wrap { overflow-wrap: anywhere }
 .outcome-pooled { color: var(--success); background: var(--success-soft); --mark: var(--success-mark) }
 .outcome-shared { color: var(--primary-text); background: var(--selected); --mark: var(--airmail-blue) }
 .outcome-bulk { color: var(--foreground); background: var(--accent); --mark: var(--input) }
+.outcome-topped_up { color: light-dark(#6b3fa0, #cdb2f2); background: light-dark(#f1eafa, #352a47); --mark: light-dark(#8657c0, #a985dc) }
 .outcome-standard { color: var(--warning); background: var(--warning-soft); --mark: var(--warning-mark) }
 .outcome-key { display: grid; grid-template-columns: auto 1fr; align-items: baseline; gap: .35rem .75rem; margin: 0; font-size: .9em }
 .outcome-key dd { margin: 0; color: var(--muted-foreground) }

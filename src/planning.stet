@@ -47,7 +47,7 @@ fn Area.new(terms: Terms, area: pooling.Area) -> Area {
     pieces: area.pieces(),
     largest_lot: area.lots.map(lot => lot.pieces).max() else 0,
     saved: area.lots.sum(lot => lot.share),
-    postage: terms.postage(area.pieces()),
+    postage: terms.combined_postage(area.pieces()),
   }
 }
 

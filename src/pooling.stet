@@ -1,6 +1,6 @@
 // Combining everyone's mail, area by area.
 import ../share/outcome { Outcome }
-import ../share/postage { Terms, combined_tariff, tariff }
+import ../share/postage { Terms, combined_tariff, is_topped_up, tariff }
 import ./pricing { Lot, PricedLot, are_shared_by_pieces }
 
 pub type Count = Int where it >= 1
@@ -14,10 +14,12 @@ pub fn Area.pieces(self) -> Int { @lots.sum(lot => lot.pieces) }
 
 pub fn Area.outcome(self, terms: Terms) -> Outcome {
   spec is_enough = @lots.sum(lot => lot.pieces) >= terms.threshold
-  claim (result is :standard) == not is_enough
+  claim (result is :topped_up) == is_topped_up(terms, @lots.sum(lot => lot.pieces))
+  claim (result is :standard or result is :topped_up) == not is_enough
   claim (result is :pooled) == (is_enough and every lot in @lots { lot.pieces < terms.threshold })
   claim (result is :bulk) == (is_enough and every lot in @lots { lot.pieces >= terms.threshold })
 
+  if terms.tops_up(@pieces()) { return :topped_up }
   if not terms.qualifies(@pieces()) { return :standard }
   if not @lots.any(lot => terms.qualifies(lot.pieces)) { return :pooled }
   if @lots.all(lot => terms.qualifies(lot.pieces)) { :bulk } else { :shared }

@@ -8,7 +8,7 @@ import ./account
 import ./jobs
 import ./state { State }
 
-// `share` is the customer's part of what pooling saves in the area.
+// `share` is the customer's part of what pooling or topping up saves in the area.
 pub data Line { area: Text, outcome: Outcome, pieces: Int, alone: Postage, share: Postage }
 
 // `figures` is none if the customer has no jobs in the mailing.

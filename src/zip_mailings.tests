@@ -26,7 +26,7 @@ pub fn open_mailing_by(planner: TestClient, kind: AreaKind) -> Text {
   planner.send(Server.mailings.add(march_by(kind)))
 }
 
-fn plan_of(planner: TestClient, mailing: Str) -> Plan {
+pub fn plan_of(planner: TestClient, mailing: Str) -> Plan {
   planner.send(Server.planning.plan(mailing)) else never
 }
 
@@ -36,7 +36,7 @@ pub fn pays(customer: TestClient, mailing: Str) -> (Dollars, Dollars) {
   (figures.together, figures.alone)
 }
 
-fn lines(customer: TestClient, mailing: Str) -> List<Text> {
+pub fn lines(customer: TestClient, mailing: Str) -> List<Text> {
   customer.send(Server.statements.mine(mailing)).lines
     .map(line => "{line.area} {line.outcome.label} {line.pieces}")
 }

@@ -11,12 +11,10 @@ import ./spreadsheets { DownloadButton, download_areas }
 
 const most_near_misses = 4
 
-// The areas that are within a quarter of the threshold, and so worth finding more mail for.
+// The near misses that aren't topped up, and so are worth finding more mail for.
 pub view NearMisses(areas: List<Area>, terms: Terms) {
   live near = areas
-    .filter(
-      area => area.outcome is :standard and terms.threshold - area.pieces <= terms.threshold / 4
-    )
+    .filter(area => area.outcome is :standard and terms.is_near_miss(area.pieces))
     .sorted_by(area => -area.pieces)
 
   if not @near.is_empty() {
