@@ -1,5 +1,5 @@
 // Mailings that top up their near misses.
-import test_tabs { css }
+import test_tabs { becomes_true, css }
 import server/scenarios { TestClient }
 import ../share/areas { AreaText, Pieces }
 import ../share/postage { Terms }
@@ -135,5 +135,48 @@ test "a near miss that would cost more topped up stays standard, and is still po
     ]
     expect office.texts(css(".near-misses b")) == ["941"]
     expect pays(ann, mailing) == (335.30, 356.30)
+  })
+}
+
+test "a new mailing only tops up if that's ticked, which is then shown wherever the threshold is"
+    with test_tabs {
+  play(() => {
+    office = signed_in("admin").open_tab("/mailings/new")
+    office.type("Name", "March")
+    office.type("Mailing date", "2027-03-15")
+    office.type("Threshold", "200")
+    office.type("Standard rate", "0.70")
+    office.type("Bulk rate", "0.50")
+    expect not office.is_checked("Top up near misses")
+
+    var terms: List<Text> = ["200 pieces", "$0.700", "$0.500", "As written"]
+    if each(false, true) {
+      office.click("Top up near misses")
+      terms.push("On")
+    }
+
+    office.click("Open the mailing")
+    tab = joined("ann").open_tab("/")
+    expect office.texts(css(".terms dd")) == terms and tab.texts(css(".terms dd")) == terms
+    for link in ["March", "Add a job"] {
+      tab.click(link)
+      expect tab.texts(css(".terms dd")) == terms
+    }
+  })
+}
+
+test "a planner turns topping up on and off, and a statement that's open follows" with test_tabs {
+  play(() => {
+    Sample { planner, ann, mailing, .. } = near_miss()
+    (tab, office) = (ann.open_tab("/mailings/{mailing}"), planner.open_tab("/mailings/{mailing}"))
+    for (was_on, charge) in [(false, "$75.00"), (true, "$84.00")] {
+      office.click("Edit")
+      expect office.is_checked("Top up near misses") == was_on
+      office.click("Top up near misses")
+      office.click("Save")
+      expect office.is_visible("Nearly at the bulk rate") == was_on
+      expect becomes_true(15s, () => tab.texts(css(".comparison b")) == ["$84.00", charge])
+      expect tab.has_text(css(".terms"), "Top up near misses") == not was_on
+    }
   })
 }

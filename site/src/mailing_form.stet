@@ -1,4 +1,4 @@
-// Where a planner enters a mailing's date, threshold, rates and kind of area.
+// Where a planner enters a mailing's name, date, terms and note.
 import editing { Draft }
 import router
 import ../../share/areas { AreaKind }
@@ -42,7 +42,7 @@ view EditMailing(id: Text) at "/mailings/{id}/edit" in PlannersOnly {
   <title>"Edit {@mailing.details.title}"</title>
   <hgroup>
     <h1>"Edit mailing"</h1>
-    <p>"A new threshold, rate or choice of areas changes every customer's estimate at once."</p>
+    <p>"Changing the threshold, a rate, the areas or topping up moves every customer's estimate at once."</p>
   </hgroup>
   <form
     class="card short-form"
@@ -100,6 +100,15 @@ view MailingFields(edit mailing: Draft<Details>) {
     </label>
     <small class="muted">
       "A ZIP mailing takes only ZIP codes, and pools them by their first three or five digits."
+    </small>
+  </div>
+  <div class="field">
+    <label>
+      <input type="checkbox" checked={edit @mailing.terms.tops_up_near_misses}/>
+      "Top up near misses"
+    </label>
+    <small class="muted">
+      "Where an area is short of the threshold by a quarter or less, pay for the missing pieces to get the bulk rate, unless that would cost more."
     </small>
   </div>
   <label>

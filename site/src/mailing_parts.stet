@@ -38,6 +38,7 @@ pub view TermsList(terms: Terms) {
     <div><dt>"Standard rate"</dt><dd>{to_a_tenth(terms.standard_rate)}</dd></div>
     <div><dt>"Bulk rate"</dt><dd>{to_a_tenth(terms.bulk_rate)}</dd></div>
     <div><dt>"Areas"</dt><dd>{terms.area_kind.label}</dd></div>
+    if terms.tops_up_near_misses { <div><dt>"Top up near misses"</dt><dd>"On"</dd></div> }
   </dl>
 }
 
