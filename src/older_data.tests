@@ -18,11 +18,12 @@ import ./main { play_after }
 import ./pooling { Entry }
 import ./state { Closing, Contents, Count, Job, UserName }
 import ./statements
+import ./topping_up { set_topping_up }
 import ./zip_mailings { pays }
 
 with scenarios
 
-// A mailing from before it could say what an area is.
+// A mailing from before it could say what an area is, or top one up.
 data OlderTerms { threshold: Threshold, standard_rate: Rate, bulk_rate: Rate }
 data OlderMailing { title: Text, mails_on: time.Date, terms: OlderTerms, note: Text }
 
@@ -49,7 +50,8 @@ LaxState is saved_state.Stored {
 }
 
 // Saves an open mailing in which Eve has 300 jobs, each of 1 piece for 941. Two more, "open" and
-// "closed", each have Ann's 120 pieces for 94107 and Bo's 80 for 941.
+// "closed", each have Ann's 120 pieces for 94107 and Bo's 80 for 941. In "open-near" and
+// "closed-near", she has 120 for 941 and he has 40.
 fn write_older_data() {
   database = saved_state.Database<LaxState>.new()
   with saved_state.Store = database.open(state.store_options) {
@@ -62,24 +64,35 @@ fn write_older_data() {
         db.jobs.insert("{i}", Job { mailing_id: "march", contents: Private(eve.id, card) })
       }
 
-      entries = [("ann", "94107", 120), ("bo", "941", 80)].map(((name, area, pieces)) => {
-        member = members.add_account(edit tx, "{name}@example.com", password, database)
-        Entry { customer: member.id, area, pieces: pooling.Count(pieces) }
-      })
+      ann = members.add_account(edit tx, "ann@example.com", password, database).id
+      bo = members.add_account(edit tx, "bo@example.com", password, database).id
+      db.add_open_and_closed("", tx.now, [
+        Entry { customer: ann, area: "94107", pieces: 120 },
+        Entry { customer: bo, area: "941", pieces: 80 },
+      ])
 
-      for id in ["open", "closed"] {
-        db.mailings.insert(id, older_march())
-        for entry in entries {
-          count = Count { id: 0, area: AreaText(entry.area), pieces: Pieces(entry.pieces) }
-          contents = Private(entry.customer, Contents { title: "Flyers", counts: [count] })
-          db.jobs.insert("{id} {entry.area}", Job { mailing_id: id, contents })
-        }
-      }
-
-      settlement = Private("closed", Frozen.of(billing.settle(march().terms, entries)))
-      db.closings.insert("closed", Closing { at: tx.now, settlement })
+      db.add_open_and_closed("-near", tx.now, [
+        Entry { customer: ann, area: "941", pieces: 120 },
+        Entry { customer: bo, area: "941", pieces: 40 },
+      ])
     })
   }
+}
+
+// Both mailings get a job for each entry.
+fn LaxState.add_open_and_closed(edit self, suffix: Str, now: Moment, entries: [Entry]) {
+  (open, closed) = ("open{suffix}", "closed{suffix}")
+  for id in [open, closed] {
+    @mailings.insert(id, older_march())
+    for at, entry in entries {
+      count = Count { id: 0, area: AreaText(entry.area), pieces: Pieces(entry.pieces) }
+      contents = Private(entry.customer, Contents { title: "Flyers", counts: [count] })
+      @jobs.insert("{id} {at}", Job { mailing_id: id, contents })
+    }
+  }
+
+  settlement = Private(closed, Frozen.of(billing.settle(march().terms, entries)))
+  @closings.insert(closed, Closing { at: now, settlement })
 }
 
 fn older_release(_name: Str) -> u8 {
@@ -138,5 +151,21 @@ test "older mailings are as written, and only the open one can become a ZIP mail
       and e.message == "This mailing has already been closed."
     expect pays(ann, "open") == (60, 84) and pays(bo, "open") == (40, 56)
     expect pays(ann, "closed") == (84, 84) and pays(bo, "closed") == (56, 56)
+  })
+}
+
+test "older mailings don't top up, and only the open one can begin to" {
+  play_after(older_release, () => {
+    (planner, ann, bo) = (signed_in("admin"), signed_in("ann"), signed_in("bo"))
+    for id in ["open-near", "closed-near"] {
+      expect not ann.send(Server.mailings.one(id)).details.terms.tops_up_near_misses
+      expect pays(ann, id) == (84, 84) and pays(bo, id) == (28, 28)
+    }
+
+    set_topping_up(planner, "open-near", true)
+    expect set_topping_up(planner, "closed-near", true) fails e
+      and e.message == "This mailing has already been closed."
+    expect pays(ann, "open-near") == (75, 84) and pays(bo, "open-near") == (25, 28)
+    expect pays(ann, "closed-near") == (84, 84) and pays(bo, "closed-near") == (28, 28)
   })
 }

@@ -1,9 +1,12 @@
 // Mailings that top up their near misses.
+import calls { Edit, Seen }
+import tasks
 import test_tabs { becomes_true, css }
-import server/scenarios { TestClient }
+import server/scenarios { TestClient, kill, start }
 import ../share/areas { AreaText, Pieces }
 import ../share/postage { Terms }
 import ./account { joined, signed_in }
+import ./closing { close_mailing }
 import ./jobs { add_job, change_job }
 import ./mailings { Details, change_mailing, march, open_mailing }
 import ./main { play }
@@ -34,7 +37,7 @@ fn near_miss() -> Sample {
   Sample { planner, ann, bo, mailing, bos_job }
 }
 
-fn set_topping_up(planner: TestClient, mailing: Str, is_on: Bool) {
+pub fn set_topping_up(planner: TestClient, mailing: Str, is_on: Bool) {
   change_mailing(planner, mailing, it => it.terms.tops_up_near_misses = is_on)
 }
 
@@ -87,6 +90,48 @@ test "a quarter of the threshold isn't rounded up" {
         .map(it => "{it.area} {it.outcome.label} {it.postage}")
       == ["941 Topped up 75.000", "606 Standard 78.400"]
     expect pays(ann, mailing) == (153.40, 157.50)
+  })
+}
+
+// ## Closing
+
+test "a planner only closes the setting that they reviewed, and it then lasts" {
+  play(() => {
+    Sample { planner, ann, bo, mailing, .. } = near_miss()
+    stale = Seen.of(plan_of(planner, mailing).review)
+    set_topping_up(planner, mailing, true)
+    expect planner.send(Server.closing.close(stale)) fails e and e.code == "changed_elsewhere"
+
+    close_mailing(planner, mailing)
+    expect set_topping_up(planner, mailing, false) fails e
+      and e.message == "This mailing has already been closed."
+    kill()
+    start([])
+    expect pays(ann, mailing) == (75, 84) and pays(bo, mailing) == (25, 28)
+    expect lines(ann, mailing) == ["941 Topped up 120"]
+    expect plan_of(planner, mailing).areas.map(it => "{it.outcome.label} {it.postage}")
+      == ["Topped up 100.000"]
+  })
+}
+
+test "of a closing and turning topping up on, which race, exactly one is taken" {
+  play(() => {
+    Sample { planner, ann, mailing, .. } = near_miss()
+    seen = Seen.of(plan_of(planner, mailing).review)
+    change = Edit.of(march(), Details { ..march(), terms: topping_up })
+    simulate(only: [], () => {
+      statuses = tasks.map_index(2, i => {
+        if i == 0 {
+          planner.post_call(Server.closing.close(seen)).status()
+        } else {
+          planner.post_call(Server.mailings.update(mailing, change)).status()
+        }
+      })
+
+      is_closed = ann.send(Server.mailings.one(mailing)).closed_at is not none
+      expect statuses.map(status => status == 200) == [is_closed, not is_closed]
+      expect pays(ann, mailing).0 == if is_closed { 84 } else { 75 }
+    })
   })
 }
 
