@@ -11,6 +11,7 @@ import ./mailings { change_mailing, open_mailing }
 import ./main { play }
 import ./planning { Plan }
 import ./statements
+import ./topping_up { set_topping_up }
 
 with scenarios
 
@@ -48,6 +49,7 @@ type Step =
   | read_statement(Customer, Month)
   | send_back_all
   | toggle_threshold(Month)
+  | toggle_topping_up(Month)
   | choose(Month, AreaKind)
   | review(Month)
   | close(Month)
@@ -62,9 +64,10 @@ data ModelMailing {
   id: Text,
   threshold: Int = 200,
   kind: AreaKind = :as_written,
+  tops_up: Bool = false,
   is_closed: Bool = false,
   reviewed: Plan? = none,
-  basis: (Int, AreaKind, List<ModelJob>) = (0, :as_written, []),
+  basis: (Int, AreaKind, Bool, List<ModelJob>) = (0, :as_written, false, []),
 }
 
 // A statement that the planner has read, and the jobs that it was made from.
@@ -111,6 +114,15 @@ test "a job moves between mailings of different kinds, wherever it fits" {
     :choose(:april, :zip5), :choose(:march, :zip5), :choose(:march, :zip3), :close(:march),
     :add(:bo, :march, :abroad), :add(:bo, :march, :nine), :change(:bo, :april, :nine),
     :change(:ann, :april, :more), :change(:ann, :april, :five), :choose(:april, :as_written),
+  ])
+}
+
+test "topping up follows the jobs and the threshold, and a review is stale while it differs" {
+  run([
+    :toggle_topping_up(:march), :close(:march), :change(:ann, :march, :few),
+    :add(:bo, :march, :far), :add(:bo, :april, :far), :toggle_threshold(:march),
+    :toggle_threshold(:march), :review(:march), :toggle_topping_up(:march), :close(:march),
+    :toggle_topping_up(:march), :close(:march), :toggle_topping_up(:march), :crash,
   ])
 }
 
@@ -204,6 +216,12 @@ fn Model.take_step(edit self, step: Step) {
       expect is_taken == not mailing.is_closed
       if is_taken { @mailings[Int(month)].threshold = now.terms.threshold }
     }
+    :toggle_topping_up(month) => {
+      ModelMailing { id, tops_up, .. } = copy @mailings[Int(month)]
+      is_taken = is_accepted(() => set_topping_up(@planner, id, not tops_up))
+      expect is_taken == not @is_closed(month)
+      if is_taken { @mailings[Int(month)].tops_up = not tops_up }
+    }
     :choose(month, kind) => {
       id = copy @mailings[Int(month)].id
       is_taken = is_accepted(() => change_mailing(@planner, id, it => it.terms.area_kind = kind))
@@ -235,7 +253,8 @@ fn Model.take_step(edit self, step: Step) {
 fn Model.compare(self, month: Month) {
   (mailing, plan, in_it) = (@mailings[Int(month)], @plan(month), @jobs_in(month))
   expect plan.jobs.map(job => job.version.id) == in_it.map(job => job.id)
-  expect plan.figures.together == postage(in_it, mailing)
+  expect plan.figures.together == postage(in_it, mailing, tops_up: mailing.tops_up)
+  expect F64(plan.figures.together) == F64(plan.areas.sum(area => area.postage))
   if mailing.is_closed { expect plan == mailing.reviewed }
 
   var charged = Dollars(0)
@@ -252,13 +271,17 @@ fn Model.compare(self, month: Month) {
   expect charged == plan.figures.together
 }
 
-fn postage(mailed: [ModelJob], mailing: ModelMailing) -> Dollars {
+fn postage(mailed: [ModelJob], mailing: ModelMailing, tops_up: Bool = false) -> Dollars {
   counts = ["941", "100", "94107", "941071234", "K1A"].map(
     area => mailed
       .filter(job => counted_under(job.mail, mailing.kind) == area)
       .sum(job => job.mail.pieces)
   )
-  Dollars.units(counts.sum(count => count * if count >= mailing.threshold { 50 } else { 70 }))
+  Dollars.units(counts.sum(count => {
+    if count >= mailing.threshold { return count * 50 }
+    is_near = F64(count) >= 0.75 * F64(mailing.threshold)
+    if tops_up and is_near { mailing.threshold * 50 } else { count * 70 }
+  }))
 }
 
 // A 500 is neither an answer nor a refusal.
@@ -281,8 +304,9 @@ fn Model.jobs_of(self, customer: Customer, month: Month) -> List<ModelJob> {
   @jobs_in(month).filter(job => job.customer == customer)
 }
 
-fn Model.basis(self, month: Month) -> (Int, AreaKind, List<ModelJob>) {
-  (@mailings[Int(month)].threshold, @mailings[Int(month)].kind, @jobs_in(month))
+fn Model.basis(self, month: Month) -> (Int, AreaKind, Bool, List<ModelJob>) {
+  ModelMailing { threshold, kind, tops_up, .. } = @mailings[Int(month)]
+  (threshold, kind, tops_up, @jobs_in(month))
 }
 
 fn Model.takes(self, month: Month?, mail: Mail) -> Bool {
