@@ -32,8 +32,8 @@ Jobs and mailings
 Who may see and do what
 - A **visitor** can only join or sign in.
 - A **customer** sees every mailing's date and terms, and their own jobs and statements. They can't open anyone else's job, or learn who else is in a mailing. Only they can write, edit or delete their jobs.
-- Of the pool, a customer is shown only their own pieces, how each of their areas came out, and their share. They may infer an area's total from their share, but are never shown whose mail it is. The order of their areas doesn't depend on anyone else's mail. Where nothing pools, their charge doesn't depend on where that goes, or whose it is.
-- A customer may also infer two small things, neither of which says whose mail it is. With rates in tenths of a cent, which way their charge rounds depends on the totals of those with older jobs. And a mailing that's full gives away something of how many jobs or areas the others have.
+- Of the pool, a customer is shown only their own pieces, how each of their areas came out, and their share. They may infer an area's total from their share, but are never shown whose mail it is. The order of their areas doesn't depend on anyone else's mail. Where nothing pools or is topped up, their charge doesn't depend on where that goes, or whose it is.
+- A customer may also infer two small things, neither of which says whose mail it is. Where their postage has tenths of a cent, which way their charge rounds depends on the totals of those with older jobs. And a mailing that's full gives away something of how many jobs or areas the others have.
 - A **planner** opens, edits and closes mailings, and sees every job that's in one and every statement. They can send a job back to its customer, or all of that customer's jobs in a mailing, with a reason, but can't edit it, or see or touch anyone else's drafts. They also invite and disable customers, and may have jobs of their own.
 - An **admin** is a planner who also gives out roles.
 

@@ -9,6 +9,11 @@ A planner chooses "As written", "3-digit ZIP" or "5-digit ZIP" for each mailing.
 
 An area fits a ZIP mailing if, without spaces and hyphens, it's five or nine digits, or three in a 3-digit mailing. Its pieces count under its first three or five digits, alone as well as together, though its job keeps it as entered. A job with an area that doesn't fit is refused, and "21" is never taken for "021". Drafts take any area. A planner can change an open mailing's choice, if every job there would fit.
 
+## Topping up near misses
+The post office gives an area the bulk rate if the threshold's number of pieces is paid for. With "Top up near misses" on, which is one of a mailing's terms, the house does that wherever everyone's pieces together are short by a quarter of the threshold or less. The area is labeled "Topped up", and the customers with mail there divide its postage by pieces. Counts are still of real pieces, and postage alone is never topped up.
+
+**An area stays "Standard" if topping it up would cost more,** since nobody may pay more than they would alone. That can only happen when the bulk rate is over three quarters of the standard one.
+
 ## Counting an address list
 "Count an address list", in a job's form, takes pasted text or one UTF-8 file. Each address is one piece, duplicates included, and the result replaces the form's areas. It's counted in the page, so names and streets never reach the server or the browser's storage.
 
@@ -37,12 +42,13 @@ Open http://127.0.0.1:8081, and sign in as that admin to open a mailing. Anyone 
     stet accept                       # records the saved types, after they change
 
 ## What's proved
-For any terms and counts, in src/billing.stet, src/pooling.stet and src/pricing.stet:
-- **Nobody pays more than they would by mailing alone,** and no charge is below zero. "Alone" is the post office's price for just that customer's pieces, rounded up to a cent.
-- **The charges add up to the combined postage,** which is its price for all of the pieces, rounded up to a cent.
+For any terms and counts, in src/billing.stet, src/pooling.stet, src/pricing.stet and share/postage.stet:
+- **Nobody pays more than they would by mailing alone,** and no charge is below zero. "Alone" is the post office's price for just that customer's pieces, with no topping up, rounded up to a cent.
+- **The charges add up to the combined postage,** which is its price for all of the pieces, including the missing ones that are paid for, rounded up to a cent.
 - Everyone with mail has one bill, with their number of pieces, and nobody else has one. Its charge is within a cent of what their lots come to, after their shares.
 - **An area's savings go to the customers with mail there, by pieces,** to within a tenth of a cent. Where that would pay someone to mail, each large lot goes free, and the small lots share the rest by pieces.
-- An area is "Pooled" exactly when its lots reach the threshold together and none does alone, and each piece then costs the bulk rate. The other three labels are exact too.
+- An area is "Pooled" exactly when its lots reach the threshold together and none does alone, and each piece then costs the bulk rate. The other four labels are exact too.
+- **An area is topped up exactly when that's turned on, it's short by a quarter of the threshold or less, and it would cost no more.** Its postage is then the threshold times the bulk rate, divided by pieces to within a tenth of a cent. Topping up never adds to an area's postage, and with it off, that's the price of just the real pieces.
 
 For every mutation, including any that's added later, in src/state.stet:
 - **No job changes in a closed mailing, leaves it or joins it,** and that mailing's terms and saved charges never change.
@@ -86,6 +92,7 @@ Each rule in src/state.stet is also checked at every change, which saves nothing
 - That a closed mailing keeps the very cents that the planner saw, whatever happened between the review and the closing. The server is compared with a plain model on generated steps, and the bills with another model and with sums done by hand.
 - That a valid job, edit or single send-back is accepted, that a statement, the overview or a plan isn't wrongly refused, and the figures at which a mailing, a customer's part of it or their drafts are full, since the rules and the code share those figures and the counting.
 - That a ZIP mailing's charges match, to the cent, those of an "As written" mailing in which everyone wrote only its digits. Generated jobs are put in both.
+- That with topping up off, the cents are just as they were before it was added. The earlier tests' figures are unchanged.
 - That a job or a choice of areas that fits is accepted, and what a refusal says.
 - How an address list is divided into rows and cells, what a ZIP is, and when a list is refused. Generated lists are compared with the addresses that they were made from.
 - That no name or street is sent or stored. Chromium counts a file of 100,000 addresses within ten seconds, and its requests and storage are searched before and after the job is saved. For a pasted list, just the storage is searched.
@@ -99,7 +106,7 @@ Each rule in src/state.stet is also checked at every change, which saves nothing
 - That a list gives the same areas and pieces with its lines of totals as without them. Generated lists are compared with the mail that they were made from. Generated rows with more columns of numbers have to give their first two or be refused, whatever divides them.
 - That the form says when it leaves out a line as headings or totals.
 - Everything on the page, with its figures, bars and downloads.
-- Stale screens, a late job or an edit that races a closing, a job that races "Send back all jobs" or a new choice of areas, lost replies, crashes and restarts.
+- Stale screens, a late job or an edit that races a closing, a job that races "Send back all jobs" or a new choice of areas, a closing that races topping up, lost replies, crashes and restarts.
 
 ## The code
 - src/ is the server. Start at state.stet, which has the saved data and its rules, and access.stet, which says who may see and do what.
