@@ -42,7 +42,9 @@ view EditMailing(id: Text) at "/mailings/{id}/edit" in PlannersOnly {
   <title>"Edit {@mailing.details.title}"</title>
   <hgroup>
     <h1>"Edit mailing"</h1>
-    <p>"Changing the threshold, a rate, the areas or topping up moves every customer's estimate at once."</p>
+    <p>
+      "Changing the threshold, a rate, the areas or topping up moves every customer's estimate at once."
+    </p>
   </hgroup>
   <form
     class="card short-form"
