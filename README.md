@@ -42,44 +42,48 @@ Open http://127.0.0.1:8081, and sign in as that admin to open a mailing. Anyone 
     stet accept                       # records the saved types, after they change
 
 ## What's proved
+A *lot* is all of one customer's pieces for one area, and it's *large* if it reaches the threshold by itself. A job's *revision* is a number that tells its versions apart.
+
 For any terms and counts, in src/billing.stet, src/pooling.stet, src/pricing.stet and share/postage.stet:
 - **Nobody pays more than they would by mailing alone,** and no charge is below zero. "Alone" is the post office's price for just that customer's pieces, with no topping up, rounded up to a cent.
-- **The charges add up to the combined postage,** which is its price for all of the pieces, including the missing ones that are paid for, rounded up to a cent.
-- Everyone with mail has one bill, with their number of pieces, and nobody else has one. Its charge is within a cent of what their lots come to, after their shares.
+- **The charges add up to the combined postage,** which is the post office's price for all of the pieces, including the missing ones that are paid for, rounded up to a cent.
+- Everyone with mail has one bill, with their number of pieces, and nobody else has one. Its charge is within a cent of their exact postage alone, less their shares of the savings.
 - **An area's savings go to the customers with mail there, by pieces,** to within a tenth of a cent. Where that would pay someone to mail, each large lot goes free, and the small lots share the rest by pieces.
 - An area is "Pooled" exactly when its lots reach the threshold together and none does alone, and each piece then costs the bulk rate. The other four labels are exact too.
-- **An area is topped up exactly when that's turned on, it's short by a quarter of the threshold or less, and it would cost no more.** Its postage is then the threshold times the bulk rate, divided by pieces to within a tenth of a cent. Topping up never adds to an area's postage, and with it off, that's the price of just the real pieces.
+- **An area is topped up exactly when that's turned on, it's short by a quarter of the threshold or less, and that costs no more than its pieces would at the standard rate.** Its postage is then the threshold times the bulk rate, which its customers divide by pieces, to within a tenth of a cent. With topping up off, only real pieces are paid for.
 
-For every mutation, including any that's added later, in src/state.stet:
+For every change to the saved data, including any kind that's added later, in src/state.stet:
 - **No job changes in a closed mailing, leaves it or joins it,** and that mailing's terms and saved charges never change.
 - **A closing saves charges that keep all of the rules above,** for just the jobs that it locks, on the mailing's own terms.
-- **Every job in a ZIP mailing fits it,** whether it's the job that changes or the mailing's choice, which is one of its terms.
+- **Every job in a ZIP mailing fits it,** even after the job is edited or the mailing's choice of areas is changed.
 - Only its customer can write, edit or delete a job. All that a planner can do to someone else's is take it out of its mailing, with a reason, so they can't touch a draft.
 - A job's revision rises with each change to it.
 - No job is saved in a mailing that it would overfill, and a customer's drafts only grow past their limit by a planner's send-back.
-- **No customer's jobs in a mailing grow past their limit,** and if they're already past it, neither their number nor their areas grow. Within it, they always leave room for another's largest job.
+- **No customer's jobs in a mailing grow past their limit,** and if they're already past it, neither their number nor their areas grow. One customer who is within that limit can't fill a mailing, though several together can.
 - Only a planner can change or close a mailing, or set someone else's name.
 - A job's mailing always exists. A job can't be in two, since it has room for one mailing's id.
 
-For the mutations that there are now, in src/jobs.stet, src/mailings.stet and src/closing.stet:
-- A job that's added or edited is saved with the title, mailing, areas and pieces that were entered, and lists each area once.
+For the kinds of change that there are now, in src/jobs.stet, src/mailings.stet and src/closing.stet:
+- A job that's added or edited is saved with the title, mailing, areas and pieces that the page sent, and lists each area once.
 - A job is only deleted or sent back at the revision that was seen. Adding, editing, deleting or sending back a job changes no other.
-- **"Send back all jobs" takes exactly the jobs that the planner saw, or none, and changes no other job.** It's accepted exactly when a planner asks, the mailing is open, and the customer has jobs there, which are just those that were seen, each at the same revision. Each becomes a draft with the reason, and keeps its contents.
-- A mailing that's opened or edited is saved with the name, date, terms and note that were entered, and no other mailing changes.
+- **"Send back all jobs" takes exactly the jobs that the planner saw, or none, and changes no other job.** It's accepted exactly when a planner asks, the mailing is open, and the customer has jobs there, which are just the ones that the planner saw, unchanged. Each becomes a draft with the reason, and keeps its contents.
+- A mailing that's opened or edited is saved with the name, date, terms and note that the page sent, and no other mailing changes.
 - A planner's closing is accepted exactly when the mailing is open, has jobs, and still has the terms and the jobs that they reviewed, each at the same revision. It changes nothing else.
 
 For what's read, in src/access.stet and the queries that use it:
 - An open mailing is priced from every row of its own jobs and from nothing else, each under its job's customer. A closed one gives the charges that were saved.
 - **In a ZIP mailing, each row is priced under its first three or five digits,** both in an estimate and at the closing. In any other, it's priced under its area as it was saved.
-- The jobs that are found not to fit a new choice are exactly those that don't, oldest first.
-- **The functions that open a job do so only for its customer,** or for a planner once it's in a mailing. A customer's list has all of their own jobs and no others.
+- When a planner changes a mailing's choice of areas, the server finds exactly the jobs that wouldn't fit, oldest first.
+- **A job can only be opened by its customer,** or by a planner once it's in a mailing. That no other reply gives away what's in it is only tested. A customer's list has all of their own jobs and no others.
 - A customer's statement has their own bill and all of their own lots, in the order of the areas' codes, and nobody else's. The overview gives a customer the figures on their own bill, and a planner the whole mailing's.
-- The function behind a mailing's plan only answers a planner. While the mailing is open, the charges in it are for the very jobs and terms in its review.
+- Only a planner gets a mailing's plan. While the mailing is open, the plan's charges are for just the jobs and terms that closing it from that plan would lock.
 
 For an address list, in site/src/address_list.stet:
 - **Each row that's read is one piece for its ZIP's area, or else is listed as left out,** and the numbers counted and given a zero are exact. Dividing the text into rows, reading a row's ZIP, and choosing three digits or five are only tested.
 
 ### Where the proofs stop
+- **The proofs are about the counts that were saved, and not the list that those came from.** Nothing is proved about reading pasted or imported counts, and a line that's misread is billed like any other, so check the form before saving. REVIEWS.md has lines that are misread.
+- **They don't stop a customer from working out how many pieces the others have for an area,** from their own share of its savings. If the mailing has just one other customer, those pieces are all theirs.
 - They're about calls that return. That the sums don't overflow at the largest mailing is only tested.
 - They trust Stet's library to say who is signed in, and to store and index the rows. They don't cover how a reply is sent, or what the page shows.
 - The rules in src/state.stet are about this release's changes, so they say nothing of charges that another release saved.
@@ -100,7 +104,7 @@ Each rule in src/state.stet is also checked at every change, which saves nothing
 - That a customer whose older jobs are past their limit can still edit them, and is billed for them all.
 - That every query still answers once 100 mailings have closed, 25 of them full, and that two strangers' drafts can't fill a small server.
 - How an area is spelled when it's saved, since the claim and the code share that function.
-- The rest of each reply: the label beside an area, the planner's table of areas, what's shown of a job or a list of jobs, and which mailings are listed.
+- The rest of each reply: the label beside an area, the planner's table of areas, the name and address beside each charge, the plan's totals of pieces and of postage alone, what's shown of a job or a list of jobs, and which mailings are listed.
 - That no reply gives away another customer's job, or a draft to a planner. Tests call the queries and mutations as an outsider, and compare the replies with different secrets. Adding and editing a job are tried where nothing pools, and where each area's total is the same but the mail is someone else's. They use rates in whole cents, and mailings that are far from full. NOTES.md says what a customer can still infer.
 - Joining, signing in, and who may invite, disable or give a role to whom.
 - That a list gives the same areas and pieces with its lines of totals as without them. Generated lists are compared with the mail that they were made from. Generated rows with more columns of numbers have to give their first two or be refused, whatever divides them.
