@@ -36,3 +36,46 @@ All on the built server, with its page in Chromium.
 - Forms that were reloaded, copied twice or changed by someone else meanwhile, odd numbers, and markup and formulas in names, on the page and in downloads.
 - About 120 generated address lists with quotes, line breaks and each divider, against the addresses that they were made from. All agreed.
 - The largest inputs. A plan of 200,000 areas opens in 1.5 s, and the home screen's query takes under 4 s with 40 such mailings open. Pasting and counting 100,000 addresses takes 6 s. A job's form with 2,000 areas takes 2 to 3 s to fill, and up to a second for a key.
+
+## 2027-01-09, a second look, at a9a4093
+One more bug, a small one in the job's form. No code has changed since the review above, so its two are still open.
+
+### Bugs
+**1. Below a blank row, a mistake in a job is marked on the wrong row.** In a new job, type these four rows, going past the second with Enter, and press "Save job".
+
+    941    120
+    (blank)
+    100    500
+    941    30
+
+- Right answer: "941 is already listed." is shown at the last row, as it is when there's no blank row.
+- What it did: it showed that message under the area 100, outlined that field in red, and put the cursor in it. The second 941 wasn't marked. Someone who mends or removes the marked row changes 500 good pieces.
+- Other messages go astray too. With `606` and `x` as the last row, "Enter a whole number." is shown under the 500. With `21` there in a 3-digit mailing, "21 doesn't fit…" is shown under the 100. With two blank rows, the message is two rows too high.
+- It also happens in editing a job, after clearing both fields of a row. Nothing is saved by that press, and a second press marks the right row.
+
+### For the owner to decide
+I tried each of these, and each could hurt a user, though an owner could fairly have wanted it.
+- **Ditto marks lose addresses, with no note.** This list of five was counted as "3 addresses", with "0 rows were left out". Each two marks make one quoted cell with a line break in it, as README.md allows, so two rows become one. Yet NOTES.md says that every address is counted once or reported. `⇥` is a tab.
+
+      Name⇥Street⇥City⇥ZIP
+      Ann⇥1 Main⇥SF⇥94107
+      Bo⇥2 Main⇥"⇥94107
+      Cy⇥3 Main⇥"⇥94107
+      Di⇥4 Main⇥"⇥94107
+      Ed⇥5 Main⇥"⇥94107
+
+- **Two imports into one job are added together.** With a job's form open in two tabs, I pasted `941,120` and `100,500` in one, and saved `606,300` from the other. The first tab's save was stopped once, with "this has changed since you opened it", and its form had all three rows. A second press saved 920 pieces, though each list was to replace the job's areas. An unsaved import that's come back to later is joined to the other list in the same way.
+- **A ZIP that has lost two zeros fits a 3-digit mailing as another area.** A spreadsheet writes 00926 as 926. The pasted lines `94107,10` and `926,500` were priced under 941 and 926, where the second belongs under 009.
+- **A line of totals can be counted as an address.** In an address list, `Total,1200` under `Name,ZIP` is one piece with the ZIP 01200. The only sign is the number that got a leading zero.
+- **An invitation outlasts the admin who sent it.** An admin invited another admin, and was then disabled. The link still worked, and the newcomer became an admin, who may disable all the others. So whoever removes an admin should also look for invitations on the People screen.
+- **A printed statement has only the table's present page,** such as 25 of 80 areas, under the total for all of them. It says "1–25 of 80", and a page holds 100 at most.
+- **Downloads put an apostrophe before some areas,** as in `'021` and `'1E5`, but not before `21`. A program that reads the file gets it as part of the area, and neither README.md nor NOTES.md says so.
+
+### What I tried
+All on the built server, with its page in Chromium. I left out what the review above covered, such as comparing the prices with a model.
+- Real data from two older releases, cc297db and 8a5d227, with open and closed mailings. The charges were unchanged, the ticket's case 8 held, and going back to the older release was refused.
+- Each data file cut short at three places. The server either refused to start or still had both closings.
+- Invitations that were repeated, withdrawn or disabled, joining with an invited or taken address, old links and sessions after a disabling or a new password, a planner demoted with the plan open, and restarts with each kind of ADMIN_EMAIL.
+- Unsaved jobs for two mailings, a mailing deleted or a job sent back during an edit, Back with a closing's or a send-back's dialog open, a tab closed before a save's reply came, and a session that ended in a form.
+- The mailing's form after Cancel, a reload and another planner's change, with thresholds up to 2⁶³ − 1, the year 20270, and rates with commas. Also counts typed in German and French browsers, time zones at both ends of the day, and the main screens' widths on a phone.
+- Large inputs. Counting 1,000,000 addresses takes 3 s, as does 100,000 with 41 columns. Replacing, reloading, saving or copying a job of 2,000 areas takes up to 4 s. A plan of 200,000 areas is searched, sorted, downloaded or closed within 3 s. With a mailing nearly that large, 100 calls for the home screen at once took 3 s in all, and didn't hold up a save.
