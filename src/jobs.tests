@@ -403,6 +403,17 @@ test "a pivot table's total isn't billed as an area" with test_tabs {
   })
 }
 
+test "a table can be pasted with the blank columns on either side of it" with test_tabs {
+  play(() => {
+    tab = joined("ann").open_tab("/jobs/new")
+    paste_counts(tab, "\tZIP\tPieces\t\n\t941\t1,200\t\n\t100\t500\t\n\tTotal\t1,700\t")
+    expect ["Area 1", "Pieces 1", "Area 2", "Pieces 2"].map(field => tab.value(field))
+      == ["941", "1200", "100", "500"]
+    expect tab.texts(css("form .alert"))
+      == ["Line 1, “ZIP Pieces”, was left out as headings.", "1 line of totals was left out."]
+  })
+}
+
 test "the form says how many totals were left out of the list that it has" with test_tabs {
   play(() => {
     tab = joined("ann").open_tab("/jobs/new")
@@ -483,6 +494,7 @@ test "a list that's refused leaves the form's rows as they were" with test_tabs 
     (text, message) = each(
       ("Area,Pieces\nTotal,205", "There are no areas in that."),
       ("100,85\nTotal,85\n941,many", "Line 3 should have an area"),
+      ("941\t700\n100\t500\n\t1,200", "Line 3 should have an area"),
     )
 
     tab = joined("ann").open_tab("/jobs/new")

@@ -38,6 +38,18 @@ test "neither quotes nor a tab at a line's end hide a third column" {
   expect read("100,5\n{line}") fails e and e.message.starts_with("Line 2 should have")
 }
 
+test "a row with a blank cell isn't billed, whatever its other cell has in it" {
+  (text, line_number) = each(
+    ("941\t700\n100\t500\n\t1,200", 3),
+    ("941\t70,000\n100\t50,500\n\t120,500", 3),
+    ("94107 1234\t\n10001\t5", 1),
+    ("100,5\n941,700\t", 2),
+    ("100\t5\n941\t\t700", 2),
+  )
+
+  expect read(text) fails e and e.message.starts_with("Line {line_number} should have")
+}
+
 test "the limits on a job are kept" {
   expect read("Area,Pieces") fails Problem { message: "There are no areas in that." }
   expect read("1,1000000\n1,1") fails Problem { message: "1 has over 1,000,000 pieces." }
