@@ -261,6 +261,38 @@ test "a row gives the area and the count in its first two cells, or is refused" 
   expect taken == "{place.code}={count.value()}"
 }
 
+// Several of these would pass for a whole line, if they were divided at a space or a mark.
+table Content | text: Str    | as_area: Str? | as_count: Int? {
+  blank       | ""           | none          | none
+  spaces      | "  "         | none          | none
+  number      | "941"        | "941"         | 941
+  grouped     | "1,200"      | none          | 1_200
+  quoted      | `"120,500"`  | none          | 120_500
+  plus_four   | "94107 1234" | "941071234"   | none
+  postcode    | "K1A 120"    | "K1A120"      | none
+  two_numbers | "941;700"    | none          | none
+}
+
+type Contents = List<Content> where 2 <= it.size <= 5
+
+test "a row with tabs is taken just when it has an area and then its pieces, each in a whole cell" (
+  cells: Contents,
+) {
+  text = "100\t5\n" + cells.map(cell => cell.text).join("\t")
+  first = cells.find_where(cell => cell is not :blank | :spaces) else {
+    expect outline(text) == "100=5"
+    return
+  }
+
+  last = cells.find_last_where(cell => cell is not :blank | :spaces) else never
+  if last == first + 1
+      and (cells[first].as_area, cells[last].as_count) is (some(area), some(count)) {
+    expect outline(text) == "100=5 {area}={count}"
+  } else {
+    expect read(text) fails e and e.message.starts_with("Line 2 should have")
+  }
+}
+
 table Word | text: Str | is_number: Bool {
   number   | "12"      | true
   zeros    | "007"     | true
