@@ -24,6 +24,7 @@ Jobs and mailings
 - A job is only saved where there's room for it, in its mailing or among its customer's drafts. A send-back is the exception.
 - No customer's jobs in a mailing grow past their limit, so nobody fills one alone.
 - "Send back all jobs" takes exactly the jobs that the planner saw, or none, and changes no other job.
+- A count in a spreadsheet's cell is never split into an area and its pieces.
 - A pasted or imported list gives the same areas and pieces with its lines of totals as without them.
 - Each line of a list that's taken is in the form, or else the form says that it was left out, unless it's blank.
 - Every address in an address list is counted once, or reported as left out.
@@ -55,7 +56,8 @@ Who may see and do what
 - A customer's drafts are full at the same figures as a mailing. They can't then add a draft, lengthen one or take a job out of a mailing until they've made room. A planner can still send jobs back. The limit is for each account, and nobody else can delete an account's drafts.
 - Pasted or imported counts replace the ones in the form, and come from one file at a time. Lines for the same area are added up, and a line that can't be read stops the import.
 - Where commas divide a line, a count with a comma needs quotes around it or a space before it. "941,1,200" stops the import, since the 200 may be a third column.
-- A third column isn't hidden by quotes around it, or by a tab at either end of the line. So `941 120 "305"` stops the import, as "941 120 305" does.
+- A third column isn't hidden by quotes around it. So `941 120 "305"` stops the import, as "941 120 305" does.
+- In a line with tabs, a blank cell between the area and its pieces stops the import. So does a first line whose only cell is "SW1A" or "K1A 120", which isn't taken for headings.
 - A first line such as "Total,Pieces" is a line of totals, so headings may still follow it. The line numbers in messages and notes count blank lines and lines of totals too. The form's notes are for the last list that it took, whether of counts or of addresses, and aren't saved.
 - Where only spaces divide a line, its last word is its count, so "941 total" stops the import, and "ZIP Total" on the first line is headings. Further down, a line of just words, such as "Grand Total", is all one column.
 - In an address list, a quote only opens a quoted cell at that cell's start, or after spaces there, so `12" Subs` is just a name. A list is also refused where text follows a closing quote and rows or cells may have run together, as when the quoted part has a line break. Either refusal gives the row's number.

@@ -28,6 +28,8 @@ The post office gives an area the bulk rate if the threshold's number of pieces 
 ## Pasting or importing counts
 **Columns.** Each line has an area and then its pieces. Where only spaces divide a line of three or more words, and its last two are both all digits, it stops the import like any line that can't be read. That refuses "941 120 305", whose 305 may be a third column, and "SW1A 1 120" too, while "SW1A 1AA 85" is taken. Only the last two words are tested, so "941 120 A5 305" is still 305 pieces for 941120A5. Lines of totals are left out first.
 
+**Tabs.** If a line has a tab anywhere, even at an end, only tabs divide it. Apart from blank cells at its ends, it needs just an area and its pieces, or it stops the import. So a sum with no label is refused, and so is "941,700" with a tab after it. Blank lines, headings and totals are left out first. **A single column is pasted with no tabs,** so there "1,200" is 200 pieces for the area 1.
+
 **Headings.** The first line, apart from blank lines and totals, is skipped as headings if its first column has a letter and the rest has no digit. The form then says so, and quotes up to 60 characters of it: "Line 1, “SW1A,n/a”, was left out as headings." Headings with a number aren't known as such, so **"ZIP,2027" is still read as an area.** And **the first column is the area, whatever the headings say.**
 
 **Totals.** In pasted or imported counts, a line whose first column contains "total", in any capitals, is left out, wherever it stands and whatever its count. The form says how many lines of totals were left out. Their figures aren't checked against the other lines. **A total under another name, such as "Sum", is still read as an area.** The rule doesn't apply to areas that are typed by hand, or to jobs that are already saved.

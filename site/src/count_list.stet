@@ -1,8 +1,6 @@
 // Reads areas and their counts, as they're pasted from a spreadsheet or saved in a CSV file.
 import ../../share/areas { Pieces, area_code, is_area, max_areas }
 
-const spaces = ascii_set(" ")
-
 // A line that was skipped as headings. `excerpt` is its first 60 characters.
 pub data Headings { line_number: Int, excerpt: Text }
 
@@ -57,10 +55,9 @@ fn is_total(line: Str, is_first: Bool) -> Bool {
   // "Grand Total" by itself is one column. On the first line it's headings, as "ZIP Total" is.
   if not is_first and not text.bytes.any(c => c.is_digit() or c is '\t' | ';' | ',') { return true }
 
-  // A tab at the end comes before a blank count, so it isn't trimmed.
   unquoted = text.replace("\"", "")
-  first_column = columns(unquoted.trim_start().trim_end_chars(spaces))?.0 else unquoted[..]
-  first_column.contains("total")
+  if line.has('\t') { return unquoted.trim().cut('\t').0.contains("total") }
+  (columns(unquoted.trim())?.0 else unquoted[..]).contains("total")
 }
 
 // A heading may have a digit in it, as "ZIP3" does, but only over the areas.
@@ -70,16 +67,25 @@ fn looks_like_headings(line: Str) -> Bool {
 }
 
 fn read_line(line: Str) -> (Text, Pieces)? {
-  if may_have_third_column(line.trim()) { return none }
-  (first, second) = try columns(line.trim())
+  (first, second) = try only_two_columns(line)
   area = without_quotes(first)
   if not is_area(area) { return none }
   (area_code(area), try read_count(without_quotes(second)))
 }
 
+fn only_two_columns(line: Str) -> (Str, Str)? {
+  // Even a tab beside a blank cell shows that this is a spreadsheet's row, whose cells stay whole.
+  if line.has('\t') {
+    [area, count] = line.trim().split('\t').list() else return none
+    return (area, count)
+  }
+
+  if may_have_third_column(line.trim()) { none } else { columns(line.trim()) }
+}
+
 // In "941,120,305" or "941 120 305", the 305 may be a column of its own.
 fn may_have_third_column(line: Str) -> Bool {
-  if line.has('\t') or line.has(';') { return false }
+  if line.has(';') { return false }
 
   // A count can only have a comma if it's set apart, by quotes or as in "941, 1,200".
   if line.cut(',').1 is some(rest) {

@@ -59,8 +59,9 @@ test "the limits on a job are kept" {
 }
 
 test "a first line is only skipped if it can't be meant as a count" {
-  expect outline("{each("ZIP3,Pieces", "Postal area\tNumber of pieces")}\n941,5") == "941=5"
-  expect read("{each("100,many", "SW1,1o", "SW")}\n941,5") fails e
+  headings = each("ZIP3,Pieces", "Postal area\tNumber of pieces", "ZIP,Pieces\t", "a\t\tb\tc")
+  expect outline("{headings}\n941,5") == "941=5"
+  expect read("{each("100,many", "SW1,1o", "SW", "SW\t", "K1A 120\t")}\n941,5") fails e
     and e.message.starts_with("Line 1")
 }
 
@@ -96,6 +97,7 @@ test "a total is left out, however it's written and whatever its count" {
     "Grand Total",
     "Grand Total,",
     "021 Total\t",
+    "\t021 Total",
     "Total 1,200",
     "\tTotal\t85",
     "\"\"\tTotal\t85",
@@ -247,7 +249,13 @@ test "a row gives the area and the count in its first two cells, or is refused" 
 ) {
   cells = [count] + more
   line = "{place.code}{divider.mark}{cells.map(cell => cell.text()).join(divider.mark)}"
-  taken = outline("{before.mark}{line}{after.mark}") catch _ {
+  padded = "{before.mark}{line}{after.mark}"
+  if padded.has('\t') and divider is not :tab {
+    expect read(padded) fails e and e.message.starts_with("Line 1 should have")
+    return
+  }
+
+  taken = outline(padded) catch _ {
     may_be_divided = count.text().has(',') and match divider {
       :tab | :semicolon => false
       :comma => not count.is_quoted
