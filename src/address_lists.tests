@@ -105,6 +105,32 @@ test "the customer picks a column, and a list that's refused leaves the form as 
   })
 }
 
+test "ditto marks have a list refused, but other quoted cells may have line breaks" {
+  play(() => {
+    quoted = """
+      Name,Street,ZIP
+      "Lee, Ann","1 Main St, Rear
+      Apt 2",94107
+      12" Subs,"
+      2 Oak St",10001
+      Cy,"\""",10001
+      """
+    tab = job_form()
+    paste_addresses(tab, quoted)
+    tab.click("Count addresses")
+    expect form_rows(tab) == ["94107=1", "10001=2"]
+    expect notes(tab)[1..]
+      == ["3 addresses were counted, and 0 got a leading zero.", "0 rows were left out."]
+
+    paste_addresses(tab, "Name,ZIP\n\",94107\n\",10001")
+    tab.click("Count addresses")
+    expect tab.texts(css("dialog [role=alert]"))
+      == ["Row 2 has a ditto mark (\"). Write out what the marks stand for, and try again."]
+    tab.click(css("dialog button", text: "Cancel"))
+    expect form_rows(tab) == ["94107=1", "10001=2"]
+  })
+}
+
 test "the column that was picked outlasts a change to the rows, but not to the headings" {
   play(() => {
     (more_headings, area) = each(("", "94107"), (" code", "10001"))

@@ -98,6 +98,31 @@ test "a list is refused if it has no addresses, or a quote that isn't closed" {
   expect counted(text) fails e and e.message == message
 }
 
+fn ditto_message(row_number: Int) -> Text {
+  "Row {row_number} has a ditto mark (\"). Write out what the marks stand for, and try again."
+}
+
+test "a list is refused where two ditto marks would join its rows" {
+  five_addresses = """
+    Name|Street|City|ZIP
+    Ann|1 Main|SF|94107
+    Bo|2 Main|"|94107
+    Cy|3 Main|"|94107
+    Di|4 Main|"|94107
+    Ed|5 Main|"|94107
+    """
+  (text, row_number) = each(
+    (five_addresses.replace("|", "\t"), 3),
+    ("Name,ZIP\n\",94107\n\",10001", 2),
+    ("Name,Street,ZIP\nAnn,1 Main,94107\nBo,\",94107\nCy,3 Oak,10001\nDi, \" ,10001", 3),
+    ("Name,Street,City,ZIP\nAnn,1 Main,\",94107\nBo,\",\",94107", 2),
+    ("ZIP,\"\n94107,\"\n10001,Cy", 1),
+    ("ZIP\n94107\n\"\n\"", 3),
+  )
+
+  expect counted(text) fails e and e.message == ditto_message(row_number)
+}
+
 test "a list may give up to 2,000 areas" {
   text = "ZIP\n" + List.filled_by(2_000, i => "{10_000 + i}\n").join("")
   expect counted(text).counts.size == 2_000 and counted(text + "94107", :zip3).counts.size == 21
