@@ -123,6 +123,11 @@ test "a list is refused where two ditto marks would join its rows" {
   expect counted(text) fails e and e.message == ditto_message(row_number)
 }
 
+test "a quoted cell may have a line break, unless both of its quotes are ditto marks" {
+  cell = each("\n2 Oak St", "2 Oak St\n", ",\nRear", "; Rear\n;", "\"\"\n\"\"", ",", " , ")
+  expect outline(counted("Street,ZIP\n\"{cell}\",94107\nBo,10001")) == "94107=1 10001=1"
+}
+
 test "a list may give up to 2,000 areas" {
   text = "ZIP\n" + List.filled_by(2_000, i => "{10_000 + i}\n").join("")
   expect counted(text).counts.size == 2_000 and counted(text + "94107", :zip3).counts.size == 21
@@ -184,4 +189,55 @@ test "every address is counted once, or reported as left out" (lines: List<Line>
   expect tally.counts == Map.of(areas, area => (area, Pieces(areas.count(it => it == area))))
   expect tally.counted == areas.size and tally.left_out == left_out
   expect tally.given_a_zero == lines.count(line => line is :address(_, :short))
+}
+
+// A cell as someone may type it, which a CSV writer wouldn't. "|" stands for the divider.
+table Typed    | text: Str {
+  plain        | "1 Main"
+  inches       | `12" Subs`
+  quoted       | `"Lee| Ann"`
+  just_a_quote | `""""`
+  two_lines    | "\"1 Main|\nApt 2\""
+  ditto        | `"`
+  spaced_ditto | `  " `
+}
+
+type TypedRows = List<(Typed, Typed)> where 1 <= it.size <= 6
+type ZipColumn = Int where 0 <= it <= 2
+
+fn Typed.is_ditto(self) -> Bool { self is :ditto | :spaced_ditto }
+
+fn typed_line(take cells: List<Text>, zip: Str, zip_column: ZipColumn) -> Text {
+  cells.insert(zip_column, zip)
+  cells.join("|")
+}
+
+test "a list with ditto marks is refused, or has each row counted or reported" (
+  rows: TypedRows,
+  zip_column: ZipColumn,
+) {
+  lines = [typed_line(["Name", "Street"], "ZIP", zip_column)]
+    + rows.map(((name, street)) => typed_line([name.text, street.text], "94107", zip_column))
+  text = lines.join(each("\n", "\r\n", "\r")).replace("|", each(",", ";", "\t"))
+
+  // Each cell that has a quote, with its row's number.
+  var quotes = List<(Int, Typed)>()
+  for i, (name, street) in rows {
+    for cell in [name, street] {
+      if cell is not :plain { quotes.push((i + 2, cell)) }
+    }
+  }
+
+  first = quotes.find_where(((_, cell)) => cell.is_ditto()) else {
+    expect counted(text).counted == rows.size
+    return
+  }
+
+  row_number = quotes[first].0
+  if quotes.get(first + 1) is some((next_row, next)) and next.is_ditto() and next_row > row_number {
+    expect counted(text) fails e and e.message == ditto_message(row_number)
+  } else {
+    tally = counted(text) catch _ { return }
+    expect tally.counted + tally.left_out.size == rows.size
+  }
 }
