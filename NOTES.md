@@ -27,7 +27,7 @@ Jobs and mailings
 - A count in a spreadsheet's cell is never split into an area and its pieces.
 - A pasted or imported list gives the same areas and pieces with its lines of totals as without them.
 - Each line of a list that's taken is in the form, or else the form says that it was left out, unless it's blank.
-- Every address in an address list is counted once, or reported as left out.
+- Every address in an address list that's taken is counted once, or reported as left out. The exception is where stray quotes that aren't two ditto marks pair up, as README.md says.
 - An address list's names and streets never reach the server or the browser's storage.
 
 Who may see and do what
@@ -61,6 +61,7 @@ Who may see and do what
 - A first line such as "Total,Pieces" is a line of totals, so headings may still follow it. The line numbers in messages and notes count blank lines and lines of totals too. The form's notes are for the last list that it took, whether of counts or of addresses, and aren't saved.
 - Where only spaces divide a line, its last word is its count, so "941 total" stops the import, and "ZIP Total" on the first line is headings. Further down, a line of just words, such as "Grand Total", is all one column.
 - In an address list, a quote only opens a quoted cell at that cell's start, or after spaces there, so `12" Subs` is just a name. A list is also refused where text follows a closing quote and rows or cells may have run together, as when the quoted part has a line break. Either refusal gives the row's number.
+- Beside a ditto mark, only the list's own divider counts as one, and any white space counts as spaces. Two marks on one line don't have the list refused, but make that row too short, so it's reported as left out. A mark that nothing closes is refused as any such quote is.
 - An address list's row is blank if it has only spaces, tabs, commas and semicolons, whichever of them divides the list. A list with over 1,000,000 addresses for one area is refused, as a job couldn't hold it.
 - An address list's file has to be UTF-8, as a file of counts does, and only its name is shown. The column that was picked stays picked until the headings change.
 - Until a mailing is closed, its figures are estimates, which move as jobs come and go or the terms change.

@@ -19,6 +19,8 @@ The post office gives an area the bulk rate if the threshold's number of pieces 
 
 **Cells.** The first row that isn't blank is headings, **even if it's really an address,** so the form quotes it. Tabs divide the cells if that row has one outside quotes, else semicolons likewise, else commas. A quoted cell may hold dividers, doubled quotes and line breaks, and if its quote is never closed, the list is refused. A quote in the middle of a cell is just text.
 
+**Ditto marks.** A quote is a ditto mark if, apart from spaces, it has a divider or a line's edge on each side. Where two would open and close a quoted cell with a line break in it, the list is refused. The message gives the first one's row, and says to write out what the marks stand for. **Other stray quotes that pair up can still join rows,** with no note, as when a ditto mark is followed further down by a cell that ends in `12"`.
+
 **ZIPs.** The customer picks the ZIP column. The first whose heading contains "zip" or "postal", in any capitals, starts out picked. A ZIP is five digits, perhaps followed by four more after a hyphen, a space or nothing, and spaces around it don't matter. Just four digits get back the leading zero that spreadsheets drop, so "501" and "21341234" aren't ZIPs. **ZIPs aren't checked to exist, and a mistyped four digits get a zero too.**
 
 **Rows.** A row without a ZIP, or with more or fewer cells than the headings, is left out. Blank rows, including those of just dividers, are ignored, and the rule below about totals doesn't apply. The form says how many addresses were counted, how many got a zero, and how many rows were left out, with the first ten numbered as a spreadsheet would.

@@ -145,6 +145,11 @@ fn read_rows(text: Str, divider: csv.Separator, first_number: Int) -> List<Row> 
   var rows = List<Row>(), number = first_number
   loop {
     has_row = reader.next() catch e {
+      // The row is read as far as the cell that's at fault, and ditto marks before it may be why.
+      if reader.row.size > 1 {
+        check_no_ditto_marks(reader.row[..reader.row.size - 1], divider, number)
+      }
+
       // If a later cell's quote were taken to close this one, the rows between would vanish.
       fault = if e.kind is :unclosed_quote {
         "that's never closed"
@@ -156,9 +161,24 @@ fn read_rows(text: Str, divider: csv.Separator, first_number: Int) -> List<Row> 
     }
 
     if not has_row { return rows }
+    check_no_ditto_marks(reader.row, divider, number)
     is_blank = reader.row.all(cell => cell.bytes.all(c => c.is_space() or c is ',' | ';'))
     if not is_blank { rows.push(Row { number, cells: reader.row }) }
     number += 1
+  }
+}
+
+// Two ditto marks on different lines read as the quotes of one cell, which swallows what's between
+// them. Any cell's quotes have a divider or a line's edge outside them, and these inside too.
+fn check_no_ditto_marks(cells: [Text], divider: csv.Separator, row_number: Int) {
+  for cell in cells {
+    if not cell.has('\n') { continue }
+    parts = cell.replace("{Char(divider)}", "\n")
+    if parts.cut('\n').0.is_blank() and parts.cut_last('\n').1?.is_blank() == true {
+      fail Problem {
+        message: "Row {row_number} has a ditto mark (\"). Write out what the marks stand for, and try again.",
+      }
+    }
   }
 }
 
