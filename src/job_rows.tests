@@ -1,0 +1,90 @@
+// Where a job's form marks a mistake in one of its rows.
+import test_tabs { BrowserTab, css }
+import server/scenarios
+import ./account { joined, signed_in }
+import ./jobs { add_job }
+import ./main { play }
+import ./zip_mailings { open_mailing_by }
+
+with scenarios, test_tabs
+
+// Types over the form's first rows, and adds rows where it has too few.
+fn type_rows(tab: BrowserTab, rows: [(Str, Str)]) {
+  for i, (area, pieces) in rows {
+    if i == tab.count(css(".area-row button")) { tab.click("Add an area") }
+    tab.type("Area {i + 1}", area)
+    tab.type("Pieces {i + 1}", pieces)
+  }
+}
+
+// What the form says of one field. `row` is what both fields of its row have in them.
+data Mark { row: (Text, Text), field: Text, message: Text }
+
+// Every field that has a message. Just those have to be outlined, and the first has the cursor.
+fn marks(tab: BrowserTab) -> List<Mark> {
+  var found = List<Mark>()
+  for number in 1..=tab.count(css(".area-row button")) {
+    row = (tab.value("Area {number}"), tab.value("Pieces {number}"))
+    for field in ["area", "pieces"] {
+      id = "#{field}-{number}"
+      message = tab.texts(css("{id} + .field-error")).join(" ")
+      expect (tab.attribute(css(id), "aria-invalid") == "true") == not message.is_empty()
+      if message.is_empty() { continue }
+      expect tab.is_focused(css(id)) == found.is_empty()
+      found.push(Mark { row, field, message })
+    }
+  }
+
+  expect tab.count(css(".field-error")) == found.size
+  found
+}
+
+fn misfit(area: Str) -> Text {
+  "{area} doesn't fit a 3-digit ZIP mailing. Enter 3, 5 or 9 digits."
+}
+
+test "below a blank row, the first press marks the field that's wrong" {
+  play(() => {
+    (area, pieces, field, message) = each(
+      ("941", "30", "area", "941 is already listed."),
+      ("606", "x", "pieces", "Enter a whole number."),
+    )
+
+    ann = joined("ann")
+    tab = ann.open_tab("/jobs/new")
+    tab.type("Job name", "Flyers")
+    type_rows(tab, [("941", "120"), ("", ""), ("100", "500"), (area, pieces)])
+    tab.click("Save job")
+    expect marks(tab) == [Mark { row: (area, pieces), field, message }]
+    expect ann.send(Server.jobs.mine()).is_empty()
+  })
+}
+
+test "a blank row between others doesn't stop a save" {
+  play(() => {
+    tab = joined("ann").open_tab("/jobs/new")
+    tab.type("Job name", "Flyers")
+    type_rows(tab, [("941", "120"), ("", ""), ("100", "500"), ("606", "30")])
+    tab.click("Save job")
+    expect tab.texts(css(".job-facts dd")) == ["650", "3"]
+  })
+}
+
+test "below rows that were cleared in an edit, an area that doesn't fit is the one that's marked" {
+  play(() => {
+    (ann, mailing) = (joined("ann"), open_mailing_by(signed_in("admin"), :zip3))
+    id = add_job(ann, "Flyers", mailing, [
+      ("941", 10), ("303", 10), ("770", 10), ("100", 10), ("606", 10),
+    ])
+    tab = ann.open_tab("/jobs/{id}/edit")
+    type_rows(tab, [("941", "10"), ("", ""), ("", ""), ("100", "10"), ("21", "10")])
+    tab.click("Save job")
+    expect marks(tab) == [Mark { row: ("21", "10"), field: "area", message: misfit("21") }]
+    expect ann.send(Server.jobs.one(id)).summary.pieces == 50
+
+    tab.type("Area 3", "021")
+    tab.click("Save job")
+    expect ann.send(Server.jobs.one(id)).details.rows.map(row => "{row.area}={row.pieces}")
+      == ["941=10", "100=10", "021=10"]
+  })
+}
