@@ -9,7 +9,7 @@ import ./zip_mailings { open_mailing_by }
 with scenarios, test_tabs
 
 // Types over the form's first rows, and adds rows where it has too few.
-fn type_rows(tab: BrowserTab, rows: [(Str, Str)]) {
+fn type_rows(tab: BrowserTab, rows: [(Text, Text)]) {
   for i, (area, pieces) in rows {
     if i == tab.count(css(".area-row button")) { tab.click("Add an area") }
     tab.type("Area {i + 1}", area)
@@ -86,5 +86,67 @@ test "below rows that were cleared in an edit, an area that doesn't fit is the o
     tab.click("Save job")
     expect ann.send(Server.jobs.one(id)).details.rows.map(row => "{row.area}={row.pieces}")
       == ["941=10", "100=10", "021=10"]
+  })
+}
+
+// ## Any rows
+
+type Entry = good | blank | spaces | repeat | misfit | bad_area | bad_count
+type Entries = List<Entry> where 3 <= it.size <= 6
+
+// Each row that isn't blank has its own count, so that no mark could pass for another row's.
+fn Entry.row(self, index: Int) -> (Text, Text) {
+  match self {
+    :good => ("10{index}", "{index + 1}")
+    :blank => ("", "")
+    :spaces => (" ", " ")
+    :repeat => ("941", "{index + 1}")
+    :misfit => ("2{index}", "{index + 1}")
+    :bad_area => ("9.{index}", "{index + 1}")
+    :bad_count => ("10{index}", "x{index}")
+  }
+}
+
+// The page marks every field that it can't read. Otherwise the server names the first area that
+// doesn't fit, or else the first that's repeated.
+fn expected_marks(entries: [Entry]) -> List<Mark> {
+  var unreadable = List<Mark>(), misfits = List<Mark>(), repeats = List<Mark>()
+  for i, entry in entries {
+    row = entry.row(i)
+    match entry {
+      :bad_area => unreadable.push(Mark {
+        row,
+        field: "area",
+        message: "Enter an area of up to 10 letters and digits.",
+      })
+      :bad_count => unreadable.push(Mark { row, field: "pieces", message: "Enter a whole number." })
+      :misfit => misfits.push(Mark { row, field: "area", message: misfit(row.0) })
+      :repeat => repeats.push(Mark { row, field: "area", message: "941 is already listed." })
+      :good | :blank | :spaces => {}
+    }
+  }
+
+  if not unreadable.is_empty() { return unreadable }
+  if (misfits + repeats).first() is some(mark) { [mark] } else { [] }
+}
+
+test "one press saves a job, or marks just the fields that are wrong" (entries: Entries) {
+  set_time_limit(3m)
+  play(() => {
+    (ann, mailing) = (joined("ann"), open_mailing_by(signed_in("admin"), :zip3))
+    id = add_job(ann, "Old", mailing, [("941", 9), ("303", 9), ("770", 9)])
+    tab = ann.open_tab(each("/jobs/new", "/jobs/{id}/copy", "/jobs/{id}/edit"))
+    tab.type("Job name", "Flyers")
+    tab.type("Mailing", "March (Mar 15, 2027)")
+    var rows: List<(Text, Text)> = [("941", "120")]
+    for i, entry in entries { rows.push(entry.row(i)) }
+    type_rows(tab, rows)
+    tab.click("Save job")
+
+    expected = expected_marks(entries)
+    expect marks(tab) == expected
+    saved = ann.send(Server.jobs.mine()).first_where(job => job.title == "Flyers")
+    expect saved?.area_count
+      == if expected.is_empty() { some(1 + entries.count(it => it is :good)) } else { none }
   })
 }
