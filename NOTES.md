@@ -28,6 +28,7 @@ Jobs and mailings
 - A pasted or imported list gives the same areas and pieces with its lines of totals as without them.
 - Each line of a list that's taken is in the form, or else the form says that it was left out, unless it's blank.
 - Every address in an address list that's taken is counted once, or reported as left out. The exception is where stray quotes that aren't two ditto marks pair up, as README.md says.
+- A message that's shown at a row of a job's form is about that row.
 - An address list's names and streets never reach the server or the browser's storage.
 
 Who may see and do what
@@ -54,6 +55,7 @@ Who may see and do what
 - In any one mailing, a customer or a planner may have up to 200 jobs, which list up to 50,000 areas between them. Adding, lengthening or moving in a job that would pass either figure is refused, and they're told of this limit even if the mailing is full too.
 - A customer whose older jobs are past that limit keeps them, and is billed for them all. They can edit them, take them out or delete them, but neither figure may grow while they're past it.
 - A customer's drafts are full at the same figures as a mailing. They can't then add a draft, lengthen one or take a job out of a mailing until they've made room. A planner can still send jobs back. The limit is for each account, and nobody else can delete an account's drafts.
+- "Save job" drops the form's blank rows, which don't stop it. On the first press, a row's message, outline and cursor go to the field that's wrong, in a new, copied or edited job.
 - Pasted or imported counts replace the ones in the form, and come from one file at a time. Lines for the same area are added up, and a line that can't be read stops the import.
 - Where commas divide a line, a count with a comma needs quotes around it or a space before it. "941,1,200" stops the import, since the 200 may be a third column.
 - A third column isn't hidden by quotes around it. So `941 120 "305"` stops the import, as "941 120 305" does.

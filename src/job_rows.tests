@@ -89,8 +89,24 @@ test "below rows that were cleared in an edit, an area that doesn't fit is the o
   })
 }
 
+test "a message stays with its row as others are removed, and goes when that row does" {
+  play(() => {
+    tab = joined("ann").open_tab("/jobs/new")
+    tab.type("Job name", "Flyers")
+    type_rows(tab, [("100", "500"), ("", ""), ("606", "x"), ("941", "30")])
+    tab.click("Save job")
+    tab.click("Remove row 1")
+    tab.focus("Pieces 1")
+    expect marks(tab)
+      == [Mark { row: ("606", "x"), field: "pieces", message: "Enter a whole number." }]
+    if each(true, false) { tab.click("Remove row 1") } else { jobs.paste_counts(tab, "1,5\n2,5") }
+    expect marks(tab).is_empty()
+  })
+}
+
 // ## Any rows
 
+type Form = new | copied | edited
 type Entry = good | blank | spaces | repeat | misfit | bad_area | bad_count
 type Entries = List<Entry> where 3 <= it.size <= 6
 
@@ -130,12 +146,20 @@ fn expected_marks(entries: [Entry]) -> List<Mark> {
   if (misfits + repeats).first() is some(mark) { [mark] } else { [] }
 }
 
-test "one press saves a job, or marks just the fields that are wrong" (entries: Entries) {
+test "one press saves a job, or marks just the fields that are wrong" (
+  form: Form,
+  entries: Entries,
+) {
   set_time_limit(3m)
   play(() => {
     (ann, mailing) = (joined("ann"), open_mailing_by(signed_in("admin"), :zip3))
     id = add_job(ann, "Old", mailing, [("941", 9), ("303", 9), ("770", 9)])
-    tab = ann.open_tab(each("/jobs/new", "/jobs/{id}/copy", "/jobs/{id}/edit"))
+    tab = ann.open_tab(match form {
+      :new => "/jobs/new"
+      :copied => "/jobs/{id}/copy"
+      :edited => "/jobs/{id}/edit"
+    })
+
     tab.type("Job name", "Flyers")
     tab.type("Mailing", "March (Mar 15, 2027)")
     var rows: List<(Text, Text)> = [("941", "120")]

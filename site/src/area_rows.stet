@@ -126,7 +126,8 @@ pub view AreaRows(edit rows: Draft<List<Row>>, kind: AreaKind?) {
   </div>
 }
 
-// Enter leaves an empty row at the end, which shouldn't stop the form from being saved.
+// Enter leaves an empty row at the end, which shouldn't stop the form from being saved. Await
+// `next_draw()` before sending it, since a mistake is marked by its row's place on the screen.
 pub fn drop_blank_rows(edit rows: Draft<List<Row>>) {
   if rows.size > 1 {
     rows.retain(row => not (row.area.text().is_blank() and row.pieces.text().is_blank()))

@@ -38,6 +38,7 @@ view NewJobForm(mailings: List<Mailing>, chosen: Text?, original: Details?) {
     key={1}
     on.submit={
       drop_blank_rows(edit @draft.rows)
+      await next_draw()
       id = await Server.jobs.add(form)
       show_saved(id, @draft.mailing_id.text())
     }
@@ -73,6 +74,7 @@ view EditJob(id: Text) at "/jobs/{id}/edit" in Shell {
     key={id}
     on.submit={
       drop_blank_rows(edit @draft.rows)
+      await next_draw()
       await Server.jobs.update(id, form)
       show_saved(id, @draft.mailing_id.text())
     }
