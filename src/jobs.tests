@@ -355,6 +355,24 @@ test "counts can be pasted, or dropped in as a file" with test_tabs {
   })
 }
 
+test "a file's lines may end in a carriage return alone" with test_tabs {
+  play(() => {
+    tab = joined("ann").open_tab("/jobs/new")
+    tab.add_file("mac.csv", "text/csv", "ZIP,Pieces\r941,5\r100,7\r")
+    tab.add_file("mixed.csv", "text/csv", "941,5\r\n\r100,7\n606,x")
+    for name in ["mac.csv", "mixed.csv"] {
+      tab.click("Paste or import")
+      tab.drop_files(css(".drop-zone"), [name])
+      tab.click("Use these counts")
+      expect tab.texts(css("output")) == ["12 pieces in 2 areas"]
+    }
+
+    expect tab.has_text(css("[role=alert]"), "Line 4 should have an area")
+    tab.click(css("dialog button", text: "Cancel"))
+    expect tab.is_visible("Line 1, “ZIP,Pieces”, was left out as headings.")
+  })
+}
+
 test "of two files that are dropped together, one isn't quietly left out" with test_tabs {
   play(() => {
     tab = joined("ann").open_tab("/jobs/new")

@@ -17,6 +17,13 @@ test "headings and blank lines are skipped, and an area's lines are added up" {
   expect outline("\u{feff}Area,Pieces\r\n021,5\r\n,\r\n941,7\r\n021,10\r\n") == "021=15 941=7"
 }
 
+test "a line ends at a carriage return, a line feed or the two together" {
+  text = "ZIP,Pieces\r941,5\r100,7\r"
+  expect outline(text) == "941=5 100=7"
+  expect read(text).headings == Headings { line_number: 1, excerpt: "ZIP,Pieces" }
+  expect read("941,5\r\n\r100,7\n606,x") fails e and e.message.starts_with("Line 4 should have")
+}
+
 test "a line that can't be read is named, and never guessed at" {
   line = each("941", "941,0", "941,-3", "941,1.5", "941,12,5", "941 1,200", "9.4,5", "SW,many")
   expect read("100,5\n\n{line}") fails e and e.message.starts_with("Line 3 should have")
