@@ -329,3 +329,42 @@ test "spaces may divide an area too, unless a number then comes before the count
     expect outline(line) == "{words.map(word => word.text).join("")}={pieces}"
   }
 }
+
+// ## Any list, good or bad
+
+table Sample | text: Str {
+  commas     | "941,5"
+  tabs       | "100\t1,200"
+  spaces     | "606 7"
+  headings   | "ZIP,Pieces"
+  just_words | "Area Count"
+  total      | "Total,12"
+  blank      | ""
+  unreadable | "606,x"
+}
+
+table Ending      | mark: Str {
+  line_feed       | "\n"
+  carriage_return | "\r"
+  both            | "\r\n"
+}
+
+type EndedLines = List<(Sample, Ending)> where it.size <= 8
+
+// All that the customer would be shown.
+type Outcome = taken(CountList) | refused(Text)
+
+fn outcome(text: Str) -> Outcome {
+  :taken(read(text) catch e { return :refused(e.message) })
+}
+
+test "a list is read in the same way however its lines end" (lines: EndedLines) {
+  var text = ""
+  for (line, ending) in lines {
+    // Without this space, the two lines' endings would be one.
+    if text.ends_with("\r") and line is :blank and ending is :line_feed { text += " " }
+    text += "{line.text}{ending.mark}"
+  }
+
+  expect outcome(text) == outcome(lines.map(((line, _)) => line.text).join("\n"))
+}
