@@ -25,7 +25,7 @@ Jobs and mailings
 - No customer's jobs in a mailing grow past their limit, so nobody fills one alone.
 - "Send back all jobs" takes exactly the jobs that the planner saw, or none, and changes no other job.
 - A count in a spreadsheet's cell is never split into an area and its pieces.
-- A pasted or imported list gives the same areas and pieces with its lines of totals as without them.
+- A pasted or imported list gives the same areas and pieces however its lines end, and with its lines of totals as without them.
 - Each line of a list that's taken is in the form, or else the form says that it was left out, unless it's blank.
 - Every address in an address list that's taken is counted once, or reported as left out. The exception is where stray quotes that aren't two ditto marks pair up, as README.md says.
 - A message that's shown at a row of a job's form is about that row.

@@ -28,6 +28,8 @@ The post office gives an area the bulk rate if the threshold's number of pieces 
 **Areas.** Addresses are counted by three digits if a 3-digit mailing is chosen in the form at that moment, and otherwise by five. So **a job that was counted by three digits has to be counted again for a 5-digit mailing.** A list that gives no area, or over 2,000, is refused, and the form stays as it was.
 
 ## Pasting or importing counts
+**Lines.** A line ends at a carriage return, a line feed or the two together, and one list may mix them. So may an address list.
+
 **Columns.** Each line has an area and then its pieces. Where only spaces divide a line of three or more words, and its last two are both all digits, it stops the import like any line that can't be read. That refuses "941 120 305", whose 305 may be a third column, and "SW1A 1 120" too, while "SW1A 1AA 85" is taken. Only the last two words are tested, so "941 120 A5 305" is still 305 pieces for 941120A5. Lines of totals are left out first.
 
 **Tabs.** If a line has a tab anywhere, even at an end, only tabs divide it. Apart from blank cells at its ends, it needs just an area and its pieces, or it stops the import. So a sum with no label is refused, and so is "941,700" with a tab after it. Blank lines, headings and totals are left out first. **A single column is pasted with no tabs,** so there "1,200" is 200 pieces for the area 1.

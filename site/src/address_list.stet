@@ -2,7 +2,7 @@
 import csv
 import unicode
 import ../../share/areas { AreaKind, Pieces, max_areas }
-import ./count_list { Headings, Problem }
+import ./count_list { Headings, Problem, with_line_feeds }
 
 // A list whose headings have been read. `text` begins with them.
 pub type AddressList {
@@ -22,7 +22,7 @@ data Zip { digits: Text, was_given_a_zero: Bool }
 
 // The first row that isn't blank is headings.
 pub fn read(text: Str) -> AddressList {
-  lines = (text.strip_prefix("\u{feff}") else text).replace("\r\n", "\n").replace("\r", "\n")
+  lines = with_line_feeds(text)
   var rest = lines[..], number = 1
   while not rest.is_empty() {
     (line, divider) = first_row(rest)

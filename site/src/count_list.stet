@@ -12,7 +12,7 @@ pub data Problem { message: Text }
 pub fn read(text: Str) -> CountList {
   var counts = Map<Text, Pieces>(), totals_left_out = 0, is_first = true
   var headings: Headings? = none
-  for index, line in (text.strip_prefix("\u{feff}") else text).lines() {
+  for index, line in with_line_feeds(text).lines() {
     if line.bytes.all(c => c.is_space() or c is ',' | ';') { continue }
     if is_total(line, is_first) {
       totals_left_out += 1
@@ -42,6 +42,11 @@ pub fn read(text: Str) -> CountList {
   }
 
   CountList { counts, headings, totals_left_out }
+}
+
+// A line may end in a carriage return, a line feed or both. This also drops a byte order mark.
+pub fn with_line_feeds(text: Str) -> Text {
+  (text.strip_prefix("\u{feff}") else text).replace("\r\n", "\n").replace("\r", "\n")
 }
 
 // Whether the first column contains "total". The count needn't be readable, or even there.
