@@ -473,6 +473,20 @@ test "a first line that's skipped as headings is quoted, until another list is t
   })
 }
 
+test "a total with no figure may stand above the headings" with test_tabs {
+  play(() => {
+    tab = joined("ann").open_tab("/jobs/new")
+    paste_counts(tab, "Grand Total\nZIP,Pieces\n941,5\n100,7")
+    expect tab.texts(css("output")) == ["12 pieces in 2 areas"]
+    expect tab.texts(css("form .alert"))
+      == ["Line 2, “ZIP,Pieces”, was left out as headings.", "1 line of totals was left out."]
+
+    paste_counts(tab, "ZIP Total\n941 5\n100 7")
+    expect tab.texts(css("output")) == ["12 pieces in 2 areas"]
+    expect tab.texts(css("form .alert")) == ["1 line of totals was left out."]
+  })
+}
+
 // How many lines the form's notes own up to leaving out. A note that quotes a line has to be right.
 fn lines_left_out(tab: BrowserTab, lines: [Str]) -> Int {
   tab.texts(css("form .alert")).sum(note => {

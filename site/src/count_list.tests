@@ -94,7 +94,8 @@ test outline_and_totals {
   "ZIP,Total\n100,900000\n941,800000\nTotal Result,\"1,700,000\"" => ("100=900000 941=800000", 1)
   "100,85\n941,120"                             => ("100=85 941=120", 0)
   "\u{feff}Total,85\r\nZIP,Count\r\n100,85\r\n" => ("100=85", 1)
-  "ZIP Total\n100 85"                           => ("100=85", 0)
+  "Grand Total\nZIP,Pieces\n941,5\n100,7"       => ("941=5 100=7", 1)
+  "ZIP Total\n100 85"                           => ("100=85", 1)
   "100,85\nSum,85"                              => ("100=85 SUM=85", 0)
 }
 
