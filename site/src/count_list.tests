@@ -369,3 +369,29 @@ test "a list is read in the same way however its lines end" (lines: EndedLines) 
 
   expect outcome(text) == outcome(lines.map(((line, _)) => line.text).join("\n"))
 }
+
+table AnyTotal | text: Str {
+  one_word     | "TOTAL"
+  just_words   | "Grand Total"
+  total_first  | "Total pieces"
+  quoted       | `"ZIP" "Total"`
+  with_margin  | "\tGrand Total"
+  blank_figure | "Grand Total,"
+  with_figure  | "021 Subtotal;12"
+}
+
+// Each line may have a total above it.
+type TotaledLines = List<(AnyTotal?, Sample)> where it.size <= 6
+
+// The totals' lines are left blank in the second list, so that the others keep their numbers.
+test "a line of totals changes nothing else about a list, wherever it stands" (
+  lines: TotaledLines,
+) {
+  with_totals = lines.map(((total, line)) => "{total?.text else ""}\n{line.text}\n").join("")
+  var expected = outcome(lines.map(((_, line)) => "\n{line.text}\n").join(""))
+  if edit expected is :taken(list) {
+    list.totals_left_out += lines.count(((total, _)) => total is not none)
+  }
+
+  expect outcome(with_totals) == expected
+}
