@@ -61,7 +61,7 @@ Who may see and do what
 - A third column isn't hidden by quotes around it. So `941 120 "305"` stops the import, as "941 120 305" does.
 - In a line with tabs, a blank cell between the area and its pieces stops the import. So does a first line whose only cell is "SW1A" or "K1A 120", which isn't taken for headings.
 - A first line such as "Total,Pieces" is a line of totals, so headings may still follow it. The line numbers in messages and notes count blank lines and lines of totals too. The form's notes are for the last list that it took, whether of counts or of addresses, and aren't saved.
-- Where only spaces divide a line, its last word is its count, so "941 total" stops the import, and "ZIP Total" on the first line is headings. Further down, a line of just words, such as "Grand Total", is all one column.
+- Where only spaces divide a line, its last word is its count, so "941 total" stops the import. With a tab at either end it's one cell, and so a line of totals.
 - In an address list, a quote only opens a quoted cell at that cell's start, or after spaces there, so `12" Subs` is just a name. A list is also refused where text follows a closing quote and rows or cells may have run together, as when the quoted part has a line break. Either refusal gives the row's number.
 - Beside a ditto mark, only the list's own divider counts as one, and any white space counts as spaces. Two marks on one line don't have the list refused, but make that row too short, so it's reported as left out. A mark that nothing closes is refused as any such quote is.
 - An address list's row is blank if it has only spaces, tabs, commas and semicolons, whichever of them divides the list. A list with over 1,000,000 addresses for one area is refused, as a job couldn't hold it.

@@ -14,7 +14,7 @@ pub fn read(text: Str) -> CountList {
   var headings: Headings? = none
   for index, line in with_line_feeds(text).lines() {
     if line.bytes.all(c => c.is_space() or c is ',' | ';') { continue }
-    if is_total(line, is_first) {
+    if is_total(line) {
       totals_left_out += 1
       continue
     }
@@ -50,15 +50,15 @@ pub fn with_line_feeds(text: Str) -> Text {
 }
 
 // Whether the first column contains "total". The count needn't be readable, or even there.
-fn is_total(line: Str, is_first: Bool) -> Bool {
+fn is_total(line: Str) -> Bool {
   text = line.trim_start().lower_ascii()
   if not text.contains("total") { return false }
 
   // A column in quotes may have a divider in it, as "All areas, total" does.
   if text.strip_prefix("\"") is some(rest) and rest.cut('"').0.contains("total") { return true }
 
-  // "Grand Total" by itself is one column. On the first line it's headings, as "ZIP Total" is.
-  if not is_first and not text.bytes.any(c => c.is_digit() or c is '\t' | ';' | ',') { return true }
+  // "Grand Total" by itself is one column.
+  if not text.bytes.any(c => c.is_digit() or c is '\t' | ';' | ',') { return true }
 
   unquoted = text.replace("\"", "")
   if line.has('\t') { return unquoted.trim().cut('\t').0.contains("total") }

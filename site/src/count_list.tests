@@ -207,13 +207,15 @@ test "a list gives just its mail, with its lines of totals or without them" (
     }
   }
 
+  // Where only a space divides them, those headings are a line of totals themselves.
+  in_headings = if layout.has_headings and layout.divider is :space { 1 } else { 0 }
   total_count = totals_above.size + lines.count(line => line is :total(_))
   for (text, left_out) in [(without_totals, 0), (with_totals, total_count)] {
     if mail.is_empty() {
       expect read(text) fails Problem { message: "There are no areas in that." }
     } else {
       expect outline(text) == mail.map((area, pieces) => "{area}={pieces}").join(" ")
-      expect read(text).totals_left_out == left_out
+      expect read(text).totals_left_out == left_out + in_headings
     }
   }
 }
