@@ -1,7 +1,7 @@
 # Notes
 
 ## Open questions for the owner
-- **Should a near miss be topped up even where that costs more?** The ticket tops up every area within a quarter of the threshold, but with a bulk rate over three quarters of the standard one, that can break "nobody pays more than they would by mailing alone". At $0.70 and $0.60 with a threshold of 200, 150 pieces cost $105.00, or $120.00 topped up. So for now such an area stays "Standard", whatever its customers save elsewhere. To top it up too, someone would have to pay the difference.
+- **Should a pasted line such as "1,200" be refused?** A count in a cell must never be split, but a spreadsheet copies a single column with no tabs, and that line then looks just like the CSV line "941,700". So for now it's 200 pieces for the area 1. Refusing it would refuse those CSV files too.
 
 ## Rules that must always hold
 Money
@@ -24,7 +24,7 @@ Jobs and mailings
 - A job is only saved where there's room for it, in its mailing or among its customer's drafts. A send-back is the exception.
 - No customer's jobs in a mailing grow past their limit, so nobody fills one alone.
 - "Send back all jobs" takes exactly the jobs that the planner saw, or none, and changes no other job.
-- A count in a spreadsheet's cell is never split into an area and its pieces.
+- A count in a spreadsheet's cell is never split into an area and its pieces. A pasted row is known to be a spreadsheet's by its tabs.
 - A pasted or imported list gives the same areas and pieces however its lines end, and with its lines of totals as without them.
 - Each line of a list that's taken is in the form, or else the form says that it was left out, unless it's blank.
 - Every address in an address list that's taken is counted once, or reported as left out. The exception is where stray quotes that aren't two ditto marks pair up, as README.md says.

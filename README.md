@@ -12,7 +12,7 @@ An area fits a ZIP mailing if, without spaces and hyphens, it's five or nine dig
 ## Topping up near misses
 The post office gives an area the bulk rate if the threshold's number of pieces is paid for. With "Top up near misses" on, which is one of a mailing's terms, the house does that wherever everyone's pieces together are short by a quarter of the threshold or less. The area is labeled "Topped up", and the customers with mail there divide its postage by pieces. Counts are still of real pieces, and postage alone is never topped up.
 
-**An area stays "Standard" if topping it up would cost more,** since nobody may pay more than they would alone. That can only happen when the bulk rate is over three quarters of the standard one.
+**An area stays "Standard" if topping it up would cost more,** since nobody may pay more than they would alone. That can only happen when the bulk rate is over three quarters of the standard one. If it would cost just the same, it's topped up.
 
 ## Counting an address list
 "Count an address list", in a job's form, takes pasted text or one UTF-8 file. Each address is one piece, duplicates included, and the result replaces the form's areas. It's counted in the page, so names and streets never reach the server or the browser's storage.
@@ -37,6 +37,28 @@ The post office gives an area the bulk rate if the threshold's number of pieces 
 **Headings.** The first line, apart from blank lines and totals, is skipped as headings if its first column has a letter and the rest has no digit. The form then says so, and quotes up to 60 characters of it: "Line 1, “SW1A,n/a”, was left out as headings." Headings with a number aren't known as such, so **"ZIP,2027" is still read as an area.** And **the first column is the area, whatever the headings say.**
 
 **Totals.** In pasted or imported counts, a line whose first column contains "total", in any capitals, is left out, wherever it stands and whatever its count. So is a line that contains "total" and has no digit, tab, comma or semicolon, even a first line of "ZIP Total". The form says how many lines of totals were left out. Their figures aren't checked against the other lines. **A total under another name, such as "Sum", is still read as an area.** The rule doesn't apply to areas that are typed by hand, or to jobs that are already saved.
+
+## Limits
+The owner knows of each of these, and has chosen to leave it.
+
+Importing counts
+- **Lines that aren't mail can be read as areas,** with no note. "Sum,1200", "ZIP,2027", "Jan 9, 2027" and "Page 1" all are, and only a ZIP mailing refuses them.
+- **Columns can be misread.** Under "Pieces,ZIP", the line "120,941" is 941 pieces for 120. "941, 120,305" is 120,305 pieces, and "941 120 A5 305" is 305 for 941120A5.
+- **A ZIP that has lost two zeros fits a 3-digit mailing as another area.** A spreadsheet writes 00926 as 926, which is priced under 926 and not 009.
+- **Two imports into one job are added together** if the second was begun before the first was saved, as in two tabs. The save is stopped once, with both lists in the form, and a second press saves them both.
+
+Address lists
+- **A list can be counted by the wrong column.** With the headings "Name,ZIP+4,ZIP", the second starts out picked, and its 1234 becomes 01234. A list with no headings loses its first address.
+- **A line of totals can be counted as an address.** "Total,1200" under "Name,ZIP" is one piece for 01200. As with the wrong column, the only sign is the number that got a leading zero.
+
+Accounts
+- **Anyone who joins can work out the others' counts for each area,** from their own shares of a job that they then delete. They aren't told whose mail it is, but with one other customer, it's all theirs.
+- **Ten accounts can fill a mailing** with jobs of one piece, and other customers are then told that it's full.
+- **An invitation outlasts the admin who sent it,** even one to be an admin. So whoever disables an admin should look for invitations on the People screen.
+
+Statements and downloads
+- **A printed statement has only its table's present page,** of 100 areas at most, under the total for all of them.
+- **Downloads put an apostrophe before some areas,** as in `'021` and `'1E5`, so that a spreadsheet won't change them. A program that reads the file gets it as part of the area.
 
 ## Starting it
     ADMIN_EMAIL=you@example.com ADMIN_PASSWORD=a-long-password stet run --watch
@@ -88,7 +110,7 @@ For an address list, in site/src/address_list.stet:
 - **Each row that's read is one piece for its ZIP's area, or else is listed as left out,** and the numbers counted and given a zero are exact. Dividing the text into rows, reading a row's ZIP, and choosing three digits or five are only tested.
 
 ### Where the proofs stop
-- **The proofs are about the counts that were saved, and not the list that those came from.** Nothing is proved about reading pasted or imported counts, and a line that's misread is billed like any other, so check the form before saving. REVIEWS.md has lines that are misread.
+- **The proofs are about the counts that were saved, and not the list that those came from.** Nothing is proved about reading pasted or imported counts, and a line that's misread is billed like any other, so check the form before saving. "Limits", above, has lines that are misread.
 - **They don't stop a customer from working out how many pieces the others have for an area,** from their own share of its savings. If the mailing has just one other customer, those pieces are all theirs.
 - They're about calls that return. That the sums don't overflow at the largest mailing is only tested.
 - They trust Stet's library to say who is signed in, and to store and index the rows. They don't cover how a reply is sent, or what the page shows.
@@ -104,7 +126,7 @@ Each rule in src/state.stet is also checked at every change, which saves nothing
 - That a ZIP mailing's charges match, to the cent, those of an "As written" mailing in which everyone wrote only its digits. Generated jobs are put in both.
 - That with topping up off, the cents are just as they were before it was added. The earlier tests' figures are unchanged.
 - That a job or a choice of areas that fits is accepted, and what a refusal says.
-- How an address list is divided into rows and cells, what a ZIP is, and when a list is refused. Generated lists are compared with the addresses that they were made from.
+- How an address list is divided into rows and cells, what a ZIP is, and when a list is refused. Generated lists are compared with the addresses that they were made from, and those with ditto marks have to be refused or account for every row.
 - That no name or street is sent or stored. Chromium counts a file of 100,000 addresses within ten seconds, and its requests and storage are searched before and after the job is saved. For a pasted list, just the storage is searched.
 - Whose charges round up and whose down. The claims allow either, and generated mailings show that where nothing pools, it doesn't depend on anyone's areas or on who they are.
 - That a customer whose older jobs are past their limit can still edit them, and is billed for them all.
@@ -113,7 +135,9 @@ Each rule in src/state.stet is also checked at every change, which saves nothing
 - The rest of each reply: the label beside an area, the planner's table of areas, the name and address beside each charge, the plan's totals of pieces and of postage alone, what's shown of a job or a list of jobs, and which mailings are listed.
 - That no reply gives away another customer's job, or a draft to a planner. Tests call the queries and mutations as an outsider, and compare the replies with different secrets. Adding and editing a job are tried where nothing pools, and where each area's total is the same but the mail is someone else's. They use rates in whole cents, and mailings that are far from full. NOTES.md says what a customer can still infer.
 - Joining, signing in, and who may invite, disable or give a role to whom.
-- That a list gives the same areas and pieces with its lines of totals as without them. Generated lists are compared with the mail that they were made from. Generated rows with more columns of numbers have to give their first two or be refused, whatever divides them.
+- That a list gives the same areas and pieces however its lines end, and with its lines of totals as without them. Generated lists are compared with the mail that they were made from. Generated rows with more columns of numbers have to give their first two or be refused, whatever divides them.
+- That a cell in a line with tabs is never split. Generated rows, with blank cells anywhere, have to give just their area and pieces or be refused.
+- That a row's message, outline and cursor go to the field that's wrong. Generated rows, good, blank and wrong, are typed into new, copied and edited jobs.
 - That the form says when it leaves out a line as headings or totals.
 - Everything on the page, with its figures, bars and downloads.
 - Stale screens, a late job or an edit that races a closing, a job that races "Send back all jobs" or a new choice of areas, a closing that races topping up, lost replies, crashes and restarts.

@@ -1,4 +1,5 @@
 # Reviews
+The three bugs below have been fixed, and a list whose ditto marks would join rows is now refused. The owner has left the other points as they are, and README.md gives each as a limit.
 
 ## 2027-01-09, at a21364f
 Two bugs, both in "Paste or import". I found none in the pricing, the closing or who may open what.
