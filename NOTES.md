@@ -1,8 +1,5 @@
 # Notes
 
-## Open questions for the owner
-- **Should a pasted line such as "1,200" be refused?** A count in a cell must never be split, but a spreadsheet copies a single column with no tabs, and that line then looks just like the CSV line "941,700". So for now it's 200 pieces for the area 1. Refusing it would refuse those CSV files too.
-
 ## Rules that must always hold
 Money
 - Nobody pays more than they would by mailing alone, and nobody is paid to mail.
@@ -24,7 +21,7 @@ Jobs and mailings
 - A job is only saved where there's room for it, in its mailing or among its customer's drafts. A send-back is the exception.
 - No customer's jobs in a mailing grow past their limit, so nobody fills one alone.
 - "Send back all jobs" takes exactly the jobs that the planner saw, or none, and changes no other job.
-- A count in a spreadsheet's cell is never split into an area and its pieces. A pasted row is known to be a spreadsheet's by its tabs.
+- A count in a spreadsheet's cell is never split into an area and its pieces. A pasted row is known to be a spreadsheet's by its tabs, so a single column is the exception, as README.md's limits say.
 - A pasted or imported list gives the same areas and pieces however its lines end, and with its lines of totals as without them.
 - Each line of a list that's taken is in the form, or else the form says that it was left out, unless it's blank.
 - Every address in an address list that's taken is counted once, or reported as left out. The exception is where stray quotes that aren't two ditto marks pair up, as README.md says.

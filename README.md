@@ -32,7 +32,7 @@ The post office gives an area the bulk rate if the threshold's number of pieces 
 
 **Columns.** Each line has an area and then its pieces. Where only spaces divide a line of three or more words, and its last two are both all digits, it stops the import like any line that can't be read. That refuses "941 120 305", whose 305 may be a third column, and "SW1A 1 120" too, while "SW1A 1AA 85" is taken. Only the last two words are tested, so "941 120 A5 305" is still 305 pieces for 941120A5. Lines of totals are left out first.
 
-**Tabs.** If a line has a tab anywhere, even at an end, only tabs divide it. Apart from blank cells at its ends, it needs just an area and its pieces, or it stops the import. So a sum with no label is refused, and so is "941,700" with a tab after it. Blank lines, headings and totals are left out first. **A single column is pasted with no tabs,** so there "1,200" is 200 pieces for the area 1.
+**Tabs.** If a line has a tab anywhere, even at an end, only tabs divide it. Apart from blank cells at its ends, it needs just an area and its pieces, or it stops the import. So a sum with no label is refused, and so is "941,700" with a tab after it. Blank lines, headings and totals are left out first.
 
 **Headings.** The first line, apart from blank lines and totals, is skipped as headings if its first column has a letter and the rest has no digit. The form then says so, and quotes up to 60 characters of it: "Line 1, “SW1A,n/a”, was left out as headings." Headings with a number aren't known as such, so **"ZIP,2027" is still read as an area.** And **the first column is the area, whatever the headings say.**
 
@@ -44,6 +44,7 @@ The owner knows of each of these, and has chosen to leave it.
 Importing counts
 - **Lines that aren't mail can be read as areas,** with no note. "Sum,1200", "ZIP,2027", "Jan 9, 2027" and "Page 1" all are, and only a ZIP mailing refuses them.
 - **Columns can be misread.** Under "Pieces,ZIP", the line "120,941" is 941 pieces for 120. "941, 120,305" is 120,305 pieces, and "941 120 A5 305" is 305 for 941120A5.
+- **A single column is pasted with no tabs,** so a line of just "1,200" is 200 pieces for the area 1.
 - **A ZIP that has lost two zeros fits a 3-digit mailing as another area.** A spreadsheet writes 00926 as 926, which is priced under 926 and not 009.
 - **Two imports into one job are added together** if the second was begun before the first was saved, as in two tabs. The save is stopped once, with both lists in the form, and a second press saves them both.
 
