@@ -2,26 +2,22 @@ import calls { Edit }
 import tasks
 import test_tabs { becomes_true, css }
 import server/scenarios { TestClient, kill, start }
-import ../share/postage { Dollars }
 import ./account { joined, signed_in }
 import ./jobs { add_job, change_job, job_details, version_of }
 import ./mailings { march, open_mailing }
 import ./main { play }
-import ./statements { Sample, sample }
-import ./planning
+import ./planning { plan_of }
+import ./statements { Sample, pays, sample }
 
 with scenarios
 
-fn review(planner: TestClient, mailing: Str) -> Seen<Review> {
-  Seen.of((planner.send(Server.planning.plan(mailing)) else never).review)
+// What the planner would close from the plan as it is now.
+pub fn review(planner: TestClient, mailing: Str) -> Seen<Review> {
+  Seen.of(plan_of(planner, mailing).review)
 }
 
 pub fn close_mailing(planner: TestClient, mailing: Str) {
   planner.send(Server.closing.close(review(planner, mailing)))
-}
-
-fn charge(customer: TestClient, mailing: Str) -> Dollars? {
-  customer.send(Server.statements.mine(mailing)).figures?.together
 }
 
 test "once a mailing is closed, no job can change, leave or join it" {
@@ -43,7 +39,7 @@ test "once a mailing is closed, no job can change, leave or join it" {
     expect change_job(bo, draft, job => job.mailing_id = mailing) fails e and e.message == too_late
     expect close_mailing(planner, mailing) fails e
       and e.message == "This mailing has already been closed."
-    expect charge(ann, mailing) == 355 and charge(bo, mailing) == 209.30
+    expect pays(ann, mailing).0 == 355 and pays(bo, mailing).0 == 209.30
   })
 }
 
@@ -91,7 +87,7 @@ test "of a closing and a late job that race, exactly one is taken" {
 
       is_closed = ann.send(Server.mailings.one(mailing)).closed_at is not none
       expect statuses.map(status => status == 200) == [is_closed, not is_closed]
-      expect charge(ann, mailing) == if is_closed { 355 } else { 345 }
+      expect pays(ann, mailing).0 == if is_closed { 355 } else { 345 }
     })
   })
 }
@@ -118,7 +114,7 @@ test "of a closing and an edit that race, exactly one is taken" {
       is_closed = ann.send(Server.mailings.one(mailing)).closed_at is not none
       expect statuses.map(status => status == 200) == [is_closed, not is_closed]
       expect ann.send(Server.jobs.one(id)).summary.pieces == if is_closed { 100 } else { 200 }
-      expect charge(ann, mailing) == if is_closed { 70 } else { 100 }
+      expect pays(ann, mailing).0 == if is_closed { 70 } else { 100 }
     })
   })
 }
@@ -132,7 +128,7 @@ test "a closing is saved once and lasts, even if the server crashes or its disk 
     same_call.send(closing)
     kill()
     start([])
-    expect charge(ann, mailing) == 355 and charge(bo, mailing) == 209.30
+    expect pays(ann, mailing).0 == 355 and pays(bo, mailing).0 == 209.30
     expect ann.send(Server.mailings.one(mailing)).closed_at is not none
   })
 }
@@ -174,7 +170,7 @@ test "a job that comes in while the planner is deciding stops the closing once" 
     tab.click("Close mailing")
     expect tab.has_text(css("dialog"), "will be charged $525.00 in all.")
     tab.click("Close and charge")
-    expect charge(bo, mailing) == 180
+    expect pays(bo, mailing).0 == 180
   })
 }
 
@@ -189,7 +185,7 @@ test "a customer who is editing when the mailing closes is told, and nothing cha
     close_mailing(planner, mailing)
     test_tabs.wait(15s)
     expect tab.has_text(css("body"), "This job's mailing has closed, so it can't be changed.")
-    expect charge(bo, mailing) == 209.30
+    expect pays(bo, mailing).0 == 209.30
   })
 }
 
@@ -236,6 +232,6 @@ test "a closed job that was saved with a total keeps its areas and its charge" w
     start([])
     expect ann.open_tab("/jobs/{id}").texts(css("tbody tr"))
       == ["100 85", "941 120", "GRANDTOTAL 205"]
-    expect charge(ann, mailing) == 246
+    expect pays(ann, mailing).0 == 246
   })
 }

@@ -7,11 +7,10 @@ import ../share/postage { Dollars }
 import ./account { joined, signed_in }
 import ./closing
 import ./jobs { CustomerJobs, add_job, change_job, jobs_seen, version_of }
-import ./mailings { change_mailing, open_mailing }
+import ./mailings { change_mailing, open_mailing, set_topping_up }
 import ./main { play }
-import ./planning { Plan }
+import ./planning { Plan, plan_of }
 import ./statements
-import ./topping_up { set_topping_up }
 
 with scenarios
 
@@ -294,9 +293,7 @@ fn is_accepted(call: fn() fails calls.CallError) -> Bool {
   true
 }
 
-fn Model.plan(self, month: Month) -> Plan {
-  @planner.send(Server.planning.plan(@mailings[Int(month)].id)) else never
-}
+fn Model.plan(self, month: Month) -> Plan { plan_of(@planner, @mailings[Int(month)].id) }
 
 fn Model.jobs_in(self, month: Month) -> List<ModelJob> { @jobs.filter(job => job.month == month) }
 

@@ -30,6 +30,10 @@ pub fn change_mailing(planner: TestClient, id: Str, change: fn(edit Details)) {
   _ = planner.send(Server.mailings.update(id, Edit.of(before, after)))
 }
 
+pub fn set_topping_up(planner: TestClient, mailing: Str, is_on: Bool) {
+  change_mailing(planner, mailing, it => it.terms.tops_up_near_misses = is_on)
+}
+
 test "a planner opens a mailing, and a customer sees its terms" with test_tabs {
   play(() => {
     customer = open_tab("/", browser: "phone")

@@ -13,13 +13,11 @@ import ./account { signed_in }
 import ./billing
 import ./closing { close_mailing }
 import ./jobs { add_job, change_job, jobs_seen, over_limit }
-import ./mailings { change_mailing, march }
+import ./mailings { change_mailing, march, set_topping_up }
 import ./main { play_after }
 import ./pooling { Entry }
 import ./state { Closing, Contents, Count, Job, UserName }
-import ./statements
-import ./topping_up { set_topping_up }
-import ./zip_mailings { pays }
+import ./statements { pays }
 
 with scenarios
 
@@ -110,7 +108,7 @@ test "a customer who was already past the limit can't add more, and is billed fo
     change_job(eve, "0", job => job.rows[0].pieces = 2)
 
     close_mailing(planner, "march")
-    expect eve.send(Server.statements.mine("march")).figures?.together == 150.50
+    expect pays(eve, "march").0 == 150.50
   })
 }
 

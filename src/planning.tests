@@ -1,6 +1,6 @@
 import csv
 import test_tabs { TestFile, css }
-import server/scenarios
+import server/scenarios { TestClient }
 import ../share/areas
 import ./account { joined, signed_in }
 import ./closing { close_mailing }
@@ -10,6 +10,16 @@ import ./main { play }
 import ./statements { Sample, sample }
 
 with scenarios
+
+pub fn plan_of(planner: TestClient, mailing: Str) -> Plan {
+  planner.send(Server.planning.plan(mailing)) else never
+}
+
+// A download's name, and then its rows.
+pub fn outline(file: TestFile) -> List<Text> {
+  rows = csv.rows(file.text().strip_prefix("\u{feff}") else never, ',')
+  [file.name] + rows.map(row => row.join("|"))
+}
 
 // The figures are worked out above `sample`.
 test "a planner sees the totals, and which areas qualify only by pooling" with test_tabs {
@@ -86,15 +96,10 @@ test "a long table can be searched, and only the nearest misses are listed" with
 test "a customer gets neither the plan nor another's statement" {
   play(() => {
     Sample { planner, bo, mailing, .. } = sample()
-    anns_id = (planner.send(Server.planning.plan(mailing)) else never).customers[0].id
+    anns_id = plan_of(planner, mailing).customers[0].id
     expect bo.send(Server.planning.plan(mailing)) is none
     expect bo.send(Server.statements.of_customer(mailing, anns_id)) fails e and e.kind is :forbidden
   })
-}
-
-pub fn outline(file: TestFile) -> List<Text> {
-  rows = csv.rows(file.text().strip_prefix("\u{feff}") else never, ',')
-  [file.name] + rows.map(row => row.join("|"))
 }
 
 test "the figures can be downloaded, under a name that says if they're estimates" with test_tabs {

@@ -8,7 +8,7 @@ import ./jobs { add_job, change_job, job_details, jobs_seen, version_of }
 import ./mailings { open_mailing }
 import ./main { play }
 import ./people { id_of }
-import ./statements
+import ./statements { pays }
 
 with scenarios
 
@@ -44,10 +44,10 @@ test "a disabled customer's jobs in one mailing all become drafts, and no other 
   play(() => {
     Sample { planner, ann, eve, mailing, .. } = sample()
     (anns, eves) = (ann.send(Server.jobs.mine()), eve.send(Server.jobs.mine()))
-    expect ann.send(Server.statements.mine(mailing)).figures?.together == 60
+    expect pays(ann, mailing).0 == 60
     planner.send(Server.people.set_disabled(id_of(planner, "eve"), true))
     planner.send(Server.jobs.send_back_all(jobs_seen(planner, mailing, "eve"), "Not our customer"))
-    expect ann.send(Server.statements.mine(mailing)).figures?.together == 84
+    expect pays(ann, mailing).0 == 84
     expect ann.send(Server.jobs.mine()) == anns
 
     planner.send(Server.people.set_disabled(id_of(planner, "eve"), false))

@@ -2,6 +2,7 @@ import test_tabs { becomes_true, css }
 import server/scenarios { Reply, TestClient, anonymous }
 import server/two_worlds
 import ../share/areas { AreaText, Pieces }
+import ../share/postage { Dollars }
 import ./account { joined, signed_in }
 import ./jobs { add_job, change_job }
 import ./mailings { open_mailing }
@@ -9,6 +10,18 @@ import ./main { play }
 import ./overview
 
 with scenarios
+
+// What the customer pays, and what they would alone.
+pub fn pays(customer: TestClient, mailing: Str) -> (Dollars, Dollars) {
+  figures = customer.send(Server.statements.mine(mailing)).figures else never
+  (figures.together, figures.alone)
+}
+
+// Each area on the customer's statement, with how it came out and their pieces.
+pub fn lines(customer: TestClient, mailing: Str) -> List<Text> {
+  customer.send(Server.statements.mine(mailing)).lines
+    .map(line => "{line.area} {line.outcome.label} {line.pieces}")
+}
 
 pub type Sample {
   pub planner: TestClient,
@@ -136,7 +149,7 @@ test "the cent that a charge is rounded by doesn't show where others have mail" 
     _ = add_job(bo, "Catalogs", mailing, [(each("100", "606", "941"), 3)])
 
     // Nothing pools. The $7.84 for the two older jobs leaves nothing over to take off his $2.352.
-    expect bo.send(Server.statements.mine(mailing)).figures?.together == 2.36
+    expect pays(bo, mailing).0 == 2.36
   })
 }
 

@@ -1,18 +1,17 @@
 // Mailings that top up their near misses.
-import calls { Edit, Seen }
+import calls { Edit }
 import tasks
 import test_tabs { becomes_true, css }
 import server/scenarios { TestClient, kill, start }
 import ../share/areas { AreaText, Pieces }
 import ../share/postage { Terms }
 import ./account { joined, signed_in }
-import ./closing { close_mailing }
+import ./closing { close_mailing, review }
 import ./jobs { add_job, change_job }
-import ./mailings { Details, change_mailing, march, open_mailing }
+import ./mailings { Details, change_mailing, march, open_mailing, set_topping_up }
 import ./main { play }
-import ./planning
-import ./statements { Sample }
-import ./zip_mailings { lines, pays, plan_of }
+import ./planning { plan_of }
+import ./statements { Sample, lines, pays }
 
 with scenarios
 
@@ -35,10 +34,6 @@ fn near_miss() -> Sample {
   _ = add_job(ann, "Flyers", mailing, [("941", 120)])
   bos_job = add_job(bo, "Catalogs", mailing, [("941", 40)])
   Sample { planner, ann, bo, mailing, bos_job }
-}
-
-pub fn set_topping_up(planner: TestClient, mailing: Str, is_on: Bool) {
-  change_mailing(planner, mailing, it => it.terms.tops_up_near_misses = is_on)
 }
 
 // ## Charges
@@ -98,7 +93,7 @@ test "a quarter of the threshold isn't rounded up" {
 test "a planner only closes the setting that they reviewed, and it then lasts" {
   play(() => {
     Sample { planner, ann, bo, mailing, .. } = near_miss()
-    stale = Seen.of(plan_of(planner, mailing).review)
+    stale = review(planner, mailing)
     set_topping_up(planner, mailing, true)
     expect planner.send(Server.closing.close(stale)) fails e and e.code == "changed_elsewhere"
 
@@ -117,7 +112,7 @@ test "a planner only closes the setting that they reviewed, and it then lasts" {
 test "of a closing and turning topping up on, which race, exactly one is taken" {
   play(() => {
     Sample { planner, ann, mailing, .. } = near_miss()
-    seen = Seen.of(plan_of(planner, mailing).review)
+    seen = review(planner, mailing)
     change = Edit.of(march(), Details { ..march(), terms: topping_up })
     simulate(only: [], () => {
       statuses = tasks.map_index(2, i => {

@@ -1,17 +1,17 @@
 // Mailings whose areas are ZIP codes.
-import calls { Edit, Seen }
+import calls { Edit }
 import tasks
 import test_tabs { becomes_true, css }
 import server/scenarios { TestClient }
 import ../share/areas { AreaKind, AreaText, Pieces }
-import ../share/postage { Dollars, Terms }
+import ../share/postage { Terms }
 import ./account { joined, signed_in }
-import ./closing { close_mailing }
+import ./closing { close_mailing, review }
 import ./jobs { add_job, change_job, job_details, version_of }
 import ./mailings { change_mailing, march, open_mailing }
 import ./main { play }
-import ./planning { Plan }
-import ./statements { Sample }
+import ./planning { plan_of }
+import ./statements { Sample, lines, pays }
 
 with scenarios
 
@@ -24,21 +24,6 @@ fn march_by(kind: AreaKind) -> mailings.Details {
 // Returns the mailing's id.
 pub fn open_mailing_by(planner: TestClient, kind: AreaKind) -> Text {
   planner.send(Server.mailings.add(march_by(kind)))
-}
-
-pub fn plan_of(planner: TestClient, mailing: Str) -> Plan {
-  planner.send(Server.planning.plan(mailing)) else never
-}
-
-// What the customer pays, and what they would alone.
-pub fn pays(customer: TestClient, mailing: Str) -> (Dollars, Dollars) {
-  figures = customer.send(Server.statements.mine(mailing)).figures else never
-  (figures.together, figures.alone)
-}
-
-pub fn lines(customer: TestClient, mailing: Str) -> List<Text> {
-  customer.send(Server.statements.mine(mailing)).lines
-    .map(line => "{line.area} {line.outcome.label} {line.pieces}")
 }
 
 // A 3-digit mailing, in which 941 is written in three ways.
@@ -147,7 +132,7 @@ test "a new choice moves the estimates, and stops a closing that didn't see it" 
     _ = add_job(bo, "Catalogs", mailing, [("94107-1234", 100)])
     expect pays(ann, mailing) == (180, 210) and pays(bo, mailing) == (50, 70)
 
-    stale = Seen.of(plan_of(planner, mailing).review)
+    stale = review(planner, mailing)
     change_mailing(planner, mailing, it => it.terms.area_kind = :zip3)
     expect lines(ann, mailing) == ["941 Shared 300"]
     expect pays(ann, mailing) == (135, 150) and pays(bo, mailing) == (65, 70)
