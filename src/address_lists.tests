@@ -4,8 +4,8 @@ import server/scenarios
 import ../share/areas { AreaKind }
 import ./account { joined, signed_in }
 import ./jobs
+import ./mailings { open_mailing, terms_by }
 import ./main { play }
-import ./zip_mailings { open_mailing_by }
 
 with scenarios, test_tabs
 
@@ -19,8 +19,9 @@ const four_addresses = """
 
 // Ann's form for a new job, in a mailing of that kind or in none.
 fn job_form(kind: AreaKind? = none) -> BrowserTab {
-  query = if kind is some(it) { "?mailing={open_mailing_by(signed_in("admin"), it)}" } else { "" }
-  joined("ann").open_tab("/jobs/new{query}")
+  area_kind = kind else return joined("ann").open_tab("/jobs/new")
+  mailing = open_mailing(signed_in("admin"), terms: terms_by(area_kind))
+  joined("ann").open_tab("/jobs/new?mailing={mailing}")
 }
 
 fn paste_addresses(tab: BrowserTab, text: Str) {

@@ -3,8 +3,8 @@ import test_tabs { BrowserTab, css }
 import server/scenarios
 import ./account { joined, signed_in }
 import ./jobs { add_job }
+import ./mailings { open_mailing, terms_by }
 import ./main { play }
-import ./zip_mailings { open_mailing_by }
 
 with scenarios, test_tabs
 
@@ -72,7 +72,7 @@ test "a blank row between others doesn't stop a save" {
 
 test "below rows that were cleared in an edit, an area that doesn't fit is the one that's marked" {
   play(() => {
-    (ann, mailing) = (joined("ann"), open_mailing_by(signed_in("admin"), :zip3))
+    (ann, mailing) = (joined("ann"), open_mailing(signed_in("admin"), terms: terms_by(:zip3)))
     id = add_job(ann, "Flyers", mailing, [
       ("941", 10), ("303", 10), ("770", 10), ("100", 10), ("606", 10),
     ])
@@ -152,7 +152,7 @@ test "one press saves a job, or marks just the fields that are wrong" (
 ) {
   set_time_limit(3m)
   play(() => {
-    (ann, mailing) = (joined("ann"), open_mailing_by(signed_in("admin"), :zip3))
+    (ann, mailing) = (joined("ann"), open_mailing(signed_in("admin"), terms: terms_by(:zip3)))
     id = add_job(ann, "Old", mailing, [("941", 9), ("303", 9), ("770", 9)])
     tab = ann.open_tab(match form {
       :new => "/jobs/new"

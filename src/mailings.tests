@@ -10,17 +10,26 @@ import ./statements { Sample, sample }
 with scenarios
 
 // Scenes start on 2027-03-01.
-pub fn day(text: Str) -> time.Date { time.Date.parse(text) else panic("that isn't a date") }
+fn day(text: Str) -> time.Date { time.Date.parse(text) else panic("that isn't a date") }
 
 // In these terms, each piece that reaches the bulk rate saves 20 cents.
-pub fn march() -> Details {
-  terms = Terms { threshold: 200, standard_rate: 0.70, bulk_rate: 0.50 }
+pub const usual_terms = Terms { threshold: 200, standard_rate: 0.70, bulk_rate: 0.50 }
+
+pub fn terms_by(area_kind: AreaKind) -> Terms { Terms { ..usual_terms, area_kind } }
+
+// What `open_mailing` enters, unless it's told otherwise.
+pub fn march(terms: Terms = usual_terms) -> Details {
   Details { title: "March", mails_on: day("2027-03-15"), terms, note: "" }
 }
 
 // Returns the mailing's id.
-pub fn open_mailing(planner: TestClient, title: state.Title = "March") -> Text {
-  planner.send(Server.mailings.add(Details { ..march(), title }))
+pub fn open_mailing(
+  planner: TestClient,
+  title: Title = "March",
+  mails_on: Str = "2027-03-15",
+  terms: Terms = usual_terms,
+) -> Text {
+  planner.send(Server.mailings.add(Details { title, mails_on: day(mails_on), terms, note: "" }))
 }
 
 pub fn change_mailing(planner: TestClient, id: Str, change: fn(edit Details)) {
@@ -81,16 +90,16 @@ test "a planner's mistakes are explained, and what they typed stays" with test_t
 test "a date is taken for as long as it's today somewhere" {
   play(() => {
     planner = signed_in("admin")
-    adding = Server.mailings.add(Details { ..march(), mails_on: day("2027-02-28") })
-    _ = planner.send(adding)
+    _ = open_mailing(planner, mails_on: "2027-02-28")
     scenarios.wait(3h)
-    expect planner.send(adding) fails e and e.message == "That date has already passed."
+    expect open_mailing(planner, mails_on: "2027-02-28") fails e
+      and e.message == "That date has already passed."
   })
 }
 
 test "a customer can't open a mailing, and a visitor can't see any" {
   play(() => {
-    expect joined("ann").send(Server.mailings.add(march())) fails e and e.kind is :forbidden
+    expect open_mailing(joined("ann")) fails e and e.kind is :forbidden
     expect anonymous().send(Server.mailings.list()) fails e and e.kind is :signed_out
   })
 }

@@ -3,7 +3,7 @@ import server/scenarios
 import ./account { joined }
 import ./closing { close_mailing }
 import ./jobs { add_job, version_of }
-import ./mailings { day, march }
+import ./mailings { open_mailing }
 import ./main { play }
 import ./statements { Sample, sample }
 
@@ -29,12 +29,7 @@ test "an open mailing shows a customer their own figures, and a planner everyone
 test "closed mailings are listed for those who had mail in them, with a total" with test_tabs {
   play(() => {
     Sample { planner, ann, bo, mailing, .. } = sample()
-    april = planner.send(Server.mailings.add(mailings.Details {
-      ..march(),
-      title: "April",
-      mails_on: day("2027-04-12"),
-    }))
-
+    april = open_mailing(planner, "April", mails_on: "2027-04-12")
     _ = (add_job(ann, "Cards", april, [("1", 150)]), add_job(bo, "Cards", april, [("1", 50)]))
     close_mailing(planner, april)
     close_mailing(planner, mailing)
@@ -55,11 +50,7 @@ test "the soonest mailing comes first, and one whose date has passed stays open"
   play(() => {
     Sample { planner, ann, .. } = sample()
     for date in ["2027-03-03", "2027-03-01", "2027-03-02"] {
-      _ = planner.send(Server.mailings.add(mailings.Details {
-        ..march(),
-        title: "{date}",
-        mails_on: day(date),
-      }))
+      _ = open_mailing(planner, "{date}", mails_on: date)
     }
 
     scenarios.wait(24h)

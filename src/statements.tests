@@ -2,10 +2,10 @@ import test_tabs { becomes_true, css }
 import server/scenarios { Reply, TestClient, anonymous }
 import server/two_worlds
 import ../share/areas { AreaText, Pieces }
-import ../share/postage { Dollars }
+import ../share/postage { Dollars, Terms }
 import ./account { joined, signed_in }
 import ./jobs { add_job, change_job }
-import ./mailings { open_mailing }
+import ./mailings { open_mailing, usual_terms }
 import ./main { play }
 import ./overview
 
@@ -85,8 +85,8 @@ test "each customer sees their own postage, alone and together" with test_tabs {
 test "areas show tenths of a cent, and the totals are whole cents that add up" with test_tabs {
   play(() => {
     (planner, ann) = (signed_in("admin"), joined("ann"))
-    terms = postage.Terms { threshold: 10, standard_rate: 0.784, bulk_rate: 0.593 }
-    mailing = planner.send(Server.mailings.add(mailings.Details { ..mailings.march(), terms }))
+    terms = Terms { threshold: 10, standard_rate: 0.784, bulk_rate: 0.593 }
+    mailing = open_mailing(planner, terms: terms)
     _ = (
       add_job(ann, "Cards", mailing, [("941", 7)]),
       add_job(joined("bo"), "Cards", mailing, [("941", 4)]),
@@ -141,9 +141,8 @@ test "the order of a statement's areas doesn't show where others have mail" {
 test "the cent that a charge is rounded by doesn't show where others have mail" {
   play(() => {
     (ann, bo, cy) = (joined("ann"), joined("bo"), joined("cy"))
-    terms = postage.Terms { threshold: 200, standard_rate: 0.784, bulk_rate: 0.593 }
-    mailing =
-      signed_in("admin").send(Server.mailings.add(mailings.Details { ..mailings.march(), terms }))
+    terms = Terms { threshold: 200, standard_rate: 0.784, bulk_rate: 0.593 }
+    mailing = open_mailing(signed_in("admin"), terms: terms)
     _ = add_job(ann, "Flyers", mailing, [("941", 7)])
     _ = add_job(cy, "Cards", mailing, [("606", 3)])
     _ = add_job(bo, "Catalogs", mailing, [(each("100", "606", "941"), 3)])
@@ -190,9 +189,8 @@ test "where nothing pools, adding and editing jobs tells a customer nothing of a
   set_time_limit(5m)
   two_worlds.run(play, worlds => {
     (ann, bo) = (joined("ann"), joined("bo"))
-    var details = mailings.march()
-    details.terms.threshold = 1_000_000_000_000
-    mailing = signed_in("admin").send(Server.mailings.add(details))
+    terms = Terms { ..usual_terms, threshold: 1_000_000_000_000 }
+    mailing = open_mailing(signed_in("admin"), terms: terms)
     _ = worlds.secretly_either(
       owner: ann,
       outsiders: [bo, joined("cy")],

@@ -2,30 +2,20 @@
 import calls { Edit }
 import tasks
 import test_tabs { becomes_true, css }
-import server/scenarios { TestClient, kill, start }
+import server/scenarios { kill, start }
 import ../share/areas { AreaText, Pieces }
 import ../share/postage { Terms }
 import ./account { joined, signed_in }
 import ./closing { close_mailing, review }
 import ./jobs { add_job, change_job }
-import ./mailings { Details, change_mailing, march, open_mailing, set_topping_up }
+import ./mailings { march, open_mailing, set_topping_up, usual_terms }
 import ./main { play }
 import ./planning { plan_of }
 import ./statements { Sample, lines, pays }
 
 with scenarios
 
-const topping_up = Terms {
-  threshold: 200,
-  standard_rate: 0.70,
-  bulk_rate: 0.50,
-  tops_up_near_misses: true,
-}
-
-// Returns the mailing's id.
-fn open_mailing_on(terms: Terms) -> Text {
-  signed_in("admin").send(Server.mailings.add(Details { ..march(), terms }))
-}
+const topping_up = Terms { ..usual_terms, tops_up_near_misses: true }
 
 // In this mailing 941 is 40 pieces short, and topping up is still off.
 fn near_miss() -> Sample {
@@ -40,7 +30,8 @@ fn near_miss() -> Sample {
 
 test "an area goes from standard to topped up to pooled as its pieces grow" {
   play(() => {
-    (ann, bo, mailing) = (joined("ann"), joined("bo"), open_mailing_on(topping_up))
+    (ann, bo) = (joined("ann"), joined("bo"))
+    mailing = open_mailing(signed_in("admin"), terms: topping_up)
     _ = add_job(ann, "Flyers", mailing, [("941", 90)])
     id = add_job(bo, "Catalogs", mailing, [("941", 59)])
     expect lines(ann, mailing) == ["941 Standard 90"]
@@ -58,7 +49,7 @@ test "an area goes from standard to topped up to pooled as its pieces grow" {
 
 test "every near miss is topped up, even with one customer, and only real pieces are counted" {
   play(() => {
-    (ann, mailing) = (joined("ann"), open_mailing_on(topping_up))
+    (ann, mailing) = (joined("ann"), open_mailing(signed_in("admin"), terms: topping_up))
     _ = add_job(ann, "Flyers", mailing, List.filled_by(5, i => (AreaText("A{i}"), Pieces(180))))
     expect lines(ann, mailing) == List.filled_by(5, i => "A{i} Topped up 180")
     expect ann.send(Server.statements.mine(mailing)).figures?.pieces == 900
@@ -69,7 +60,7 @@ test "every near miss is topped up, even with one customer, and only real pieces
 test "a ZIP mailing tops up by its areas' digits" {
   play(() => {
     (ann, bo) = (joined("ann"), joined("bo"))
-    mailing = open_mailing_on(Terms { ..topping_up, area_kind: :zip3 })
+    mailing = open_mailing(signed_in("admin"), terms: Terms { ..topping_up, area_kind: :zip3 })
     _ = add_job(ann, "Flyers", mailing, [("94107", 100), ("02134", 300)])
     _ = add_job(bo, "Catalogs", mailing, [("94110", 60), ("021", 100)])
     expect lines(ann, mailing) == ["021 Shared 300", "941 Topped up 100"]
@@ -79,10 +70,10 @@ test "a ZIP mailing tops up by its areas' digits" {
 
 test "a quarter of the threshold isn't rounded up" {
   play(() => {
-    (ann, mailing) = (joined("ann"), open_mailing_on(Terms { ..topping_up, threshold: 150 }))
+    (planner, ann) = (signed_in("admin"), joined("ann"))
+    mailing = open_mailing(planner, terms: Terms { ..topping_up, threshold: 150 })
     _ = add_job(ann, "Flyers", mailing, [("941", 113), ("606", 112)])
-    expect plan_of(signed_in("admin"), mailing).areas
-        .map(it => "{it.area} {it.outcome.label} {it.postage}")
+    expect plan_of(planner, mailing).areas.map(it => "{it.area} {it.outcome.label} {it.postage}")
       == ["941 Topped up 75.000", "606 Standard 78.400"]
     expect pays(ann, mailing) == (153.40, 157.50)
   })
@@ -113,7 +104,7 @@ test "of a closing and turning topping up on, which race, exactly one is taken" 
   play(() => {
     Sample { planner, ann, mailing, .. } = near_miss()
     seen = review(planner, mailing)
-    change = Edit.of(march(), Details { ..march(), terms: topping_up })
+    change = Edit.of(march(), march(topping_up))
     simulate(only: [], () => {
       statuses = tasks.map_index(2, i => {
         if i == 0 {
@@ -165,9 +156,10 @@ test "the plan, a statement and their downloads show a topped-up area" with test
 test "a near miss that would cost more topped up stays standard, and is still pointed out"
     with test_tabs {
   play(() => {
-    (ann, mailing) = (joined("ann"), open_mailing_on(Terms { ..topping_up, bulk_rate: 0.56 }))
+    (planner, ann) = (signed_in("admin"), joined("ann"))
+    mailing = open_mailing(planner, terms: Terms { ..topping_up, bulk_rate: 0.56 })
     _ = add_job(ann, "Flyers", mailing, [("100", 190), ("606", 160), ("941", 159)])
-    office = signed_in("admin").open_tab("/mailings/{mailing}")
+    office = planner.open_tab("/mailings/{mailing}")
     expect office.texts(css("tbody tr")) == [
       "100 Topped up 190 1 $21.000 $112.000",
       "606 Topped up 160 1 $0.000 $112.000",

@@ -2,34 +2,23 @@
 import calls { Edit }
 import tasks
 import test_tabs { becomes_true, css }
-import server/scenarios { TestClient }
+import server/scenarios
 import ../share/areas { AreaKind, AreaText, Pieces }
 import ../share/postage { Terms }
 import ./account { joined, signed_in }
 import ./closing { close_mailing, review }
 import ./jobs { add_job, change_job, job_details, version_of }
-import ./mailings { change_mailing, march, open_mailing }
+import ./mailings { change_mailing, march, open_mailing, terms_by }
 import ./main { play }
 import ./planning { plan_of }
 import ./statements { Sample, lines, pays }
 
 with scenarios
 
-fn march_by(kind: AreaKind) -> mailings.Details {
-  var details = march()
-  details.terms.area_kind = kind
-  details
-}
-
-// Returns the mailing's id.
-pub fn open_mailing_by(planner: TestClient, kind: AreaKind) -> Text {
-  planner.send(Server.mailings.add(march_by(kind)))
-}
-
 // A 3-digit mailing, in which 941 is written in three ways.
 fn zip_sample() -> Sample {
   (planner, ann, bo) = (signed_in("admin"), joined("ann"), joined("bo"))
-  mailing = open_mailing_by(planner, :zip3)
+  mailing = open_mailing(planner, terms: terms_by(:zip3))
   _ = add_job(ann, "Flyers", mailing, [("94107", 70), ("94110-1234", 50)])
   bos_job = add_job(bo, "Catalogs", mailing, [("941", 80)])
   Sample { planner, ann, bo, mailing, bos_job }
@@ -44,7 +33,7 @@ test "a job with an area that doesn't fit isn't added, edited or moved in, but c
       (AreaKind.zip5, "a 5-digit ZIP mailing. Enter 5 or 9 digits."),
     )
 
-    (ann, mailing) = (joined("ann"), open_mailing_by(signed_in("admin"), kind))
+    (ann, mailing) = (joined("ann"), open_mailing(signed_in("admin"), terms: terms_by(kind)))
     id = add_job(ann, "Flyers", mailing, [("94107", 1), (" 94110 - 1234", 1)])
     var misfits: List<AreaText> = ["21", "2134", "941071", "K1A"]
     if kind is :zip5 { misfits.push("941") }
@@ -84,8 +73,9 @@ test "of a new choice and a job that wouldn't fit it, which race, exactly one is
     simulate(only: [], () => {
       statuses = tasks.map_index(2, i => {
         if i == 0 {
-          planner.post_call(Server.mailings.update(mailing, Edit.of(march(), march_by(:zip5))))
-            .status()
+          planner.post_call(
+            Server.mailings.update(mailing, Edit.of(march(), march(terms_by(:zip5))))
+          ).status()
         } else {
           bo.post_call(Server.jobs.add(job_details("Late", mailing, [("941", 1)]))).status()
         }
@@ -115,7 +105,8 @@ test "three, five and nine digits pool in a 3-digit mailing, and a job keeps its
 
 test "a ZIP's leading zero is one of its three digits" {
   play(() => {
-    (ann, bo, mailing) = (joined("ann"), joined("bo"), open_mailing_by(signed_in("admin"), :zip3))
+    (ann, bo, mailing) =
+      (joined("ann"), joined("bo"), open_mailing(signed_in("admin"), terms: terms_by(:zip3)))
     _ = add_job(ann, "Flyers", mailing, [("021", 100)])
     _ = add_job(bo, "Catalogs", mailing, [("02134", 100)])
     for customer in [ann, bo] {
@@ -127,7 +118,7 @@ test "a ZIP's leading zero is one of its three digits" {
 test "a new choice moves the estimates, and stops a closing that didn't see it" {
   play(() => {
     (planner, ann, bo) = (signed_in("admin"), joined("ann"), joined("bo"))
-    mailing = open_mailing_by(planner, :zip5)
+    mailing = open_mailing(planner, terms: terms_by(:zip5))
     _ = add_job(ann, "Flyers", mailing, [("94107", 150), ("94110", 150)])
     _ = add_job(bo, "Catalogs", mailing, [("94107-1234", 100)])
     expect pays(ann, mailing) == (180, 210) and pays(bo, mailing) == (50, 70)
@@ -143,11 +134,11 @@ test "a new choice moves the estimates, and stops a closing that didn't see it" 
 test "a job that wouldn't fit stops the whole edit, until it's sent back" {
   play(() => {
     Sample { planner, ann, bo, mailing, bos_job } = zip_sample()
-    terms = Terms { ..march().terms, threshold: 100, area_kind: :zip5 }
+    terms = Terms { ..terms_by(:zip5), threshold: 100 }
     expect change_mailing(planner, mailing, it => it.terms = terms) fails e
       and e.message
         == "1 job doesn't fit a 5-digit ZIP mailing, so nothing was saved. It's “Catalogs”, from bo."
-    expect planner.send(Server.mailings.one(mailing)).details == march_by(:zip3)
+    expect planner.send(Server.mailings.one(mailing)).details == march(terms_by(:zip3))
 
     planner.send(Server.jobs.send_back(version_of(planner, bos_job), "Use five digits"))
     change_mailing(planner, mailing, it => it.terms = terms)
@@ -182,11 +173,10 @@ test "a ZIP mailing costs what it would had everyone written only its digits" (
   set_time_limit(3m)
   play(() => {
     (planner, ann, bo) = (signed_in("admin"), joined("ann"), joined("bo"))
-    var details = march()
-    details.terms = Terms { threshold: 10, standard_rate: 0.784, bulk_rate: 0.593 }
-    plain = planner.send(Server.mailings.add(details))
-    details.terms.area_kind = if is_by_three { :zip3 } else { :zip5 }
-    by_zip = planner.send(Server.mailings.add(details))
+    terms = Terms { threshold: 10, standard_rate: 0.784, bulk_rate: 0.593 }
+    area_kind: AreaKind = if is_by_three { :zip3 } else { :zip5 }
+    plain = open_mailing(planner, terms: terms)
+    by_zip = open_mailing(planner, terms: Terms { ..terms, area_kind })
 
     for job in drawn {
       if job.counts.is_empty() { continue }
