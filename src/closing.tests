@@ -1,11 +1,10 @@
 import calls { Edit }
-import tasks
 import test_tabs { becomes_true, css }
 import server/scenarios { TestClient, kill, start }
 import ./account { joined, signed_in }
 import ./jobs { add_job, change_job, job_details, version_of }
 import ./mailings { march, open_mailing }
-import ./main { play }
+import ./main { play, race }
 import ./planning { plan_of }
 import ./statements { Sample, pays, sample }
 
@@ -77,16 +76,13 @@ test "of a closing and a late job that race, exactly one is taken" {
     simulate(only: [], () => {
       Sample { planner, ann, bo, mailing, .. } = sample()
       (seen, late) = (review(planner, mailing), job_details("Late", mailing, [("606", 1)]))
-      statuses = tasks.map_index(2, i => {
-        if i == 0 {
-          planner.post_call(Server.closing.close(seen)).status()
-        } else {
-          bo.post_call(Server.jobs.add(late)).status()
-        }
-      })
+      taken = race(
+        () => planner.post_call(Server.closing.close(seen)),
+        () => bo.post_call(Server.jobs.add(late)),
+      )
 
       is_closed = ann.send(Server.mailings.one(mailing)).closed_at is not none
-      expect statuses.map(status => status == 200) == [is_closed, not is_closed]
+      expect taken == [is_closed, not is_closed]
       expect pays(ann, mailing).0 == if is_closed { 355 } else { 345 }
     })
   })
@@ -103,16 +99,13 @@ test "of a closing and an edit that race, exactly one is taken" {
         job_details("Flyers", mailing, [("941", 100)]),
         job_details("Flyers", mailing, [("941", 200)]),
       )
-      statuses = tasks.map_index(2, i => {
-        if i == 0 {
-          planner.post_call(Server.closing.close(seen)).status()
-        } else {
-          ann.post_call(Server.jobs.update(id, change)).status()
-        }
-      })
+      taken = race(
+        () => planner.post_call(Server.closing.close(seen)),
+        () => ann.post_call(Server.jobs.update(id, change)),
+      )
 
       is_closed = ann.send(Server.mailings.one(mailing)).closed_at is not none
-      expect statuses.map(status => status == 200) == [is_closed, not is_closed]
+      expect taken == [is_closed, not is_closed]
       expect ann.send(Server.jobs.one(id)).summary.pieces == if is_closed { 100 } else { 200 }
       expect pays(ann, mailing).0 == if is_closed { 70 } else { 100 }
     })

@@ -1,5 +1,6 @@
 // Scenes run the real main on a simulated network, disk and clock.
-import server/scenarios
+import tasks
+import server/scenarios { Reply }
 import ./account { joined }  // so that stet eval has it
 
 // Starts the server and runs a scene.
@@ -12,6 +13,13 @@ pub fn play_after(writer: concurrent fn(Str) -> u8, scene: fn()) {
     scenarios.start([])
     scene()
   })
+}
+
+// Makes two calls at once, and returns whether each was taken. Inside `simulate`, they're tried in
+// many orders.
+pub fn race(first: concurrent fn() -> Reply, second: concurrent fn() -> Reply) -> List<Bool> {
+  replies = tasks.map_index(2, i => if i == 0 { first() } else { second() })
+  replies.map(reply => reply.status() == 200)
 }
 
 // Put any settings that the server needs here, as in "LIMIT=5".

@@ -1,12 +1,11 @@
 // A planner sends back all of one customer's jobs in a mailing.
-import tasks
 import test_tabs { BrowserTab, css }
 import server/scenarios { TestClient, kill, start }
 import ./account { joined, signed_in }
 import ./closing { close_mailing }
 import ./jobs { add_job, change_job, job_details, jobs_seen, version_of }
 import ./mailings { open_mailing }
-import ./main { play }
+import ./main { play, race }
 import ./people { id_of }
 import ./statements { pays }
 
@@ -112,17 +111,14 @@ test "a job that races it either stops it or stays in the mailing" {
       Sample { planner, eve, mailing, .. } = sample()
       (seen, late) =
         (jobs_seen(planner, mailing, "eve"), job_details("Late", mailing, [("941", 1)]))
-      statuses = tasks.map_index(2, i => {
-        if i == 0 {
-          planner.post_call(Server.jobs.send_back_all(seen, "Too heavy")).status()
-        } else {
-          eve.post_call(Server.jobs.add(late)).status()
-        }
-      })
+      taken = race(
+        () => planner.post_call(Server.jobs.send_back_all(seen, "Too heavy")),
+        () => eve.post_call(Server.jobs.add(late)),
+      )
 
       left = eve.send(Server.statements.mine(mailing)).jobs.map(job => job.title).join(" ")
-      expect statuses[1] == 200
-      expect left == if statuses[0] == 200 { "Late" } else { "First Second Late" }
+      expect taken[1]
+      expect left == if taken[0] { "Late" } else { "First Second Late" }
     })
   })
 }

@@ -1,6 +1,5 @@
 // Mailings that top up their near misses.
 import calls { Edit }
-import tasks
 import test_tabs { becomes_true, css }
 import server/scenarios { kill, start }
 import ../share/areas { AreaText, Pieces }
@@ -9,7 +8,7 @@ import ./account { joined, signed_in }
 import ./closing { close_mailing, review }
 import ./jobs { add_job, change_job }
 import ./mailings { march, open_mailing, set_topping_up, usual_terms }
-import ./main { play }
+import ./main { play, race }
 import ./planning { plan_of }
 import ./statements { Sample, lines, pays }
 
@@ -106,16 +105,13 @@ test "of a closing and turning topping up on, which race, exactly one is taken" 
     seen = review(planner, mailing)
     change = Edit.of(march(), march(topping_up))
     simulate(only: [], () => {
-      statuses = tasks.map_index(2, i => {
-        if i == 0 {
-          planner.post_call(Server.closing.close(seen)).status()
-        } else {
-          planner.post_call(Server.mailings.update(mailing, change)).status()
-        }
-      })
+      taken = race(
+        () => planner.post_call(Server.closing.close(seen)),
+        () => planner.post_call(Server.mailings.update(mailing, change)),
+      )
 
       is_closed = ann.send(Server.mailings.one(mailing)).closed_at is not none
-      expect statuses.map(status => status == 200) == [is_closed, not is_closed]
+      expect taken == [is_closed, not is_closed]
       expect pays(ann, mailing).0 == if is_closed { 84 } else { 75 }
     })
   })

@@ -1,6 +1,5 @@
 // Mailings whose areas are ZIP codes.
 import calls { Edit }
-import tasks
 import test_tabs { becomes_true, css }
 import server/scenarios
 import ../share/areas { AreaKind, AreaText, Pieces }
@@ -9,7 +8,7 @@ import ./account { joined, signed_in }
 import ./closing { close_mailing, review }
 import ./jobs { add_job, change_job, job_details, version_of }
 import ./mailings { change_mailing, march, open_mailing, terms_by }
-import ./main { play }
+import ./main { play, race }
 import ./planning { plan_of }
 import ./statements { Sample, lines, pays }
 
@@ -70,19 +69,15 @@ test "of a new choice and a job that wouldn't fit it, which race, exactly one is
   play(() => {
     (planner, bo) = (signed_in("admin"), joined("bo"))
     mailing = open_mailing(planner)
+    change = Edit.of(march(), march(terms_by(:zip5)))
     simulate(only: [], () => {
-      statuses = tasks.map_index(2, i => {
-        if i == 0 {
-          planner.post_call(
-            Server.mailings.update(mailing, Edit.of(march(), march(terms_by(:zip5))))
-          ).status()
-        } else {
-          bo.post_call(Server.jobs.add(job_details("Late", mailing, [("941", 1)]))).status()
-        }
-      })
+      taken = race(
+        () => planner.post_call(Server.mailings.update(mailing, change)),
+        () => bo.post_call(Server.jobs.add(job_details("Late", mailing, [("941", 1)]))),
+      )
 
       is_changed = bo.send(Server.mailings.one(mailing)).details.terms.area_kind is :zip5
-      expect statuses.map(status => status == 200) == [is_changed, not is_changed]
+      expect taken == [is_changed, not is_changed]
       expect bo.send(Server.jobs.mine()).is_empty() == is_changed
     })
   })
