@@ -3,7 +3,7 @@ import test_tabs { BrowserTab, css }
 import server/scenarios
 import ../share/areas { AreaKind }
 import ./account { joined, signed_in }
-import ./jobs
+import ./job_form { paste_counts }
 import ./mailings { open_mailing, terms_by }
 import ./main { play }
 
@@ -161,7 +161,7 @@ test "the notes are for the last list of either kind, and aren't saved" {
     paste_addresses(tab, four_addresses)
     tab.click("Count addresses")
     for_addresses = notes(tab)
-    jobs.paste_counts(tab, "941,120\nTotal,120")
+    paste_counts(tab, "941,120\nTotal,120")
     expect notes(tab) == ["1 line of totals was left out."]
 
     paste_addresses(tab, four_addresses)

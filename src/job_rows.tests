@@ -2,6 +2,7 @@
 import test_tabs { BrowserTab, css }
 import server/scenarios
 import ./account { joined, signed_in }
+import ./job_form { paste_counts }
 import ./jobs { add_job }
 import ./mailings { open_mailing, terms_by }
 import ./main { play }
@@ -99,7 +100,7 @@ test "a message stays with its row as others are removed, and goes when that row
     tab.focus("Pieces 1")
     expect marks(tab)
       == [Mark { row: ("606", "x"), field: "pieces", message: "Enter a whole number." }]
-    if each(true, false) { tab.click("Remove row 1") } else { jobs.paste_counts(tab, "1,5\n2,5") }
+    if each(true, false) { tab.click("Remove row 1") } else { paste_counts(tab, "1,5\n2,5") }
     expect marks(tab).is_empty()
   })
 }

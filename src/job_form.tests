@@ -1,0 +1,120 @@
+// A job's form, and the helpers that fill it in and read it.
+import test_tabs { BrowserTab, css }
+import server/scenarios
+import ./account { joined, signed_in }
+import ./jobs
+import ./mailings { open_mailing }
+import ./main { play }
+
+with scenarios, test_tabs
+
+pub fn paste_counts(tab: BrowserTab, text: Str) {
+  tab.click("Paste or import")
+  tab.type("Areas and pieces", text)
+  tab.click("Use these counts")
+}
+
+test "a customer enters a job, moves it to another mailing, and deletes it" {
+  play(() => {
+    planner = signed_in("admin")
+    _ = (open_mailing(planner), open_mailing(planner, "Late March"))
+    tab = joined("ann").open_tab("/jobs")
+    expect tab.is_visible("You have no jobs yet")
+    tab.click("New job")
+    tab.type("Job name", "Flyers")
+    tab.type("Mailing", "March (Mar 15, 2027)")
+    tab.type("Area 1", "941")
+    tab.type("Pieces 1", "1200")
+    tab.click("Add an area")
+    expect tab.is_focused("Area 2")
+    tab.type("Area 2", "k1a")
+    tab.type("Pieces 2", "35")
+    expect tab.is_visible("1,235 pieces in 2 areas")
+    tab.click("Save job")
+    tab.click("My jobs")
+    expect tab.texts(css("tbody tr")) == ["Flyers March 2 1,235"]
+
+    tab.click("Flyers")
+    expect tab.texts(css("tbody tr")) == ["941 1,200", "K1A 35"]
+    expect tab.attribute(css("tr:last-child .count-bar div"), "style")?.contains("width: 2%")
+      == true
+    expect tab.texts(css(".job-facts dd")) == ["1,235", "2"]
+    tab.click("Edit")
+    tab.click("Remove row 1")
+    tab.type("Mailing", "Late March (Mar 15, 2027)")
+    tab.click("Save job")
+    tab.click("My jobs")
+    expect tab.texts(css("tbody tr")) == ["Flyers Late March 1 35"]
+
+    tab.click("Flyers")
+    tab.click("Delete")
+    tab.click("Delete job")
+    expect tab.is_visible("You have no jobs yet")
+  })
+}
+
+test "a mistake in a job is explained, and what was typed outlasts a reload" {
+  play(() => {
+    tab = joined("ann").open_tab("/jobs/new")
+    tab.type("Job name", "Flyers")
+    tab.type("Area 1", "94.1")
+    tab.type("Pieces 1", "0")
+    tab.click("Save job")
+    expect tab.is_visible("Enter an area of up to 10 letters and digits.")
+    expect tab.is_visible("Enter from 1 to 1,000,000 pieces.")
+
+    tab.type("Area 1", "941")
+    tab.type("Pieces 1", "10")
+    tab.click("Add an area")
+    tab.type("Area 2", "9 41")
+    tab.type("Pieces 2", "20")
+    tab.click("Save job")
+    expect tab.is_visible("941 is already listed.")
+
+    tab.reload()
+    tab.type("Area 2", "942")
+    tab.click("Save job")
+    tab.click("My jobs")
+    expect tab.texts(css("tbody tr")) == ["Flyers Draft 2 30"]
+  })
+}
+
+test "a job is added once, whatever the network does" {
+  play(() => {
+    ann = joined("ann")
+    tab = ann.open_tab("/jobs/new")
+    tab.type("Job name", "Flyers")
+    tab.type("Area 1", "941")
+    tab.type("Pieces 1", "10")
+    tab.set_network(each(:lost_request(1), :lost_reply(1), :repeat(5s)))
+    tab.click("Save job")
+    test_tabs.wait(45s)
+    expect ann.send(Server.jobs.mine()).size == 1
+  })
+}
+
+test "a list can be typed with Enter alone, and the blank row that's left is ignored" {
+  play(() => {
+    tab = joined("ann").open_tab("/jobs/new")
+    tab.type("Job name", "Flyers")
+    tab.type("Area 1", "941")
+    tab.press("enter")
+    expect tab.is_focused("Pieces 1")
+    tab.type("Pieces 1", "10")
+    tab.press("enter")
+    expect tab.is_focused("Area 2")
+    tab.click("Save job")
+    expect tab.texts(css("tbody tr")) == ["941 10"]
+  })
+}
+
+test "an area that's typed by hand is kept, even if it's called Total" {
+  play(() => {
+    tab = joined("ann").open_tab("/jobs/new")
+    tab.type("Job name", "Flyers")
+    tab.type("Area 1", "Total")
+    tab.type("Pieces 1", "5")
+    tab.click("Save job")
+    expect tab.texts(css("tbody tr")) == ["TOTAL 5"]
+  })
+}
