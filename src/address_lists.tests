@@ -3,7 +3,7 @@ import test_tabs { BrowserTab, css }
 import server/scenarios
 import ../share/areas { AreaKind }
 import ./account { joined, signed_in }
-import ./job_form { paste_counts }
+import ./job_form { form_rows, notes, paste_counts }
 import ./mailings { open_mailing, terms_by }
 import ./main { play }
 
@@ -34,15 +34,6 @@ fn drop_addresses(tab: BrowserTab, text: Str) {
   tab.add_file("addresses.csv", "text/csv", text)
   tab.drop_files(css(".drop-zone"), ["addresses.csv"])
 }
-
-fn form_rows(tab: BrowserTab) -> List<Text> {
-  List.filled_by(
-    tab.count(css(".area-row button")),
-    i => "{tab.value("Area {i + 1}")}={tab.value("Pieces {i + 1}")}",
-  )
-}
-
-fn notes(tab: BrowserTab) -> List<Text> { tab.texts(css(".job-form .alert[role=status]")) }
 
 test "an address list replaces the form's areas, by the chosen mailing's digits" {
   play(() => {

@@ -2,7 +2,7 @@
 import test_tabs { BrowserTab, css }
 import server/scenarios
 import ./account { joined, signed_in }
-import ./job_form { paste_counts }
+import ./job_form { form_rows, notes, paste_counts }
 import ./mailings { open_mailing }
 import ./main { play }
 
@@ -92,9 +92,8 @@ test "a table can be pasted with the blank columns on either side of it" {
   play(() => {
     tab = joined("ann").open_tab("/jobs/new")
     paste_counts(tab, "\tZIP\tPieces\t\n\t941\t1,200\t\n\t100\t500\t\n\tTotal\t1,700\t")
-    expect ["Area 1", "Pieces 1", "Area 2", "Pieces 2"].map(field => tab.value(field))
-      == ["941", "1200", "100", "500"]
-    expect tab.texts(css("form .alert"))
+    expect form_rows(tab) == ["941=1200", "100=500"]
+    expect notes(tab)
       == ["Line 1, “ZIP Pieces”, was left out as headings.", "1 line of totals was left out."]
   })
 }
@@ -107,8 +106,7 @@ test "the form says how many totals were left out of the list that it has" {
     tab.add_file("counts.csv", "text/csv", file)
     tab.drop_files(css(".drop-zone"), ["counts.csv"])
     tab.click("Use these counts")
-    expect ["Area 1", "Pieces 1", "Area 2", "Pieces 2"].map(field => tab.value(field))
-      == ["021", "10", "606", "9"]
+    expect form_rows(tab) == ["021=10", "606=9"]
     expect tab.is_visible("19 pieces in 2 areas")
     expect tab.is_visible("3 lines of totals were left out.")
 
@@ -126,11 +124,11 @@ test "a first line that's skipped as headings is quoted, until another list is t
   play(() => {
     tab = joined("ann").open_tab("/jobs/new")
     paste_counts(tab, "SW1A,n/a\nN1,50")
-    expect tab.value("Area 1") == "N1" and tab.is_visible("50 pieces in 1 area")
+    expect form_rows(tab) == ["N1=50"] and tab.is_visible("50 pieces in 1 area")
     expect tab.is_visible("Line 1, “SW1A,n/a”, was left out as headings.")
 
     paste_counts(tab, "Total,120\nZIP,Pieces\n941,120")
-    expect tab.value("Area 1") == "941" and tab.is_visible("120 pieces in 1 area")
+    expect form_rows(tab) == ["941=120"] and tab.is_visible("120 pieces in 1 area")
     expect tab.is_visible("Line 2, “ZIP,Pieces”, was left out as headings.")
     expect tab.is_visible("1 line of totals was left out.")
 
@@ -144,18 +142,18 @@ test "a total with no figure may stand above the headings" {
     tab = joined("ann").open_tab("/jobs/new")
     paste_counts(tab, "Grand Total\nZIP,Pieces\n941,5\n100,7")
     expect tab.texts(css("output")) == ["12 pieces in 2 areas"]
-    expect tab.texts(css("form .alert"))
+    expect notes(tab)
       == ["Line 2, “ZIP,Pieces”, was left out as headings.", "1 line of totals was left out."]
 
     paste_counts(tab, "ZIP Total\n941 5\n100 7")
     expect tab.texts(css("output")) == ["12 pieces in 2 areas"]
-    expect tab.texts(css("form .alert")) == ["1 line of totals was left out."]
+    expect notes(tab) == ["1 line of totals was left out."]
   })
 }
 
 // How many lines the form's notes own up to leaving out. A note that quotes a line has to be right.
 fn lines_left_out(tab: BrowserTab, lines: [Str]) -> Int {
-  tab.texts(css("form .alert")).sum(note => {
+  notes(tab).sum(note => {
     number =
       note.strip_prefix("Line ")?.cut(',').0.to_int() else return note.cut(' ').0.to_int() else 0
     expect note.contains("“{lines[number - 1]}”")
@@ -200,7 +198,7 @@ test "a list that's refused leaves the form's rows as they were" {
     paste_counts(tab, text)
     expect tab.has_text(css("[role=alert]"), message)
     tab.click(css("dialog button", text: "Cancel"))
-    expect tab.value("Area 1") == "606" and tab.is_visible("9 pieces in 1 area")
+    expect form_rows(tab) == ["606=9"] and tab.is_visible("9 pieces in 1 area")
     expect not tab.screen().contains("left out")
   })
 }

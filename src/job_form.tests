@@ -8,6 +8,25 @@ import ./main { play }
 
 with scenarios, test_tabs
 
+fn row_count(tab: BrowserTab) -> Int { tab.count(css(".area-row button")) }
+
+// What's in each row's two fields, as in "941=120".
+pub fn form_rows(tab: BrowserTab) -> List<Text> {
+  List.filled_by(row_count(tab), i => "{tab.value("Area {i + 1}")}={tab.value("Pieces {i + 1}")}")
+}
+
+// What the form says about the last list that it took.
+pub fn notes(tab: BrowserTab) -> List<Text> { tab.texts(css("form .alert")) }
+
+// Types over the form's first rows, and adds rows where it has too few.
+pub fn type_rows(tab: BrowserTab, rows: [(Text, Text)]) {
+  for i, (area, pieces) in rows {
+    if i == row_count(tab) { tab.click("Add an area") }
+    tab.type("Area {i + 1}", area)
+    tab.type("Pieces {i + 1}", pieces)
+  }
+}
+
 pub fn paste_counts(tab: BrowserTab, text: Str) {
   tab.click("Paste or import")
   tab.type("Areas and pieces", text)

@@ -2,32 +2,22 @@
 import test_tabs { BrowserTab, css }
 import server/scenarios
 import ./account { joined, signed_in }
-import ./job_form { paste_counts }
+import ./job_form { form_rows, paste_counts, type_rows }
 import ./jobs { add_job }
 import ./mailings { open_mailing, terms_by }
 import ./main { play }
 
 with scenarios, test_tabs
 
-// Types over the form's first rows, and adds rows where it has too few.
-fn type_rows(tab: BrowserTab, rows: [(Text, Text)]) {
-  for i, (area, pieces) in rows {
-    if i == tab.count(css(".area-row button")) { tab.click("Add an area") }
-    tab.type("Area {i + 1}", area)
-    tab.type("Pieces {i + 1}", pieces)
-  }
-}
-
-// What the form says of one field. `row` is what both fields of its row have in them.
-data Mark { row: (Text, Text), field: Text, message: Text }
+// What the form says of one field. `row` is its whole row, as `form_rows` gives it.
+data Mark { row: Text, field: Text, message: Text }
 
 // Every field that has a message. Just those have to be outlined, and the first has the cursor.
 fn marks(tab: BrowserTab) -> List<Mark> {
   var found = List<Mark>()
-  for number in 1..=tab.count(css(".area-row button")) {
-    row = (tab.value("Area {number}"), tab.value("Pieces {number}"))
+  for i, row in form_rows(tab) {
     for field in ["area", "pieces"] {
-      id = "#{field}-{number}"
+      id = "#{field}-{i + 1}"
       message = tab.texts(css("{id} + .field-error")).join(" ")
       expect (tab.attribute(css(id), "aria-invalid") == "true") == not message.is_empty()
       if message.is_empty() { continue }
@@ -56,7 +46,7 @@ test "below a blank row, the first press marks the field that's wrong" {
     tab.type("Job name", "Flyers")
     type_rows(tab, [("941", "120"), ("", ""), ("100", "500"), (area, pieces)])
     tab.click("Save job")
-    expect marks(tab) == [Mark { row: (area, pieces), field, message }]
+    expect marks(tab) == [Mark { row: "{area}={pieces}", field, message }]
     expect ann.send(Server.jobs.mine()).is_empty()
   })
 }
@@ -80,7 +70,7 @@ test "below rows that were cleared in an edit, an area that doesn't fit is the o
     tab = ann.open_tab("/jobs/{id}/edit")
     type_rows(tab, [("941", "10"), ("", ""), ("", ""), ("100", "10"), ("21", "10")])
     tab.click("Save job")
-    expect marks(tab) == [Mark { row: ("21", "10"), field: "area", message: misfit("21") }]
+    expect marks(tab) == [Mark { row: "21=10", field: "area", message: misfit("21") }]
     expect ann.send(Server.jobs.one(id)).summary.pieces == 50
 
     tab.type("Area 3", "021")
@@ -98,8 +88,7 @@ test "a message stays with its row as others are removed, and goes when that row
     tab.click("Save job")
     tab.click("Remove row 1")
     tab.focus("Pieces 1")
-    expect marks(tab)
-      == [Mark { row: ("606", "x"), field: "pieces", message: "Enter a whole number." }]
+    expect marks(tab) == [Mark { row: "606=x", field: "pieces", message: "Enter a whole number." }]
     if each(true, false) { tab.click("Remove row 1") } else { paste_counts(tab, "1,5\n2,5") }
     expect marks(tab).is_empty()
   })
@@ -129,7 +118,8 @@ fn Entry.row(self, index: Int) -> (Text, Text) {
 fn expected_marks(entries: [Entry]) -> List<Mark> {
   var unreadable = List<Mark>(), misfits = List<Mark>(), repeats = List<Mark>()
   for i, entry in entries {
-    row = entry.row(i)
+    (area, pieces) = entry.row(i)
+    row = "{area}={pieces}"
     match entry {
       :bad_area => unreadable.push(Mark {
         row,
@@ -137,7 +127,7 @@ fn expected_marks(entries: [Entry]) -> List<Mark> {
         message: "Enter an area of up to 10 letters and digits.",
       })
       :bad_count => unreadable.push(Mark { row, field: "pieces", message: "Enter a whole number." })
-      :misfit => misfits.push(Mark { row, field: "area", message: misfit(row.0) })
+      :misfit => misfits.push(Mark { row, field: "area", message: misfit(area) })
       :repeat => repeats.push(Mark { row, field: "area", message: "941 is already listed." })
       :good | :blank | :spaces => {}
     }
