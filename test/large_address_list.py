@@ -1,9 +1,8 @@
 #!/usr/bin/env python3
 """Counts 100,000 addresses in Chromium, and checks that no name or street is sent or stored."""
-import time
-
 from support.browser import open_tab, wait
 from support.server import admin, joined, open_mailing, running_server
+from support.timing import timed
 
 NAME, STREET, TITLE = "Quillfeather", "Larkspur", "Spring flyers"
 
@@ -20,14 +19,11 @@ def count_list(tab, mailing, outcome):
     tab.wait_for("Count an address list")
     tab.click("Count an address list")
     tab.wait_for("Count addresses")
-    started = time.monotonic()
-    tab.choose_file("addresses.csv")
-    tab.wait_for("ZIP column")
-    tab.click("Count addresses")
-    tab.wait_for(outcome)
-    seconds = time.monotonic() - started
-    print(f"“{outcome}” took {seconds:.2f} s.")
-    assert seconds < 10
+    with timed(f"“{outcome}”", limit_in_seconds=10):
+        tab.choose_file("addresses.csv")
+        tab.wait_for("ZIP column")
+        tab.click("Count addresses")
+        tab.wait_for(outcome)
 
 
 def check_nothing_is_kept(tab):

@@ -1,9 +1,8 @@
 #!/usr/bin/env python3
 """Imports 2,000 areas in Chromium, and checks that a mistake in the last is marked there, below a blank row."""
-import time
-
 from support.browser import open_tab
 from support.server import joined, running_server
+from support.timing import timed
 
 
 def write_counts():
@@ -15,10 +14,9 @@ def write_counts():
 
 
 def press(tab, label, outcome):
-    started = time.monotonic()
-    tab.click(label)
-    tab.wait_for(outcome)
-    print(f"“{outcome}” took {time.monotonic() - started:.2f} s.")
+    with timed(f"“{outcome}”"):
+        tab.click(label)
+        tab.wait_for(outcome)
 
 
 def type_over(tab, selector, text):

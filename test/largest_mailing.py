@@ -1,10 +1,9 @@
 #!/usr/bin/env python3
 """Fills a mailing to its limit on the built server, closes it, and checks it after a restart."""
-import time
 import urllib.error
 from decimal import ROUND_UP, Decimal
 
-from support.server import add_job, admin, joined, open_mailing, running_server
+from support.server import add_job, admin, joined, open_mailing, plan_of, running_server
 
 CUSTOMERS, AREAS = 100, 2_000
 THRESHOLD, STANDARD, BULK = 900_000, Decimal("100"), Decimal("59.301")
@@ -22,9 +21,7 @@ def postage(counts):
 
 
 def check_plan(planner, mailing):
-    started = time.monotonic()
-    plan = planner.call("planning/plan", mailing_id=mailing)
-    print(f"The plan took {time.monotonic() - started:.2f} s.")
+    plan = plan_of(planner, mailing)
     combined = postage(sum(pieces(c, area) for c in range(CUSTOMERS)) for area in range(AREAS))
     bills = {customer["name"]: customer["figures"] for customer in plan["customers"]}
     assert plan["figures"]["together"] == combined == sum(bill["together"] for bill in bills.values())

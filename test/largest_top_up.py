@@ -1,9 +1,8 @@
 #!/usr/bin/env python3
 """Turns on topping up in a full mailing on the built server, closes it, and checks it after a restart."""
-import time
 from decimal import ROUND_UP, Decimal
 
-from support.server import admin, joined, open_mailing, running_server
+from support.server import add_job, admin, change_terms, joined, open_mailing, plan_of, running_server
 
 CUSTOMERS, AREAS, AREAS_IN_JOB = 4, 50_000, 2_000
 THRESHOLD, STANDARD, BULK = 3_900_001, Decimal("100"), Decimal("80.001")
@@ -23,9 +22,7 @@ def expected(total):
 
 
 def check_plan(planner, mailing):
-    started = time.monotonic()
-    plan = planner.call("planning/plan", mailing_id=mailing)
-    print(f"The plan took {time.monotonic() - started:.2f} s.")
+    plan = plan_of(planner, mailing)
     wanted = [expected(sum(pieces(c, area) for c in range(CUSTOMERS))) for area in range(AREAS)]
     assert [(area["outcome"], area["postage"]) for area in plan["areas"]] == wanted
     assert {outcome for outcome, _ in wanted} == {"pooled", "topped_up", "standard"}
@@ -46,12 +43,10 @@ def main():
         for c in range(CUSTOMERS):
             customer = joined(f"customer{c}")
             for first in range(0, AREAS, AREAS_IN_JOB):
-                rows = [{"id": a, "area": f"{a}", "pieces": pieces(c, a)} for a in range(first, first + AREAS_IN_JOB)]
-                customer.call("jobs/add", details={"title": "Flyers", "mailing_id": mailing, "rows": rows})
+                areas = range(first, first + AREAS_IN_JOB)
+                add_job(customer, mailing, [pieces(c, area) for area in areas], [f"{area}" for area in areas])
 
-        before = planner.call("mailings/one", id=mailing)["details"]
-        after = before | {"terms": before["terms"] | {"tops_up_near_misses": True}}
-        planner.call("mailings/update", id=mailing, change={"was": before, "now": after})
+        change_terms(planner, mailing, tops_up_near_misses=True)
         estimate = check_plan(planner, mailing)
         planner.call("closing/close", seen=estimate["review"])
 

@@ -3,7 +3,7 @@
 import re
 from pathlib import Path
 
-from support.server import admin, job_details, joined, open_mailing, running_server
+from support.server import admin, job_details, joined, open_mailing, plan_of, running_server
 
 # Ann has all that one customer may in each mailing, and one copy of that many rows is more than the
 # 256 MiB that a request may use. Three others fill up 25 of the mailings.
@@ -26,7 +26,7 @@ def main():
             if number >= MAILINGS - FULL_MAILINGS:
                 for other in others * JOBS:
                     other.call("jobs/add", details=details)
-            plan = planner.call("planning/plan", mailing_id=mailing)
+            plan = plan_of(planner, mailing)
             planner.call("closing/close", seen=plan["review"])
 
         for_everyone = {

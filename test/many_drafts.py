@@ -2,7 +2,7 @@
 """Has strangers save all the drafts that they can on a small server, and checks that others can still work."""
 import urllib.error
 
-from support.server import add_job, admin, job_details, joined, open_mailing, running_server
+from support.server import add_job, admin, job_details, joined, open_mailing, plan_of, running_server
 
 AREAS = 2_000
 
@@ -27,7 +27,7 @@ def main():
             assert saved * AREAS == 200_000 and b"Your drafts are full" in refusal, (saved, refusal)
 
         add_job(customer, mailing, [1] * AREAS)
-        planner.call("closing/close", seen=planner.call("planning/plan", mailing_id=mailing)["review"])
+        planner.call("closing/close", seen=plan_of(planner, mailing)["review"])
 
 
 main()

@@ -10,6 +10,8 @@ import uuid
 from contextlib import contextmanager
 from decimal import Decimal
 
+from .timing import timed
+
 PASSWORD = "a-long-password"
 
 
@@ -71,10 +73,24 @@ def open_mailing(planner, threshold=200, standard_rate=0.70, bulk_rate=0.50, are
     return planner.call("mailings/add", details=details)
 
 
-def job_details(mailing, counts):
-    rows = [{"id": area, "area": f"{area:010}", "pieces": count} for area, count in enumerate(counts)]
+def change_terms(planner, mailing, **terms):
+    before = planner.call("mailings/one", id=mailing)["details"]
+    after = before | {"terms": before["terms"] | terms}
+    with timed(f"Changing to {terms}"):
+        planner.call("mailings/update", id=mailing, change={"was": before, "now": after})
+
+
+def plan_of(planner, mailing):
+    with timed("The plan"):
+        return planner.call("planning/plan", mailing_id=mailing)
+
+
+def job_details(mailing, counts, areas=None):
+    """Unless they're given, the areas are numbered from 0, and are as long as an area can be."""
+    areas = areas or [f"{number:010}" for number in range(len(counts))]
+    rows = [{"id": i, "area": areas[i], "pieces": count} for i, count in enumerate(counts)]
     return {"title": "Everywhere", "mailing_id": mailing, "rows": rows}
 
 
-def add_job(client, mailing, counts):
-    return client.call("jobs/add", details=job_details(mailing, counts))
+def add_job(client, mailing, counts, areas=None):
+    return client.call("jobs/add", details=job_details(mailing, counts, areas))
