@@ -146,6 +146,25 @@ test "the form gives the numbers of the first ten rows that were left out" {
   })
 }
 
+test "a row that two ditto marks make too short is reported, and a total is just an address" {
+  play(() => {
+    tab = job_form()
+    paste_addresses(tab, "Name,City,State,ZIP\nAnn,SF,CA,94107\nBo,\",\",94107\nCy,NY,NY,10001")
+    tab.click("Count addresses")
+    expect form_rows(tab) == ["94107=1", "10001=1"]
+    expect notes(tab)[2].starts_with("1 row was left out: 3. ")
+
+    paste_addresses(tab, "Name,ZIP\nAnn,94107\nTotal,1200")
+    tab.click("Count addresses")
+    expect form_rows(tab) == ["94107=1", "01200=1"]
+    expect notes(tab) == [
+      "Line 1, “Name,ZIP”, was left out as headings.",
+      "2 addresses were counted, and 1 got a leading zero.",
+      "0 rows were left out.",
+    ]
+  })
+}
+
 test "the notes are for the last list of either kind, and aren't saved" {
   play(() => {
     tab = job_form()
@@ -176,6 +195,23 @@ test "a list comes from one text file, which can be removed again" {
     expect tab.has_text(css("dialog [role=alert]"), "That isn't a text file.")
     tab.click("Count addresses")
     expect tab.is_visible("There are no addresses in that.")
+  })
+}
+
+test "two files leave a pasted list as it was, but one that isn't text empties it" {
+  play(() => {
+    tab = job_form()
+    tab.add_file("addresses.csv", "text/csv", four_addresses)
+    tab.add_file("book.xlsx", "application/zip", [0x50, 0x4b, 0xff, 0xfe])
+    paste_addresses(tab, "Name,ZIP\nAnn,94107")
+    tab.drop_files(css(".drop-zone"), ["addresses.csv", "book.xlsx"])
+    expect tab.texts(css("dialog [role=alert]")) == ["Open one file at a time."]
+    tab.click("Count addresses")
+    expect form_rows(tab) == ["94107=1"]
+
+    paste_addresses(tab, "Name,ZIP\nAnn,94107")
+    tab.drop_files(css(".drop-zone"), ["book.xlsx"])
+    expect tab.value("Addresses") == "" and not tab.is_visible("ZIP column")
   })
 }
 

@@ -59,6 +59,26 @@ test "of two files that are dropped together, one isn't quietly left out" {
   })
 }
 
+test "two files leave the text in the box, and one replaces it, even if it can't be read" {
+  play(() => {
+    tab = joined("ann").open_tab("/jobs/new")
+    tab.click("Paste or import")
+    tab.type("Areas and pieces", "941,5")
+    tab.add_file("east.csv", "text/csv", "021,7")
+    tab.add_file("book.xlsx", "application/zip", [0x50, 0x4b, 0xff, 0xfe])
+    tab.drop_files(css(".drop-zone"), ["east.csv", "book.xlsx"])
+    expect tab.value("Areas and pieces") == "941,5"
+
+    tab.drop_files(css(".drop-zone"), ["book.xlsx"])
+    expect tab.value("Areas and pieces") == ""
+    expect tab.texts(css("dialog [role=alert]"))
+      == ["That isn't a text file. Save it as CSV (UTF-8), and try again."]
+
+    tab.drop_files(css(".drop-zone"), ["east.csv"])
+    expect tab.value("Areas and pieces") == "021,7" and tab.count(css("dialog [role=alert]")) == 0
+  })
+}
+
 test "whatever files are dropped, the dialog has all of their lines or says why not" {
   play(() => {
     files: [Str] = ["east.csv", "west.csv", "book.xlsx"]
@@ -131,6 +151,10 @@ test "a first line that's skipped as headings is quoted, until another list is t
     expect form_rows(tab) == ["941=120"] and tab.is_visible("120 pieces in 1 area")
     expect tab.is_visible("Line 2, “ZIP,Pieces”, was left out as headings.")
     expect tab.is_visible("1 line of totals was left out.")
+
+    paste_counts(tab, "Spring mailing\t\n941\t5")
+    expect form_rows(tab) == ["941=5"]
+    expect notes(tab) == ["Line 1, “Spring mailing”, was left out as headings."]
 
     paste_counts(tab, "941,120")
     expect not tab.screen().contains("left out")

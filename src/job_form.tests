@@ -2,7 +2,7 @@
 import test_tabs { BrowserTab, css }
 import server/scenarios
 import ./account { joined, signed_in }
-import ./jobs
+import ./jobs { add_job }
 import ./mailings { open_mailing }
 import ./main { play }
 
@@ -135,5 +135,55 @@ test "an area that's typed by hand is kept, even if it's called Total" {
     tab.type("Pieces 1", "5")
     tab.click("Save job")
     expect tab.texts(css("tbody tr")) == ["TOTAL 5"]
+  })
+}
+
+test "a job's only row is kept though it's blank, but two blank rows both go" {
+  play(() => {
+    ann = joined("ann")
+    tab = ann.open_tab("/jobs/new")
+    tab.type("Job name", "Flyers")
+    tab.click("Save job")
+    expect form_rows(tab) == ["="]
+    expect tab.texts(css(".field-error"))
+      == ["Enter an area of up to 10 letters and digits.", "This is required."]
+
+    tab.click("Add an area")
+    tab.click("Save job")
+    expect form_rows(tab).is_empty() and tab.is_visible("Add at least one area.")
+    expect ann.send(Server.jobs.mine()).is_empty()
+  })
+}
+
+test "cancelling a new or a copied job saves nothing, and the next starts afresh" {
+  play(() => {
+    ann = joined("ann")
+    id = add_job(ann, "Flyers", none, [("941", 120)])
+    (address, title, row) = each(("/jobs/new", "", "="), ("/jobs/{id}/copy", "Flyers", "941=120"))
+    tab = ann.open_tab(address)
+    tab.type("Job name", "Cards")
+    type_rows(tab, [("100", "5")])
+    tab.click("Cancel")
+    expect tab.texts(css("h1")) == ["My jobs"]
+    expect tab.texts(css("tbody tr")) == ["Flyers Draft 1 120"]
+
+    tab.visit(address)
+    expect tab.value("Job name") == title and form_rows(tab) == [row]
+  })
+}
+
+test "an edit outlasts a reload, but not Cancel" {
+  play(() => {
+    ann = joined("ann")
+    id = add_job(ann, "Flyers", none, [("941", 120)])
+    tab = ann.open_tab("/jobs/{id}/edit")
+    tab.type("Pieces 1", "5")
+    tab.reload()
+    expect form_rows(tab) == ["941=5"]
+
+    tab.click("Cancel")
+    expect tab.texts(css("h1")) == ["Flyers"] and tab.texts(css("tbody tr")) == ["941 120"]
+    tab.click("Edit")
+    expect form_rows(tab) == ["941=120"]
   })
 }

@@ -4,7 +4,7 @@ import ./account { joined, signed_in }
 import ./mailings { open_mailing }
 import ./main { play }
 import ./people { id_of }
-import ./statements
+import ./statements { Sample, sample }
 
 with scenarios
 
@@ -260,6 +260,28 @@ test "a job that's sent back shows why, until its customer puts it in a mailing"
     tab.type("Mailing", "March (Mar 15, 2027)")
     tab.click("Save job")
     expect ann.send(Server.jobs.one(id)).summary.sent_back_because is none
+  })
+}
+
+test "a send-back needs a reason, which Cancel drops, and it ends on the mailing's jobs"
+    with test_tabs {
+  play(() => {
+    Sample { planner, bo, mailing, bos_job, .. } = sample()
+    office = planner.open_tab("/jobs/{bos_job}")
+    office.click("Send back")
+    office.type("Reason", "   ")
+    office.click("Send it back")
+    expect office.texts(css(".field-error")) == ["Give a reason of up to 500 characters."]
+    office.click("Cancel")
+    expect bo.send(Server.jobs.one(bos_job)).details.mailing_id == mailing
+
+    office.click("Send back")
+    expect office.value("Reason") == ""
+    office.type("Reason", "Too heavy")
+    office.click("Send it back")
+    expect office.is_visible("The job has gone back to bo.")
+    expect office.texts(css("[role=tab][aria-selected=true]")) == ["Jobs (2)"]
+    expect office.texts(css("tbody tr")) == ["Flyers ann 3 420", "Invoices ann 2 300"]
   })
 }
 

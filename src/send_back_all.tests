@@ -173,6 +173,18 @@ test "a planner sends them back from the statement, though another customer has 
   })
 }
 
+test "a reason of just spaces is refused" with test_tabs {
+  play(() => {
+    Sample { planner, eve, mailing, .. } = sample()
+    office = open_eves_statement(planner, mailing)
+    office.click("Send back all jobs")
+    office.type("Reason", "   ")
+    office.click("Send them back")
+    expect office.texts(css(".field-error")) == ["Give a reason of up to 500 characters."]
+    expect sent_back(eve).is_empty()
+  })
+}
+
 test "a job that comes in while the planner is deciding stops it once, and they're told why"
     with test_tabs {
   play(() => {

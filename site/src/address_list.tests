@@ -131,7 +131,8 @@ test "a quoted cell may have a line break, unless both of its quotes are ditto m
 test "a list may give up to 2,000 areas" {
   text = "ZIP\n" + List.filled_by(2_000, i => "{10_000 + i}\n").join("")
   expect counted(text).counts.size == 2_000 and counted(text + "94107", :zip3).counts.size == 21
-  expect counted(text + "94107") fails e and e.message.contains("over 2,000 areas")
+  expect counted(text + "94107") fails e
+    and e.message == "That has over 2,000 areas, so split it into several jobs."
 }
 
 // ## Any list

@@ -57,12 +57,33 @@ test "a row with a blank cell isn't billed, whatever its other cell has in it" {
   expect read(text) fails e and e.message.starts_with("Line {line_number} should have")
 }
 
+test "a comma only divides a line where it can't be between a count's thousands" {
+  (line, taken) = each(("SW 1,99", "SW1=99"), ("SW 1,1200", "SW1=1200"), ("SW 1;999", "SW1=999"))
+
+  expect outline("100,5\n{line}") == "100=5 {taken}"
+  expect read("100,5\nSW 1,999") fails e and e.message.starts_with("Line 2 should have")
+}
+
+test "nothing may follow a count, and it has no leading zero" {
+  expect read("100,5\n{each("941,5,", "941;5;", "941,007")}") fails e
+    and e.message.starts_with("Line 2 should have")
+}
+
+// README.md gives these as limits.
+test "some lines are misread, since they look just like good ones" {
+  (line, taken) =
+    each(("941, 120,305", "941=120305"), ("941 120 A5 305", "941120A5=305"), ("1,200", "1=200"))
+
+  expect outline("100,5\n{line}") == "100=5 {taken}"
+}
+
 test "the limits on a job are kept" {
   expect read("Area,Pieces") fails Problem { message: "There are no areas in that." }
   expect read("1,1000000\n1,1") fails Problem { message: "1 has over 1,000,000 pieces." }
   lines = List.filled_by(2_001, i => "{i},1")
   expect read(lines[..2_000].join("\n")).counts.size == 2_000
-  expect read(lines.join("\n")) fails e and e.message.contains("over 2,000 areas")
+  expect read(lines.join("\n")) fails e
+    and e.message == "That has over 2,000 areas, so split it into two jobs."
 }
 
 test "a first line is only skipped if it can't be meant as a count" {
@@ -70,6 +91,20 @@ test "a first line is only skipped if it can't be meant as a count" {
   expect outline("{headings}\n941,5") == "941=5"
   expect read("{each("100,many", "SW1,1o", "SW", "SW\t", "K1A 120\t")}\n941,5") fails e
     and e.message.starts_with("Line 1")
+}
+
+test "a title with a tab after it is headings, and so are three columns, but only in line 1" {
+  (text, excerpt) = each(
+    ("Spring mailing\t\n941\t5", "Spring mailing"),
+    ("ZIP;Pieces;Route\n941;5", "ZIP;Pieces;Route"),
+  )
+
+  expect outline(text) == "941=5"
+  expect read(text).headings == Headings { line_number: 1, excerpt }
+
+  expect read("\tPieces\n941\t5") fails e and e.message.starts_with("Line 1 should have")
+  expect read("Spring mailing\nZIP,Pieces\n941,5") fails e
+    and e.message.starts_with("Line 2 should have")
 }
 
 test "the line that's skipped is given by its number, with up to 60 of its characters" {
@@ -121,6 +156,11 @@ test "a total is left out, however it's written and whatever its count" {
 test "other bad lines are still refused, under the numbers that they have in the list" {
   line = each("941,many", "941,total", "SW;total", "SW\ttotal", "941,5,Total", "941 120 total ")
   expect read("100,85\nTotal,85\n{line}") fails e and e.message.starts_with("Line 3 should have")
+}
+
+test "a tab at its end keeps a line in one cell, which makes this one a total" {
+  expect outline_and_totals("100,5\n941 total\t") == ("100=5", 1)
+  expect read("100,5\n941 total") fails e and e.message.starts_with("Line 2 should have")
 }
 
 test "a total doesn't count as one of a job's areas" {
