@@ -49,79 +49,100 @@ pub fn with_line_feeds(text: Str) -> Text {
   (text.strip_prefix("\u{feff}") else text).replace("\r\n", "\n").replace("\r", "\n")
 }
 
+// ## Dividing a line
+
+// A line is divided at the first of these that it has. A count may have a comma in it and an area a
+// space, so those only divide a line that has nothing plainer.
+table ColumnDivider | mark: u8 {
+  tab               | '\t'
+  semicolon         | ';'
+  comma             | ','
+  space             | ' '
+}
+
+// `rest` is the line's count, unless there are more columns.
+data Columns { divider: ColumnDivider, first: Str, rest: Str }
+
+// Returns none if the line has one column, or if it's unclear where the first ends.
+fn divide(line: Str) -> Columns? {
+  // Even a tab at an end shows that this is a spreadsheet's row, whose cells stay whole. So the
+  // divider is chosen before the blank cells there are trimmed off.
+  divider = ColumnDivider.all.first_where(it => line.has(it.mark)) else :space
+  text = line.trim()
+
+  // An area may have spaces in it, as "SW1A 1AA" does, but a count can't.
+  (first, after) = if divider is :space { text.cut_last(' ') } else { text.cut(divider.mark) }
+  rest = try after
+  if divider is :comma and may_be_one_count(first, rest) { return none }
+  Columns { divider, first, rest }
+}
+
+// "SW 1,999" could be 1,999 pieces for SW or 999 for SW1, and a guess would change someone's bill.
+// "SW 1,99" is clear, since a comma between thousands has three digits after it.
+fn may_be_one_count(before_comma: Str, after_comma: Str) -> Bool {
+  before_comma.trim().has(' ')
+    and before_comma.cut_last(' ').1?.to_int() is not none
+    and after_comma.size == 3
+}
+
+// ## What a line is
+
 // Whether the first column contains "total". The count needn't be readable, or even there.
 fn is_total(line: Str) -> Bool {
-  text = line.trim_start().lower_ascii()
+  text = line.lower_ascii()
   if not text.contains("total") { return false }
 
   // A column in quotes may have a divider in it, as "All areas, total" does.
-  if text.strip_prefix("\"") is some(rest) and rest.cut('"').0.contains("total") { return true }
+  if text.trim().strip_prefix("\"")?.cut('"').0.contains("total") == true { return true }
 
-  // "Grand Total" by itself is one column.
-  if not text.bytes.any(c => c.is_digit() or c is '\t' | ';' | ',') { return true }
-
+  // With no figure to set apart, the space in "Grand Total" isn't a divider. In "941 total" it is,
+  // since that may be an area whose count is wrong, and it's safer to refuse it than to drop it.
   unquoted = text.replace("\"", "")
-  if line.has('\t') { return unquoted.trim().cut('\t').0.contains("total") }
-  (columns(unquoted.trim())?.0 else unquoted[..]).contains("total")
+  columns = divide(unquoted) else return true
+  if columns.divider is :space and not has_digit(text) { return true }
+  columns.first.contains("total")
 }
 
-// A heading may have a digit in it, as "ZIP3" does, but only over the areas.
+// A heading may have a digit in it, as "ZIP3" does, but only over the areas. Headings are never
+// billed, so they may have more columns. They needn't be whole cells either, so a tab at an end is
+// trimmed off first, which lets a title such as "Spring mailing" stand beside a blank cell.
 fn looks_like_headings(line: Str) -> Bool {
-  (area, count) = columns(line.trim()) else return false
-  area.bytes.any(c => c is 'a'..='z' | 'A'..='Z') and not count.bytes.any(c => c.is_digit())
+  Columns { first, rest, .. } = divide(line.trim()) else return false
+  first.bytes.any(c => c is 'a'..='z' | 'A'..='Z') and not has_digit(rest)
 }
+
+fn has_digit(text: Str) -> Bool { text.bytes.any(c => c.is_digit()) }
+
+// ## A line of mail
 
 fn read_line(line: Str) -> (Text, Pieces)? {
-  (first, second) = try only_two_columns(line)
-  area = without_quotes(first)
-  if not is_area(area) { return none }
-  (area_code(area), try read_count(without_quotes(second)))
-}
-
-fn only_two_columns(line: Str) -> (Str, Str)? {
-  // Even a tab beside a blank cell shows that this is a spreadsheet's row, whose cells stay whole.
-  if line.has('\t') {
-    [area, count] = line.trim().split('\t').list() else return none
-    return (area, count)
-  }
-
-  if may_have_third_column(line.trim()) { none } else { columns(line.trim()) }
+  columns = try divide(line)
+  area = without_quotes(columns.first)
+  if columns.may_have_third() or not is_area(area) { return none }
+  (area_code(area), try read_count(without_quotes(columns.rest)))
 }
 
 // In "941,120,305" or "941 120 305", the 305 may be a column of its own.
-fn may_have_third_column(line: Str) -> Bool {
-  if line.has(';') { return false }
+fn Columns.may_have_third(self) -> Bool {
+  match @divider {
+    :tab | :semicolon => @rest.has(@divider.mark)
 
-  // A count can only have a comma if it's set apart, by quotes or as in "941, 1,200".
-  if line.cut(',').1 is some(rest) {
-    return rest.has(',') and not (rest.starts_with("\"") or rest.starts_with(" "))
+    // A count can only have a comma if it's set apart, by quotes or as in "941, 1,200".
+    :comma => @rest.has(',') and not (@rest.starts_with("\"") or @rest.starts_with(" "))
+
+    // The line was cut at its last space, so the count may really be the word before that.
+    :space => {
+      words = @first.words().list() + @rest.words().list()
+      words.size >= 3
+        and words[words.size - 2..].all(word => without_quotes(word).bytes.all(c => c.is_digit()))
+    }
   }
-
-  words = line.words().list()
-  words.size >= 3
-    and words[words.size - 2..].all(word => without_quotes(word).bytes.all(c => c.is_digit()))
 }
 
 // Quotes are only dropped from around a whole cell. Any others show that it's more or less than
 // one.
 fn without_quotes(cell: Str) -> Str {
   (cell.trim().strip_prefix("\"")?.strip_suffix("\"") else cell).trim()
-}
-
-// A count may have a comma in it and an area a space, so those only divide a line that has nothing
-// plainer.
-fn columns(line: Str) -> (Str, Str)? {
-  if line.cut('\t') is (area, some(count)) { return (area, count) }
-  if line.cut(';') is (area, some(count)) { return (area, count) }
-  if line.cut(',') is (area, some(count)) {
-    // "941 1,200" could be two things, and a guess would change someone's bill.
-    is_unclear =
-      area.trim().has(' ') and count.size == 3 and area.cut_last(' ').1?.to_int() is not none
-    return if is_unclear { none } else { (area, count) }
-  }
-
-  (area, count) = line.cut_last(' ')
-  (area, try count)
 }
 
 // Commas are only taken between thousands.
