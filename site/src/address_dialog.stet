@@ -4,7 +4,7 @@ import uploads
 import widgets/dialog
 import ../../share/areas { AreaKind }
 import ./address_list { AddressList, Tally }
-import ./count_list { Headings }
+import ./lists { Headings, Problem, excerpt_of }
 
 pub data Counted { headings: Headings, tally: Tally }
 
@@ -55,8 +55,7 @@ pub view AddressDialog(kind: AreaKind?, on.count: Counted, on.close) {
   fn count() {
     {
       list = address_list.read(@text)
-      column = @zip_column
-        else fail count_list.Problem { message: "Pick the column that has the ZIP codes." }
+      column = @zip_column else fail Problem { message: "Pick the column that has the ZIP codes." }
       on.count(Counted { headings: list.headings, tally: list.count(column, kind) })
     } catch e {
       @problem = e.message
@@ -93,7 +92,7 @@ pub view AddressDialog(kind: AreaKind?, on.count: Counted, on.close) {
             <option value="">"Pick a column"</option>
             for i, heading in @columns key i {
               <option value="{i}">
-                {if heading.is_blank() { "Column {i + 1}" } else { heading.trim().first_chars(60) }}
+                {if heading.is_blank() { "Column {i + 1}" } else { excerpt_of(heading) }}
               </option>
             }
           </select>

@@ -2,7 +2,7 @@
 import csv
 import unicode
 import ../../share/areas { AreaKind, Pieces, max_areas }
-import ./count_list { Headings, Problem, with_line_feeds }
+import ./lists { Headings, Problem, excerpt_of, has_no_content, with_line_feeds }
 
 // A list whose headings have been read. `text` begins with them.
 pub type AddressList {
@@ -27,7 +27,7 @@ pub fn read(text: Str) -> AddressList {
   while not rest.is_empty() {
     (line, divider) = first_row(rest)
     if read_rows(line, divider, number).first() is some(row) {
-      headings = Headings { line_number: number, excerpt: line.trim().first_chars(60) }
+      headings = Headings { line_number: number, excerpt: excerpt_of(line) }
       return AddressList { headings, columns: row.cells, divider, text: rest }
     }
 
@@ -162,7 +162,7 @@ fn read_rows(text: Str, divider: csv.Separator, first_number: Int) -> List<Row> 
 
     if not has_row { return rows }
     check_no_ditto_marks(reader.row, divider, number)
-    is_blank = reader.row.all(cell => cell.bytes.all(c => c.is_space() or c is ',' | ';'))
+    is_blank = reader.row.all(cell => has_no_content(cell))
     if not is_blank { rows.push(Row { number, cells: reader.row }) }
     number += 1
   }

@@ -5,8 +5,9 @@ import ../../share/areas { AreaKind, AreaText }
 import ../../src/jobs { Row }
 import ./address_dialog { AddressDialog, Counted, TallyNotes }
 import ./address_list { Tally }
-import ./count_list { CountList, Headings }
+import ./count_list { CountList }
 import ./import_dialog { ImportDialog }
+import ./lists { Headings }
 
 // `kind` is that of the mailing that's chosen, if one is.
 pub view AreaRows(edit rows: Draft<List<Row>>, kind: AreaKind?) {

@@ -1,11 +1,8 @@
 // Reads areas and their counts, as they're pasted from a spreadsheet or saved in a CSV file.
 import ../../share/areas { Pieces, area_code, is_area, max_areas }
-
-// A line that was skipped as headings. `excerpt` is its first 60 characters.
-pub data Headings { line_number: Int, excerpt: Text }
+import ./lists { Headings, Problem, excerpt_of, has_no_content, with_line_feeds }
 
 pub data CountList { counts: Map<Text, Pieces>, headings: Headings?, totals_left_out: Int }
-pub data Problem { message: Text }
 
 // Each line has an area and then a count. Lines for the same area are added up, and the first line
 // may be headings. Lines of totals are left out, even above the headings.
@@ -13,7 +10,7 @@ pub fn read(text: Str) -> CountList {
   var counts = Map<Text, Pieces>(), totals_left_out = 0, is_first = true
   var headings: Headings? = none
   for index, line in with_line_feeds(text).lines() {
-    if line.bytes.all(c => c.is_space() or c is ',' | ';') { continue }
+    if has_no_content(line) { continue }
     if is_total(line) {
       totals_left_out += 1
       continue
@@ -22,7 +19,7 @@ pub fn read(text: Str) -> CountList {
     is_heading = is_first and looks_like_headings(line)
     is_first = false
     if is_heading {
-      headings = Headings { line_number: index + 1, excerpt: line.trim().first_chars(60) }
+      headings = Headings { line_number: index + 1, excerpt: excerpt_of(line) }
       continue
     }
 
@@ -42,11 +39,6 @@ pub fn read(text: Str) -> CountList {
   }
 
   CountList { counts, headings, totals_left_out }
-}
-
-// A line may end in a carriage return, a line feed or both. This also drops a byte order mark.
-pub fn with_line_feeds(text: Str) -> Text {
-  (text.strip_prefix("\u{feff}") else text).replace("\r\n", "\n").replace("\r", "\n")
 }
 
 // ## Dividing a line
