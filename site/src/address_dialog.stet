@@ -109,22 +109,3 @@ pub view AddressDialog(kind: AreaKind?, on.count: Counted, on.close) {
     </uploads.DropZone>
   </dialog.Dialog>
 }
-
-const most_rows_named = 10
-
-pub view TallyNotes(tally: Tally) {
-  Tally { counted, given_a_zero, left_out, .. } = tally
-
-  <p class="alert" role="status">
-    "{counted.with_noun("address was", "addresses were")} counted, and {given_a_zero.with_commas()} got a leading zero."
-  </p>
-  if left_out.is_empty() {
-    <p class="alert" role="status">"0 rows were left out."</p>
-  } else {
-    numbers = left_out[..min(left_out.size, most_rows_named)].map(it => "{it}").join(", ")
-    which = if left_out.size > most_rows_named { ", starting with" } else { ":" }
-    <p class="alert warning" role="status">
-      "{left_out.size.with_noun("row was", "rows were")} left out{which} {numbers}. A row needs a ZIP code, and one cell for each heading."
-    </p>
-  }
-}

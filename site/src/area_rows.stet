@@ -1,21 +1,12 @@
 // The part of a job's form that has a row for each area.
 import editing { Draft }
 import icons { Icon }
-import ../../share/areas { AreaKind, AreaText }
+import ../../share/areas { AreaKind, AreaText, Pieces }
 import ../../src/jobs { Row }
-import ./address_dialog { AddressDialog, Counted, TallyNotes }
-import ./address_list { Tally }
-import ./count_list { CountList }
-import ./import_dialog { ImportDialog }
-import ./lists { Headings }
+import ./list_buttons { ListButtons }
 
 // `kind` is that of the mailing that's chosen, if one is.
 pub view AreaRows(edit rows: Draft<List<Row>>, kind: AreaKind?) {
-  var is_importing = false
-  var is_counting = false
-  var headings: Headings? = none  // that the last import left out
-  var totals_left_out = 0         // by the last import
-  var tally: Tally? = none        // if the last import was of addresses
   live area_count = @rows.count(row => not row.area.text().is_blank())
   live pieces = @rows.sum(row => row.pieces.value() else 0)
 
@@ -29,59 +20,17 @@ pub view AreaRows(edit rows: Draft<List<Row>>, kind: AreaKind?) {
     if index + 1 < @rows.size { Window.focus("area-{index + 2}") } else { add_row() }
   }
 
-  fn replace_rows(list: CountList) {
-    @rows.set(list.counts.map((area, count) => Row {
+  fn replace_rows(counts: Map<Text, Pieces>) {
+    @rows.set(counts.map((area, count) => Row {
       id: new_row_id(),
       area: AreaText(area),
       pieces: count,
     }))
-
-    @headings = list.headings
-    @totals_left_out = list.totals_left_out
-    @tally = none
-    @is_importing = false
-  }
-
-  fn use_addresses(counted: Counted) {
-    replace_rows(CountList {
-      counts: counted.tally.counts,
-      headings: counted.headings,
-      totals_left_out: 0,
-    })
-
-    @tally = counted.tally
-    @is_counting = false
   }
 
   <div class="card stack">
     <h2>"Pieces for each area"</h2>
-    <div class="row">
-      <button type="button" class="ghost" on.click={@is_importing = true}>
-        <Icon name={icons.clipboard_paste}/>
-        "Paste or import"
-      </button>
-      <button type="button" class="ghost" on.click={@is_counting = true}>
-        <Icon name={icons.book_user}/>
-        "Count an address list"
-      </button>
-    </div>
-    if @is_importing {
-      <ImportDialog on.read={replace_rows(value)} on.close={@is_importing = false}/>
-    }
-    if @is_counting {
-      <AddressDialog kind={kind} on.count={use_addresses(value)} on.close={@is_counting = false}/>
-    }
-    if @headings is some(skipped) {
-      <p class="alert" role="status">
-        "Line {skipped.line_number}, “{skipped.excerpt}”, was left out as headings."
-      </p>
-    }
-    if @totals_left_out > 0 {
-      <p class="alert" role="status">
-        "{@totals_left_out.with_noun("line of totals was", "lines of totals were")} left out."
-      </p>
-    }
-    if @tally is some(tally) { <TallyNotes tally={tally}/> }
+    <ListButtons kind={kind} on.counts={replace_rows(value)}/>
     <div class="area-rows">
       <div class="area-row muted" aria-hidden="true">
         <span>"Postal area"</span><span>"Pieces"</span>
