@@ -2,7 +2,7 @@
 import test_tabs { BrowserTab, css }
 import server/scenarios
 import ./account { joined, signed_in }
-import ./jobs { add_job }
+import ./jobs { add_job, change_job }
 import ./mailings { open_mailing }
 import ./main { play }
 
@@ -185,5 +185,42 @@ test "an edit outlasts a reload, but not Cancel" {
     expect tab.texts(css("h1")) == ["Flyers"] and tab.texts(css("tbody tr")) == ["941 120"]
     tab.click("Edit")
     expect form_rows(tab) == ["941=120"]
+  })
+}
+
+test "Enter in the job's name saves it as the button does, and a second press adds nothing" {
+  play(() => {
+    ann = joined("ann")
+    tab = ann.open_tab("/jobs/new")
+    tab.type("Job name", "Flyers")
+    type_rows(tab, [("941", "120"), ("", ""), ("100", "5")])
+    tab.set_network(:late_request(2s))
+    if each(true, false) {
+      tab.press_in("Job name", "enter")
+      tab.press("enter")
+    } else {
+      tab.double_click("Save job")
+    }
+
+    test_tabs.wait(15s)
+    expect tab.texts(css("tbody tr")) == ["941 120", "100 5"]
+    expect ann.send(Server.jobs.mine()).size == 1
+  })
+}
+
+test "an edit that another has overtaken is stopped once, and then keeps both changes" {
+  play(() => {
+    ann = joined("ann")
+    id = add_job(ann, "Flyers", none, [("941", 120)])
+    tab = ann.open_tab("/jobs/{id}/edit")
+    tab.type("Pieces 1", "5")
+    change_job(ann, id, job => job.title = "Cards")
+    test_tabs.wait(15s)
+    tab.click("Save job")
+    expect tab.has_text(css("form"), "changed since")
+    expect ann.send(Server.jobs.one(id)).summary.pieces == 120
+
+    tab.click("Save job")
+    expect tab.texts(css("h1")) == ["Cards"] and tab.texts(css("tbody tr")) == ["941 5"]
   })
 }

@@ -76,12 +76,7 @@ pub view AreaRows(edit rows: Draft<List<Row>>, kind: AreaKind?) {
   </div>
 }
 
-// Enter leaves an empty row at the end, which shouldn't stop the form from being saved. Await
-// `next_draw()` before sending it, since a mistake is marked by its row's place on the screen.
-pub fn drop_blank_rows(edit rows: Draft<List<Row>>) {
-  if rows.size > 1 {
-    rows.retain(row => not (row.area.text().is_blank() and row.pieces.text().is_blank()))
-  }
-}
-
+// Two edits of one job are merged by their rows' ids, so a new row's has to differ from any that
+// another tab has made. This range is wide enough that random ones won't clash, and is within the
+// 2^53 that a JavaScript number holds exactly.
 fn new_row_id() -> Int { Random.below(1 << 50) }

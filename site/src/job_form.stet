@@ -3,11 +3,14 @@ import drafts
 import editing { Draft }
 import locale
 import router
-import ../../src/jobs { Details }
+import ../../src/jobs { Details, Job, Row }
 import ../../src/mailings { Mailing }
-import ./area_rows { AreaRows, drop_blank_rows }
+import ./area_rows { AreaRows }
 import ./layout { Field, Shell }
 import ./mailing_parts { TermsAndNote }
+
+// A draft has to be declared in its form's own view, so a new job and an edit each have a form.
+// They share JobFields and JobFooter.
 
 // A link from a mailing gives its id, so that it starts out chosen.
 view NewJob(mailing: Text? = none) at "/jobs/new" in Shell {
@@ -35,28 +38,15 @@ view NewJobForm(mailings: List<Mailing>, chosen: Text?, original: Details?) {
   <form
     class="wide-form"
     edits={edit @draft}
-    key={1}
+    key={1}  // Stet wants a key for the record, and a new job has no id, so any constant does.
     on.submit={
-      drop_blank_rows(edit @draft.rows)
-      await next_draw()
       id = await Server.jobs.add(form)
       show_saved(id, @draft.mailing_id.text())
     }
   >
     <JobFields job={edit @draft} mailings={mailings}/>
     <drafts.Autosave name="new job"/>
-    <footer>
-      <button class="primary">"Save job"</button>
-      <button
-        type="button"
-        on.click={
-          form.reset()
-          router.push("/jobs")
-        }
-      >
-        "Cancel"
-      </button>
-    </footer>
+    <JobFooter rows={edit @draft.rows}/>
   </form>
 }
 
@@ -73,27 +63,52 @@ view EditJob(id: Text) at "/jobs/{id}/edit" in Shell {
     edits={edit @draft}
     key={id}
     on.submit={
-      drop_blank_rows(edit @draft.rows)
-      await next_draw()
       await Server.jobs.update(id, form)
       show_saved(id, @draft.mailing_id.text())
     }
   >
     <JobFields job={edit @draft} mailings={@all}/>
     <drafts.Autosave name="job"/>
-    <footer>
-      <button class="primary" disabled={@job.why_locked is not none}>"Save job"</button>
-      <button
-        type="button"
-        on.click={
-          form.reset()
-          router.push("/jobs/{id}")
-        }
-      >
-        "Cancel"
-      </button>
-    </footer>
+    <JobFooter rows={edit @draft.rows} saved={@job}/>
   </form>
+}
+
+// `saved` is the job that's being edited, if it isn't a new one.
+view JobFooter(edit rows: Draft<List<Row>>, saved: Job? = none) {
+  <footer>
+    // Enter in the job's name presses this too, so every save goes through it.
+    <button
+      class="primary"
+      disabled={saved?.why_locked is not none}
+      on.click.prevent={
+        drop_blank_rows(edit @rows)
+        await next_draw()  // A mistake is marked by its row's place on the screen.
+        form.submit()
+      }
+    >
+      "Save job"
+    </button>
+    <button
+      type="button"
+      on.click={
+        form.reset()
+        if saved?.summary.version.id is some(id) {
+          router.push("/jobs/{id}")
+        } else {
+          router.push("/jobs")
+        }
+      }
+    >
+      "Cancel"
+    </button>
+  </footer>
+}
+
+// Enter leaves an empty row at the end, which shouldn't stop the form from being saved.
+fn drop_blank_rows(edit rows: Draft<List<Row>>) {
+  if rows.size > 1 {
+    rows.retain(row => not (row.area.text().is_blank() and row.pieces.text().is_blank()))
+  }
 }
 
 // What a customer wants to know next is what the job costs, and a mailing's screen has that.

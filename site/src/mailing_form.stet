@@ -21,7 +21,7 @@ view NewMailing() at "/mailings/new" in PlannersOnly {
   <form
     class="card short-form"
     edits={edit @draft}
-    key={1}
+    key={1}  // Stet wants a key for the record, and a new mailing has no id, so any constant does.
     on.submit={
       id = await Server.mailings.add(form)
       router.push("/mailings/{id}")
