@@ -6,6 +6,7 @@ import widgets/dialog
 import widgets/toasts
 import ../../src/jobs { CustomerJobs, Summary }
 import ../../src/mailings { Mailing }
+import ../../src/state { Reason }
 import ../../src/statements { Statement }
 import ./layout { Field }
 
@@ -15,25 +16,18 @@ pub view SendBackButton(job: Summary, mailing_id: Text) {
 
   <button on.click={@is_asking = true}><Icon name={icons.undo_2}/>"Send back"</button>
   if @is_asking {
-    <dialog.Dialog aria-label="Send this job back" on.close={@is_asking = false}>
-      <form
-        on.submit={
-          await Server.jobs.send_back(@decision.seen, form)
-          toasts.show("The job has gone back to {job.customer}.")
-          router.replace("/mailings/{mailing_id}?tab=jobs")
-        }
-      >
-        <h2>"Send {job.title} back?"</h2>
-        <p class="muted">
-          "It will leave this mailing, and become one of {job.customer}'s drafts."
-        </p>
-        <Field label="Reason" name="reason" required autofocus autocomplete="off"/>
-        <footer>
-          <button class="primary">"Send it back"</button>
-          <button type="button" on.click={@is_asking = false}>"Cancel"</button>
-        </footer>
-      </form>
-    </dialog.Dialog>
+    <ReasonDialog
+      label="Send this job back"
+      question="Send {job.title} back?"
+      detail="It will leave this mailing, and become one of {job.customer}'s drafts."
+      accept="Send it back"
+      on.send={
+        await Server.jobs.send_back(@decision.seen, value)
+        toasts.show("The job has gone back to {job.customer}.")
+        router.replace("/mailings/{mailing_id}?tab=jobs")
+      }
+      on.close={@is_asking = false}
+    />
   }
 }
 
@@ -49,24 +43,34 @@ pub view SendBackAllButton(mailing: Mailing, customer_id: Text, statement: State
     <button on.click={@is_asking = true}><Icon name={icons.undo_2}/>"Send back all jobs"</button>
   }
   if @is_asking {
-    <dialog.Dialog aria-label="Send these jobs back" on.close={@is_asking = false}>
-      <form
-        on.submit={
-          await Server.jobs.send_back_all(@decision.seen, form)
-          toasts.show("The jobs have gone back to {statement.customer}.")
-          router.replace("/mailings/{mailing.id}?tab=customers")
-        }
-      >
-        <h2>"Send back all of {statement.customer}'s jobs?"</h2>
-        <p class="muted">
-          "{@versions.size.with_noun("job", "jobs")} will leave this mailing, and go to {statement.customer}'s drafts."
-        </p>
-        <Field label="Reason" name="reason" required autofocus autocomplete="off"/>
-        <footer>
-          <button class="primary">"Send them back"</button>
-          <button type="button" on.click={@is_asking = false}>"Cancel"</button>
-        </footer>
-      </form>
-    </dialog.Dialog>
+    <ReasonDialog
+      label="Send these jobs back"
+      question="Send back all of {statement.customer}'s jobs?"
+      detail="{@versions.size.with_noun("job", "jobs")} will leave this mailing, and go to {statement.customer}'s drafts."
+      accept="Send them back"
+      on.send={
+        await Server.jobs.send_back_all(@decision.seen, value)
+        toasts.show("The jobs have gone back to {statement.customer}.")
+        router.replace("/mailings/{mailing.id}?tab=customers")
+      }
+      on.close={@is_asking = false}
+    />
   }
+}
+
+view ReasonDialog(label: Str, question: Str, detail: Str, accept: Str, on.send: Reason, on.close) {
+  // `form` reads each parameter from the field that has its name, and a handler's value has none.
+  fn send(reason: Reason) { await on.send(reason) }
+
+  <dialog.Dialog aria-label={label} on.close={on.close()}>
+    <form on.submit={await send(form)}>
+      <h2>{question}</h2>
+      <p class="muted">{detail}</p>
+      <Field label="Reason" name="reason" required autofocus autocomplete="off"/>
+      <footer>
+        <button class="primary">{accept}</button>
+        <button type="button" on.click={on.close()}>"Cancel"</button>
+      </footer>
+    </form>
+  </dialog.Dialog>
 }
