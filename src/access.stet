@@ -66,7 +66,7 @@ pub fn jobs_in(db: State, user: User, mailing_id: Str) -> List<SeenJob> {
     .filter(row => user.role >= Role.planner.rank() or row.1.contents.owner == user.id)
   claim identical(result.map(seen => (seen.id, seen.saved)), shown)
 
-  in_mailing.rows(db, mailing_id).filter_map(((id, saved)) => read_job(user, id, saved))
+  in_mailing.find_jobs(db, mailing_id).filter_map(((id, saved)) => read_job(user, id, saved))
 }
 
 pub fn is_own(user: User, saved: Job) -> Bool { saved.customer() == user.id }
@@ -114,7 +114,7 @@ pub fn jobs_to_send_back(db: State, user: User, mailing_id: Str, customer: Str) 
 
   if not is_planner(user) { fail calls.forbidden("Only a planner can send jobs back.") }
   _ = mailing_to_change(db, mailing_id)
-  in_mailing.rows(db, mailing_id)
+  in_mailing.find_jobs(db, mailing_id)
     .filter(row => row.1.customer() == customer)
     .filter_map(((id, saved)) => read_job(user, id, saved))
 }
@@ -126,12 +126,12 @@ pub fn jobs_that_dont_fit(db: State, user: User, mailing_id: Str, kind: AreaKind
   claim if succeeds { identical(result.map(seen => (seen.id, seen.saved)), wanted) }
 
   if not is_planner(user) { fail calls.forbidden("Only a planner can change a mailing.") }
-  rows = in_mailing.rows(db, mailing_id)
+  jobs = in_mailing.find_jobs(db, mailing_id)
   var misfits = List<SeenJob>()
-  for at, (id, saved) in rows {
+  for at, (id, saved) in jobs {
     invariant identical(
       misfits.map(seen => (seen.id, seen.saved)),
-      rows[..at].filter(row => not in_mailing.fits(row.1, kind)),
+      jobs[..at].filter(row => not in_mailing.fits(row.1, kind)),
     )
 
     seen = read_job(user, id, saved) else panic("a planner sees every job in a mailing")
@@ -228,12 +228,12 @@ fn settle(db: State, mailing_id: Str) -> Frozen<Settlement> {
   }
 
   terms = mailing(db, mailing_id).terms
-  rows = in_mailing.rows(db, mailing_id)
+  jobs = in_mailing.find_jobs(db, mailing_id)
   var entries = List<Entry>()
-  for at, (_, job) in rows {
+  for at, (_, job) in jobs {
     invariant identical(
       entries,
-      rows[..at].flat_map(row => in_mailing.mail_of(row.1, terms.area_kind)),
+      jobs[..at].flat_map(row => in_mailing.mail_of(row.1, terms.area_kind)),
     )
 
     customer = job.customer()

@@ -2,6 +2,7 @@
 import calls
 import server/backend { Password, Session, User }
 import ../share/joining { anyone_may_join }
+import ./access
 import ./account_mail
 import ./roles { Role }
 import ./state { database, State }
@@ -12,8 +13,11 @@ pub fn name_of(db: State, user_id: Str) -> Text { db.names.get(user_id) else "" 
 
 export query my_name(user: User, db: State) -> Text { name_of(db, user.id) }
 
-export query is_staff(user: User) -> Bool { user.role >= Role.planner.rank() }
+export query is_planner(user: User) -> Bool { access.is_planner(user) }
 export query is_admin(user: User) -> Bool { user.role >= Role.admin.rank() }
+
+// Only for tabs that are still open on an earlier release, whose every screen asks by this name.
+export query is_staff(user: User) -> Bool { access.is_planner(user) }
 
 // The page calls this twice: the first call mails a code, and the second brings it. Without that, a
 // stranger could take someone's address, and be given their records by staff who go by it. The

@@ -1,4 +1,4 @@
-fn settled(terms: Terms, rows: [(Str, Str, pooling.Count)]) -> Settlement {
+fn settled(terms: Terms, rows: [(Str, Str, pooling.PieceCount)]) -> Settlement {
   settle(terms, rows.map(((customer, area, pieces)) => Entry { customer, area, pieces }))
 }
 

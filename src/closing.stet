@@ -53,10 +53,10 @@ export mutation close(staff: Staff, edit db: State, now: Now, seen: Seen<Review>
 // Whether the review has the mailing's present terms, and each of its jobs at its present revision.
 pub spec fn is_current(db: State, review: Review) -> Bool {
   Mailing { title, mails_on, terms, note } = db.mailings.row(review.mailing_id) else return false
-  rows = in_mailing.jobs(db, review.mailing_id)
+  present = in_mailing.jobs(db, review.mailing_id)
   review.details == mailings.Details { title, mails_on, terms, note }
-    and review.jobs.size == rows.size
-    and every i, (id, job) in rows {
+    and review.jobs.size == present.size
+    and every i, (id, job) in present {
       review.jobs[i].id == id and review.jobs[i].revision == job.revision
     }
 }

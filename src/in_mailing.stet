@@ -6,7 +6,7 @@ import ./pooling { Entry }
 import ./state { Closing, Job, State }
 
 // The mailing's jobs under their ids, oldest first.
-pub fn rows(db: State, mailing_id: Str) -> List<(Text, Job)> {
+pub fn find_jobs(db: State, mailing_id: Str) -> List<(Text, Job)> {
   claim identical(result, jobs(db, mailing_id))
 
   found = db.jobs.all_with_key(it => it.mailing, mailing_id).to_list()

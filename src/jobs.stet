@@ -262,7 +262,7 @@ fn contents_of(details: Details) -> state.Contents {
     )
   }
 
-  var counts = List<state.Count>(), listed = Set<Text>()
+  var counts = List<state.JobRow>(), listed = Set<Text>()
   for i, row in details.rows {
     area = area_code(row.area)
     if listed.has(area) {
@@ -270,7 +270,7 @@ fn contents_of(details: Details) -> state.Contents {
     }
 
     listed.add(area)
-    counts.push(state.Count { id: row.id, area, pieces: row.pieces })
+    counts.push(state.JobRow { id: row.id, area, pieces: row.pieces })
   }
 
   state.Contents { title: details.title, counts }
@@ -302,8 +302,8 @@ spec fn touches_only(before: State, after: State, seen: Version) -> Bool {
 
 // Whether those are just the customer's jobs in the mailing, each at its present revision.
 spec fn is_current(db: State, seen: CustomerJobs) -> Bool {
-  rows = in_mailing.jobs_of(db, seen.mailing_id, seen.customer_id)
-  seen.jobs.size == rows.size and every i, (id, job) in rows {
+  present = in_mailing.jobs_of(db, seen.mailing_id, seen.customer_id)
+  seen.jobs.size == present.size and every i, (id, job) in present {
     seen.jobs[i].id == id and seen.jobs[i].revision == job.revision
   }
 }

@@ -17,7 +17,7 @@ import ./people
 import ./routes
 import ./state { database }
 
-// Apart from an index that counts a job's rows, only these can look inside a saved job or its
+// Apart from an index that counts a job's areas, only these can look inside a saved job or its
 // charges. This doesn't cover a copy of what's in one.
 claim never uses private_rows.read_as except [
   access.read_job,

@@ -16,7 +16,7 @@ import ./jobs { add_job, change_job, jobs_seen, over_limit }
 import ./mailings { change_mailing, march, set_topping_up }
 import ./main { play_after }
 import ./pooling { Entry }
-import ./state { Closing, Contents, Count, Job, UserName }
+import ./state { Closing, Contents, JobRow, Job, UserName }
 import ./statements { pays }
 
 with scenarios
@@ -57,7 +57,7 @@ fn write_older_data() {
     database.change(rules.no_caller(), (db, tx) => {
       eve = members.add_account(edit tx, "eve@example.com", password, database)
       db.mailings.insert("march", older_march())
-      card = Contents { title: "Card", counts: [Count { id: 0, area: "941", pieces: 1 }] }
+      card = Contents { title: "Card", counts: [JobRow { id: 0, area: "941", pieces: 1 }] }
       for i in 0..300 {
         db.jobs.insert("{i}", Job { mailing_id: "march", contents: Private(eve.id, card) })
       }
@@ -83,7 +83,7 @@ fn LaxState.add_open_and_closed(edit self, suffix: Str, now: Moment, entries: [E
   for id in [open, closed] {
     @mailings.insert(id, older_march())
     for at, entry in entries {
-      count = Count { id: 0, area: AreaText(entry.area), pieces: Pieces(entry.pieces) }
+      count = JobRow { id: 0, area: AreaText(entry.area), pieces: Pieces(entry.pieces) }
       contents = Private(entry.customer, Contents { title: "Flyers", counts: [count] })
       @jobs.insert("{id} {at}", Job { mailing_id: id, contents })
     }

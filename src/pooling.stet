@@ -3,10 +3,10 @@ import ../share/outcome { Outcome }
 import ../share/postage { Terms, combined_tariff, is_topped_up, tariff }
 import ./pricing { Lot, PricedLot, are_shared_by_pieces }
 
-pub type Count = Int where it >= 1
+pub type PieceCount = Int where it >= 1
 
 // One row of one job.
-pub data Entry { customer: Text, area: Text, pieces: Count }
+pub data Entry { customer: Text, area: Text, pieces: PieceCount }
 
 pub data Area { code: Text, lots: List<PricedLot> }
 
@@ -39,7 +39,7 @@ pub fn pool(terms: Terms, entries: [Entry]) -> List<Area> {
 }
 
 // Returns the number of pieces by area, and then by customer.
-fn count_pieces(entries: [Entry]) -> Map<Text, Map<Text, Count>> {
+fn count_pieces(entries: [Entry]) -> Map<Text, Map<Text, PieceCount>> {
   claim every entry in entries { result.has(entry.area) }
   claim every _, counts in result { not counts.is_empty() }
   claim every area, counts in result { counts.values().sum() == pieces_to(entries, area) }
@@ -49,7 +49,7 @@ fn count_pieces(entries: [Entry]) -> Map<Text, Map<Text, Count>> {
     }
   }
 
-  var areas = Map<Text, Map<Text, Count>>()
+  var areas = Map<Text, Map<Text, PieceCount>>()
   for at, entry in entries {
     invariant every done in entries[..at] { areas.has(done.area) }
     invariant every area: Text {
@@ -69,7 +69,7 @@ fn count_pieces(entries: [Entry]) -> Map<Text, Map<Text, Count>> {
   areas
 }
 
-fn price_counts(terms: Terms, counts: Map<Text, Count>) -> List<PricedLot> {
+fn price_counts(terms: Terms, counts: Map<Text, PieceCount>) -> List<PricedLot> {
   claim paid_for(result) == combined_tariff(terms, counts.values().sum())
   claim every customer: Text {
     alone_for(result, customer) == tariff(terms, counts.get(customer) else 0)

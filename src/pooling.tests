@@ -1,6 +1,6 @@
 const terms = Terms { threshold: 200, standard_rate: 0.70, bulk_rate: 0.50 }
 
-fn outline(rows: [(Str, Str, Count)]) -> List<Text> {
+fn outline(rows: [(Str, Str, PieceCount)]) -> List<Text> {
   entries = rows.map(((customer, area, pieces)) => Entry { customer, area, pieces })
   pool(terms, entries).flat_map(area => {
     area.lots.map(lot => "{area.code} {lot.customer} {lot.pieces} {lot.alone} {lot.share}")

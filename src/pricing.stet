@@ -24,7 +24,8 @@ pub fn price(terms: Terms, lots: [Lot]) -> List<PricedLot> {
   claim result.size == lots.size and every i, lot in lots { is_priced_alone(terms, lot, result[i]) }
 
   // Between them, the customers pay just what the post office charges for the pool.
-  claim result.sum(lot => lot.alone.units - lot.share.units) == combined_tariff(terms, pooled(lots))
+  claim result.sum(lot => lot.alone.units - lot.share.units)
+    == combined_tariff(terms, total_pieces(lots))
   claim every i, lot in lots { is_right_share(terms, lots, lot, result[i].share.units) }
   claim are_shared_by_pieces(terms, result)
 
@@ -50,7 +51,7 @@ fn share_savings(terms: Terms, lots: [Lot]) -> List<Postage> {
 
   counts = lots.map(lot => lot.pieces)
   small_counts = lots.map(lot => small_pieces(terms, lot))
-  prove counts.sum() == pooled(lots) and small_counts.sum() == small(terms, lots)
+  prove counts.sum() == total_pieces(lots) and small_counts.sum() == small(terms, lots)
   proof savings_come_from_small_lots(terms, lots)
 
   savings = lots.sum(lot => terms.postage(lot.pieces)) - terms.combined_postage(counts.sum())
@@ -85,7 +86,7 @@ pub spec fn are_shared_by_pieces(terms: Terms, priced: [PricedLot]) -> Bool {
 }
 
 pub spec fn is_right_share(terms: Terms, lots: [Lot], lot: Lot, share: Int) -> Bool {
-  (alone, bulk, total) = (tariff(terms, lot.pieces), terms.bulk_rate.units, pooled(lots))
+  (alone, bulk, total) = (tariff(terms, lot.pieces), terms.bulk_rate.units, total_pieces(lots))
   is_only_pooled = total >= terms.threshold and lots.all(it => it.pieces < terms.threshold)
   0 <= share <= alone
     // In an area that only qualifies by pooling, everyone pays exactly the bulk rate.
@@ -103,7 +104,7 @@ pub spec fn is_right_share(terms: Terms, lots: [Lot], lot: Lot, share: Int) -> B
 // share all the rest of the savings by pieces.
 spec fn is_right_deep_share(terms: Terms, lots: [Lot], lot: Lot, share: Int) -> Bool {
   if lot.pieces >= terms.threshold { return share == tariff(terms, lot.pieces) }
-  given_to_large = terms.bulk_rate.units * (pooled(lots) - small(terms, lots))
+  given_to_large = terms.bulk_rate.units * (total_pieces(lots) - small(terms, lots))
   is_fair_share(share, saved(terms, lots) - given_to_large, lot.pieces, small(terms, lots))
 }
 
@@ -113,10 +114,10 @@ pub spec fn is_priced_alone(terms: Terms, lot: Lot, priced: PricedLot) -> Bool {
     and priced.alone.units == tariff(terms, lot.pieces)
 }
 
-pub spec fn pooled(lots: [Lot]) -> Int { lots.sum(lot => lot.pieces) }
+pub spec fn total_pieces(lots: [Lot]) -> Int { lots.sum(lot => lot.pieces) }
 
 pub spec fn saved(terms: Terms, lots: [Lot]) -> Int {
-  lots.sum(lot => tariff(terms, lot.pieces)) - combined_tariff(terms, pooled(lots))
+  lots.sum(lot => tariff(terms, lot.pieces)) - combined_tariff(terms, total_pieces(lots))
 }
 
 spec fn small(terms: Terms, lots: [Lot]) -> Int {
@@ -128,7 +129,7 @@ spec fn units_of(amounts: [Postage]) -> Int { amounts.sum(amount => amount.units
 // ## Lemmas
 
 proof fn savings_come_from_small_lots(terms: Terms, lots: [Lot]) {
-  spec (total, few) = (pooled(lots), small(terms, lots))
+  spec (total, few) = (total_pieces(lots), small(terms, lots))
   claim lots.sum(lot => tariff(terms, lot.pieces))
     == terms.bulk_rate.units * (total - few) + terms.standard_rate.units * few
   claim 0 <= few <= total
@@ -138,7 +139,7 @@ proof fn savings_come_from_small_lots(terms: Terms, lots: [Lot]) {
 }
 
 proof fn two_parts_are_right(terms: Terms, lots: [Lot], lot: Lot, common: Int, extra: Int) {
-  spec (total, few, savings) = (pooled(lots), small(terms, lots), saved(terms, lots))
+  spec (total, few, savings) = (total_pieces(lots), small(terms, lots), saved(terms, lots))
   spec (bulk, discount) = (terms.bulk_rate.units, terms.standard_rate.units - terms.bulk_rate.units)
   spec for_everyone = min(savings, bulk * total)
 

@@ -25,8 +25,9 @@ pub type Reason = Text
 
 pub data Mailing { title: Title, mails_on: time.Date, terms: Terms, note: Note }
 
-pub data Count { id: Int, area: AreaText, pieces: Pieces }
-pub data Contents { title: Title, counts: List<Count> }
+// A job's pieces for one area. `id` is the one that the page gave the row.
+pub data JobRow { id: Int, area: AreaText, pieces: Pieces }
+pub data Contents { title: Title, counts: List<JobRow> }
 
 pub fn Contents.fits(self, kind: AreaKind) -> Bool { @counts.all(count => kind.takes(count.area)) }
 
@@ -41,26 +42,25 @@ pub data Job {
 
 pub fn Job.customer(self) -> Str { @contents.owner }
 
-// `rows` keeps the total of the areas that are listed in each mailing's jobs, `customer_rows` in
-// each customer's jobs there, and `drafts` in each customer's drafts.
+// The last three also keep a total of the areas that their jobs list.
 pub data JobIndexes {
   customer: store.Index<Text>,
   mailing: store.Index<Text>,
-  rows: store.Index<Text>,
-  customer_rows: store.Index<(Text, Text)>,  // by the mailing and the customer
-  drafts: store.Index<Text>,
+  mailing_areas: store.Index<Text>,           // by the mailing
+  customer_areas: store.Index<(Text, Text)>,  // by the mailing and the customer
+  draft_areas: store.Index<Text>,             // by the customer
 }
 
 pub JobIndexes is store.Indexes<Text, Job> {
   fn add_keys(edit self, _id: Text, job: Job) {
     @customer.add(job.customer())
-    row_count = job.contents.read_for_index(@rows).counts.size
+    area_count = job.contents.read_for_index(@mailing_areas).counts.size
     if job.mailing_id is some(mailing_id) {
       @mailing.add(mailing_id)
-      @rows.add_amount(mailing_id, row_count)
-      @customer_rows.add_amount((mailing_id, job.customer()), row_count)
+      @mailing_areas.add_amount(mailing_id, area_count)
+      @customer_areas.add_amount((mailing_id, job.customer()), area_count)
     } else {
-      @drafts.add_amount(job.customer(), row_count)
+      @draft_areas.add_amount(job.customer(), area_count)
     }
   }
 }
@@ -81,35 +81,39 @@ pub type State {
 
 pub State is store.Tables
 
-// How much is in a mailing, in one customer's jobs there, or in their drafts.
-pub data Load { jobs: Int, rows: Int }
+// How much is in a mailing, in one customer's jobs there, or in their drafts. An area counts
+// once for each job that lists it.
+pub data Load { jobs: Int, areas: Int }
 
 // A mailing is priced in one request, and drafts are kept in memory. So without these, a mailing
 // could be too large to open, or one customer's drafts could leave no room for anyone else's jobs.
-pub const mailing_limit = Load { jobs: 2_000, rows: 200_000 }
-pub const draft_limit = Load { jobs: 2_000, rows: 200_000 }
+pub const mailing_limit = Load { jobs: 2_000, areas: 200_000 }
+pub const draft_limit = Load { jobs: 2_000, areas: 200_000 }
 
 // What one customer may have in one mailing.
-pub const customer_limit = Load { jobs: 200, rows: 50_000 }
+pub const customer_limit = Load { jobs: 200, areas: 50_000 }
 
 pub fn State.mailing_load(self, id: Str) -> Load {
-  Load { jobs: @jobs.count_by(it => it.mailing, id), rows: @jobs.sum_by(it => it.rows, id) }
+  Load {
+    jobs: @jobs.count_by(it => it.mailing, id),
+    areas: @jobs.sum_by(it => it.mailing_areas, id),
+  }
 }
 
 // The customer's jobs in that mailing, or with none, their drafts.
 pub fn State.customer_load(self, customer: Text, mailing_id: Text?) -> Load {
   id = mailing_id else return Load {
-    jobs: @jobs.count_by(it => it.drafts, customer),
-    rows: @jobs.sum_by(it => it.drafts, customer),
+    jobs: @jobs.count_by(it => it.draft_areas, customer),
+    areas: @jobs.sum_by(it => it.draft_areas, customer),
   }
 
   Load {
-    jobs: @jobs.count_by(it => it.customer_rows, (id, customer)),
-    rows: @jobs.sum_by(it => it.customer_rows, (id, customer)),
+    jobs: @jobs.count_by(it => it.customer_areas, (id, customer)),
+    areas: @jobs.sum_by(it => it.customer_areas, (id, customer)),
   }
 }
 
-pub fn Load.fits(self, limit: Load) -> Bool { @jobs <= limit.jobs and @rows <= limit.rows }
+pub fn Load.fits(self, limit: Load) -> Bool { @jobs <= limit.jobs and @areas <= limit.areas }
 
 // Older jobs, or a send-back, can leave a customer past a limit. They can still edit their jobs
 // then, but neither figure can grow.
@@ -118,7 +122,7 @@ pub fn Load.may_follow(self, earlier: Load, limit: Load) -> Bool { @fits(limit) 
 // Whatever one customer may have in a mailing, there's room beside it for another's largest job.
 pub proof fn nobody_fills_a_mailing_alone(theirs: Load) {
   claim if theirs.fits(customer_limit) {
-    theirs.jobs + 1 <= mailing_limit.jobs and theirs.rows + max_areas <= mailing_limit.rows
+    theirs.jobs + 1 <= mailing_limit.jobs and theirs.areas + max_areas <= mailing_limit.areas
   }
 }
 
@@ -245,7 +249,7 @@ pub State is saved_state.Stored {
       kind = later?.terms.area_kind else return true
       kind is :as_written
         or earlier?.terms.area_kind == kind
-        or in_mailing.rows(after, id).all(row => job_fits(row.1, kind))
+        or in_mailing.find_jobs(after, id).all(row => job_fits(row.1, kind))
     })
 
     kept_fit = checks.keeps_rule(

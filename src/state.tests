@@ -20,7 +20,7 @@ fn closing(at: Moment = Moment.epoch()) -> Closing {
 
 // This is a revision later than the sample's jobs, so it may replace one.
 fn job(customer: Str, mailing_id: Text?, pieces: Pieces = 100) -> Job {
-  contents = Contents { title: "Flyers", counts: [Count { id: 1, area: "941", pieces }] }
+  contents = Contents { title: "Flyers", counts: [JobRow { id: 1, area: "941", pieces }] }
   Job { mailing_id, contents: Private(customer, contents), revision: 3 }
 }
 
@@ -138,44 +138,45 @@ test "a job's revision rises with each change" {
 
 const has_room: Text = "a job is only saved where there's room for it"
 
-fn job_with_rows(mailing_id: Text?, row_count: Int, customer: Str = "ann") -> Job {
-  counts = List.filled_by(row_count, i => Count { id: i, area: "941", pieces: 1 })
+fn job_with_areas(mailing_id: Text?, area_count: Int, customer: Str = "ann") -> Job {
+  counts = List.filled_by(area_count, i => JobRow { id: i, area: "941", pieces: 1 })
   Job {
     ..job(customer, mailing_id),
     contents: Private(customer, Contents { title: "Flyers", counts }),
   }
 }
 
-test "a mailing takes up to 2,000 jobs and 200,000 rows, whoever's they are" {
+test "a mailing takes up to 2,000 jobs and 200,000 areas, whoever's they are" {
   extra = each(0, 1)
   refusal = unless(extra == 0, has_room)
 
-  // The sample already has a job of one row there.
+  // The sample already has a job of one area there.
   var many = sample_state(), large = sample_state()
   for i in 0..1_998 + extra { many.jobs.put("{i}", job("customer {i}", "open")) }
   expect broken_from(many, "ann", db => db.jobs.put("new", job("ann", "open"))) == refusal
-  large.jobs.put("large", job_with_rows("open", 199_998 + extra, customer: "bo"))
+  large.jobs.put("large", job_with_areas("open", 199_998 + extra, customer: "bo"))
   expect broken_from(large, "ann", db => db.jobs.put("new", job("ann", "open"))) == refusal
 }
 
-test "a customer's drafts take up to 2,000 jobs and 200,000 rows" {
+test "a customer's drafts take up to 2,000 jobs and 200,000 areas" {
   extra = each(0, 1)
   refusal = unless(extra == 0, has_room)
 
-  // The sample already has a draft of one row.
+  // The sample already has a draft of one area.
   expect broken_by("ann", db => {
     for i in 0..1_999 + extra { db.jobs.put("{i}", job("ann", none)) }
   }) == refusal
 
-  expect broken_by("ann", db => db.jobs.put("new", job_with_rows(none, 199_999 + extra))) == refusal
+  expect broken_by("ann", db => db.jobs.put("new", job_with_areas(none, 199_999 + extra)))
+    == refusal
 }
 
 test "drafts that are past the limit can't grow, but stop nothing else" {
   var full = sample_state()
-  full.jobs.put("large", job_with_rows(none, 200_000))
+  full.jobs.put("large", job_with_areas(none, 200_000))
   expect broken_from(full, "ann", db => db.jobs.put("new", job("ann", none))) == has_room
   expect broken_from(full, "ann", db => db.jobs.put("flyers", sent_back())) == has_room
-  expect broken_from(full, "ann", db => db.jobs.put("draft", job_with_rows(none, 2))) == has_room
+  expect broken_from(full, "ann", db => db.jobs.put("draft", job_with_areas(none, 2))) == has_room
 
   expect broken_from(full, "ann", db => db.jobs.put("draft", job("ann", none, 5))) is none
   expect broken_from(full, "ann", db => db.jobs.put("new", job("ann", "open"))) is none
@@ -185,24 +186,24 @@ test "drafts that are past the limit can't grow, but stop nothing else" {
 
 const leaves_room: Text = "no customer's jobs in a mailing grow past their limit"
 
-test "a customer has up to 200 jobs and 50,000 rows in a mailing, even if they're a planner" {
+test "a customer has up to 200 jobs and 50,000 areas in a mailing, even if they're a planner" {
   (user, extra) = (each("bo", "pat"), each(0, 1))
   refusal = unless(extra == 0, leaves_room)
   expect broken_by(user, db => {
     for i in 0..200 + extra { db.jobs.put("{i}", job(user, "open")) }
   }) == refusal
 
-  expect broken_by(user, db => db.jobs.put("new", job_with_rows("open", 50_000 + extra, user)))
+  expect broken_by(user, db => db.jobs.put("new", job_with_areas("open", 50_000 + extra, user)))
     == refusal
 }
 
 test "a customer who is past either figure in a mailing can't add to either, but can do the rest" {
-  (job_count, row_count) = each((300, 1), (2, 30_000))
+  (job_count, area_count) = each((300, 1), (2, 30_000))
   var past = sample_state()
-  for i in 0..job_count { past.jobs.put("{i}", job_with_rows("open", row_count)) }
+  for i in 0..job_count { past.jobs.put("{i}", job_with_areas("open", area_count)) }
   expect broken_from(past, "ann", db => db.jobs.put(each("new", "draft"), job("ann", "open")))
     == leaves_room
-  expect broken_from(past, "ann", db => db.jobs.put("flyers", job_with_rows("open", 2)))
+  expect broken_from(past, "ann", db => db.jobs.put("flyers", job_with_areas("open", 2)))
     == leaves_room
 
   expect broken_from(past, "ann", db => db.jobs.put("flyers", job("ann", "open", 5))) is none

@@ -31,6 +31,7 @@ def main():
 
         for_everyone = {
             "account/is_admin": {},
+            "account/is_planner": {},
             "account/is_staff": {},
             "account/my_name": {},
             "jobs/mine": {},

@@ -11,7 +11,7 @@ import ./mailing_parts { TermsList }
 import ./money { Comparison, dollars }
 
 view Home() at "/" in Shell {
-  live is_planner = await Server.account.is_staff()
+  live is_planner = await Server.account.is_planner()
   live mailings = await Server.overview.list()
   live my_jobs = await Server.jobs.mine()
 

@@ -30,7 +30,7 @@ pub view Lobby(children: view()) in Layout { <main class="flow narrow">children(
 // Goes around the screens that need an account.
 pub view Shell(children: view()) in Layout {
   live name = await Server.account.my_name()
-  live is_planner = await Server.account.is_staff()
+  live is_planner = await Server.account.is_planner()
   live section = router.segments().first() else "mailings"
 
   // One customer's job changes another's estimate, so every screen follows what the others do.

@@ -8,7 +8,7 @@ import ./layout { Field, Shell }
 
 // The server would refuse a customer's form, so this tells them before they fill it in.
 view PlannersOnly(children: view()) in Shell {
-  live is_planner = await Server.account.is_staff()
+  live is_planner = await Server.account.is_planner()
 
   if @is_planner { children() } else { <h1>"Only a planner can open or edit a mailing."</h1> }
 }
