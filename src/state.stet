@@ -3,7 +3,7 @@
 import time
 import server/members
 import server/private_rows { Private }
-import server/saved_state
+import server/saved_state { Tx }
 import server/store
 import ../share/areas { AreaKind, AreaText, Pieces, max_areas }
 import ../share/postage { Terms }
@@ -144,75 +144,57 @@ pub State is saved_state.Stored {
   staff_role = Role.planner.rank()  // The lowest rank for an export that takes `Staff`.
 
   // This runs after every change, and nothing is saved if a rule is broken. Each `proved require`
-  // also has `stet prove` show that no mutation can break that rule.
-  fn rules(before: State, after: State, edit tx: saved_state.Tx) {
-    State { names, mailings, jobs, closings } = after
-    is_planner = tx.role >= Role.planner.rank()
+  // also has `stet prove` show that no mutation can break that rule, which only works if it's
+  // written in this function itself.
+  fn rules(before: State, after: State, edit tx: Tx) {
+    // A new table won't compile until it's listed here, as a reminder to give it a rule.
+    State { names: _, mailings: _, jobs: _, closings: _ } = after
 
-    only_own_name = names.all_changes(before.names, (member_id, _, _) => member_id == tx.user_id)
-    kept_names =
-      tx.keeps_rule("only a planner can set someone else's name", only_own_name or is_planner)
-    proved require kept_names
+    var is_kept = tx.keeps_rule(
+      "only a planner can set someone else's name",
+      only_planners_name_others(before, after, tx),
+    )
+    proved require is_kept
 
-    only_planners = mailings.all_changes(before.mailings, (_, _, _) => is_planner)
-      and closings.all_changes(before.closings, (_, _, _) => is_planner)
-    kept_only_planners =
-      tx.keeps_rule("only a planner can change or close a mailing", only_planners)
-    proved require kept_only_planners
+    is_kept = tx.keeps_rule(
+      "only a planner can change or close a mailing",
+      only_planners_change_mailings(before, after, tx),
+    )
+    proved require is_kept
 
-    only_own_jobs = jobs.all_changes(before.jobs, (_, old_job, new_job) => {
-      (is_none_or_owned(old_job, tx.user_id) and is_none_or_owned(new_job, tx.user_id))
-        or (is_planner and is_only_sent_back(old_job, new_job))
-    })
+    is_kept = tx.keeps_rule(
+      "only its customer can write, edit or delete a job",
+      only_customers_change_their_jobs(before, after, tx),
+    )
+    proved require is_kept
 
-    kept_only_own_jobs =
-      tx.keeps_rule("only its customer can write, edit or delete a job", only_own_jobs)
-    proved require kept_only_own_jobs
+    is_kept = tx.keeps_rule(
+      "a closed mailing and its charges never change",
+      closed_mailings_are_final(before, after),
+    )
+    proved require is_kept
 
-    is_final = closings.all_old_rows(before.closings, _ => false)
-      and mailings.all_changes(
-        before.mailings,
-        (id, earlier, _) => earlier is none or not closings.has(id),
-      )
-    kept_final = tx.keeps_rule("a closed mailing and its charges never change", is_final)
-    proved require kept_final
+    is_kept = tx.keeps_rule(
+      "no job changes in a closed mailing, leaves it or joins it",
+      closing_locks_jobs(before, after),
+    )
+    proved require is_kept
 
-    are_locked = jobs.all_changes(before.jobs, (_, old_job, new_job) => {
-      (old_job?.mailing_id is not some(left) or not closings.has(left))
-        and (new_job?.mailing_id is not some(joined) or not closings.has(joined))
-    })
+    is_kept =
+      tx.keeps_rule("a job's revision rises with each change", revisions_rise(before, after))
+    proved require is_kept
 
-    kept_locked =
-      tx.keeps_rule("no job changes in a closed mailing, leaves it or joins it", are_locked)
-    proved require kept_locked
+    is_kept = tx.keeps_rule(
+      "a job is only saved where there's room for it",
+      mailings_and_drafts_stay_within_limits(before, after, tx),
+    )
+    proved require is_kept
 
-    // A planner's review names each job by its revision, so a change that kept it would go unseen.
-    are_revised = jobs.all_changes(before.jobs, (_, old_job, new_job) => {
-      (some(earlier), some(later)) = (old_job, new_job) else return true
-      later.revision > earlier.revision
-    })
-
-    kept_revised = tx.keeps_rule("a job's revision rises with each change", are_revised)
-    proved require kept_revised
-
-    has_room = jobs.all_changes(before.jobs, (_, old_job, new_job) => {
-      job = new_job else return true
-      if job.mailing_id is some(id) { return after.mailing_load(id).fits(mailing_limit) }
-      stays_within(draft_limit, before, after, job)
-        or (is_planner and is_only_sent_back(old_job, new_job))
-    })
-
-    kept_room = tx.keeps_rule("a job is only saved where there's room for it", has_room)
-    proved require kept_room
-
-    leaves_room = jobs.all_changes(before.jobs, (_, _, new_job) => {
-      job = new_job else return true
-      job.mailing_id is none or stays_within(customer_limit, before, after, job)
-    })
-
-    kept_room_for_others =
-      tx.keeps_rule("no customer's jobs in a mailing grow past their limit", leaves_room)
-    proved require kept_room_for_others
+    is_kept = tx.keeps_rule(
+      "no customer's jobs in a mailing grow past their limit",
+      customers_stay_within_their_limit(before, after),
+    )
+    proved require is_kept
 
     // A closing saves the charges of the jobs that it locks. This is proved and not also guarded,
     // since a guard would price the whole mailing a second time.
@@ -260,11 +242,71 @@ pub State is saved_state.Stored {
   }
 }
 
-// This looks inside anyone's job, so it's private, and only for the rule above.
+// This looks inside anyone's job, so it's private, and only for the invariant above.
 fn job_fits(job: Job, kind: AreaKind) -> Bool {
   contents = job.contents.read(private_rows.read_as(job.customer())) else panic("that's its owner")
   contents.fits(kind)
 }
+
+// ## What each of the rules asks of a change
+
+fn only_planners_name_others(before: State, after: State, tx: Tx) -> Bool {
+  after.names.all_changes(before.names, (member_id, _, _) => member_id == tx.user_id)
+    or is_by_planner(tx)
+}
+
+fn only_planners_change_mailings(before: State, after: State, tx: Tx) -> Bool {
+  after.mailings.all_changes(before.mailings, (_, _, _) => is_by_planner(tx))
+    and after.closings.all_changes(before.closings, (_, _, _) => is_by_planner(tx))
+}
+
+fn only_customers_change_their_jobs(before: State, after: State, tx: Tx) -> Bool {
+  after.jobs.all_changes(before.jobs, (_, old_job, new_job) => {
+    (is_none_or_owned(old_job, tx.user_id) and is_none_or_owned(new_job, tx.user_id))
+      or (is_by_planner(tx) and is_only_sent_back(old_job, new_job))
+  })
+}
+
+fn closed_mailings_are_final(before: State, after: State) -> Bool {
+  after.closings.all_old_rows(before.closings, _ => false)
+    and after.mailings.all_changes(
+      before.mailings,
+      (id, earlier, _) => earlier is none or not after.closings.has(id),
+    )
+}
+
+fn closing_locks_jobs(before: State, after: State) -> Bool {
+  after.jobs.all_changes(before.jobs, (_, old_job, new_job) => {
+    (old_job?.mailing_id is not some(left) or not after.closings.has(left))
+      and (new_job?.mailing_id is not some(joined) or not after.closings.has(joined))
+  })
+}
+
+// A planner's review names each job by its revision, so a change that kept it would go unseen.
+fn revisions_rise(before: State, after: State) -> Bool {
+  after.jobs.all_changes(before.jobs, (_, old_job, new_job) => {
+    (some(earlier), some(later)) = (old_job, new_job) else return true
+    later.revision > earlier.revision
+  })
+}
+
+fn mailings_and_drafts_stay_within_limits(before: State, after: State, tx: Tx) -> Bool {
+  after.jobs.all_changes(before.jobs, (_, old_job, new_job) => {
+    job = new_job else return true
+    if job.mailing_id is some(id) { return after.mailing_load(id).fits(mailing_limit) }
+    stays_within(draft_limit, before, after, job)
+      or (is_by_planner(tx) and is_only_sent_back(old_job, new_job))
+  })
+}
+
+fn customers_stay_within_their_limit(before: State, after: State) -> Bool {
+  after.jobs.all_changes(before.jobs, (_, _, new_job) => {
+    job = new_job else return true
+    job.mailing_id is none or stays_within(customer_limit, before, after, job)
+  })
+}
+
+fn is_by_planner(tx: Tx) -> Bool { tx.role >= Role.planner.rank() }
 
 fn is_none_or_owned(job: Job?, user_id: Str) -> Bool {
   job is none or job?.contents.owner == user_id

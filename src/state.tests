@@ -136,7 +136,7 @@ test "a job's revision rises with each change" {
     == unless(revision == 3, "a job's revision rises with each change")
 }
 
-const has_room: Text = "a job is only saved where there's room for it"
+const needs_room: Text = "a job is only saved where there's room for it"
 
 fn job_with_areas(mailing_id: Text?, area_count: Int, customer: Str = "ann") -> Job {
   counts = List.filled_by(area_count, i => JobRow { id: i, area: "941", pieces: 1 })
@@ -148,7 +148,7 @@ fn job_with_areas(mailing_id: Text?, area_count: Int, customer: Str = "ann") -> 
 
 test "a mailing takes up to 2,000 jobs and 200,000 areas, whoever's they are" {
   extra = each(0, 1)
-  refusal = unless(extra == 0, has_room)
+  refusal = unless(extra == 0, needs_room)
 
   // The sample already has a job of one area there.
   var many = sample_state(), large = sample_state()
@@ -160,7 +160,7 @@ test "a mailing takes up to 2,000 jobs and 200,000 areas, whoever's they are" {
 
 test "a customer's drafts take up to 2,000 jobs and 200,000 areas" {
   extra = each(0, 1)
-  refusal = unless(extra == 0, has_room)
+  refusal = unless(extra == 0, needs_room)
 
   // The sample already has a draft of one area.
   expect broken_by("ann", db => {
@@ -174,9 +174,9 @@ test "a customer's drafts take up to 2,000 jobs and 200,000 areas" {
 test "drafts that are past the limit can't grow, but stop nothing else" {
   var full = sample_state()
   full.jobs.put("large", job_with_areas(none, 200_000))
-  expect broken_from(full, "ann", db => db.jobs.put("new", job("ann", none))) == has_room
-  expect broken_from(full, "ann", db => db.jobs.put("flyers", sent_back())) == has_room
-  expect broken_from(full, "ann", db => db.jobs.put("draft", job_with_areas(none, 2))) == has_room
+  expect broken_from(full, "ann", db => db.jobs.put("new", job("ann", none))) == needs_room
+  expect broken_from(full, "ann", db => db.jobs.put("flyers", sent_back())) == needs_room
+  expect broken_from(full, "ann", db => db.jobs.put("draft", job_with_areas(none, 2))) == needs_room
 
   expect broken_from(full, "ann", db => db.jobs.put("draft", job("ann", none, 5))) is none
   expect broken_from(full, "ann", db => db.jobs.put("new", job("ann", "open"))) is none
@@ -184,11 +184,11 @@ test "drafts that are past the limit can't grow, but stop nothing else" {
   expect broken_from(full, "pat", db => db.jobs.put("flyers", sent_back())) is none
 }
 
-const leaves_room: Text = "no customer's jobs in a mailing grow past their limit"
+const customers_limit: Text = "no customer's jobs in a mailing grow past their limit"
 
 test "a customer has up to 200 jobs and 50,000 areas in a mailing, even if they're a planner" {
   (user, extra) = (each("bo", "pat"), each(0, 1))
-  refusal = unless(extra == 0, leaves_room)
+  refusal = unless(extra == 0, customers_limit)
   expect broken_by(user, db => {
     for i in 0..200 + extra { db.jobs.put("{i}", job(user, "open")) }
   }) == refusal
@@ -202,9 +202,9 @@ test "a customer who is past either figure in a mailing can't add to either, but
   var past = sample_state()
   for i in 0..job_count { past.jobs.put("{i}", job_with_areas("open", area_count)) }
   expect broken_from(past, "ann", db => db.jobs.put(each("new", "draft"), job("ann", "open")))
-    == leaves_room
+    == customers_limit
   expect broken_from(past, "ann", db => db.jobs.put("flyers", job_with_areas("open", 2)))
-    == leaves_room
+    == customers_limit
 
   expect broken_from(past, "ann", db => db.jobs.put("flyers", job("ann", "open", 5))) is none
   expect broken_from(past, "ann", db => db.jobs.put("flyers", job("ann", "other"))) is none
