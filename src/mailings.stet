@@ -43,6 +43,9 @@ export mutation add(_: Staff, edit db: State, edit tx: Tx, now: Now, details: De
 
   check_not_past(details.mails_on, now)
   id = tx.new_id()
+
+  // No job can have a new id, but the prover doesn't know that. It needs this test to show that
+  // every job in a new ZIP mailing fits it (State.invariants).
   if db.jobs.count_by(it => it.mailing, id) > 0 { panic("a new mailing has no jobs to fit") }
   db.mailings.insert(id, details.to_row())
   id
