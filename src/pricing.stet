@@ -1,4 +1,4 @@
-// What one postal area costs, and how its savings are shared. NOTES.md explains the choices.
+// What one postal area costs, and how its savings are shared. README.md's "Prices" has the rules.
 import server/store
 import ../share/postage { Postage, Terms, combined_tariff, is_topped_up, tariff }
 import ./shares { is_fair_share }
