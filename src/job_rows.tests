@@ -1,4 +1,4 @@
-// Where a job's form marks a mistake in one of its rows.
+// What a press of "Save job" does to the form's rows, and where it marks a mistake.
 import test_tabs { BrowserTab, css }
 import server/scenarios
 import ./account { joined, signed_in }
@@ -91,6 +91,93 @@ test "a message stays with its row as others are removed, and goes when that row
     expect marks(tab) == [Mark { row: "606=x", field: "pieces", message: "Enter a whole number." }]
     if each(true, false) { tab.click("Remove row 1") } else { paste_counts(tab, "1,5\n2,5") }
     expect marks(tab).is_empty()
+  })
+}
+
+// ## With no name
+
+// The name is the only field that's marked, and it has the cursor.
+fn expect_name_marked(tab: BrowserTab, message: Str) {
+  expect tab.texts(css(".field-error, .form-error")) == [message]
+  expect tab.texts(css(".field .field-error")) == [message]
+  expect tab.attribute("Job name", "aria-invalid") == "true"
+  expect tab.count(css("[aria-invalid=true]")) == 1
+  expect tab.is_focused("Job name")
+}
+
+test "a form that hasn't been touched only asks for the name" {
+  play(() => {
+    tab = joined("ann").open_tab("/jobs/new")
+    tab.click("Save job")
+    expect_name_marked(tab, "This is required.")
+    expect form_rows(tab) == ["="]
+  })
+}
+
+test "Enter in an empty name leaves three blank rows to type in" {
+  play(() => {
+    tab = joined("ann").open_tab("/jobs/new")
+    tab.click("Add an area")
+    tab.click("Add an area")
+    tab.press_in("Job name", "enter")
+    expect form_rows(tab) == ["=", "=", "="]
+    expect_name_marked(tab, "This is required.")
+  })
+}
+
+test "a job with no name keeps its blank row, and is saved once it has one" {
+  play(() => {
+    ann = joined("ann")
+    tab = ann.open_tab("/jobs/new")
+    type_rows(tab, [("941", "5"), ("", "")])
+    tab.click("Save job")
+    expect form_rows(tab) == ["941=5", "="]
+    expect_name_marked(tab, "This is required.")
+    expect ann.send(Server.jobs.mine()).is_empty()
+
+    tab.type("Job name", "Flyers")
+    tab.click("Save job")
+    expect tab.texts(css("h1")) == ["Flyers"] and tab.texts(css(".job-facts dd")) == ["5", "1"]
+  })
+}
+
+test "a mistake in a row isn't marked until the job has a name" {
+  play(() => {
+    tab = joined("ann").open_tab("/jobs/new")
+    type_rows(tab, [("", ""), ("9.4", "5")])
+    tab.click("Save job")
+    expect form_rows(tab) == ["=", "9.4=5"]
+    expect_name_marked(tab, "This is required.")
+
+    tab.type("Job name", "Cards")
+    tab.click("Save job")
+    expect form_rows(tab) == ["9.4=5"]
+    message = "Enter an area of up to 10 letters and digits."
+    expect marks(tab) == [Mark { row: "9.4=5", field: "area", message }]
+  })
+}
+
+test "an edit or a copy whose name is emptied keeps its blank row" {
+  play(() => {
+    ann = joined("ann")
+    id = add_job(ann, "Flyers", none, [("941", 5)])
+    tab = ann.open_tab(each("/jobs/{id}/edit", "/jobs/{id}/copy"))
+    tab.click("Add an area")
+    tab.type("Job name", "")
+    tab.click("Save job")
+    expect form_rows(tab) == ["941=5", "="]
+    expect_name_marked(tab, "This is required.")
+  })
+}
+
+test "a name of just spaces isn't empty, so the blank row is dropped" {
+  play(() => {
+    tab = joined("ann").open_tab("/jobs/new")
+    tab.type("Job name", "  ")
+    type_rows(tab, [("941", "5"), ("", "")])
+    tab.click("Save job")
+    expect form_rows(tab) == ["941=5"]
+    expect_name_marked(tab, "Enter a name of up to 80 characters.")
   })
 }
 
