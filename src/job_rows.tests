@@ -186,6 +186,16 @@ test "a name of just spaces isn't empty, so the blank row is dropped" {
 type Form = new | copied | edited
 type Entry = good | blank | spaces | repeat | misfit | bad_area | bad_count
 type Entries = List<Entry> where 3 <= it.size <= 6
+type FewEntries = List<Entry> where it.size <= 4
+type Press = button | enter
+
+fn Form.address(self, job_id: Str) -> Text {
+  match self {
+    :new => "/jobs/new"
+    :copied => "/jobs/{job_id}/copy"
+    :edited => "/jobs/{job_id}/edit"
+  }
+}
 
 // Each row that isn't blank has its own count, so that no mark could pass for another row's.
 fn Entry.row(self, index: Int) -> (Text, Text) {
@@ -232,12 +242,7 @@ test "one press saves a job, or marks just the fields that are wrong" (
   play(() => {
     (ann, mailing) = (joined("ann"), open_mailing(signed_in("admin"), terms: terms_by(:zip3)))
     id = add_job(ann, "Old", mailing, [("941", 9), ("303", 9), ("770", 9)])
-    tab = ann.open_tab(match form {
-      :new => "/jobs/new"
-      :copied => "/jobs/{id}/copy"
-      :edited => "/jobs/{id}/edit"
-    })
-
+    tab = ann.open_tab(form.address(id))
     tab.type("Job name", "Flyers")
     tab.type("Mailing", "March (Mar 15, 2027)")
     var rows: List<(Text, Text)> = [("941", "120")]
@@ -250,5 +255,40 @@ test "one press saves a job, or marks just the fields that are wrong" (
     saved = ann.send(Server.jobs.mine()).first_where(job => job.title == "Flyers")
     expect saved?.area_count
       == if expected.is_empty() { some(1 + entries.count(it => it is :good)) } else { none }
+  })
+}
+
+test "with no name, a press asks for one, and changes no row and no job" (
+  form: Form,
+  entries: FewEntries,
+  press: Press,
+  was_refused_before: Bool,
+) {
+  set_time_limit(3m)
+  play(() => {
+    (ann, mailing) = (joined("ann"), open_mailing(signed_in("admin"), terms: terms_by(:zip3)))
+    id = add_job(ann, "Old", mailing, [("941", 9)])
+    jobs_before = ann.send(Server.jobs.mine())
+    tab = ann.open_tab(form.address(id))
+    rows = List.filled_by(entries.size, i => entries[i].row(i))
+    tab.click("Remove row 1")
+
+    // This leaves marks on the rows that are wrong, which the press below has to clear.
+    if was_refused_before {
+      tab.type("Job name", " ")
+      type_rows(tab, rows)
+      tab.click("Save job")
+    }
+
+    tab.type("Job name", "")
+    type_rows(tab, rows)
+    match press {
+      :button => tab.click("Save job")
+      :enter => tab.press_in("Job name", "enter")
+    }
+
+    expect form_rows(tab) == rows.map(((area, pieces)) => "{area}={pieces}")
+    expect_name_marked(tab, "This is required.")
+    expect ann.send(Server.jobs.mine()) == jobs_before
   })
 }
