@@ -22,6 +22,8 @@ There are no open questions for the owner. The words used here are explained in 
 - In a list that's taken, each line or address that isn't blank is counted once, or else the form says that it was left out. Stray quotes that pair up are the exception, as README.md's limits say.
 - An address list's names and streets never reach the server or the browser's storage.
 - A message that's shown at a row of the form is about that row. From the first press, its outline and the cursor go to the field that's wrong.
+- A save that's stopped by an empty name leaves the form's rows as they were, and marks none of them.
+- Pressing "Save job" twice saves one job.
 
 ### Who may see and do what
 - A **visitor** can only join or sign in.
@@ -49,7 +51,8 @@ There are no open questions for the owner. The words used here are explained in 
 - A customer's drafts are full at the same figures as a mailing. They can't then add a draft, lengthen one or take a job out of a mailing until they've made room. Nobody else can delete an account's drafts.
 - In any one mailing, a customer or a planner may have up to 200 jobs, which list up to 50,000 areas between them. One whose older jobs are past that keeps them and is billed for them all. They can edit them, take them out or delete them, but neither figure may grow.
 - A job that's added, edited or moved in is refused first for its first area that doesn't fit, then for its customer's limit, and last for a full mailing.
-- "Save job" drops the form's blank rows, unless it has only one row.
+- "Save job" drops the form's blank rows, unless it has only one row or "Job name" is empty.
+- While "Job name" is empty, "Save job" or Enter in the name only shows "This is required." under it, and puts the cursor there. A name of just spaces isn't empty, and is refused along with any row that can't be read.
 - A job that's sent back becomes a draft, and shows the planner's reason until its customer puts it in a mailing again.
 - "Send back all jobs" is on a customer's statement in an open mailing, and takes one reason, even if the customer is disabled. If one of their jobs there has been added, changed or removed since the planner saw them, the planner is told so. Other customers' changes don't stop it, and nor does a job that came and went again in between.
 - Disabling a customer leaves their jobs where they are.

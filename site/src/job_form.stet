@@ -40,13 +40,14 @@ view NewJobForm(mailings: List<Mailing>, chosen: Text?, original: Details?) {
     edits={edit @draft}
     key={1}  // Stet wants a key for the record, and a new job has no id, so any constant does.
     on.submit={
+      if not has_name(@draft) { return }
       id = await Server.jobs.add(form)
       show_saved(id, @draft.mailing_id.text())
     }
   >
     <JobFields job={edit @draft} mailings={mailings}/>
     <drafts.Autosave name="new job"/>
-    <JobFooter rows={edit @draft.rows}/>
+    <JobFooter job={edit @draft}/>
   </form>
 }
 
@@ -63,25 +64,26 @@ view EditJob(id: Text) at "/jobs/{id}/edit" in Shell {
     edits={edit @draft}
     key={id}
     on.submit={
+      if not has_name(@draft) { return }
       await Server.jobs.update(id, form)
       show_saved(id, @draft.mailing_id.text())
     }
   >
     <JobFields job={edit @draft} mailings={@all}/>
     <drafts.Autosave name="job"/>
-    <JobFooter rows={edit @draft.rows} saved={@job}/>
+    <JobFooter job={edit @draft} saved={@job}/>
   </form>
 }
 
 // `saved` is the job that's being edited, if it isn't a new one.
-view JobFooter(edit rows: Draft<List<Row>>, saved: Job? = none) {
+view JobFooter(edit job: Draft<Details>, saved: Job? = none) {
   <footer>
     // Enter in the job's name presses this too, so every save goes through it.
     <button
       class="primary"
       disabled={saved?.why_locked is not none}
       on.click.prevent={
-        drop_blank_rows(edit @rows)
+        if has_name(@job) { drop_blank_rows(edit @job.rows) }
         await next_draw()  // A mistake is marked by its row's place on the screen.
         form.submit()
       }
@@ -103,6 +105,11 @@ view JobFooter(edit rows: Draft<List<Row>>, saved: Job? = none) {
     </button>
   </footer>
 }
+
+// With no name, a press only shows the message of the name's `required`. So each `on.submit` tests
+// this first, since Stet marks every field that's wrong if the handler begins by sending the form.
+// Spaces count as a name here, as they do for `required`.
+fn has_name(job: Draft<Details>) -> Bool { not job.title.text().is_empty() }
 
 // Enter leaves an empty row at the end, which shouldn't stop the form from being saved.
 fn drop_blank_rows(edit rows: Draft<List<Row>>) {
