@@ -1,5 +1,8 @@
 #!/usr/bin/env python3
-"""Imports 2,000 areas in Chromium, and checks that a mistake in the last is marked there, below a blank row."""
+"""Imports 2,000 areas in Chromium, and checks that a mistake in the last is marked there, below a blank row.
+
+Until the job has a name, a press only asks for one.
+"""
 from support.browser import open_tab
 from support.server import joined, running_server
 from support.timing import timed
@@ -31,7 +34,6 @@ def main():
         with open_tab(ann) as tab:
             tab.visit("/jobs/new")
             tab.wait_for("Paste or import")
-            tab.type(".job-form input", "Everywhere")
             tab.click("Paste or import")
             tab.wait_for("Use these counts")
             tab.choose_file("counts.tsv")
@@ -41,6 +43,12 @@ def main():
             type_over(tab, "#area-2", " ")
             type_over(tab, "#pieces-2", " ")
             type_over(tab, "#area-2000", "10000")
+            press(tab, "Save job", "This is required.")
+            assert tab.run("document.querySelectorAll('.area-row button').length") == 2_000
+            assert tab.run("document.querySelectorAll('.field-error').length") == 1
+            assert tab.run("document.activeElement == document.querySelector('.job-form input')")
+
+            tab.type(".job-form input", "Everywhere")
             press(tab, "Save job", "10000 is already listed.")
             assert tab.run("[...document.querySelectorAll('input:has(+ .field-error)')].map(it => it.id)") == ["area-1999"]
             assert tab.run("[document.activeElement.id, document.activeElement.value]") == ["area-1999", "10000"]
